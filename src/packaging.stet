@@ -1,0 +1,175 @@
+// Finds the bottle size and the pack count in a description.
+import ./contents { Amount, Bottle, Contents, Count, Measure, Thousandths }
+import ./tokens { Token }
+
+// What a description says of its packaging. A mention is none if its number makes no sense.
+pub data Packaging {
+  bottles: List<Bottle?> = [],
+  packs: List<Count?> = [],
+  rest: List<Token> = [],  // The tokens that say something else.
+}
+
+// Returns none if the mentions are unreadable or disagree, as in "250ml + 50ml free".
+pub fn Packaging.contents(self) -> Contents? {
+  // Ounces beside a metric size only repeat it.
+  metric = @bottles.filter(mention => mention?.measure != :ounces)
+  bottles = if metric.is_empty() { @bottles[..] } else { metric[..] }
+  bottle = if bottles.is_empty() { Bottle {} } else { try agreed(bottles) }
+  pack = if @packs.is_empty() { 1 } else { try agreed(@packs) }
+  Contents { bottle, pack }
+}
+
+fn agreed<T: Equal + Copy>(mentions: [T?]) -> T? {
+  if mentions.all(mention => mention == mentions[0]) { mentions[0] } else { none }
+}
+
+data Unit { measure: Measure, times: u16 }
+
+fn unit_named(word: Str) -> Unit? {
+  match word {
+    "ml" | "mls" | "cc" | "milliliters" | "millilitres" => Unit { measure: :milliliters, times: 1 }
+    "cl" => Unit { measure: :milliliters, times: 10 }
+    "l" | "lt" | "ltr" | "ltrs" | "liter" | "liters" | "litre" | "litres" => Unit {
+      measure: :milliliters,
+      times: 1000,
+    }
+    "g" | "gr" | "gm" | "gms" | "gram" | "grams" => Unit { measure: :grams, times: 1 }
+    "kg" | "kilo" => Unit { measure: :grams, times: 1000 }
+    "oz" | "floz" | "ounce" | "ounces" => Unit { measure: :ounces, times: 1 }
+    "lb" | "lbs" => Unit { measure: :ounces, times: 16 }
+    "gal" | "gallon" | "gallons" => Unit { measure: :ounces, times: 128 }
+    else => none
+  }
+}
+
+fn read_bottle(number: Str, unit: Unit) -> Bottle? {
+  (whole, fraction) = try split_decimal(number)
+
+  // 1,000 ml and 1.000 ml are both a liter, but 1.000 l is one too.
+  has_thousands = unit.times == 1
+    and unit.measure is not :ounces
+    and fraction.size == 3
+    and not whole.is_empty()
+    and whole != "0"
+  text = if has_thousands { "{whole}{fraction}" } else { "0{whole}.{fraction}0" }
+  stated = try Amount.of(try Thousandths.read(text.without_trailing_zeros()))
+  Bottle { amount: try Amount.of(stated * unit.times), measure: unit.measure }
+}
+
+fn split_decimal(number: Str) -> (Str, Str)? {
+  match number.split_in(decimal_marks).list() {
+    [whole] => (whole, "")
+    [whole, fraction] => (whole, fraction)
+    else => none
+  }
+}
+
+const decimal_marks = ascii_set(".,")
+const count_words: List<Str> = ["pk", "pack", "pc", "pcs", "pieces", "ct", "count"]
+const container_words: List<Str> = ["pack", "pk", "box", "case", "carton", "tray", "bag"]
+
+pub fn extract(tokens: [Token]) -> Packaging {
+  words = tokens.filter(token => token.text != "fl")
+  var found = Packaging {}, at = 0, follows_bottle = false
+  while at < words.size {
+    if found.take_bottle(words, at) is some(used) {
+      (at, follows_bottle) = (at + used, true)
+      continue
+    }
+
+    if pack_at(words[at..], follows_bottle) is some((number, used)) {
+      found.packs.push(Count.of(number.replace(",", "").to_int() else 0))
+      at += used
+    } else {
+      found.rest.push(words[at])
+      at += 1
+    }
+
+    follows_bottle = false
+  }
+
+  found
+}
+
+// Returns how many tokens the size took, if one starts at `at`.
+fn Packaging.take_bottle(edit self, tokens: [Token], at: Size) -> Int? {
+  if tokens[at].is_one_of(["liter", "litre", "gallon"]) {
+    @bottles.push(read_bottle("1", try unit_named(tokens[at].text)))
+    return 1
+  }
+
+  [number, word, ..] = tokens[at..] else return none
+  unit = try unit_named(word.text)
+  if not number.is_number or looks_like_shade(tokens, at) { return none }
+
+  // In 7.1/60ml, the size is only the last part.
+  var size = number.text[..]
+  if size.bytes.find_last_where(byte => byte is '/' | '-') is some(mark)
+      and unit.times == 1
+      and unit.measure is not :ounces {
+    if mark > 0 { @rest.push(Token { ..number, text: size[..mark] }) }
+    size = size[mark + 1..]
+  }
+
+  @bottles.push(read_bottle(size, unit))
+  2
+}
+
+// Shades run up to level 12, and 6G is a golden one. Reading that as 6 grams would let it pair with
+// 7G as a change of size. 5L is taken for a shade only beside a size that it doesn't repeat.
+fn looks_like_shade(tokens: [Token], at: Size) -> Bool {
+  (number, word) = (tokens[at].text[..], tokens[at + 1])
+  level = number.split_in(decimal_marks).first()?.to_int() else return false
+  if level > 12 or number.size > 4 { return false }
+  if word.is_one_of(["g", "gr", "gm"]) { return true }
+  word.text == "l"
+    and number.to_int() is some(liters)
+    and tokens.any(token => token.is_one_of(["ml", "g"]))
+    and not tokens.any(token => token.text == "{liters}000")
+}
+
+// Returns the count and how many tokens it took, if the tokens start with a pack count.
+fn pack_at(tokens: [Token], follows_bottle: Bool) -> (Str, Int)? {
+  [first, second, ..] = tokens else return none
+  after = tokens[2..]
+  if first.text == "twin" and second.text == "pack" { return ("2", 2) }
+
+  // The 6 of "6 x 250ml", "6 x Shampoo" or "6 pack". In "7 x 12" or "7 pack of 12", 7 is a shade.
+  if is_whole(first) and second.text == "x" and not starts_with_count(after) {
+    return (first.text, 2)
+  }
+
+  if is_whole(first) and second.is_one_of(count_words) and after.first()?.text != "of" {
+    return (first.text, 2)
+  }
+
+  // The 6 of "250ml x 6" or "x6". In "Color X 6 60ml", X is part of the name.
+  if first.text == "x"
+      and starts_with_count(tokens[1..])
+      and (follows_bottle or second.is_attached or after.is_empty()) {
+    return (second.text, 2)
+  }
+
+  if not first.is_one_of(container_words) { return none }
+  if second.text == "of" and starts_with_count(after) { return (after[0].text, 3) }
+  if starts_with_count(tokens[1..]) and after.is_empty() { return (second.text, 2) }
+  none
+}
+
+fn is_whole(token: Token) -> Bool {
+  token.is_number and match token.text.split(',').list() {
+    [digits] => digits.parse_digits(10) is not none
+    [_, thousands] => thousands == "000"
+    else => false
+  }
+}
+
+// Whether the first token is a whole number that the next one doesn't give another meaning.
+fn starts_with_count(tokens: [Token]) -> Bool {
+  if not (tokens.first() is some(first) and is_whole(first)) { return false }
+  next = tokens.get(1) else return true
+  not next.is_attached
+    and unit_named(next.text) is none
+    and not next.is_one_of(["%", "vol", "volume", "x"])
+    and not next.is_one_of(count_words)
+}

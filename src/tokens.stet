@@ -1,0 +1,73 @@
+// Splits a description into numbers and words, without case, accents or punctuation.
+import text_search
+import unicode
+
+// A number keeps the marks inside it, as in 7/43 or 1,5. A token is attached if nothing comes
+// between it and the one before, as with the `ml` of 250ml.
+pub data Token { text: Text, is_number: Bool = false, is_attached: Bool = false }
+
+pub fn Token.is_one_of(self, words: [Str]) -> Bool { words.any(word => word == @text) }
+
+pub fn split(description: Str) -> List<Token> {
+  chars = text_search.fold(description).char_list().filter(char => char is not '\'' | '’')
+  var tokens = List<Token>(), at = 0, is_attached = false
+  while at < chars.size {
+    is_number = chars[at].is_digit() or opens_number(chars, at)
+    end = if is_number { number_end(chars, at + 1) } else { word_end(chars, at) }
+    text = if end > at { text_of(chars[at..end]) } else { symbol_word(chars[at], is_attached) }
+    if not text.is_empty() { tokens.push(Token { text, is_number, is_attached }) }
+    is_attached = not text.is_empty()
+    at = max(end, at + 1)
+  }
+
+  tokens
+}
+
+// The shade /1 isn't the shade 1, and .5 isn't 5.
+fn opens_number(chars: [Char], at: Size) -> Bool {
+  chars[at] is '.' | '/' and (at == 0 or chars[at - 1].is_space()) and is_digit_at(chars, at + 1)
+}
+
+fn is_digit_at(chars: [Char], at: Int) -> Bool { chars.get(at) is some(char) and char.is_digit() }
+
+fn number_end(chars: [Char], start: Int) -> Int {
+  var at = start
+  while is_digit_at(chars, at)
+      or (is_digit_at(chars, at + 1) and chars[at] is '.' | ',' | '/' | '-' | '–') {
+    at += 1
+  }
+
+  at
+}
+
+fn word_end(chars: [Char], start: Int) -> Int {
+  var at = start
+  while at < chars.size and unicode.is_letter(chars[at]) { at += 1 }
+
+  // The x of 250mlx6 is a word of its own.
+  ends_in_times = at > start + 1 and chars[at - 1] == 'x' and is_digit_at(chars, start - 1)
+  if ends_in_times { at - 1 } else { at }
+}
+
+fn text_of(chars: [Char]) -> Text {
+  var text = ""
+  for char in chars {
+    text.push_char(if char == '–' { '-' } else { char })
+  }
+
+  text
+}
+
+// The word that a symbol stands for, which is empty for mere punctuation.
+table symbol_word(symbol: Char, is_attached: Bool) -> Text {
+  '%'        | _    => "%"
+  '×' or '*' | _    => "x"
+  '+'        | true => "plus"
+  _          | _    => ""
+}
+
+fn texts(description: Str) -> Text { split(description).map(token => token.text).join(" ") }
+
+expect texts("L'Oréal Majirel 7/43, 6×50ML") == "loreal majirel 7/43 6 x 50 ml"
+expect texts("Me+ No.3 /1 (1,9%) + .5L") == "me plus no 3 /1 1,9 % .5 l"
+expect split("6N 6 N").map(token => token.is_attached) == [false, true, false, false]
