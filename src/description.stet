@@ -1,0 +1,102 @@
+// Reads a product's range, kind, shade, strength and contents from its description.
+import ./packaging
+import ./product { Product, Shade }
+import ./strength
+import ./tokens { Token }
+import ./vocabulary
+
+pub fn read(description: Str) -> Product {
+  packed = packaging.extract(tokens.split(description))
+  spelled = packed.rest.map(token => Token { ..token, text: vocabulary.usual(token.text) })
+  found = strength.extract(spelled)
+  (number, words) = take_shade_number(found.rest)
+  (colors, others) = take_colors(words, number)
+
+  // "Permanent color cream" adds nothing to a shade number, nor "developer" to a strength.
+  is_self_evident = not number.is_empty() or found.text.contains("%")
+  range = others.filter(word => vocabulary.role(word) is not some(:kind | :filler))
+  Product {
+    range: range.join(" "),
+    name: range.filter(word => not (is_self_evident and vocabulary.role(word) == :generic)),
+    kind: sorted_set(others.filter(word => vocabulary.role(word) == :kind)),
+    shade: Shade { number, words: sorted_set(colors) },
+    strength: found.text,
+    contents: packed.contents(),
+  }
+}
+
+fn sorted_set(take words: List<Text>) -> List<Text> {
+  words.sort()
+  words.dedup()
+  words
+}
+
+// Every number that's left counts as part of the shade, even the 3 of "No. 3", since two products
+// that differ in one are different products. Returns it, and the words that are left.
+fn take_shade_number(tokens: [Token]) -> (Text, List<Text>) {
+  var parts = List<Text>(), words = List<Text>(), at = 0
+  while at < tokens.size {
+    end = shade_end(tokens, at)
+    if end == at {
+      words.push(tokens[at].text)
+      at += 1
+    } else {
+      parts.push(tokens[at..end].map(token => with_points(token.text)).join(""))
+      at = end
+    }
+  }
+
+  (parts.sorted().join(" "), words)
+}
+
+// Returns where a shade such as 7/43, 6N, 6 NA, 6N+ or T18 ends, or `start` if none starts there.
+fn shade_end(tokens: [Token], start: Int) -> Int {
+  first = tokens[start]
+  has_prefix = first.text.size <= 2
+    and not first.is_one_of(["no", "nr", "x"])
+    and tokens.get(start + 1) is some(next)
+    and next.is_number
+    and next.is_attached
+  if not first.is_number and not has_prefix { return start }
+
+  var end = start + 1
+  if tokens.get(end) is some(letters) and is_tone(letters.text) { end += 1 }
+  while end < tokens.size and tokens[end].is_attached and tokens[end].text != "x" { end += 1 }
+  end
+}
+
+const tone_letters = ascii_set("abcgkmnprvw")
+
+fn is_tone(word: Str) -> Bool {
+  word.size <= 3 and word.bytes.all(byte => tone_letters.has(byte))
+}
+
+// 7/43, 7-43 and 7,43 are all 7.43. Zeros stay, since 7.1, 7.10 and 7.01 are three shades.
+fn with_points(number: Str) -> Text { number.replace("/", ".").replace("-", ".").replace(",", ".") }
+
+// Returns the words that name a color, and the others.
+fn take_colors(words: [Text], shade_number: Str) -> (List<Text>, List<Text>) {
+  var colors = List<Text>(), others = List<Text>()
+  for at, word in words {
+    // In "Silver Line 7.1", the shade is fully given by its number.
+    opens_range = at == 0
+      and shade_number.contains(".")
+      and words.get(1) is some(next)
+      and vocabulary.role(next) != :color
+    if starts_with_color(words[at..]) and not opens_range {
+      colors.push(word)
+    } else {
+      others.push(word)
+    }
+  }
+
+  (colors, others)
+}
+
+fn starts_with_color(words: [Text]) -> Bool {
+  match vocabulary.role(words[0]) {
+    some(:color) => true
+    some(:degree) => words.get(1) is some(next) and vocabulary.role(next) == :color
+    else => false
+  }
+}

@@ -1,0 +1,63 @@
+import ./product { may_pair }
+
+test "every part of a description is found" {
+  expect read("Koleston Perfect 7/43 Red Gold 12x60ml").show()
+    == "range koleston perfect | shade 7.43 golden red | contents 12 x 60 ml"
+  expect read("WELLOXON Crème Oxydant 20 Vol. 1L").show()
+    == "range welloxon cream developer | strength 6% | contents 1000 ml"
+  expect read("Hydra Cond. 250ml + 50ml").show()
+    == "range hydra | kind conditioner | contents unclear"
+  expect read("Silver Line 7.1 Ash").show()
+    == "range silver line | shade 7.1 ash | contents 1 piece"
+}
+
+test "generic words count in a name only if there's no shade number or percentage" {
+  expect read(each("Majirel 7.1", "Majirel Permanent Hair Colour Cream 7.1")).name == ["majirel"]
+  expect read(each("Welloxon 6%", "Welloxon Cream Developer 6%")).name == ["welloxon"]
+  expect read("Colour Care Shampoo").name == ["color", "care"]
+}
+
+test "a shade is the same however it's written" {
+  expect read("Tint {each("7.43", "7/43", "7-43", "7,43", "No.7.43", "#7–43")} 60ml").shade
+    == Shade { number: "7.43" }
+  expect read("Tint {each("6NA", "6 na", "6-NA", "6nax12")}").shade == Shade { number: "6na" }
+  expect may_pair(read("Tint 7.1"), read("Tint 7/1 Medium Ash Blonde"))
+  expect may_pair(read("Tint 7.1 Ash Blond"), read("Tint 7/1 Medium Ash Blonde"))
+}
+
+test "a strength is the same however it's written" {
+  written = each("6%", "6.0 %", "20 vol", "20VOL", "20v", "6% (20 volume)", "6% 100% vegan")
+  expect read("Developer {written} 1L").strength == "6%"
+  expect read(each("Developer 1,9%", "Developer 6 vol 1.9%")).strength == "1.9%"
+  expect read("Developer 10V").strength == "3%"
+  expect read(each("Spray extra strong hold", "Xtra Strong Spray")).strength == "extra strong"
+  expect read("Shampoo 300ml 20% free").strength == ""
+}
+
+const different: List<Str> = [
+  "", "7", "7.0", "7.1", "7.10", "7.01", "71", "1", "/1", "77.1", "7N", "7NN", "7N+", "7A", "7 G",
+  "8G", "7V", "10V", "T18", "T14", "B18", "Red", "Violet", "Red Violet", "Light Red", "Dark Red",
+  "Very Light Red", "10 Red", "10 Blue", "3%", "6%", "9%", "1.9%", "40 vol", "6% 30 vol", "7.1 6%",
+  "mild", "strong", "extra strong", "light hold", "medium hold", "hold 3", "hold 4",
+]
+
+test "different shades and strengths may not pair" {
+  products = different.map(variant => read("Lumina {variant} 60ml"))
+  for i, first in products {
+    for j, second in products {
+      expect (different[i], different[j], may_pair(first, second))
+        == (different[i], different[j], i == j)
+    }
+  }
+}
+
+const pieces: List<Str> = [
+  " ", " ", "6", "0", "250", "99999999999999999999", ".", ",", "/", "-", "x", "ml", "l", "g", "oz",
+  "%", "vol", "v", "pack", "of", "hold", "extra", "red", "é", "+", "free", "100", "litre",
+]
+
+test "any description can be read" (choices: List<u8>, text: Text) {
+  description = choices.map(choice => pieces[Int(choice) % pieces.size]).join("")
+  expect may_pair(read(description), read(description))
+  expect may_pair(read(text), read(text))
+}

@@ -1,0 +1,44 @@
+// What a description says about a product.
+import ./contents { Contents }
+
+// The number is in one spelling, such as 7.43 or 6n, and the words, such as ash and blonde, are
+// sorted. Either may be empty.
+pub data Shade { number: Text = "", words: List<Text> = [] }
+
+pub data Product {
+  range: Text,       // The range's name, as it's shown.
+  name: List<Text>,  // The words of that name that matter, in order.
+  kind: List<Text>,  // Sorted words such as shampoo.
+  shade: Shade,
+  strength: Text,       // In one spelling, such as 6% or extra strong. It may be empty.
+  contents: Contents?,  // None if the description is unclear about it.
+}
+
+// A shade with a number may be described more or less fully, but 7.1 ash isn't 7.1 golden.
+fn is_same_shade(first: Shade, second: Shade) -> Bool {
+  if first.number != second.number { return false }
+  if first.number.is_empty() { return first.words == second.words }
+  is_within(first.words, second.words) or is_within(second.words, first.words)
+}
+
+pub fn is_within(words: [Text], others: [Text]) -> Bool { words.all(word => others.has(word)) }
+
+pub fn may_pair(first: Product, second: Product) -> Bool {
+  is_same_shade(first.shade, second.shade) and first.strength == second.strength
+}
+
+// Shows all that was read, so that a person can check it.
+pub fn Product.show(self) -> Text {
+  shade = ([@shade.number] + @shade.words).filter(part => not part.is_empty()).join(" ")
+  parts = [
+    ("range", @range),
+    ("kind", @kind.join(" ")),
+    ("shade", shade),
+    ("strength", @strength),
+    ("contents", @contents?.show() else "unclear"),
+  ]
+  parts
+    .filter(((_, text)) => not text.is_empty())
+    .map(((label, text)) => "{label} {text}")
+    .join(" | ")
+}

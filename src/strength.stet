@@ -1,0 +1,86 @@
+// Finds a product's strength: a peroxide's percentage or volume, or a word such as "strong".
+import ./contents { Thousandths }
+import ./tokens { Token }
+import ./vocabulary
+
+pub data Strength { text: Text, rest: List<Token> }
+
+type Reading = Thousandths where 0 <= it <= 1000
+
+// The tokens have to be in their usual spellings.
+pub fn extract(tokens: [Token]) -> Strength {
+  var percents = List<Reading>(), volumes = List<Reading>(), words = List<Text>()
+  var rest = List<Token>(), at = 0
+  while at < tokens.size {
+    if is_advertising(tokens[at..]) {
+      at += if tokens[at].text == "100" { 2 } else { 3 }
+    } else if reading_at(tokens[at..]) is some(reading) and tokens[at + 1].text == "%" {
+      percents.push(reading)
+      at += 2
+    } else if reading_at(tokens[at..]) is some(reading)
+        and is_volume(reading, tokens[at + 1], tokens) {
+      volumes.push(reading)
+      at += 2
+    } else if starts_with_strength_word(tokens[at..]) {
+      if not tokens[at].is_one_of(scale_words) { words.push(tokens[at].text) }
+      at += 1
+    } else if tokens[at..] is [scale, level, ..]
+        and scale.is_one_of(scale_words)
+        and level.is_number
+        and level.text.size == 1 {
+      words.push("level {level.text}")
+      at += 2
+    } else {
+      if not tokens[at].is_one_of(scale_words) { rest.push(tokens[at]) }
+      at += 1
+    }
+  }
+
+  Strength { text: (as_percents(percents, volumes) + words).join(" "), rest }
+}
+
+const scale_words: List<Str> = ["hold", "strength"]
+
+// "100% vegan" and "20% free" aren't strengths.
+fn is_advertising(tokens: [Token]) -> Bool {
+  [number, sign, ..] = tokens else return false
+  number.is_number
+    and sign.text == "%"
+    and (number.text == "100"
+      or (tokens.get(2) is some(next) and next.is_one_of(["free", "extra", "more", "off"])))
+}
+
+// Returns the first token's value, if it's a number and something follows it.
+fn reading_at(tokens: [Token]) -> Reading? {
+  [number, _, ..] = tokens else return none
+  if not number.is_number { return none }
+  Reading.of(try Thousandths.read(number.text.replace(",", ".")))
+}
+
+// 10V is a violet shade, unless the product is a developer.
+fn is_volume(reading: Reading, word: Token, tokens: [Token]) -> Bool {
+  word.is_one_of(["vol", "vols", "volume", "volumes"])
+    or (word.text == "v" and (reading > 12 or tokens.any(token => token.text == "developer")))
+}
+
+// "Light" is a strength in "light hold", and "extra" is in "extra strong".
+fn starts_with_strength_word(tokens: [Token]) -> Bool {
+  role = vocabulary.role(tokens[0].text)
+  if role == :strength { return true }
+  next = tokens.get(1) else return false
+  if next.is_one_of(scale_words) { return role == :color or role == :degree }
+  role == :degree and vocabulary.role(next.text) == :strength
+}
+
+// Each volume is 0.3%. Labels round that, as in "1.9% 6 vol", so a volume within 0.2% of a stated
+// percentage only repeats it. One that disagrees is kept, so that it can't match a plain label.
+fn as_percents(percents: [Reading], volumes: [Reading]) -> List<Text> {
+  stated = percents.map(percent => percent.units * 10)
+  converted = volumes.map(volume => volume.units * 3)
+  var all = stated + converted.filter(one => stated.all(other => (one - other).abs() > 2000))
+  all.sort()
+  all.dedup()
+  all.map(units => "{TenThousandths.units(units).text().without_trailing_zeros()}%")
+}
+
+type TenThousandths = Decimal(4)
