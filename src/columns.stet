@@ -1,0 +1,81 @@
+// Works out from a sheet's headings what each column holds.
+import ./contents { Count }
+
+// In the price list, "price" is what the wholesaler pays. In the catalog, it's what they charge.
+pub type Source = catalog | price_list
+
+pub data DiscountColumn { packs: Count, at: Size }
+
+pub data Columns {
+  code: Size,
+  description: Size,
+  cost: Size,
+  discounts: List<DiscountColumn>,  // In order of quantity.
+  price: Size?,
+  ignored: List<Text>,
+}
+
+pub data BadHeadings { message: Text }
+
+type Meaning = code | description | cost | discount(packs: Count) | price
+
+fn meaning(heading: Str, cost_word: Str, source: Source) -> Meaning? {
+  if heading == cost_word { return :cost }
+  match heading {
+    "code" | "product code" | "item code" => :code
+    "description" | "product description" | "item description" => :description
+    "price" if source is :catalog => :price
+    else => :discount(try discount_quantity(heading, cost_word))
+  }
+}
+
+// Reads a heading such as "cost 6+", "cost@6", "discount 6+" or "6+".
+fn discount_quantity(heading: Str, cost_word: Str) -> Count? {
+  quantity = heading.strip_prefix(cost_word)
+    else heading.strip_prefix("discount")
+    else (try heading.strip_suffix("+"))
+  packs = try Count.of(try quantity.trim_chars(around_quantity).parse_digits(10))
+  if packs > 1 { packs } else { none }
+}
+
+const around_quantity = ascii_set(" @+()")
+
+fn tidy(heading: Str) -> Text {
+  heading.lower_ascii().replace("_", " ").words().list().join(" ")
+}
+
+pub fn find(headings: [Text], source: Source) -> Columns {
+  names = headings.map(heading => tidy(heading))
+  has_only_price = source is :price_list and names.has("price") and not names.has("cost")
+  cost_word = if has_only_price { "price" } else { "cost" }
+
+  var found = Map<Meaning, Size>(), discounts = List<DiscountColumn>(), ignored = List<Text>()
+  for at, name in names {
+    holds = meaning(name, cost_word, source) else {
+      if not name.is_empty() { ignored.push(headings[at]) }
+      continue
+    }
+
+    if found.get(holds) is some(earlier) {
+      fail BadHeadings {
+        message: "the columns \"{headings[earlier]}\" and \"{headings[at]}\" mean the same",
+      }
+    }
+
+    found[holds] = at
+    if holds is :discount(packs) { discounts.push(DiscountColumn { packs, at }) }
+  }
+
+  Columns {
+    code: required(found, :code, "code"),
+    description: required(found, :description, "description"),
+    cost: required(found, :cost, "cost"),
+    discounts: discounts.sorted_by(column => column.packs),
+    price: if source is :catalog { required(found, :price, "price") } else { none },
+    ignored,
+  }
+}
+
+fn required(found: Map<Meaning, Size>, holds: Meaning, name: Str) -> Size {
+  found.get(holds) else fail BadHeadings { message: "there's no \"{name}\" column" }
+}

@@ -1,0 +1,24 @@
+// One row of the catalog or of the price list.
+import ./costs { Costs, Offer }
+import ./money { Money }
+import ./product { Product }
+
+pub data Item {
+  row: Int,  // As a spreadsheet numbers it.
+  code: Text,
+  description: Text,
+  product: Product,
+  costs: Costs,
+  price: Money? = none,  // What the wholesaler sells the pack for.
+}
+
+pub fn Item.offer(self) -> Offer? { Offer { contents: try @product.contents, costs: @costs } }
+
+// The code as it's compared, or none if the item has no code.
+pub fn Item.code_key(self) -> Text? {
+  if @code.is_empty() { none } else { @code.lower_ascii() }
+}
+
+pub fn Item.has_code_of(self, other: Item) -> Bool {
+  not @code.is_empty() and @code.equals_no_case_ascii(other.code)
+}

@@ -1,0 +1,102 @@
+// Reads the catalog or the price list from CSV.
+import csv
+import unicode
+import ./columns { Columns, Source }
+import ./costs { Costs, Discount }
+import ./description
+import ./item { Item }
+import ./money { Money }
+
+pub data Sheet { items: List<Item>, ignored_columns: List<Text> }
+
+// A sheet with any bad row is refused whole, since a skipped row would look discontinued.
+pub data BadSheet { problems: List<Text> }
+data BadRow { message: Text }
+
+pub fn read(text: Str, source: Source) -> Sheet {
+  read_rows(text, source) catch e {
+    match e {
+      BadSheet(bad) => fail bad
+      columns.BadHeadings(bad) => fail BadSheet { problems: [bad.message] }
+      csv.ParseError(bad) => fail BadSheet { problems: ["line {bad.line}: {bad.kind.message()}"] }
+    }
+  }
+}
+
+fn read_rows(text: Str, source: Source) -> Sheet {
+  separator = csv.guess_separator(text)
+  var reader = csv.reader(text, separator)
+  if not reader.next() { fail BadSheet { problems: ["the file is empty"] } }
+  layout = Layout {
+    columns: columns.find(reader.row, source),
+    width: reader.row.size,
+    may_have_decimal_commas: separator == ';',
+  }
+
+  var items = List<Item>(), problems = List<Text>()
+  while reader.next() {
+    cells = reader.row.map(cell => Text(unicode.trim(cell)))
+    if cells.all(cell => cell.is_empty()) { continue }
+    items.push(layout.read_item(cells, reader.row_number) catch bad {
+      problems.push("row {reader.row_number}: {bad.message}")
+      continue
+    })
+  }
+
+  if not problems.is_empty() { fail BadSheet { problems } }
+  Sheet { items, ignored_columns: layout.columns.ignored }
+}
+
+data Layout { columns: Columns, width: Size, may_have_decimal_commas: Bool }
+
+fn Layout.read_item(self, cells: [Text], row: Int) -> Item {
+  if cells.size != @width {
+    fail BadRow { message: "it has {cells.size} cells, but there are {@width} headings" }
+  }
+
+  text = cells[@columns.description]
+  if text.is_empty() { fail BadRow { message: "there's no description" } }
+  Item {
+    row,
+    code: cells[@columns.code],
+    description: text,
+    product: description.read(text),
+    costs: @read_costs(cells),
+    price: if @columns.price is some(at) and not cells[at].is_empty() {
+      @read_money(cells[at], "price")
+    } else {
+      none
+    },
+  }
+}
+
+fn Layout.read_costs(self, cells: [Text]) -> Costs {
+  base = @read_money(cells[@columns.cost], "cost")
+  var discounts = List<Discount>()
+  for column in @columns.discounts {
+    cell = cells[column.at]
+    if cell.is_empty() { continue }
+    label = "cost from {column.packs}"
+    cost = if cell.ends_with("%") {
+      less_percent(base, cell, label)
+    } else {
+      @read_money(cell, label)
+    }
+
+    discounts.push(Discount { packs: column.packs, cost })
+  }
+
+  Costs { base, discounts }
+}
+
+fn Layout.read_money(self, cell: Str, label: Str) -> Money {
+  money.read(cell, @may_have_decimal_commas)
+    else fail BadRow { message: "the {label}, \"{cell}\", isn't a clear amount such as 4.50" }
+}
+
+fn less_percent(base: Money, cell: Str, label: Str) -> Money {
+  percent = money.read_percent(cell.trim_suffix("%"))
+    else fail BadRow { message: "the {label}, \"{cell}\", isn't a discount such as 12.5%" }
+  money.discounted(base, percent)
+    else fail BadRow { message: "the {label}, {cell} off, has more than six decimal places" }
+}

@@ -1,0 +1,59 @@
+fn problems(text: Str, source: Source) -> Text {
+  _ = read(text, source) catch bad { return bad.problems.join("\n") }
+  ""
+}
+
+test "a catalog is read by its headings, in any order" {
+  text = "\u{feff}Price,Cost 12+,Code,Shelf, Description ,cost@6,COST\r\n"
+    + "9.99,10%,A1,top,\"Hydra Shampoo, 250ml\",4.75,£5\r\n,,,,,,\r\n,,A2,,Comb,,1\r\n"
+  sheet = read(text, :catalog)
+  expect sheet.ignored_columns == ["Shelf"]
+  expect sheet.items.map(item => (item.row, item.code)) == [(2, "A1"), (4, "A2")]
+  expect sheet.items[0].price == 9.99 and sheet.items[1].price is none
+  expect sheet.items[0].product.range == "hydra"
+  expect sheet.items[0].costs == Costs {
+    base: 5,
+    discounts: [Discount { packs: 6, cost: 4.75 }, Discount { packs: 12, cost: 4.5 }],
+  }
+
+  expect sheet.items[1].costs == Costs { base: 1 }
+}
+
+test "a price list may call its costs prices, and use semicolons" {
+  sheet = read("code;description;price;price 6+\nA1;Comb;1.234,50;4,5\n", :price_list)
+  expect sheet.items[0].costs
+    == Costs { base: 1234.5, discounts: [Discount { packs: 6, cost: 4.5 }] }
+  expect sheet.items[0].price is none
+}
+
+test "a selling price is never taken for a cost" {
+  expect read("code,description,cost,price\n", :price_list).ignored_columns == ["price"]
+  expect read("code,description,cost,price,price 6+\n", :catalog).ignored_columns == ["price 6+"]
+}
+
+test "bad headings are refused" {
+  expect problems("", :catalog) == "the file is empty"
+  expect problems("code,description,cost\n", :catalog) == `there's no "price" column`
+  expect problems("code,description\n", :price_list) == `there's no "cost" column`
+  expect problems("code,description,cost,6+,cost 6\n", :price_list)
+    == `the columns "6+" and "cost 6" mean the same`
+}
+
+test "every bad row is reported" {
+  text = "code,description,cost,6+\nA,Comb,POA,\nB,,1,\nC,Comb,1,50,\nD,Comb,1,120%\nE,Comb,1,\n"
+  expect problems(text, :price_list).lines() == [
+    `row 2: the cost, "POA", isn't a clear amount such as 4.50`,
+    "row 3: there's no description",
+    "row 4: it has 5 cells, but there are 4 headings",
+    `row 5: the cost from 6, "120%", isn't a discount such as 12.5%`,
+  ]
+  expect problems("code,description,cost\nA,\"Comb,1\n", :price_list)
+    == "line 2: a quote isn't closed"
+}
+
+test "a damaged sheet is read or refused, without a panic" (position: u8, byte: u8?) {
+  var bytes = copy "code,description,cost,6+,price\nA,\"Tint 7/1 6x60ml\",4.50,5%,9\n".bytes
+  at = Int(position) % bytes.size
+  if byte is some(other) { bytes[at] = other } else { bytes.truncate(at) }
+  _ = problems(bytes.utf8_lossy(), :catalog)
+}
