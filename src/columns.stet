@@ -6,24 +6,31 @@ pub type Source = catalog | price_list
 
 pub data DiscountColumn { packs: Count, at: Size }
 
+// What a sheet may say in a column of its own, besides the description.
+pub type Detail = range | shade | strength | size | pack
+
 pub data Columns {
   code: Size,
   description: Size,
   cost: Size,
   discounts: List<DiscountColumn>,  // In order of quantity.
   price: Size?,
+  details: Map<Detail, Size>,
   ignored: List<Text>,
 }
 
 pub data BadHeadings { message: Text }
 
-type Meaning = code | description | cost | discount(packs: Count) | price
+type Meaning = code | description | cost | discount(packs: Count) | price | detail(Detail)
 
 fn meaning(heading: Str, cost_word: Str, source: Source) -> Meaning? {
   if heading == cost_word { return :cost }
+  if Detail.from_name(heading) is some(detail) { return :detail(detail) }
   match heading {
     "code" | "product code" | "item code" => :code
     "description" | "product description" | "item description" => :description
+    "bottle size" => :detail(:size)
+    "pack size" | "pack count" | "pack qty" | "case size" | "case qty" => :detail(:pack)
     "price" if source is :catalog => :price
     else => :discount(try discount_quantity(heading, cost_word))
   }
@@ -50,6 +57,7 @@ pub fn find(headings: [Text], source: Source) -> Columns {
   cost_word = if has_only_price { "price" } else { "cost" }
 
   var found = Map<Meaning, Size>(), discounts = List<DiscountColumn>(), ignored = List<Text>()
+  var details = Map<Detail, Size>()
   for at, name in names {
     holds = meaning(name, cost_word, source) else {
       if not name.is_empty() { ignored.push(headings[at]) }
@@ -63,6 +71,7 @@ pub fn find(headings: [Text], source: Source) -> Columns {
     }
 
     found[holds] = at
+    if holds is :detail(detail) { details[detail] = at }
     if holds is :discount(packs) { discounts.push(DiscountColumn { packs, at }) }
   }
 
@@ -72,6 +81,7 @@ pub fn find(headings: [Text], source: Source) -> Columns {
     cost: required(found, :cost, "cost"),
     discounts: discounts.sorted_by(column => column.packs),
     price: if source is :catalog { required(found, :price, "price") } else { none },
+    details,
     ignored,
   }
 }

@@ -5,12 +5,31 @@ import ./strength
 import ./tokens { Token }
 import ./vocabulary
 
-pub fn read(description: Str) -> Product {
-  packed = packaging.extract(tokens.split(description))
-  spelled = packed.rest.map(token => Token { ..token, text: vocabulary.usual(token.text) })
-  found = strength.extract(spelled)
-  (number, words) = take_shade_number(found.rest)
-  (colors, others) = take_colors(words, number)
+// What a sheet says in columns of their own. An empty one says nothing.
+pub data Stated {
+  range: Str = "",
+  shade: Str = "",
+  strength: Str = "",
+  size: Str = "",
+  pack: Str = "",
+}
+
+pub fn read(description: Str, stated: Stated = Stated {}) -> Product {
+  // A stated range or shade is set aside first, so that its words aren't taken for anything else.
+  range_tokens = tokens.split(stated.range)
+  shade_tokens = tokens.split(stated.shade)
+  var packed = packaging.extract(without(tokens.split(description), range_tokens))
+  packed.add_stated(stated.size, stated.pack)
+  found = strength.extract(
+    spelled(without(packed.rest, shade_tokens)),
+    spelled(tokens.split(stated.strength)),
+  )
+
+  (numbers, words) = take_shade_numbers(found.rest)
+  (stated_numbers, stated_colors) = take_shade_numbers(spelled(shade_tokens))
+  number = sorted_set(numbers + stated_numbers).join(" ")
+  (colors, unclaimed) = take_colors(words, number)
+  others = spelled(range_tokens).map(token => token.text) + unclaimed
 
   // "Permanent color cream" adds nothing to a shade number, nor "developer" to a strength.
   is_self_evident = not number.is_empty() or found.text.contains("%")
@@ -19,10 +38,26 @@ pub fn read(description: Str) -> Product {
     range: range.join(" "),
     name: range.filter(word => not (is_self_evident and vocabulary.role(word) == :generic)),
     kind: sorted_set(others.filter(word => vocabulary.role(word) == :kind)),
-    shade: Shade { number, words: sorted_set(colors) },
+    shade: Shade { number, words: sorted_set(colors + stated_colors) },
     strength: found.text,
     contents: packed.contents(),
   }
+}
+
+fn spelled(tokens: [Token]) -> List<Token> {
+  tokens.map(token => Token { ..token, text: vocabulary.usual(token.text) })
+}
+
+// Removes the first place where the phrase stands by itself.
+fn without(tokens: [Token], phrase: [Token]) -> List<Token> {
+  for start in 0..=tokens.size - phrase.size {
+    end = start + phrase.size
+    if tokens[start..end] == phrase and tokens.get(end)?.is_attached != true {
+      return tokens[..start] + tokens[end..]
+    }
+  }
+
+  copy tokens
 }
 
 fn sorted_set(take words: List<Text>) -> List<Text> {
@@ -32,8 +67,8 @@ fn sorted_set(take words: List<Text>) -> List<Text> {
 }
 
 // Every number that's left counts as part of the shade, even the 3 of "No. 3", since two products
-// that differ in one are different products. Returns it, and the words that are left.
-fn take_shade_number(tokens: [Token]) -> (Text, List<Text>) {
+// that differ in one are different products. Returns them, and the words that are left.
+fn take_shade_numbers(tokens: [Token]) -> (List<Text>, List<Text>) {
   var parts = List<Text>(), words = List<Text>(), at = 0
   while at < tokens.size {
     end = shade_end(tokens, at)
@@ -46,7 +81,7 @@ fn take_shade_number(tokens: [Token]) -> (Text, List<Text>) {
     }
   }
 
-  (parts.sorted().join(" "), words)
+  (parts, words)
 }
 
 // Returns where a shade such as 7/43, 6N, 6 NA, 6N+ or T18 ends, or `start` if none starts there.

@@ -34,6 +34,24 @@ test "a strength is the same however it's written" {
   expect read("Shampoo 300ml 20% free").strength == ""
 }
 
+test "a stated range or shade is taken at its word" {
+  expect read("Soft Gold 5 Shampoo 250ml", Stated { range: "Soft Gold 5" }).show()
+    == "range soft golden 5 | kind shampoo | contents 250 ml"
+  expect read("Wild Dye Flamingo", Stated { shade: "Flamingo" }).show()
+    == "range wild dye | shade flamingo | contents 1 piece"
+  expect read(each("Tint", "Tint 7/1", "Tint 7.1"), Stated { shade: "7.1" }).shade.number == "7.1"
+  expect read(each("Oxy", "Oxy 6%"), Stated { strength: "20 vol" }).strength == "6%"
+  expect read("Perm", Stated { strength: "Type A" }).strength == "type a"
+}
+
+test "a column that contradicts the description hides neither" {
+  expect read("Tint 7N", Stated { shade: "7" }).shade.number == "7 7n"
+  expect read("Oxy 6%", Stated { strength: "9%" }).strength == "6% 9%"
+  expect read("Shampoo 1L", Stated { size: "900ml" }).contents is none
+  expect read("Shampoo 6x1L", Stated { pack: "12" }).contents is none
+  expect read("Shampoo", Stated { size: "900" }).contents is none
+}
+
 const different: List<Str> = [
   "", "7", "7.0", "7.1", "7.10", "7.01", "71", "1", "/1", "77.1", "7N", "7NN", "7N+", "7A", "7 G",
   "8G", "7V", "10V", "T18", "T14", "B18", "Red", "Violet", "Red Violet", "Light Red", "Dark Red",

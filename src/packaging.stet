@@ -1,6 +1,6 @@
 // Finds the bottle size and the pack count in a description.
 import ./contents { Amount, Bottle, Contents, Count, Measure, Thousandths }
-import ./tokens { Token }
+import ./tokens { Token, split }
 
 // What a description says of its packaging. A mention is none if its number makes no sense.
 pub data Packaging {
@@ -17,6 +17,16 @@ pub fn Packaging.contents(self) -> Contents? {
   bottle = if bottles.is_empty() { Bottle {} } else { try agreed(bottles) }
   pack = if @packs.is_empty() { 1 } else { try agreed(@packs) }
   Contents { bottle, pack }
+}
+
+// Adds the cells of a size column and a pack column. Either may say both, as 6 x 250ml does.
+pub fn Packaging.add_stated(edit self, size: Str, pack: Str) {
+  for cell in [Text(size), if pack.to_int() is none { Text(pack) } else { "pack of {pack}" }] {
+    stated = extract(split(cell), may_have_shade: false)
+    @bottles += stated.bottles
+    @packs += stated.packs
+    if stated.rest.any(token => token.is_number) { @bottles.push(none) }
+  }
 }
 
 fn agreed<T: Equal + Copy>(mentions: [T?]) -> T? {
@@ -68,11 +78,12 @@ const decimal_marks = ascii_set(".,")
 const count_words: List<Str> = ["pk", "pack", "pc", "pcs", "pieces", "ct", "count"]
 const container_words: List<Str> = ["pack", "pk", "box", "case", "carton", "tray", "bag"]
 
-pub fn extract(tokens: [Token]) -> Packaging {
+pub fn extract(tokens: [Token], may_have_shade: Bool = true) -> Packaging {
   words = tokens.filter(token => token.text != "fl")
   var found = Packaging {}, at = 0, follows_bottle = false
   while at < words.size {
-    if found.take_bottle(words, at) is some(used) {
+    is_shade = may_have_shade and looks_like_shade(words, at)
+    if not is_shade and found.take_bottle(words, at) is some(used) {
       (at, follows_bottle) = (at + used, true)
       continue
     }
@@ -100,7 +111,7 @@ fn Packaging.take_bottle(edit self, tokens: [Token], at: Size) -> Int? {
 
   [number, word, ..] = tokens[at..] else return none
   unit = try unit_named(word.text)
-  if not number.is_number or looks_like_shade(tokens, at) { return none }
+  if not number.is_number { return none }
 
   // In 7.1/60ml, the size is only the last part.
   var size = number.text[..]
@@ -118,7 +129,8 @@ fn Packaging.take_bottle(edit self, tokens: [Token], at: Size) -> Int? {
 // Shades run up to level 12, and 6G is a golden one. Reading that as 6 grams would let it pair with
 // 7G as a change of size. 5L is taken for a shade only beside a size that it doesn't repeat.
 fn looks_like_shade(tokens: [Token], at: Size) -> Bool {
-  (number, word) = (tokens[at].text[..], tokens[at + 1])
+  number = tokens[at].text
+  word = tokens.get(at + 1) else return false
   level = number.split_in(decimal_marks).first()?.to_int() else return false
   if level > 12 or number.size > 4 { return false }
   if word.is_one_of(["g", "gr", "gm"]) { return true }

@@ -1,7 +1,7 @@
 // Reads the catalog or the price list from CSV.
 import csv
 import unicode
-import ./columns { Columns, Source }
+import ./columns { Columns, Detail, Source }
 import ./costs { Costs, Discount }
 import ./description
 import ./item { Item }
@@ -56,11 +56,19 @@ fn Layout.read_item(self, cells: [Text], row: Int) -> Item {
 
   text = cells[@columns.description]
   if text.is_empty() { fail BadRow { message: "there's no description" } }
+  stated = description.Stated {
+    range: @detail(cells, :range),
+    shade: @detail(cells, :shade),
+    strength: @detail(cells, :strength),
+    size: @detail(cells, :size),
+    pack: @detail(cells, :pack),
+  }
+
   Item {
     row,
     code: cells[@columns.code],
     description: text,
-    product: description.read(text),
+    product: description.read(text, stated),
     costs: @read_costs(cells),
     price: if @columns.price is some(at) and not cells[at].is_empty() {
       @read_money(cells[at], "price")
@@ -68,6 +76,10 @@ fn Layout.read_item(self, cells: [Text], row: Int) -> Item {
       none
     },
   }
+}
+
+fn Layout.detail(self, cells: [Text], detail: Detail) -> Str {
+  if @columns.details.get(detail) is some(at) { cells[at] } else { "" }
 }
 
 fn Layout.read_costs(self, cells: [Text]) -> Costs {

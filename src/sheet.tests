@@ -26,6 +26,13 @@ test "a price list may call its costs prices, and use semicolons" {
   expect sheet.items[0].price is none
 }
 
+test "details may have columns of their own" {
+  text =
+    "code,description,cost,Range,Shade,Strength,Size,Pack Size\nA,Powder,1,Lift,Blue,mild,10g,6"
+  expect read(text, :price_list).items[0].product.show()
+    == "range lift | kind powder | shade blue | strength mild | contents 6 x 10 g"
+}
+
 test "a selling price is never taken for a cost" {
   expect read("code,description,cost,price\n", :price_list).ignored_columns == ["price"]
   expect read("code,description,cost,price,price 6+\n", :catalog).ignored_columns == ["price 6+"]

@@ -7,8 +7,16 @@ pub data Strength { text: Text, rest: List<Token> }
 
 type Reading = Thousandths where 0 <= it <= 1000
 
-// The tokens have to be in their usual spellings.
-pub fn extract(tokens: [Token]) -> Strength {
+// Both lists have to be in their usual spellings. All of `stated` counts as a strength.
+pub fn extract(description: [Token], stated: [Token]) -> Strength {
+  described = extract_known(description)
+  known = extract_known(stated)
+  text = ([known.text] + known.rest.map(token => token.text)).join(" ").trim()
+  if text.is_empty() or text == described.text { return described }
+  Strength { ..described, text: "{described.text} {text}".trim() }
+}
+
+fn extract_known(tokens: [Token]) -> Strength {
   var percents = List<Reading>(), volumes = List<Reading>(), words = List<Text>()
   var rest = List<Token>(), at = 0
   while at < tokens.size {
