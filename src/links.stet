@@ -3,20 +3,76 @@ import ./contents { Contents }
 import ./item { Item }
 import ./pairing { Doubt, Link }
 import ./product { Product, is_within }
-import ./ranges { Range }
+import ./ranges { Kinship, Range }
 
 pub fn propose(catalog: [Item], price_list: [Item]) -> List<Link> {
   (current, offered) = (ranges.group(catalog), ranges.group(price_list))
+  kin = ranges.find_kin(current, offered)
   var links = List<Link>()
-  for kin in ranges.find_kin(current, offered) {
-    for (from, to) in counterparts(current[kin.current], offered[kin.offered]) {
-      (was, now) = (catalog[from], price_list[to])
-      doubt = doubt_about(was, now)
-      links.push(Link { current: from, offered: to, rank: rank(was, now, doubt), doubt })
+  for related in kin {
+    (was, now) = (current[related.current], offered[related.offered])
+    is_borne_out = related.kinship is :same or ranges.shared_variants(was, now).size >= 2
+    for (from, to) in counterparts(was, now) {
+      if is_borne_out or not may_differ_in_shade(catalog[from], price_list[to]) {
+        links.push(link(catalog, price_list, from, to, related.kinship))
+      }
     }
   }
 
+  // If both ranges go on under their own names, a code that moves between them is just reused.
+  sure = kin.filter(related => related.kinship.is_sure)
+  going_on = positions_in(current, sure.map(related => related.current))
+  known = positions_in(offered, sure.map(related => related.offered))
+  linked = Set.of(links.map(found => (found.current, found.offered)))
+  for (from, to) in sharing_codes(catalog, price_list) {
+    if linked.has((from, to)) or (going_on.has(from) and known.has(to)) { continue }
+    if not are_alike_but_for_name(catalog[from].product, price_list[to].product) { continue }
+    if may_differ_in_shade(catalog[from], price_list[to]) { continue }
+    links.push(link(catalog, price_list, from, to, :same_code))
+  }
+
   links
+}
+
+fn link(catalog: [Item], price_list: [Item], from: Size, to: Size, kinship: Kinship) -> Link {
+  (was, now) = (catalog[from], price_list[to])
+  doubt = doubt_about_range(kinship) else doubt_about(was, now)
+  Link { current: from, offered: to, rank: rank(was, now, kinship, doubt), doubt }
+}
+
+// Whether the difference between two names could be one of shade.
+fn may_differ_in_shade(was: Item, now: Item) -> Bool {
+  was.product.may_hide_shade() or now.product.may_hide_shade()
+}
+
+// Returns the positions of all the items in the chosen ranges.
+fn positions_in(all: [Range], chosen: [Size]) -> Set<Size> {
+  var positions = Set<Size>()
+  for at in Set.of(chosen) {
+    for _, items in all[at].items { positions.extend(items) }
+  }
+
+  positions
+}
+
+fn sharing_codes(catalog: [Item], price_list: [Item]) -> List<(Size, Size)> {
+  var by_code = Map<Text, List<Size>>(), found = List<(Size, Size)>()
+  for to, item in price_list {
+    if item.code_key() is some(code) { by_code.get_or_insert(code, []).push(to) }
+  }
+
+  for from, item in catalog {
+    code = item.code_key() else continue
+    others = by_code.get(code) else continue
+    for to in others { found.push((from, to)) }
+  }
+
+  found
+}
+
+// Two products of which only the names are known, such as a comb and a cape, aren't alike.
+fn are_alike_but_for_name(was: Product, now: Product) -> Bool {
+  was.kind == now.kind and (not was.kind.is_empty() or ranges.variant_of(was).is_graded())
 }
 
 // Returns the positions of the items that could be the same product, if the ranges are the same.
@@ -37,6 +93,12 @@ fn counterparts(current: Range, offered: Range) -> List<(Size, Size)> {
 
 fn could_be_same_kind(first: [Text], second: [Text]) -> Bool {
   is_within(first, second) or is_within(second, first)
+}
+
+table doubt_about_range(kinship: Kinship) -> Doubt? {
+  :same or :respelled or :reworded => none
+  :similar                         => :similar_name
+  :same_code                       => :only_code
 }
 
 fn doubt_about(was: Item, now: Item) -> Doubt? {
@@ -70,9 +132,10 @@ fn may_be_other_shade(was: Product, now: Product) -> Bool {
 
 // The criteria are digits, with the weightiest first. Codes get reshuffled, so they only break
 // ties.
-fn rank(was: Item, now: Item, doubt: Doubt?) -> Int {
+fn rank(was: Item, now: Item, kinship: Kinship, doubt: Doubt?) -> Int {
   criteria = [
     Int(doubt is not none),
+    Int(kinship),
     contents_gap(was.product, now.product),
     Int(not was.has_code_of(now)),
   ]

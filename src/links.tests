@@ -66,3 +66,47 @@ test "the very same product is sure, however much it costs now" {
 }
 
 expect paired([], []) == "" and paired(["A Comb"], []) == "-A" and paired([], ["A Comb"]) == "+A"
+
+test "a rewritten name pairs" {
+  was = ["A Koleston Perfect 7/1 60ml"[..]]
+  name = each("KOL PERF", "KolestonPerfect", "Koleston Perfect Me+", "Wella Koleston Perfect")
+  expect paired(was, ["B {name} 7.1 60ml"]) == "A=B"
+}
+
+test "one abbreviated word is only sure if more than one product bears it out" {
+  expect paired(["A Sun Shampoo 1L"], ["B Sunflower Shampoo 1L"]) == "A?B:similar_name"
+  expect paired(["A Hydra Shampoo 1L", "B Hydra Mask 1L"], ["C Hydr Shp 1L", "D Hydr Msk 1L"])
+    == "A=C B=D"
+}
+
+test "a sister range isn't a rewritten name" {
+  was = ["A Hydra Shampoo 1L"[..], "B Hydra Mask 1L"]
+  now = ["C Hydra Shampoo 1L"[..], "D Hydra Men Mask 1L"]
+  expect paired(was, now) == "A=C B?D:similar_name"
+  expect paired(was + ["E Hydra Men Gel 1L"], now) == "+D -B -E A=C"
+}
+
+test "two rewrites that fit equally are a tie" {
+  expect paired(["A Hydra Mask 1L"], ["B Hydra Men Mask 1L", "C Hydra Kids Mask 1L"])
+    == "?C A?B:tie"
+}
+
+test "a code alone never makes a pair sure" {
+  expect paired(["A Hydra Mask 1L"], ["A Volume Mask 1L"]) == "A?A:only_code"
+  expect paired(["A Tail Comb"], ["A Cutting Cape"]) == "+A -A"
+  expect paired(["A Hydra Mask 1L", "B Volume Gel 1L"], ["A Volume Mask 1L", "B Hydra Gel 1L"])
+    == "+A +B -A -B"
+}
+
+test "dyes whose shades have unknown names don't pair" {
+  was = ["A Wild Colour Flamingo 100ml"[..]]
+  expect paired(was, ["A Wild Colour {each("Marshmallow", "Flamingo Glow", "Flame")} 100ml"])
+    == "+A -A"
+  expect paired(["A Nail Polish Flamingo 9ml"], ["A Nail Polish Sunset 9ml"]) == "+A -A"
+  expect paired(["A Wild Dye Sun"], ["A Wild Dye Sunset"]) == "+A -A"
+  expect paired(was, ["B Wild Color Flamingo 90ml"]) == "A=B"
+  expect paired(
+    ["A Wild Dye Red", "B Wild Dye Blue"],
+    ["C Wild Pro Dye Red", "D Wild Pro Dye Blue"],
+  ) == "A=C B=D"
+}

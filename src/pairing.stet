@@ -10,6 +10,8 @@ pub table Doubt    | message: Str {
   distant_size     | "the sizes are far apart"
   distant_cost     | "the unit cost would double or halve"
   other_kind       | "the kind of product is worded differently"
+  similar_name     | "the range names are only alike"
+  only_code        | "the code is the same, but the range isn't"
   other_shade_name | "the shade is worded differently"
 }
 

@@ -27,6 +27,15 @@ pub fn may_pair(first: Product, second: Product) -> Bool {
   is_same_shade(first.shade, second.shade) and first.strength == second.strength
 }
 
+// Whether this is a dye or a polish with no shade number. Its name may then hold one, such as
+// Flamingo, that the vocabulary lacks.
+pub fn Product.may_hide_shade(self) -> Bool {
+  is_dye = @kind.is_empty() and @name.any(word => word is "color" | "dye" | "tint")
+  @shade.number.is_empty()
+    and @strength.is_empty()
+    and (is_dye or @kind.any(word => word is "polish" | "toner"))
+}
+
 // Shows all that was read, so that a person can check it.
 pub fn Product.show(self) -> Text {
   shade = ([@shade.number] + @shade.words).filter(part => not part.is_empty()).join(" ")
