@@ -3,15 +3,16 @@ import ./contents { Contents }
 import ./item { Item }
 import ./pairing { Doubt, Link }
 import ./product { Product, is_within }
-import ./ranges { Kinship, Range }
+import ./ranges { Kin, Kinship, Range }
+import ./renames
 
 pub fn propose(catalog: [Item], price_list: [Item]) -> List<Link> {
   (current, offered) = (ranges.group(catalog), ranges.group(price_list))
-  kin = ranges.find_kin(current, offered)
+  kin = all_kin(current, offered)
   var links = List<Link>()
   for related in kin {
     (was, now) = (current[related.current], offered[related.offered])
-    is_borne_out = related.kinship is :same or ranges.shared_variants(was, now).size >= 2
+    is_borne_out = related.kinship is :same | :renamed or ranges.shared_variants(was, now).size >= 2
     for (from, to) in counterparts(was, now) {
       if is_borne_out or not may_differ_in_shade(catalog[from], price_list[to]) {
         links.push(link(catalog, price_list, from, to, related.kinship))
@@ -32,6 +33,15 @@ pub fn propose(catalog: [Item], price_list: [Item]) -> List<Link> {
   }
 
   links
+}
+
+// Two ranges are related in just one way, the surest, or their items would tie with themselves.
+fn all_kin(current: [Range], offered: [Range]) -> List<Kin> {
+  by_name = ranges.find_kin(current, offered)
+  var kin = by_name + renames.find(current, offered, by_name)
+  kin.sort_by(related => (related.current, related.offered, Int(related.kinship)))
+  kin.dedup_by(related => (related.current, related.offered))
+  kin
 }
 
 fn link(catalog: [Item], price_list: [Item], from: Size, to: Size, kinship: Kinship) -> Link {
@@ -96,9 +106,10 @@ fn could_be_same_kind(first: [Text], second: [Text]) -> Bool {
 }
 
 table doubt_about_range(kinship: Kinship) -> Doubt? {
-  :same or :respelled or :reworded => none
-  :similar                         => :similar_name
-  :same_code                       => :only_code
+  :same or :respelled or :reworded or :renamed => none
+  :maybe_renamed                               => :maybe_renamed
+  :similar                                     => :similar_name
+  :same_code                                   => :only_code
 }
 
 fn doubt_about(was: Item, now: Item) -> Doubt? {

@@ -1,20 +1,4 @@
-import ./samples
-
-// Shows each entry by its codes: A=B is sure, A?B isn't, -A is discontinued and +B is new.
-fn paired(was: [Str], now: [Str]) -> Text {
-  (catalog, price_list) = (samples.items(was), samples.items(now))
-  entries = pairing.settle(catalog, price_list, propose(catalog, price_list))
-  entries
-    .map(entry => match entry {
-      :pair(from, to, none) => "{catalog[from].code}={price_list[to].code}"
-      :pair(from, to, some(doubt)) => "{catalog[from].code}?{price_list[to].code}:{doubt.name}"
-      :only_current(at, is_contested) => "{if is_contested { "?" } else { "-" }}{catalog[at].code}"
-      :only_offered(at, is_contested) =>
-        "{if is_contested { "?" } else { "+" }}{price_list[at].code}"
-    })
-    .sorted()
-    .join(" ")
-}
+import ./samples { paired }
 
 test "products pair by description, whatever their codes" {
   expect paired(

@@ -10,6 +10,7 @@ pub table Doubt    | message: Str {
   distant_size     | "the sizes are far apart"
   distant_cost     | "the unit cost would double or halve"
   other_kind       | "the kind of product is worded differently"
+  maybe_renamed    | "the range may have been renamed"
   similar_name     | "the range names are only alike"
   only_code        | "the code is the same, but the range isn't"
   other_shade_name | "the shade is worded differently"

@@ -21,6 +21,13 @@ pub fn variant_of(product: Product) -> Variant {
 pub data Range {
   name: List<Text>,                         // In the order of its first item's description.
   items: Map<Variant, List<Size>> = Map(),  // Positions in the list.
+  codes: Map<Variant, List<Text>> = Map(),
+}
+
+// Whether both ranges list this variant under the same code.
+pub fn Range.shares_code(self, other: Range, variant: Variant) -> Bool {
+  (some(codes), some(others)) = (@codes.get(variant), other.codes.get(variant)) else return false
+  codes.any(code => others.has(code))
 }
 
 // The order of a name's words doesn't matter.
@@ -30,7 +37,9 @@ pub fn group(items: [Item]) -> List<Range> {
   var ranges = Map<List<Text>, Range>()
   for at, item in items {
     edit range = ranges.get_or_insert(key_of(item.product.name), Range { name: item.product.name })
-    range.items.get_or_insert(variant_of(item.product), []).push(at)
+    variant = variant_of(item.product)
+    range.items.get_or_insert(variant, []).push(at)
+    if item.code_key() is some(code) { range.codes.get_or_insert(variant, []).push(code) }
   }
 
   ranges.values()
@@ -41,6 +50,8 @@ pub table Kinship | is_sure: Bool {
   same            | true
   respelled       | true
   reworded        | true
+  renamed         | true
+  maybe_renamed   | false
   similar         | false
   same_code       | false
 }

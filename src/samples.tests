@@ -1,8 +1,10 @@
-// Builds lists for tests.
+// Builds and pairs lists for tests.
 import ./costs { Costs }
 import ./description
 import ./item { Item }
+import ./links
 import ./money
+import ./pairing
 
 // Each line is a code and a description, and may end in "@ cost". The cost is otherwise 10.
 pub fn items(lines: [Str]) -> List<Item> {
@@ -21,4 +23,20 @@ pub fn items(lines: [Str]) -> List<Item> {
   }
 
   built
+}
+
+// Shows each entry by its codes: A=B is sure, A?B isn't, -A is discontinued and +B is new.
+pub fn paired(was: [Str], now: [Str]) -> Text {
+  (catalog, price_list) = (items(was), items(now))
+  entries = pairing.settle(catalog, price_list, links.propose(catalog, price_list))
+  entries
+    .map(entry => match entry {
+      :pair(from, to, none) => "{catalog[from].code}={price_list[to].code}"
+      :pair(from, to, some(doubt)) => "{catalog[from].code}?{price_list[to].code}:{doubt.name}"
+      :only_current(at, is_contested) => "{if is_contested { "?" } else { "-" }}{catalog[at].code}"
+      :only_offered(at, is_contested) =>
+        "{if is_contested { "?" } else { "+" }}{price_list[at].code}"
+    })
+    .sorted()
+    .join(" ")
 }

@@ -1,0 +1,81 @@
+import ./samples
+
+// Lists a range's products, with codes such as A1 and A2.
+fn range(code: Str, name: Str, products: Str) -> List<Text> {
+  var lines = List<Text>()
+  for product in products.split(',') { lines.push("{code}{lines.size + 1} {name} {product} 60ml") }
+  lines
+}
+
+fn paired(was: [Text], now: [Text]) -> Text {
+  samples.paired(was.map(line => line[..]), now.map(line => line[..]))
+}
+
+test "a color range is recognized by its shades" {
+  expect paired(range("A", "Silk", "6.1,7.1,8.1,9.1"), range("B", "Chroma", "8/1,7/1,6/1,5/1"))
+    == "+B4 -A4 A1=B3 A2=B2 A3=B1"
+  expect paired(range("A", "Wild Dye", "Red,Blue,Pink"), range("B", "Vivid Dye", "Red,Blue,Pink"))
+    == "A1=B1 A2=B2 A3=B3"
+}
+
+test "a rename pairs no other shade, even under the same code" {
+  expect paired(range("A", "Silk", "6.1,7.1,8.1,9.1"), range("A", "Chroma", "6.1,7.1,8.1,9.3"))
+    == "+A4 -A4 A1=A1 A2=A2 A3=A3"
+}
+
+test "one shade in common is nothing, and two are uncertain" {
+  expect paired(range("A", "Silk", "6.1"), range("B", "Chroma", "6.1")) == "+B1 -A1"
+  expect paired(range("A", "Silk", "6.1,7.1"), range("B", "Chroma", "6.1,7.1"))
+    == "A1?B1:maybe_renamed A2?B2:maybe_renamed"
+}
+
+const care = "Shampoo,Conditioner,Mask"
+
+test "a small care range also needs its codes or a word of its name" {
+  expect paired(range("A", "Acme Hydra", care), range("B", "Aqua", care))
+    == "A1?B1:maybe_renamed A2?B2:maybe_renamed A3?B3:maybe_renamed"
+  expect paired(range("A", "Hydra", care), range("A", "Aqua", care)) == "A1=A1 A2=A2 A3=A3"
+  expect paired(range("A", "Hydra Boost", care), range("B", "Aqua Boost", care))
+    == "A1=B1 A2=B2 A3=B3"
+}
+
+test "a brand that other ranges share is no evidence" {
+  other = range("C", "Acme Curl", "Gel")
+  expect paired(range("A", "Acme Hydra", care) + other, range("B", "Acme Volume", care) + other)
+    == "A1?B1:maybe_renamed A2?B2:maybe_renamed A3?B3:maybe_renamed C1=C1"
+}
+
+const shades = "6.1,7.1,8.1"
+
+test "two ranges with the same shades that are both renamed are uncertain" {
+  outcome = paired(
+    range("A", "Silk", shades) + range("B", "Gloss", shades),
+    range("C", "Chroma", shades) + range("D", "Shine", shades),
+  )
+  expect outcome.count("maybe_renamed") == 6 and not outcome.contains("=")
+}
+
+test "a word or a shade of their own tells two renamed ranges apart" {
+  expect paired(
+    range("A", "Silk", shades) + range("B", "Silk Demi", shades),
+    range("C", "Chroma Demi", shades) + range("D", "Chroma", shades),
+  ) == "A1=D1 A2=D2 A3=D3 B1=C1 B2=C2 B3=C3"
+  expect paired(
+    range("A", "Silk", "{shades},5.3") + range("B", "Gloss", "{shades},9.2"),
+    range("C", "Shine", "{shades},9.2") + range("D", "Chroma", "{shades},5.3"),
+  ) == "A1=D1 A2=D2 A3=D3 A4=D4 B1=C1 B2=C2 B3=C3 B4=C4"
+}
+
+test "a range that goes on hasn't been renamed" {
+  expect paired(
+    range("A", "Silk", "1,2,3,{shades}"),
+    range("B", "Silk", "1,2,3") + range("C", "Chroma", shades),
+  ) == "+C1 +C2 +C3 -A4 -A5 -A6 A1=B1 A2=B2 A3=B3"
+}
+
+test "the rest of a renamed range follows it" {
+  expect paired(
+    range("A", "Color Silk", "{shades},Shampoo,Intense Mask"),
+    range("B", "Chroma", "{shades},Shampoo,Intense Mask"),
+  ) == "A1=B1 A2=B2 A3=B3 A4=B4 A5=B5"
+}
