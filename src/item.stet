@@ -1,5 +1,6 @@
 // One row of the catalog or of the price list.
 import ./costs { Costs, Offer }
+import ./margin { Margin }
 import ./money { Money }
 import ./product { Product }
 
@@ -13,6 +14,9 @@ pub data Item {
 }
 
 pub fn Item.offer(self) -> Offer? { Offer { contents: try @product.contents, costs: @costs } }
+
+// The thinnest margin at any quantity, or none if the item has no selling price.
+pub fn Item.margin(self) -> Margin? { Margin { cost: @costs.highest(), price: try @price } }
 
 // The code as it's compared, or none if the item has no code.
 pub fn Item.code_key(self) -> Text? {

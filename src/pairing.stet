@@ -25,6 +25,20 @@ pub type Entry =
   | only_current(current: Size, is_contested: Bool)
   | only_offered(offered: Size, is_contested: Bool)
 
+pub fn Entry.current(self) -> Size? {
+  match self {
+    :pair(at, _, _) | :only_current(at, _) => at
+    :only_offered(_, _) => none
+  }
+}
+
+pub fn Entry.offered(self) -> Size? {
+  match self {
+    :pair(_, at, _) | :only_offered(at, _) => at
+    :only_current(_, _) => none
+  }
+}
+
 // The state of each item of one list.
 type Side { is_paired: List<Bool>, is_contested: List<Bool> }
 

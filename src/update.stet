@@ -1,0 +1,120 @@
+// Works out what becomes of each item.
+import ./costs { Step }
+import ./item { Item }
+import ./links
+import ./margin
+import ./money { Hundredths, Percent }
+import ./pairing { Doubt, Entry }
+import ./rises { Cover }
+
+pub type Status = paired | uncertain | new | discontinued
+
+pub data Row {
+  entry: Entry,
+  was: Item?,
+  now: Item?,
+  listing: Item?,     // What the catalog should say from now on.
+  steps: List<Step>,  // Empty if there's nothing to compare.
+  has_reused_code: Bool,
+  thin: ThinMargin?,
+}
+
+pub data ThinMargin { was_thin: Bool, restoring_price: Hundredths }
+
+pub fn Row.doubt(self) -> Doubt? {
+  match @entry {
+    :pair(_, _, doubt) => doubt
+    :only_current(_, true) | :only_offered(_, true) => :tie
+    else => none
+  }
+}
+
+pub fn Row.status(self) -> Status {
+  if @doubt() is not none { return :uncertain }
+  match @entry {
+    :pair(_, _, _) => :paired
+    :only_current(_, _) => :discontinued
+    :only_offered(_, _) => :new
+  }
+}
+
+pub fn Row.is_rise(self) -> Bool { @steps.any(step => step.is_rise()) }
+
+pub fn Row.covers(self) -> List<Cover> { rises.covers(@steps, @has_reused_code) }
+
+// Returns the catalog's items in order, and then the price list's that have no partner.
+pub fn build(catalog: [Item], price_list: [Item], minimum: Percent) -> List<Row> {
+  entries = pairing.settle(catalog, price_list, links.propose(catalog, price_list))
+  codes = Codes { current: codes_of(catalog), offered: codes_of(price_list) }
+  entries
+    .sorted_by(entry => entry.current() else catalog.size)
+    .map(
+      entry => row_for(
+        entry,
+        item_at(catalog, entry.current()),
+        item_at(price_list, entry.offered()),
+        codes,
+        minimum,
+      )
+    )
+}
+
+fn item_at(items: [Item], at: Size?) -> Item? { items[try at] }
+
+fn row_for(entry: Entry, was: Item?, now: Item?, codes: Codes, minimum: Percent) -> Row {
+  listing = match (entry, was, now) {
+    (:pair(_, _, none), some(current), some(offered)) => some(succeeded(current, offered))
+    (:only_offered(_, false), _, _) => now
+    else => was
+  }
+
+  Row {
+    entry,
+    was,
+    now,
+    listing,
+    steps: compare(was, now) else [],
+    has_reused_code: codes.is_reused(was, now),
+    thin: thin_margin(was, listing, minimum),
+  }
+}
+
+// The offered item takes the current one's place, at the same selling price for each bottle.
+fn succeeded(current: Item, offered: Item) -> Item {
+  (some(before), some(after)) = (current.product.contents, offered.product.contents)
+    else panic("a pair with unclear contents is uncertain")
+  price = if current.price is some(asked) {
+    margin.price_for_pack(asked, before.pack, after.pack)
+  } else {
+    none
+  }
+
+  Item { ..offered, price }
+}
+
+fn compare(was: Item?, now: Item?) -> List<Step>? {
+  (before, after) = (try was?.offer(), try now?.offer())
+  if before.contents.bottle.measure != after.contents.bottle.measure { return none }
+  costs.compare(before, after)
+}
+
+fn thin_margin(was: Item?, listing: Item?, minimum: Percent) -> ThinMargin? {
+  after = try listing?.margin()
+  if not after.is_below(minimum) { return none }
+  ThinMargin {
+    was_thin: was?.margin() is some(before) and before.is_below(minimum),
+    restoring_price: margin.restoring_price(after.cost, minimum),
+  }
+}
+
+data Codes { current: Set<Text>, offered: Set<Text> }
+
+fn codes_of(items: [Item]) -> Set<Text> { Set.of(items.filter_map(item => item.code_key())) }
+
+// Whether either item's code stands for something else in the other list.
+fn Codes.is_reused(self, was: Item?, now: Item?) -> Bool {
+  (old_code, new_code) = (was?.code_key(), now?.code_key())
+  old_code != new_code
+    and ((old_code is some(code) and @offered.has(code))
+      or (new_code is some(other) and @current.has(other)))
+}

@@ -1,0 +1,119 @@
+import ./costs { Costs, Discount }
+import ./money { Money }
+import ./samples { items }
+
+// Every item of the catalog sells for 15, and the minimum margin is 20%.
+fn updated(was: [Str], now: [Str]) -> List<Row> {
+  build(items(was).map(item => Item { ..item, price: 15 }), items(now), 20)
+}
+
+test "a sure pair takes the new code, description and cost, and keeps its price" {
+  [row] = updated(["A Hydra Shampoo 1L"], ["B HYDRA SHP 1000ml @ 11"]) else panic("one row")
+  expect row.status() == :paired and row.is_rise() and row.covers() == [] and row.thin is none
+  expect row.listing == Item { ..items(["B HYDRA SHP 1000ml @ 11"])[0], price: 15 }
+}
+
+test "an uncertain pair changes nothing, but its rise is still shown" {
+  [row] = updated(["A Hydra Shampoo 1L"], ["B Hydra Shampoo 500ml @ 14"]) else panic("one row")
+  expect row.status() == :uncertain and row.listing == row.was and row.thin is none
+  expect row.covers() == [:smaller_bottle]
+}
+
+test "a new item has no price, and one that lost a tie isn't listed" {
+  rows = updated(["A Comb", "B Gel 275ml"], ["C Cape", "D Gel 250ml", "E Gel 300ml"])
+  expect rows.map(row => row.status()) == [:discontinued, :uncertain, :new, :uncertain]
+  expect rows.map(row => row.listing?.price) == [15, 15, none, none]
+  expect rows[2].listing == rows[2].now and rows[3].listing is none
+}
+
+test "a rise is found behind a smaller bottle, a changed pack and a reused code" {
+  rows = updated(
+    ["A Shampoo 1L", "B Mask 12x100ml", "C Silk 7.1", "D Silk 8.1"],
+    ["A Shampoo 900ml @ 9.50", "B Mask 10x100ml @ 9", "C Silk 8.1", "D Silk 7.1 @ 11"],
+  )
+  expect rows.map(row => row.covers()) == [[:smaller_bottle], [:changed_pack], [:reused_code], []]
+  expect rows.map(row => row.has_reused_code) == [false, false, true, true]
+  expect rows[1].listing?.price == 12.5
+}
+
+test "a smaller bottle that costs as much less is no rise" {
+  [row] = updated(["A Shampoo 1L"], ["A Shampoo 900ml @ 9"]) else panic("one row")
+  expect not row.is_rise() and row.covers() == []
+}
+
+fn discounted(base: Money, packs: Int, cost: Money) -> List<Item> {
+  [
+    Item {
+      ..items(["A Comb"])[0],
+      costs: Costs { base, discounts: [Discount { packs, cost }] },
+      price: 15,
+    },
+  ]
+}
+
+test "a discount that shrinks hides a rise, but one that's only rounded doesn't" {
+  was = discounted(10, 6, 9)
+  expect build(was, discounted(10, 12, 9), 20)[0].covers() == [:worse_discount]
+  expect build(was, discounted(10.2, 6, 10), 20)[0].covers() == [:worse_discount]
+  expect build(was, discounted(10.5, 6, 9.46), 20)[0].covers() == []
+}
+
+test "a thin margin is flagged, with the price that restores it" {
+  expect updated(["A Comb"], ["A Comb @ 12"])[0].thin is none
+  expect updated(["A Comb"], ["A Comb @ 12.01"])[0].thin
+    == ThinMargin { was_thin: false, restoring_price: 15.02 }
+  expect updated(["A Comb @ 13"], ["A Comb @ 13"])[0].thin?.was_thin == true
+  expect build(discounted(10, 6, 9), discounted(10, 6, 14), 20)[0].thin is not none
+}
+
+// Few values of each part, so that items often share a code, a range or a shade.
+type Choice = Int where 0 <= it < 3
+
+data Sample {
+  code: Choice,
+  range: Choice,
+  shade: Choice,
+  strength: Choice,
+  size: Choice,
+  cost: Choice,
+}
+
+// The two lists spell the same shades and strengths differently.
+fn Sample.line(self, is_new: Bool) -> Text {
+  range =
+    (if is_new { ["Silk"[..], "Chroma", "Silk Pro"] } else { ["Silk"[..], "Gloss", ""] })[@range]
+  shade = (if is_new { ["7/1"[..], "7-10", "6 G"] } else { ["7.1"[..], "7.10", "6G"] })[@shade]
+  strength = (if is_new { ["20 vol"[..], "30 vol", ""] } else { ["6%"[..], "9%", ""] })[@strength]
+  size = ["60ml"[..], "50ml", "6x60ml"][@size]
+  "C{@code} {range} {shade} {strength} {size} @ {9 + 2 * @cost}"
+}
+
+test "the rules hold for any two lists" (was: List<Sample>, now: List<Sample>) {
+  (old_lines, new_lines) = (was.map(one => one.line(false)), now.map(one => one.line(true)))
+  rows = updated(old_lines.map(line => line[..]), new_lines.map(line => line[..]))
+  expect rows.filter_map(row => row.was?.row) == List.filled_by(was.size, at => at + 2)
+  expect rows.filter_map(row => row.now?.row).sorted() == List.filled_by(now.size, at => at + 2)
+  for row in rows {
+    if row.status() is :uncertain { expect row.listing == row.was }
+    (some(current), some(offered)) = (row.was, row.now) else continue
+    (before, after) = (was[current.row - 2], now[offered.row - 2])
+    expect before.shade == after.shade and before.strength == after.strength
+    volumes = [60, 50, 360]
+    expect row.is_rise()
+      == ((9 + 2 * after.cost) * volumes[before.size] > (9 + 2 * before.cost) * volumes[after.size])
+  }
+}
+
+test "the order of the price list doesn't change a sure pair" (
+  was: List<Sample>,
+  now: List<Sample>,
+) {
+  (old_lines, new_lines) = (was.map(one => one.line(false)), now.map(one => one.line(true)))
+  expect sure_pairs(old_lines, new_lines) == sure_pairs(old_lines, new_lines.reversed())
+}
+
+fn sure_pairs(was: [Text], now: [Text]) -> List<(Int?, Text?)> {
+  updated(was.map(line => line[..]), now.map(line => line[..]))
+    .filter(row => row.status() is :paired)
+    .map(row => (row.was?.row, row.now?.description))
+}
