@@ -1,0 +1,80 @@
+import ./sheet
+
+fn written(catalog: Str, price_list: Str) -> Text {
+  write(
+    update.build(
+      sheet.read("code,description,cost,6+,price\n{catalog}", :catalog).items,
+      sheet.read("code,description,cost,12+\n{price_list}", :price_list).items,
+      20,
+    )
+  )
+}
+
+// Returns each cell of the first row that isn't empty, with its heading.
+fn first_row(text: Str) -> List<Text> {
+  var reader = csv.named_reader(text, ','), shown = List<Text>()
+  expect reader.next()
+  for at, cell in reader.row {
+    if not cell.is_empty() { shown.push("{reader.names[at]}: {cell}") }
+  }
+
+  shown
+}
+
+test "a sure pair's row has the new costs, and all that was compared" {
+  expect first_row(written("A,Hydra Shampoo 1L,10,9,13", "B,Hydra Shp 900ml,10.8,10%")) == [
+    "status: paired",
+    "notes: hidden rise (smaller bottle, worse discount) | thin margin",
+    "code: B",
+    "description: Hydra Shp 900ml",
+    "cost: 10.80",
+    "cost 12+: 9.72",
+    "price: 13.00",
+    "margin: 16.9%",
+    "old margin: 23.0%",
+    "suggested price: 13.50",
+    "unit costs: from 1: 1.0000 -> 1.2000 per 100 ml (+20.0%)"
+      + " | from 6: 0.9000 -> 1.2000 per 100 ml (+33.3%)"
+      + " | from 12: 0.9000 -> 1.0800 per 100 ml (+20.0%)",
+    "old row: 2",
+    "old code: A",
+    "old description: Hydra Shampoo 1L",
+    "old costs: 10.00 | 9.00 from 6",
+    "old reading: range hydra | kind shampoo | contents 1000 ml",
+    "new row: 2",
+    "new code: B",
+    "new description: Hydra Shp 900ml",
+    "new costs: 10.80 | 9.72 from 12",
+    "new reading: range hydra | kind shampoo | contents 900 ml",
+  ]
+}
+
+test "an uncertain pair's row has the old costs and price, to the last place" {
+  expect first_row(written("A,Gel 1L,10.123456,9,13.005", "B,Gel 1kg,20,19"))[..7] == [
+    "status: uncertain",
+    "notes: the sizes aren't in the same measure",
+    "code: A",
+    "description: Gel 1L",
+    "cost: 10.123456",
+    "cost 6+: 9.00",
+    "price: 13.005",
+  ]
+}
+
+test "every kind of row has a cell for each heading" {
+  text = written("A,Comb,1,,\nB,Gel 275ml,2,1,5", "A,Cape,3,2\nC,Gel 250ml,2,\nD,Gel 300ml,2,")
+  rows = csv.rows(text, ',')
+  expect rows.all(row => row.size == rows[0].size)
+  expect rows[1..].map(row => row[..8].join(",")) == [
+    "discontinued,code reused | needs a price,A,Comb,1.00,,,",
+    "uncertain,another item fits as well | hidden rise (smaller bottle, worse discount),B,"
+      + "Gel 275ml,2.00,1.00,,5.00",
+    "new,code reused | needs a price,A,Cape,3.00,,2.00,",
+    "uncertain,another item fits as well,,,,,,",
+  ]
+}
+
+test "a spreadsheet won't run the supplier's text, or garble it" {
+  text = written("", "=1+1,Crème,1,")
+  expect text.starts_with("\u{feff}status,") and first_row(text).has("code: '=1+1")
+}
