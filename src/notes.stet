@@ -27,6 +27,9 @@ pub fn all(row: Row) -> List<Text> {
   }
 
   if row.has_reused_code { notes.push("code reused") }
-  if row.listing is some(item) and item.price is none { notes.push("needs a price") }
+  if row.status() is not :discontinued and row.listing is some(item) and item.price is none {
+    notes.push("needs a price")
+  }
+
   notes
 }

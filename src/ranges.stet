@@ -26,7 +26,8 @@ pub data Range {
 
 // Whether both ranges list this variant under the same code.
 pub fn Range.shares_code(self, other: Range, variant: Variant) -> Bool {
-  (some(codes), some(others)) = (@codes.get(variant), other.codes.get(variant)) else return false
+  codes = @codes.get(variant) else return false
+  others = other.codes.get(variant) else return false
   codes.any(code => others.has(code))
 }
 

@@ -66,7 +66,7 @@ test "every kind of row has a cell for each heading" {
   rows = csv.rows(text, ',')
   expect rows.all(row => row.size == rows[0].size)
   expect rows[1..].map(row => row[..8].join(",")) == [
-    "discontinued,code reused | needs a price,A,Comb,1.00,,,",
+    "discontinued,code reused,A,Comb,1.00,,,",
     "uncertain,another item fits as well | hidden rise (smaller bottle, worse discount),B,"
       + "Gel 275ml,2.00,1.00,,5.00",
     "new,code reused | needs a price,A,Cape,3.00,,2.00,",
