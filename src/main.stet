@@ -6,6 +6,7 @@ import io
 import system
 import ./columns { Source }
 import ./money { Percent }
+import ./report
 import ./sheet { Sheet }
 import ./update
 import ./update_sheet
@@ -63,6 +64,10 @@ fn run(options: Options) {
   rows = update.build(catalog.items, price_list.items, options.min_margin)
   io.save(options.out.path(), update_sheet.write(rows)) catch e {
     fail Failure.write_failed("{e.unquoted()}")
+  }
+
+  io.with_stdout(add => add(report.write(rows, options.min_margin))) catch e {
+    fail Failure.write_failed("the update is saved, but the report is incomplete: {e.text()}")
   }
 }
 

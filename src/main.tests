@@ -25,7 +25,8 @@ fn first_update_row() -> Text {
 
 test "the update is written, by the margin that's asked for" with scenarios {
   with_tool(() => {
-    expect run_command(command).exit_code == 0
+    result = run_command(command)
+    expect result.exit_code == 0 and result.stdout.contains("Hidden price rises (1)")
     expect first_update_row() == "paired,hidden rise (smaller bottle),B"
     expect run_command("{command} --min-margin 27.5").exit_code == 0
     expect first_update_row() == "paired,hidden rise (smaller bottle) | thin margin,B"
