@@ -27,7 +27,7 @@ pub fn read(description: Str, stated: Stated = Stated {}) -> Product {
 
   (numbers, words) = take_shade_numbers(found.rest)
   (stated_numbers, stated_colors) = take_shade_numbers(spelled(shade_tokens))
-  number = sorted_set(numbers + stated_numbers).join(" ")
+  number = Set.of(numbers + stated_numbers).keys().join(" ")
   (colors, unclaimed) = take_colors(words, number)
   others = spelled(range_tokens).map(token => token.text) + unclaimed
 
@@ -38,7 +38,7 @@ pub fn read(description: Str, stated: Stated = Stated {}) -> Product {
     range: range.join(" "),
     name: range.filter(word => not (is_self_evident and vocabulary.role(word) == :generic)),
     kind: sorted_set(others.filter(word => vocabulary.role(word) == :kind)),
-    shade: Shade { number, words: sorted_set(colors + stated_colors) },
+    shade: Shade { number, words: in_usual_order(colors + stated_colors) },
     strength: found.text,
     contents: packed.contents(),
   }
@@ -64,6 +64,17 @@ fn sorted_set(take words: List<Text>) -> List<Text> {
   words.sort()
   words.dedup()
   words
+}
+
+// "Blonde ash light" is "light ash blonde". Tones keep their order, since red violet isn't violet
+// red.
+fn in_usual_order(colors: [Text]) -> List<Text> {
+  Set.of(colors).keys().sorted_by(word => match word {
+    "very" | "extra" | "ultra" | "super" => 0
+    "light" | "lightest" | "medium" | "dark" | "darkest" => 1
+    "blonde" | "brown" | "black" => 3
+    else => 2
+  })
 }
 
 // Every number that's left counts as part of the shade, even the 3 of "No. 3", since two products

@@ -2,7 +2,7 @@ import ./product { may_pair }
 
 test "every part of a description is found" {
   expect read("Koleston Perfect 7/43 Red Gold 12x60ml").show()
-    == "range koleston perfect | shade 7.43 golden red | contents 12 x 60 ml"
+    == "range koleston perfect | shade 7.43 red golden | contents 12 x 60 ml"
   expect read("WELLOXON Crème Oxydant 20 Vol. 1L").show()
     == "range welloxon cream developer | strength 6% | contents 1000 ml"
   expect read("Hydra Cond. 250ml + 50ml").show()
@@ -21,6 +21,7 @@ test "a shade is the same however it's written" {
   expect read("Tint {each("7.43", "7/43", "7-43", "7,43", "No.7.43", "#7–43")} 60ml").shade
     == Shade { number: "7.43" }
   expect read("Tint {each("6NA", "6 na", "6-NA", "6nax12")}").shade == Shade { number: "6na" }
+  expect may_pair(read("Tint Blonde Ash Light"), read("Tint Lt Ash Blond"))
   expect may_pair(read("Tint 7.1"), read("Tint 7/1 Medium Ash Blonde"))
   expect may_pair(read("Tint 7.1 Ash Blond"), read("Tint 7/1 Medium Ash Blonde"))
 }
@@ -45,7 +46,7 @@ test "a stated range or shade is taken at its word" {
 }
 
 test "a column that contradicts the description hides neither" {
-  expect read("Tint 7N", Stated { shade: "7" }).shade.number == "7 7n"
+  expect read("Tint 7N", Stated { shade: "7" }).shade.number == "7n 7"
   expect read("Oxy 6%", Stated { strength: "9%" }).strength == "6% 9%"
   expect read("Shampoo 1L", Stated { size: "900ml" }).contents is none
   expect read("Shampoo 6x1L", Stated { pack: "12" }).contents is none
@@ -54,9 +55,10 @@ test "a column that contradicts the description hides neither" {
 
 const different: List<Str> = [
   "", "7", "7.0", "7.1", "7.10", "7.01", "71", "1", "/1", "77.1", "7N", "7NN", "7N+", "7A", "7 G",
-  "8G", "7V", "10V", "T18", "T14", "B18", "Red", "Violet", "Red Violet", "Light Red", "Dark Red",
-  "Very Light Red", "10 Red", "10 Blue", "3%", "6%", "9%", "1.9%", "40 vol", "6% 30 vol", "7.1 6%",
-  "mild", "strong", "extra strong", "light hold", "medium hold", "hold 3", "hold 4",
+  "8G", "7V", "10V", "T18", "T14", "B18", "Red", "Violet", "Red Violet", "Violet Red", "9 / 1",
+  "1 / 9", "Light Red", "Dark Red", "Very Light Red", "10 Red", "10 Blue", "3%", "6%", "9%", "1.9%",
+  "40 vol", "6% 30 vol", "7.1 6%", "mild", "strong", "extra strong", "light hold", "medium hold",
+  "hold 3", "hold 4",
 ]
 
 test "different shades and strengths may not pair" {

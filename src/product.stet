@@ -1,8 +1,8 @@
 // What a description says about a product.
 import ./contents { Contents }
 
-// The number is in one spelling, such as 7.43 or 6n, and the words, such as ash and blonde, are
-// sorted. Either may be empty.
+// The number is in one spelling, such as 7.43 or 6n, and the words, such as ash blonde, are
+// in their usual order. Either may be empty.
 pub data Shade { number: Text = "", words: List<Text> = [] }
 
 pub data Product {
