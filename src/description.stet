@@ -25,10 +25,10 @@ pub fn read(description: Str, stated: Stated = Stated {}) -> Product {
     spelled(tokens.split(stated.strength)),
   )
 
-  (numbers, words) = take_shade_numbers(found.rest)
-  (stated_numbers, stated_colors) = take_shade_numbers(spelled(shade_tokens))
-  number = Set.of(numbers + stated_numbers).keys().join(" ")
-  (colors, unclaimed) = take_colors(words, number)
+  described = take_shade_numbers(found.rest)
+  stated_shade = take_shade_numbers(spelled(shade_tokens))
+  number = Set.of(described.numbers + stated_shade.numbers).keys().join(" ")
+  (colors, unclaimed) = take_colors(described, has_stated_range: not range_tokens.is_empty())
   others = spelled(range_tokens).map(token => token.text) + unclaimed
 
   // "Permanent color cream" adds nothing to a shade number, nor "developer" to a strength.
@@ -38,7 +38,7 @@ pub fn read(description: Str, stated: Stated = Stated {}) -> Product {
     range: range.join(" "),
     name: range.filter(word => not (is_self_evident and vocabulary.role(word) == :generic)),
     kind: sorted_set(others.filter(word => vocabulary.role(word) == :kind)),
-    shade: Shade { number, words: in_usual_order(colors + stated_colors) },
+    shade: Shade { number, words: in_usual_order(colors + stated_shade.words) },
     strength: found.text,
     contents: packed.contents(),
   }
@@ -77,22 +77,29 @@ fn in_usual_order(colors: [Text]) -> List<Text> {
   })
 }
 
+data Numbered {
+  numbers: List<Text> = [],
+  words: List<Text> = [],
+  words_before: Size = 0,  // How many of the words come before the last number.
+}
+
 // Every number that's left counts as part of the shade, even the 3 of "No. 3", since two products
-// that differ in one are different products. Returns them, and the words that are left.
-fn take_shade_numbers(tokens: [Token]) -> (List<Text>, List<Text>) {
-  var parts = List<Text>(), words = List<Text>(), at = 0
+// that differ in one are different products.
+fn take_shade_numbers(tokens: [Token]) -> Numbered {
+  var found = Numbered {}, at = 0
   while at < tokens.size {
     end = shade_end(tokens, at)
     if end == at {
-      words.push(tokens[at].text)
+      found.words.push(tokens[at].text)
       at += 1
     } else {
-      parts.push(tokens[at..end].map(token => with_points(token.text)).join(""))
+      found.numbers.push(tokens[at..end].map(token => with_points(token.text)).join(""))
+      found.words_before = found.words.size
       at = end
     }
   }
 
-  (parts, words)
+  found
 }
 
 // Returns where a shade such as 7/43, 6N, 6 NA, 6N+ or T18 ends, or `start` if none starts there.
@@ -121,15 +128,23 @@ fn is_tone(word: Str) -> Bool {
 fn with_points(number: Str) -> Text { number.replace("/", ".").replace("-", ".").replace(",", ".") }
 
 // Returns the words that name a color, and the others.
-fn take_colors(words: [Text], shade_number: Str) -> (List<Text>, List<Text>) {
+fn take_colors(described: Numbered, has_stated_range: Bool) -> (List<Text>, List<Text>) {
+  words = described.words
+
+  // In "Lumina 8 Tobacco", what follows the range and the number is the shade's name.
+  ends_in_shade_name = not described.numbers.is_empty()
+    and (has_stated_range
+      or words[..described.words_before].any(word => vocabulary.role(word) is none))
   var colors = List<Text>(), others = List<Text>()
   for at, word in words {
     // In "Silver Line 7.1", the shade is fully given by its number.
     opens_range = at == 0
-      and shade_number.contains(".")
+      and described.numbers.any(number => number.contains("."))
       and words.get(1) is some(next)
       and vocabulary.role(next) != :color
-    if starts_with_color(words[at..]) and not opens_range {
+    is_shade_name =
+      ends_in_shade_name and at >= described.words_before and vocabulary.role(word) is none
+    if is_shade_name or (starts_with_color(words[at..]) and not opens_range) {
       colors.push(word)
     } else {
       others.push(word)

@@ -11,6 +11,12 @@ test "every part of a description is found" {
     == "range silver line | shade 7.1 ash | contents 1 piece"
 }
 
+test "unknown words name the shade if they follow the range and its number" {
+  expect read("Shades EQ 09GI Hamptons Gloss").show()
+    == "range shades eq | shade 09gi hamptons gloss | contents 1 piece"
+  expect read(each("7.1 Silk Touch", "Colour 7.1 Silk Touch")).name == ["silk", "touch"]
+}
+
 test "generic words count in a name only if there's no shade number or percentage" {
   expect read(each("Majirel 7.1", "Majirel Permanent Hair Colour Cream 7.1")).name == ["majirel"]
   expect read(each("Welloxon 6%", "Welloxon Cream Developer 6%")).name == ["welloxon"]
@@ -56,9 +62,9 @@ test "a column that contradicts the description hides neither" {
 const different: List<Str> = [
   "", "7", "7.0", "7.1", "7.10", "7.01", "71", "1", "/1", "77.1", "7N", "7NN", "7N+", "7A", "7 G",
   "8G", "7V", "10V", "T18", "T14", "B18", "Red", "Violet", "Red Violet", "Violet Red", "9 / 1",
-  "1 / 9", "Light Red", "Dark Red", "Very Light Red", "10 Red", "10 Blue", "3%", "6%", "9%", "1.9%",
-  "40 vol", "6% 30 vol", "7.1 6%", "mild", "strong", "extra strong", "light hold", "medium hold",
-  "hold 3", "hold 4",
+  "1 / 9", "Light Red", "Dark Red", "Very Light Red", "10 Red", "10 Blue", "8 Ice", "8 Tobacco",
+  "5 GI", "5 IG", "3%", "6%", "9%", "1.9%", "40 vol", "6% 30 vol", "7.1 6%", "mild", "strong",
+  "extra strong", "light hold", "medium hold", "hold 3", "hold 4",
 ]
 
 test "different shades and strengths may not pair" {

@@ -147,6 +147,7 @@ fn rank(was: Item, now: Item, kinship: Kinship, doubt: Doubt?) -> Int {
   criteria = [
     Int(doubt is not none),
     Int(kinship),
+    Int(was.product.shade != now.product.shade),
     contents_gap(was.product, now.product),
     Int(not was.has_code_of(now)),
   ]

@@ -33,6 +33,11 @@ test "a tie is uncertain for every item in it, unless the code breaks it" {
   expect paired(sizes, ["b Hydra Shampoo 275ml"]) == "-A B=b"
 }
 
+test "a shade that's worded the same comes before one that's only compatible" {
+  expect paired(["A Silk 7.1", "B Silk 7.1 Intense"], ["A Silk 7.1 Intense", "B Silk 7.1"])
+    == "A=B B=A"
+}
+
 test "each doubt" {
   was = ["A Hydra Mask 300ml"[..]]
   expect paired(was, ["B Hydra Mask 200ml"]) == "A=B"
