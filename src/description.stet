@@ -69,12 +69,7 @@ fn sorted_set(take words: List<Text>) -> List<Text> {
 // "Blonde ash light" is "light ash blonde". Tones keep their order, since red violet isn't violet
 // red.
 fn in_usual_order(colors: [Text]) -> List<Text> {
-  Set.of(colors).keys().sorted_by(word => match word {
-    "very" | "extra" | "ultra" | "super" => 0
-    "light" | "lightest" | "medium" | "dark" | "darkest" => 1
-    "blonde" | "brown" | "black" => 3
-    else => 2
-  })
+  Set.of(colors).keys().sorted_by(word => Int(vocabulary.color_part(word)))
 }
 
 data Numbered {
@@ -113,7 +108,10 @@ fn shade_end(tokens: [Token], start: Int) -> Int {
   if not first.is_number and not has_prefix { return start }
 
   var end = start + 1
-  if tokens.get(end) is some(letters) and is_tone(letters.text) { end += 1 }
+  if tokens.get(end) is some(letters) and not letters.is_number and is_tone(letters.text) {
+    end += 1
+  }
+
   while end < tokens.size and tokens[end].is_attached and tokens[end].text != "x" { end += 1 }
   end
 }
@@ -121,7 +119,8 @@ fn shade_end(tokens: [Token], start: Int) -> Int {
 const tone_letters = ascii_set("abcgkmnprvw")
 
 fn is_tone(word: Str) -> Bool {
-  word.size <= 3 and word.bytes.all(byte => tone_letters.has(byte))
+  (word.size <= 2 and vocabulary.role(word) is none)
+    or (word.size <= 3 and word.bytes.all(byte => tone_letters.has(byte)))
 }
 
 // 7/43, 7-43 and 7,43 are all 7.43. Zeros stay, since 7.1, 7.10 and 7.01 are three shades.

@@ -63,7 +63,7 @@ const different: List<Str> = [
   "", "7", "7.0", "7.1", "7.10", "7.01", "71", "1", "/1", "77.1", "7N", "7NN", "7N+", "7A", "7 G",
   "8G", "7V", "10V", "T18", "T14", "B18", "Red", "Violet", "Red Violet", "Violet Red", "9 / 1",
   "1 / 9", "Light Red", "Dark Red", "Very Light Red", "10 Red", "10 Blue", "8 Ice", "8 Tobacco",
-  "5 GI", "5 IG", "3%", "6%", "9%", "1.9%", "40 vol", "6% 30 vol", "7.1 6%", "mild", "strong",
+  "5", "5 GI", "5 IG", "3%", "6%", "9%", "1.9%", "40 vol", "6% 30 vol", "7.1 6%", "mild", "strong",
   "extra strong", "light hold", "medium hold", "hold 3", "hold 4",
 ]
 

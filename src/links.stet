@@ -2,9 +2,10 @@
 import ./contents { Contents }
 import ./item { Item }
 import ./pairing { Doubt, Link }
-import ./product { Product, is_within }
+import ./product { Product, Shade, is_within }
 import ./ranges { Kin, Kinship, Range }
 import ./renames
+import ./vocabulary
 
 pub fn propose(catalog: [Item], price_list: [Item]) -> List<Link> {
   (current, offered) = (ranges.group(catalog), ranges.group(price_list))
@@ -117,7 +118,7 @@ fn doubt_about(was: Item, now: Item) -> Doubt? {
   if before.contents.bottle.measure != after.contents.bottle.measure { return :other_measure }
   if not are_near_in_size(before.contents, after.contents) { return :distant_size }
   if was.product.kind != now.product.kind { return :other_kind }
-  if may_be_other_shade(was.product, now.product) { return :other_shade_name }
+  if may_be_other_shade(was.product.shade, now.product.shade) { return :other_shade_name }
 
   // Such a jump more likely means that one description leaves out its pack count.
   if before.contents != after.contents and before.unit_cost(1).is_far_from(after.unit_cost(1)) {
@@ -133,12 +134,11 @@ fn are_near_in_size(before: Contents, after: Contents) -> Bool {
   min(first, second).units * 3 >= max(first, second).units * 2
 }
 
-// A bare number may belong to the range, so "10 Red" needn't be "10 Red Violet".
-fn may_be_other_shade(was: Product, now: Product) -> Bool {
-  was.shade.number.to_int() is not none
-    and was.shade.words != now.shade.words
-    and not was.shade.words.is_empty()
-    and not now.shade.words.is_empty()
+// A bare number gives only a depth. "5 Light Brown" is just 5, but "5 Ash" may be another shade.
+fn may_be_other_shade(was: Shade, now: Shade) -> Bool {
+  if was.number.to_int() is none or was.words == now.words { return false }
+  (not was.words.is_empty() and not now.words.is_empty())
+    or (was.words + now.words).any(word => vocabulary.color_part(word) is :tone)
 }
 
 // The criteria are digits, with the weightiest first. Codes get reshuffled, so they only break

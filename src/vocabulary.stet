@@ -49,5 +49,16 @@ pub fn usual(word: Str) -> Text { terms.get(word)?.word else Text(word) }
 
 pub fn role(word: Str) -> Role? { terms.get(word)?.role }
 
+// The parts of a shade's name, in their usual order, as in "very light ash blonde".
+pub type ColorPart = degree | depth | tone | base
+
+pub fn color_part(word: Str) -> ColorPart {
+  match word {
+    "light" | "lightest" | "medium" | "dark" | "darkest" => :depth
+    "blonde" | "brown" | "black" => :base
+    else => if role(word) == :degree { :degree } else { :tone }
+  }
+}
+
 expect usual("masque") == "mask" and usual("majirel") == "majirel"
 expect role("colour") == :generic and role("majirel") is none
