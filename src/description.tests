@@ -33,7 +33,17 @@ test "a shade is the same however it's written" {
 }
 
 test "a strength is the same however it's written" {
-  written = each("6%", "6.0 %", "20 vol", "20VOL", "20v", "6% (20 volume)", "6% 100% vegan")
+  written = each(
+    "6%",
+    "6.0 %",
+    "20 vol",
+    "20VOL",
+    "Vol. 20",
+    "6 percent",
+    "20v",
+    "6% (20 volume)",
+    "6% 100% vegan",
+  )
   expect read("Developer {written} 1L").strength == "6%"
   expect read(each("Developer 1,9%", "Developer 6 vol 1.9%")).strength == "1.9%"
   expect read("Developer 10V").strength == "3%"

@@ -47,6 +47,7 @@ test "each doubt" {
   expect paired(was, ["B Hydra Mask 300ml + 50ml"]) == "A?B:unclear_contents"
   expect paired(was, ["B Hydra Mask 6x300ml"]) == "A?B:distant_cost"
   expect paired(was, ["B Hydra Treatment Mask 300ml"]) == "A?B:other_kind"
+  expect paired(was, ["B Hydra Leave-In Mask 300ml"]) == "A?B:other_kind"
   expect paired(["A Silk 5"], ["B Silk 5 Light Brown"]) == "A=B"
   expect paired(["A Silk 5"], ["B Silk 5 Ash"]) == "A?B:other_shade_name"
   expect paired(["A Dye 10 Red"], ["B Dye 10 Red Violet"]) == "A?B:other_shade_name"

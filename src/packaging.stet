@@ -132,7 +132,8 @@ fn looks_like_shade(tokens: [Token], at: Size) -> Bool {
   number = tokens[at].text
   word = tokens.get(at + 1) else return false
   level = number.split_in(decimal_marks).first()?.to_int() else return false
-  if level > 12 or number.size > 4 { return false }
+  follows_pack = at >= 2 and tokens[at - 1].text == "x" and is_whole(tokens[at - 2])
+  if level > 12 or number.size > 4 or follows_pack { return false }
   if word.is_one_of(["g", "gr", "gm"]) { return true }
   word.text == "l"
     and number.to_int() is some(liters)

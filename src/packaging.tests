@@ -51,6 +51,7 @@ test "a pack of six is the same however it's written" {
 }
 
 expect contents_of("Foils box of 1,000") == "1,000 pieces"
+expect contents_of("Sachets 5 x 8g") == "5 x 8 g"
 expect contents_of("Mask 200ml twin pack") == "2 x 200 ml"
 
 test "a shade isn't taken for a size or a pack count" {

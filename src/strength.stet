@@ -22,11 +22,17 @@ fn extract_known(tokens: [Token]) -> Strength {
   while at < tokens.size {
     if is_advertising(tokens[at..]) {
       at += if tokens[at].text == "100" { 2 } else { 3 }
-    } else if reading_at(tokens[at..]) is some(reading) and tokens[at + 1].text == "%" {
+    } else if reading_at(tokens[at..]) is some(reading)
+        and tokens[at + 1].is_one_of(["%", "percent", "pct"]) {
       percents.push(reading)
       at += 2
     } else if reading_at(tokens[at..]) is some(reading)
         and is_volume(reading, tokens[at + 1], tokens) {
+      volumes.push(reading)
+      at += 2
+    } else if tokens[at..] is [word, number, ..]
+        and word.text == "vol"
+        and read_number(number) is some(reading) {
       volumes.push(reading)
       at += 2
     } else if starts_with_strength_word(tokens[at..]) {
@@ -61,6 +67,10 @@ fn is_advertising(tokens: [Token]) -> Bool {
 // Returns the first token's value, if it's a number and something follows it.
 fn reading_at(tokens: [Token]) -> Reading? {
   [number, _, ..] = tokens else return none
+  read_number(number)
+}
+
+fn read_number(number: Token) -> Reading? {
   if not number.is_number { return none }
   Reading.of(try Thousandths.read(number.text.replace(",", ".")))
 }

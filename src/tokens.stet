@@ -9,7 +9,8 @@ pub data Token { text: Text, is_number: Bool = false, is_attached: Bool = false 
 pub fn Token.is_one_of(self, words: [Str]) -> Bool { words.any(word => word == @text) }
 
 pub fn split(description: Str) -> List<Token> {
-  chars = text_search.fold(description).char_list().filter(char => char is not '\'' | '’')
+  plain = description.replace("½", ".5").replace("º", "o")
+  chars = text_search.fold(plain).char_list().filter(char => char is not '\'' | '’')
   var tokens = List<Token>(), at = 0, is_attached = false
   while at < chars.size {
     is_number = chars[at].is_digit() or opens_number(chars, at)
@@ -70,4 +71,5 @@ fn texts(description: Str) -> Text { split(description).map(token => token.text)
 
 expect texts("L'Oréal Majirel 7/43, 6×50ML") == "loreal majirel 7/43 6 x 50 ml"
 expect texts("Me+ No.3 /1 (1,9%) + .5L") == "me plus no 3 /1 1,9 % .5 l"
+expect texts("Nº3 9½-1") == "no 3 9.5-1"
 expect split("6N 6 N").map(token => token.is_attached) == [false, true, false, false]

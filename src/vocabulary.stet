@@ -9,6 +9,7 @@ const lines: List<(Role, Str)> = [
   (:kind, "mask=masque=msk treatment=treat=trt=trtmt serum oil balm lotion=ltn gel wax paste clay"),
   (:kind, "mousse foam spray=spry hairspray mist pomade perm neutralizer=neutraliser toner"),
   (:kind, "bleach=lightener powder=pwd=pdr remover polish=varnish gloves=glove foil=foils"),
+  (:kind, "leave dry"),
   (:generic, "color=colour=col=clr=colors=colours=haircolor=haircolour cream=creme=crm dye tint"),
   (:generic, "permanent developer=dev=devel=oxidant=oxydant=oxidizer=oxidiser=peroxide emulsion"),
   (:color, "black=blk brown=brn=brunette blonde=blond=bld=blnd red copper=cop golden=gold=gld"),
