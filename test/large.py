@@ -1,0 +1,143 @@
+#!/usr/bin/env python3
+"""Runs the built program on a large made-up changeover whose true pairs are known.
+
+The checks use Python's own fractions, and nothing that the program worked out.
+"""
+import csv
+import os
+import random
+import subprocess
+import sys
+from dataclasses import dataclass, replace
+from fractions import Fraction
+
+RANGES = int(sys.argv[1]) if len(sys.argv) > 1 else 600
+SHADES = [(level, tone) for level in range(1, 11) for tone in "0 1 01 10 2 3 4 43 5 6 7 8".split()]
+KINDS = {"Shampoo": "SHP", "Conditioner": "COND", "Mask": "MASQUE", "Serum": "SERUM", "Gel": "GEL"}
+rng = random.Random(1)
+used_names = set()
+
+
+@dataclass
+class Product:
+    identity: int
+    name: str
+    variant: tuple
+    size: int
+    pack: int
+    cents: int
+
+
+def new_name():
+    while True:
+        name = "".join(rng.choice("bdfjkqvz") + rng.choice("aeiou") for _ in range(4))
+        if name[:7] not in used_names:
+            used_names.add(name[:7])
+            return name.title()
+
+
+def make_lists():
+    old, new = [], []
+    for _ in range(RANGES):
+        name = new_name()
+        is_color = rng.random() < 0.5
+        if is_color:
+            variants = [("shade", shade) for shade in rng.sample(SHADES, 60)]
+            variants += [("volume", volume) for volume in (10, 20, 30, 40)]
+        else:
+            variants = [("kind", kind) for kind in KINDS]
+        renamed = new_name() if is_color and rng.random() < 0.2 else name
+        for variant in variants:
+            for size in [60] if is_color else [250, 1000]:
+                pack = rng.choice([1, 1, 6, 12])
+                each = rng.randrange(300, 900)
+                was = Product(len(old) + len(new), name, variant, size, pack, each * pack)
+                pack = rng.choice([pack, pack, pack, 10])
+                now = replace(was, name=renamed, size=rng.choice([size, size, size * 9 // 10]),
+                              pack=pack, cents=(each + rng.choice([0, 0, -20, 40])) * pack)
+                fate = rng.random()
+                if fate > 0.03:
+                    old.append(was)
+                if fate < 0.97:
+                    new.append(now)
+    rng.shuffle(new)
+    return old, new
+
+
+def old_description(product):
+    sort, value = product.variant
+    detail = "%d.%s" % value if sort == "shade" else f"{value} vol" if sort == "volume" else value
+    return f"Acme {product.name} {detail} {product.pack} x {product.size}ml"
+
+
+def new_description(product):
+    sort, value = product.variant
+    if sort == "shade":
+        detail = "COLOUR CREAM %d/%s" % value
+    else:
+        detail = f"DEVELOPER {value * 3 // 10}%" if sort == "volume" else KINDS[value]
+    pack = f" CASE OF {product.pack}" if product.pack > 1 else ""
+    return f"ACME {product.name.upper()} {detail} {product.size} ML{pack}"
+
+
+def amount(cents):
+    return f"{cents // 100}.{cents % 100:02}"
+
+
+def price_cents(product):
+    return product.cents * 13 // 10
+
+
+def write_lists(old, new):
+    # Both lists number their rows from 0, so nearly every code is reused.
+    with open("catalog.csv", "w") as file:
+        file.write("code,description,cost,price\n")
+        for code, item in enumerate(old):
+            cost, price = amount(item.cents), amount(price_cents(item))
+            file.write(f"{code},{old_description(item)},{cost},{price}\n")
+    with open("list.csv", "w") as file:
+        file.write("code,description,cost\n")
+        for code, item in enumerate(new):
+            file.write(f"{code},{new_description(item)},{amount(item.cents)}\n")
+
+
+def unit_cost(product):
+    return Fraction(product.cents, product.size * product.pack)
+
+
+def check_row(row, was, now):
+    if was and now:
+        assert was.variant == now.variant, row
+        assert ("rise" in row["notes"]) == (unit_cost(now) > unit_cost(was)), row
+    if row["status"] == "paired":
+        assert was.identity == now.identity, row
+        assert row["cost"] == amount(now.cents), row
+        margin = 1 - Fraction(row["cost"]) / Fraction(row["price"])
+        assert ("thin" in row["notes"]) == (margin < Fraction(1, 5)), row
+    if row["status"] == "uncertain" and was:
+        assert (row["cost"], row["price"]) == (amount(was.cents), amount(price_cents(was))), row
+
+
+def main():
+    old, new = make_lists()
+    write_lists(old, new)
+    command = [os.environ["PROGRAM"], "catalog.csv", "list.csv", "--out", "update.csv"]
+    report = subprocess.run(command, check=True, capture_output=True, text=True, timeout=120)
+    print(report.stdout.splitlines()[0])
+
+    with open("update.csv") as file:
+        rows = list(csv.DictReader(file))
+    for side, items in (("old", old), ("new", new)):
+        seen = sorted(int(row[f"{side} code"]) for row in rows if row[f"{side} code"])
+        assert seen == list(range(len(items))), f"an {side} item is missing or repeated"
+    for row in rows:
+        was = old[int(row["old code"])] if row["old code"] else None
+        now = new[int(row["new code"])] if row["new code"] else None
+        check_row(row, was, now)
+
+    true_pairs = len({item.identity for item in old} & {item.identity for item in new})
+    found = sum(row["status"] == "paired" for row in rows)
+    assert found == true_pairs, f"found {found} of {true_pairs} pairs"
+
+
+main()
