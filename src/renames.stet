@@ -67,14 +67,17 @@ fn unique_words(all: [Range]) -> Set<Text> {
   Set.of(counts.keys().filter(word => counts.get(word) == 1))
 }
 
-// Returns the variants that each two ranges have in common.
+// Returns the variants that each two ranges have in common. Lone products can't show a rename, and
+// setting each of them against all the others would take gigabytes.
 fn overlaps(gone: [List<Variant>], arrived: [List<Variant>]) -> Map<(Size, Size), List<Variant>> {
   var holders = Map<Variant, List<Size>>(), found = Map<(Size, Size), List<Variant>>()
   for to, variants in arrived {
+    if variants.size < 2 { continue }
     for variant in variants { holders.get_or_insert(variant, []).push(to) }
   }
 
   for from, variants in gone {
+    if variants.size < 2 { continue }
     for variant in variants {
       others = holders.get(variant) else continue
       for to in others { found.get_or_insert((from, to), []).push(variant) }
