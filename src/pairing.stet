@@ -1,7 +1,7 @@
 // Decides which items pair. Other code proposes the links, and whatever it proposes, each item ends
 // up in one entry, and never beside another shade or strength.
 import ./item { Item }
-import ./product { may_pair }
+import ./product { differ_in_grade, may_pair }
 
 pub table Doubt    | message: Str {
   tie              | "another item fits as well"
@@ -39,48 +39,88 @@ pub fn Entry.offered(self) -> Size? {
   }
 }
 
-// The state of each item of one list.
-type Side { is_paired: List<Bool>, is_contested: List<Bool> }
-
-fn Side.new(size: Size) -> Side {
-  Side { is_paired: List.filled(size, false), is_contested: List.filled(size, false) }
+// Whether the entry names real items, and no two of different shades or strengths.
+pub spec fn is_fair(entry: Entry, catalog: [Item], price_list: [Item]) -> Bool {
+  match entry {
+    :pair(from, to, _) => from < catalog.size
+      and to < price_list.size
+      and not differ_in_grade(catalog[from].product, price_list[to].product)
+    :only_current(at, _) => at < catalog.size
+    :only_offered(at, _) => at < price_list.size
+  }
 }
 
+// The entries so far, and which items of each list are in one.
+type Ledger { entries: List<Entry> = [], has_current: List<Bool>, has_offered: List<Bool> }
+  claim every at, is_in in @has_current {
+    @entries.count(entry => entry.current() == at) == Int(is_in)
+  }
+  claim every at, is_in in @has_offered {
+    @entries.count(entry => entry.offered() == at) == Int(is_in)
+  }
+
+fn Ledger.add(edit self, entry: Entry) {
+  proved require if entry.current() is some(at) { @has_current.get(at) == false }
+  proved require if entry.offered() is some(at) { @has_offered.get(at) == false }
+
+  @entries.push(entry)
+  if entry.current() is some(at) { @has_current[at] = true }
+  if entry.offered() is some(at) { @has_offered[at] = true }
+}
+
+fn Ledger.accepts(self, link: Link, catalog: [Item], price_list: [Item]) -> Bool {
+  not @has_current[link.current]
+    and not @has_offered[link.offered]
+    and may_pair(catalog[link.current].product, price_list[link.offered].product)
+}
+
+// Takes the links from the best rank down. An item that's in a tie at any rank is never sure.
 pub fn settle(catalog: [Item], price_list: [Item], links: [Link]) -> List<Entry> {
-  var entries = List<Entry>(), current = Side(catalog.size), offered = Side(price_list.size)
-  ranked = links
-    .filter(link => may_pair(catalog[link.current].product, price_list[link.offered].product))
-    .sorted_by(link => link.rank)
-  for equals in ranked.chunks_by(link => link.rank) {
-    open = equals.filter(link => is_open(link, current, offered))
+  claim every entry in result { is_fair(entry, catalog, price_list) }
+  claim every at in 0..catalog.size { result.count(entry => entry.current() == at) == 1 }
+  claim every at in 0..price_list.size { result.count(entry => entry.offered() == at) == 1 }
+
+  var ledger = Ledger {
+    has_current: List.filled(catalog.size, false),
+    has_offered: List.filled(price_list.size, false),
+  }
+
+  var contested_current = Set<Size>(), contested_offered = Set<Size>()
+  for equals in links.sorted_by(link => link.rank).chunks_by(link => link.rank) {
+    invariant every entry in ledger.entries { is_fair(entry, catalog, price_list) }
+
+    open = equals.filter(link => ledger.accepts(link, catalog, price_list))
     for link in tied(open) {
-      current.is_contested[link.current] = true
-      offered.is_contested[link.offered] = true
+      contested_current.add(link.current)
+      contested_offered.add(link.offered)
     }
 
     for link in open {
-      if not is_open(link, current, offered) { continue }
-      is_tie = current.is_contested[link.current] or offered.is_contested[link.offered]
+      invariant every entry in ledger.entries { is_fair(entry, catalog, price_list) }
+
+      if not ledger.accepts(link, catalog, price_list) { continue }
+      is_tie = contested_current.has(link.current) or contested_offered.has(link.offered)
       doubt = if is_tie and link.doubt is none { Doubt.tie } else { link.doubt }
-      entries.push(:pair(link.current, link.offered, doubt))
-      current.is_paired[link.current] = true
-      offered.is_paired[link.offered] = true
+      ledger.add(:pair(link.current, link.offered, doubt))
     }
   }
 
-  for at, is_paired in current.is_paired {
-    if not is_paired { entries.push(:only_current(at, current.is_contested[at])) }
+  for at in 0..catalog.size {
+    invariant every entry in ledger.entries { is_fair(entry, catalog, price_list) }
+    invariant every done in 0..at { ledger.has_current[done] }
+
+    if not ledger.has_current[at] { ledger.add(:only_current(at, contested_current.has(at))) }
   }
 
-  for at, is_paired in offered.is_paired {
-    if not is_paired { entries.push(:only_offered(at, offered.is_contested[at])) }
+  for at in 0..price_list.size {
+    invariant every entry in ledger.entries { is_fair(entry, catalog, price_list) }
+    invariant every done in 0..catalog.size { ledger.has_current[done] }
+    invariant every done in 0..at { ledger.has_offered[done] }
+
+    if not ledger.has_offered[at] { ledger.add(:only_offered(at, contested_offered.has(at))) }
   }
 
-  entries
-}
-
-fn is_open(link: Link, current: Side, offered: Side) -> Bool {
-  not current.is_paired[link.current] and not offered.is_paired[link.offered]
+  take ledger.entries
 }
 
 // Returns the links that share an item with another.

@@ -23,7 +23,20 @@ fn is_same_shade(first: Shade, second: Shade) -> Bool {
 
 pub fn is_within(words: [Text], others: [Text]) -> Bool { words.all(word => others.has(word)) }
 
+// Whether the two have different strengths or shade numbers, or shade names that contradict each
+// other. Without a number, any difference in the name is one of shade.
+pub spec fn differ_in_grade(first: Product, second: Product) -> Bool {
+  (one, other) = (first.shade, second.shade)
+  first.strength != second.strength
+    or one.number != other.number
+    or (one.number == "" and one.words != other.words)
+    or ((any word in one.words { not other.words.has(word) })
+      and (any word in other.words { not one.words.has(word) }))
+}
+
 pub fn may_pair(first: Product, second: Product) -> Bool {
+  claim result == not differ_in_grade(first, second)
+
   is_same_shade(first.shade, second.shade) and first.strength == second.strength
 }
 
