@@ -27,13 +27,20 @@ pub data Offer { contents: Contents, costs: Costs }
 // Orders are counted in bottles, so that 6 packs of 12 are set against 12 packs of 6.
 fn Offer.bottles_for(self, discount: Discount) -> Int { discount.packs * @contents.pack }
 
-pub fn Offer.unit_cost(self, bottles: Int) -> UnitCost {
-  var cost = @costs.base
-  for discount in @costs.discounts {
-    if @bottles_for(discount) <= bottles { cost = discount.cost }
-  }
+fn Offer.discount_starts(self) -> List<Int> {
+  @costs.discounts.map(discount => @bottles_for(discount))
+}
 
-  UnitCost { cost, contents: @contents }
+pub fn Offer.unit_cost(self, bottles: Int) -> UnitCost {
+  earned = @costs.discounts.last_where(discount => @bottles_for(discount) <= bottles)
+  UnitCost { cost: earned?.cost else @costs.base, contents: @contents }
+}
+
+proof fn is_level_between(offer: Offer, from: Int, to: Int) {
+  require from <= to
+  claim if not any discount in offer.costs.discounts { from < offer.bottles_for(discount) <= to } {
+    offer.unit_cost(from) == offer.unit_cost(to)
+  }
 }
 
 // Both unit costs, for orders from this many bottles up to the next step.
@@ -45,10 +52,32 @@ pub fn Step.is_rise(self) -> Bool { @after.is_above(@before) }
 pub fn compare(before: Offer, after: Offer) -> List<Step> {
   require before.contents.bottle.measure == after.contents.bottle.measure
 
-  var starts: List<Int> = [1]
-  for discount in before.costs.discounts { starts.push_unique(before.bottles_for(discount)) }
-  for discount in after.costs.discounts { starts.push_unique(after.bottles_for(discount)) }
-  starts.sort()
+  // The steps start at one bottle, and each has the true costs of every order up to the next.
+  claim any step in result { step.bottles == 1 }
+  claim every step in result {
+    every bottles: Int {
+      if step.bottles <= bottles
+          and not any next in result { step.bottles < next.bottles <= bottles } {
+        step.before == before.unit_cost(bottles) and step.after == after.unit_cost(bottles)
+      }
+    }
+  }
+
+  starts = Set.of([1] + before.discount_starts() + after.discount_starts()).keys().sorted()
+  prove every discount in before.costs.discounts { starts.has(before.bottles_for(discount)) }
+  prove every discount in after.costs.discounts { starts.has(after.bottles_for(discount)) }
+  prove every start in starts {
+    every bottles: Int {
+      if start <= bottles and not any next in starts { start < next <= bottles } {
+        before.unit_cost(start) == before.unit_cost(bottles)
+          and after.unit_cost(start) == after.unit_cost(bottles)
+      }
+    }
+  } by {
+    is_level_between(before, start, bottles)
+    is_level_between(after, start, bottles)
+  }
+
   starts.map(bottles => Step {
     bottles,
     before: before.unit_cost(bottles),

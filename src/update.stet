@@ -5,6 +5,7 @@ import ./links
 import ./margin
 import ./money { Hundredths, Percent }
 import ./pairing { Doubt, Entry }
+import ./product { differ_in_grade }
 import ./rises { Cover }
 
 pub type Status = paired | uncertain | new | discontinued
@@ -42,21 +43,76 @@ pub fn Row.is_rise(self) -> Bool { @steps.any(step => step.is_rise()) }
 
 pub fn Row.covers(self) -> List<Cover> { rises.covers(@steps, @has_reused_code) }
 
+spec fn holds(held: Item?, items: [Item], position: Size?) -> Bool {
+  if position is some(at) { at < items.size and held == items[at] } else { held is none }
+}
+
+spec fn keeps_grades_apart(row: Row) -> Bool {
+  (some(was), some(now)) = (row.was, row.now) else return true
+  not differ_in_grade(was.product, now.product)
+}
+
+spec fn changes_prices_only_if_sure(row: Row) -> Bool {
+  match row.status() {
+    :uncertain | :discontinued => row.listing == row.was
+    :new => row.listing == row.now
+    :paired => row.listing is some(item) and row.now is some(now) and item.costs == now.costs
+  }
+}
+
+// At some quantity, the cost is more than the price leaves room for.
+spec fn flags_thin_margin(row: Row, minimum: Percent) -> Bool {
+  item = row.listing else return row.thin is none
+  price = item.price else return row.thin is none
+  room = price.units * (10_000 - minimum.units)
+  (row.thin is not none)
+    == (item.costs.base.units * 10_000 > room
+      or any discount in item.costs.discounts { discount.cost.units * 10_000 > room })
+}
+
+// At no quantity is the cost more than the suggested price leaves room for.
+spec fn suggests_enough(row: Row, minimum: Percent) -> Bool {
+  (some(item), some(thin)) = (row.listing, row.thin) else return true
+  room = thin.restoring_price.units * (10_000 - minimum.units)
+  item.costs.base.units <= room
+    and every discount in item.costs.discounts { discount.cost.units <= room }
+}
+
 // Returns the catalog's items in order, and then the price list's that have no partner.
 pub fn build(catalog: [Item], price_list: [Item], minimum: Percent) -> List<Row> {
+  // Every item is in exactly one row, which holds that very item.
+  claim every at in 0..catalog.size { result.count(row => row.entry.current() == at) == 1 }
+  claim every at in 0..price_list.size { result.count(row => row.entry.offered() == at) == 1 }
+  claim every row in result {
+    holds(row.was, catalog, row.entry.current()) and holds(row.now, price_list, row.entry.offered())
+  }
+
+  claim every row in result { keeps_grades_apart(row) }
+  claim every row in result { changes_prices_only_if_sure(row) }
+  claim every row in result {
+    flags_thin_margin(row, minimum) and suggests_enough(row, minimum)
+  }
+
   entries = pairing.settle(catalog, price_list, links.propose(catalog, price_list))
   codes = Codes { current: codes_of(catalog), offered: codes_of(price_list) }
-  entries
-    .sorted_by(entry => entry.current() else catalog.size)
-    .map(
-      entry => row_for(
-        entry,
-        item_at(catalog, entry.current()),
-        item_at(price_list, entry.offered()),
-        codes,
-        minimum,
-      )
-    )
+  in_order = entries.sorted_by(entry => entry.current() else catalog.size)
+  var rows = List<Row>()
+  for done, entry in in_order {
+    invariant every at in 0..catalog.size {
+      rows.count(row => row.entry.current() == at)
+        == in_order[..done].count(other => other.current() == at)
+    }
+
+    invariant every at in 0..price_list.size {
+      rows.count(row => row.entry.offered() == at)
+        == in_order[..done].count(other => other.offered() == at)
+    }
+
+    (was, now) = (item_at(catalog, entry.current()), item_at(price_list, entry.offered()))
+    rows.push(row_for(entry, was, now, codes, minimum))
+  }
+
+  rows
 }
 
 fn item_at(items: [Item], at: Size?) -> Item? { items[try at] }
