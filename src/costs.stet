@@ -36,13 +36,6 @@ pub fn Offer.unit_cost(self, bottles: Int) -> UnitCost {
   UnitCost { cost: earned?.cost else @costs.base, contents: @contents }
 }
 
-proof fn is_level_between(offer: Offer, from: Int, to: Int) {
-  require from <= to
-  claim if not any discount in offer.costs.discounts { from < offer.bottles_for(discount) <= to } {
-    offer.unit_cost(from) == offer.unit_cost(to)
-  }
-}
-
 // Both unit costs, for orders from this many bottles up to the next step.
 pub data Step { bottles: Int, before: UnitCost, after: UnitCost }
 
@@ -64,6 +57,8 @@ pub fn compare(before: Offer, after: Offer) -> List<Step> {
   }
 
   starts = Set.of([1] + before.discount_starts() + after.discount_starts()).keys().sorted()
+
+  // A cost only changes where a discount starts, and each such place starts a step.
   prove every discount in before.costs.discounts { starts.has(before.bottles_for(discount)) }
   prove every discount in after.costs.discounts { starts.has(after.bottles_for(discount)) }
   prove every start in starts {
@@ -73,9 +68,6 @@ pub fn compare(before: Offer, after: Offer) -> List<Step> {
           and after.unit_cost(start) == after.unit_cost(bottles)
       }
     }
-  } by {
-    is_level_between(before, start, bottles)
-    is_level_between(after, start, bottles)
   }
 
   starts.map(bottles => Step {

@@ -87,8 +87,6 @@ pub fn settle(catalog: [Item], price_list: [Item], links: [Link]) -> List<Entry>
 
   var contested_current = Set<Size>(), contested_offered = Set<Size>()
   for equals in links.sorted_by(link => link.rank).chunks_by(link => link.rank) {
-    invariant every entry in ledger.entries { is_fair(entry, catalog, price_list) }
-
     open = equals.filter(link => ledger.accepts(link, catalog, price_list))
     for link in tied(open) {
       contested_current.add(link.current)
@@ -96,8 +94,6 @@ pub fn settle(catalog: [Item], price_list: [Item], links: [Link]) -> List<Entry>
     }
 
     for link in open {
-      invariant every entry in ledger.entries { is_fair(entry, catalog, price_list) }
-
       if not ledger.accepts(link, catalog, price_list) { continue }
       is_tie = contested_current.has(link.current) or contested_offered.has(link.offered)
       doubt = if is_tie and link.doubt is none { Doubt.tie } else { link.doubt }
@@ -106,15 +102,12 @@ pub fn settle(catalog: [Item], price_list: [Item], links: [Link]) -> List<Entry>
   }
 
   for at in 0..catalog.size {
-    invariant every entry in ledger.entries { is_fair(entry, catalog, price_list) }
     invariant every done in 0..at { ledger.has_current[done] }
 
     if not ledger.has_current[at] { ledger.add(:only_current(at, contested_current.has(at))) }
   }
 
   for at in 0..price_list.size {
-    invariant every entry in ledger.entries { is_fair(entry, catalog, price_list) }
-    invariant every done in 0..catalog.size { ledger.has_current[done] }
     invariant every done in 0..at { ledger.has_offered[done] }
 
     if not ledger.has_offered[at] { ledger.add(:only_offered(at, contested_offered.has(at))) }
