@@ -3,6 +3,8 @@
 ## Open questions
 - SPEC.md gives no file format. Both lists are taken to be CSV, and the update is CSV too.
 - SPEC.md doesn't say how thin is too thin. It's an option, with 20% of the selling price as its default.
+- Should a selling price follow the bottle's size? For now the price of each bottle stays the same, and a higher one is only suggested.
+- A renamed range looks just like one that's dropped while a similar one is launched. The thresholds below are a guess, and haven't been tried on a real supplier's list.
 
 ## Rules that must always hold
 1. Two different shades or strengths are never paired, even when they have the same code.
@@ -11,3 +13,31 @@
 4. No rise in unit cost is lost to rounding, or to a change of bottle, pack or discount.
 5. A margin below my minimum is always flagged, and the suggested price really restores it.
 6. My input files are never changed, and I never get half an update.
+
+## Other rules
+Reading
+- A file with any bad row, such as a cost of POA or a section heading, is refused whole, and each bad row is named. Blank rows are skipped.
+- An amount that could mean two things, such as 1,500, is refused. So is 1.500 in a file with semicolons.
+- Currency signs are ignored. Both lists are taken to be in one currency.
+- An amount has at most six decimal places and is at most a billion. A size or a pack count is at most a million.
+- 7.1, 7/1, 7-1 and 7,1 are one shade. 7.10, 7.01 and 71 are others. Red Violet isn't Violet Red.
+- Any number that isn't a size, a count or a strength counts as part of the shade, as in No. 3.
+- A number up to 12 before G is a shade, so a 10 g sachet needs a `size` column. A whole number before "x 60ml" is a pack count.
+- One volume is 0.3%. So 20 vol is 6%, but a plain 6 vol is 1.8% and doesn't pair with 1.9%.
+- Milliliters, grams and ounces are never converted into each other. An item with no size is one piece.
+- A `size` or `pack` column that contradicts the description makes the contents unclear.
+
+Pairing
+- A sure pair needs the same, a rewritten or a renamed range. A code alone only breaks a tie, or suggests an uncertain pair.
+- A rewritten name has the same words in any order, perhaps abbreviated, and may add some. It's uncertain if either range has a closer match.
+- A rename is sure if it has no close rival, the ranges share at least half of their products, and those are: three shades or strengths, five products, three products and a word of the name that no other range has, or two products with their codes.
+- A pair is uncertain if another item fits as well, the contents are unclear or in different measures, the smaller bottle is under two thirds of the larger, or the kind of product is worded differently.
+- It's also uncertain if the contents change and the unit cost doubles or halves, or if a bare shade number is named differently, as with 5 and 5 Ash.
+- An item that loses a tie is uncertain, and not new or discontinued.
+
+Costs and margins
+- Discounts are lined up by bottles, so 2 packs of 12 are set against 4 packs of 6.
+- A rise is hidden if the bottle is smaller, the pack count changed, a code was reused, or a discount got worse. A discount is worse if only larger orders cost more, or it lost a percentage point.
+- A margin is judged at the item's highest cost, and shown rounded down. One that was already thin is flagged as such.
+- When the pack count changes, the selling price is scaled to it and rounded up to a cent.
+- In the update, a cell that a spreadsheet could run as a formula gets a ' in front.
