@@ -87,3 +87,33 @@ test "whatever fails, the update is the old one or the new one" with scenarios {
 test "two runs at once act as if one ran after the other" with scenarios {
   with_tool(() => check_concurrent(command, "{command} --min-margin 50"))
 }
+
+fn expect_report(was: Str, now: Str, printed: Str) {
+  with_tool(() => {
+    write_file("old.csv", was)
+    write_file("new.csv", now)
+    expect run_command(command) == CommandResult { exit_code: 0, stdout: "{printed}\n" }
+  })
+}
+
+test "developers whose codes are swapped each pair with their own strength" with scenarios {
+  was = """
+    code,description,cost,price
+    D6,Oxyfix Developer 6% Extra Creamy 1L,3.00,5.00
+    D9,Oxyfix Developer 9% Extra Creamy 1L,3.40,5.50
+    """
+  now = """
+    code,description,cost
+    D6,OXYFIX DEV 9% EXTRA CREAMY 1L,3.40
+    D9,OXYFIX DEV 6% EXTRA CREAMY 1L,3.30
+    """
+  printed = """
+    2 items in the catalog and 2 in the price list: 2 paired, 0 uncertain, 0 new, 0 discontinued
+
+    Hidden price rises (1)
+      [D6] Oxyfix Developer 6% Extra Creamy 1L -> [D9] OXYFIX DEV 6% EXTRA CREAMY 1L
+          reused code; listed cost 3.00 -> 3.30
+          from 1: 0.3000 -> 0.3300 per 100 ml (+10.0%)
+    """
+  expect_report(was, now, printed)
+}
