@@ -102,3 +102,34 @@ test "dyes whose shades have unknown names don't pair" {
     ["C Wild Pro Dye Red", "D Wild Pro Dye Blue"],
   ) == "A=C B=D"
 }
+
+// Each item pairs with its own successor although the codes are swapped, and never with the other.
+fn expect_apart(first: Str, second: Str) {
+  expect (first, second, paired(["A {first}", "B {second}"], ["A {second}", "B {first}"]))
+    == (first, second, "A=B B=A")
+  expect (first, second, paired(["A {first}"], ["A {second}"])) == (first, second, "+A -A")
+}
+
+type Tenths = Int where 1 <= it <= 180
+type Letter = u8 where 'a' <= it <= 'z'
+
+fn percentage(tenths: Tenths, mark: Str) -> Text {
+  if tenths % 10 == 0 { "{tenths / 10}%" } else { "{tenths / 10}{mark}{tenths % 10}%" }
+}
+
+test "strengths up to 18% are kept apart, whatever word follows" (
+  first: Tenths,
+  second: Tenths,
+  letters: List<Letter>,
+) {
+  if first == second { return }
+  any_word = letters.map(letter => "{Char(letter)}").join("")
+  for word in [any_word[..], "Extra", "Xtra Strong", "Free", "More", "Off", "Vegan", "Vol"] {
+    for mark in ["."[..], ","] {
+      expect_apart(
+        "Oxyfix {percentage(first, mark)} {word} Creamy 1L",
+        "Oxyfix {percentage(second, mark)} {word} Creamy 1L",
+      )
+    }
+  }
+}
