@@ -23,6 +23,7 @@ Reading
 - 7.1, 7/1, 7-1 and 7,1 are one shade. 7.10, 7.01 and 71 are others. Red Violet isn't Violet Red.
 - Any number that isn't a size, a count or a strength counts as part of the shade, as in No. 3.
 - A number up to 12 before G is a shade, so a 10 g sachet needs a `size` column. A whole number before "x 60ml" is a pack count.
+- A percentage of 18 or less is a strength whatever word follows it. A higher one isn't before free, extra, more or off, and 100% never is.
 - One volume is 0.3%. So 20 vol is 6%, but a plain 6 vol is 1.8% and doesn't pair with 1.9%.
 - Milliliters, grams and ounces are never converted into each other. An item with no size is one piece.
 - A `size` or `pack` column that contradicts the description makes the contents unclear.

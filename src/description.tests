@@ -51,6 +51,14 @@ test "a strength is the same however it's written" {
   expect read("Shampoo 300ml 20% free").strength == ""
 }
 
+test "only a percentage above 18 can be advertising" {
+  word = each("extra", "free", "more", "off")
+  expect read("Oxy 18% {word} 1L").strength == "18%"
+  expect not may_pair(read("Oxy 20/6% {word} 1L"), read("Oxy 30/9% {word} 1L"))
+  expect read("Shampoo {each("18.5", "20", "20-25", "100")}% {word} 1L").strength == ""
+  expect read("Peel 30% {word}", Stated { strength: "30%" }).strength == "30%"
+}
+
 test "a stated range or shade is taken at its word" {
   expect read("Soft Gold 5 Shampoo 250ml", Stated { range: "Soft Gold 5" }).show()
     == "range soft golden 5 | kind shampoo | contents 250 ml"

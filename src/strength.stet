@@ -55,13 +55,22 @@ fn extract_known(tokens: [Token]) -> Strength {
 
 const scale_words: List<Str> = ["hold", "strength"]
 
-// "100% vegan" and "20% free" aren't strengths.
+// "100% vegan" and "20% free" aren't strengths, but the 6% of "6% extra creamy" is.
 fn is_advertising(tokens: [Token]) -> Bool {
   [number, sign, ..] = tokens else return false
   number.is_number
     and sign.text == "%"
+    and not is_always_strength(number.text)
     and (number.text == "100"
       or (tokens.get(2) is some(next) and next.is_one_of(["free", "extra", "more", "off"])))
+}
+
+const joining_marks = ascii_set("/-")
+
+// In 20/6%, the percentage is only the last part.
+fn is_always_strength(percentage: Str) -> Bool {
+  last = percentage.split_in(joining_marks).last() else return false
+  last.replace(",", ".").to_float() is some(percent) and percent <= 18
 }
 
 // Returns the first token's value, if it's a number and something follows it.
