@@ -117,3 +117,89 @@ test "developers whose codes are swapped each pair with their own strength" with
     """
   expect_report(was, now, printed)
 }
+
+test "shades such as 7KG and 7CC pair only with their own" with scenarios {
+  was = """
+    code,description,cost,price
+    T1,Topchic 7N 60ml,5.00,8.00
+    T2,Topchic 7KG 60ml,5.00,8.00
+    T3,Topchic 8KG 60ml,5.00,8.00
+    T4,Topchic 7CC 60ml,5.00,8.00
+    """
+  now = """
+    code,description,cost
+    T1,TOPCHIC 7N 60ML,5.00
+    T2,TOPCHIC 8KG 50ML,5.00
+    T3,TOPCHIC 7KG 60ML,5.00
+    T4,TOPCHIC 6CC 60ML,5.00
+    """
+  printed = """
+    4 items in the catalog and 4 in the price list: 3 paired, 0 uncertain, 1 new, 1 discontinued
+
+    Hidden price rises (1)
+      [T3] Topchic 8KG 60ml -> [T2] TOPCHIC 8KG 50ML
+          smaller bottle, reused code; listed cost 5.00 -> 5.00
+          from 1: 8.3333 -> 10.0000 per 100 ml (+20.0%)
+
+    New (1)
+      [T4] TOPCHIC 6CC 60ML (code reused)
+
+    Discontinued (1)
+      [T4] Topchic 7CC 60ml (code reused)
+    """
+  expect_report(was, now, printed)
+}
+
+test "shades such as 7LB and 5L don't pair with the next one up" with scenarios {
+  was = """
+    code,description,cost,price
+    L1,Lumina 7LB 60ml,4.00,8.00
+    L2,Lumina 5L 2oz,4.00,8.00
+    """
+  now = """
+    code,description,cost
+    L1,LUMINA 8LB 60ML,4.00
+    L2,LUMINA 6L 2OZ,4.00
+    """
+  printed = """
+    2 items in the catalog and 2 in the price list: 0 paired, 0 uncertain, 2 new, 2 discontinued
+
+    New (2)
+      [L1] LUMINA 8LB 60ML (code reused)
+      [L2] LUMINA 6L 2OZ (code reused)
+
+    Discontinued (2)
+      [L1] Lumina 7LB 60ml (code reused)
+      [L2] Lumina 5L 2oz (code reused)
+    """
+  expect_report(was, now, printed)
+}
+
+test "a size that's given twice, or stands alone, is no shade" with scenarios {
+  was = """
+    code,description,cost,price
+    B1,Lift Bleach 1LB 454g,9.00,14.00
+    H1,Hydra Shampoo 1L 33.8oz,9.00,14.00
+    H2,Hydra Conditioner 5L,20.00,30.00
+    H3,Hydra Mask 300ml,6.00,10.00
+    """
+  now = """
+    code,description,cost
+    B1,LIFT BLEACH 400G,9.00
+    H1,HYDRA SHP 1000ML,9.00
+    H2,HYDRA COND 4L,20.00
+    H3,HYDRA MASK 360ML 20% FREE,6.00
+    """
+  printed = """
+    4 items in the catalog and 4 in the price list: 4 paired, 0 uncertain, 0 new, 0 discontinued
+
+    Hidden price rises (2)
+      [B1] Lift Bleach 1LB 454g -> [B1] LIFT BLEACH 400G
+          smaller bottle; listed cost 9.00 -> 9.00
+          from 1: 1.9824 -> 2.2500 per 100 g (+13.5%)
+      [H2] Hydra Conditioner 5L -> [H2] HYDRA COND 4L
+          smaller bottle; listed cost 20.00 -> 20.00
+          from 1: 0.4000 -> 0.5000 per 100 ml (+25.0%)
+    """
+  expect_report(was, now, printed)
+}
