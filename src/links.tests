@@ -133,3 +133,28 @@ test "strengths up to 18% are kept apart, whatever word follows" (
     }
   }
 }
+
+type Level = Int where 0 <= it <= 12
+type Tone = n | g | v | kg | cc | lb | l
+data WrittenShade { level: Level, tone: Tone }
+
+fn WrittenShade.text(self) -> Text { "{@level}{@tone.name.upper_ascii()}" }
+
+// A ? stands for the shade.
+const tubes: List<Str> = [
+  "? 60ml", "? 60g", "? 2oz", "? 2 fl oz", "? 6cl", "? 15ml", "? 250ml", "60ml ?", "?/60ml",
+  "? 60ml 2oz", "? 12 x 60ml", "12 x ? 60ml", "? 60ml 6PK",
+]
+
+test "shades are kept apart, even if they're spelled like a size" (
+  first: WrittenShade,
+  second: WrittenShade,
+) {
+  if first == second { return }
+  for tube in tubes {
+    expect_apart(
+      "Lumina {tube.replace("?", first.text())}",
+      "Lumina {tube.replace("?", second.text())}",
+    )
+  }
+}

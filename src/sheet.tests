@@ -33,6 +33,15 @@ test "details may have columns of their own" {
     == "range lift | kind powder | shade blue | strength mild | contents 6 x 10 g"
 }
 
+test "a shade reads the same whether the size is in the description or in its column" {
+  shade = "{each(1..=12)}{each("n", "g", "kg", "cc", "lb", "l")}"
+  size = each("60ml", "60g", "2oz")
+  text = "code,description,cost,size\nA,Lumina {shade} {size},1,\nB,Lumina {shade},1,{size}"
+  [described, stated] = read(text, :price_list).items else panic("two rows")
+  expect stated.product.shade.number == shade
+  expect stated.product == described.product
+}
+
 test "a selling price is never taken for a cost" {
   expect read("code,description,cost,price\n", :price_list).ignored_columns == ["price"]
   expect read("code,description,cost,price,price 6+\n", :catalog).ignored_columns == ["price 6+"]
