@@ -5,6 +5,7 @@
 - SPEC.md doesn't say how thin is too thin. It's an option, with 20% of the selling price as its default.
 - Should a selling price follow the bottle's size? For now the price of each bottle stays the same, and a higher one is only suggested.
 - A renamed range looks just like one that's dropped while a similar one is launched. The thresholds below are a guess, and haven't been tried on a real supplier's list.
+- When is another size "plainly a different amount", so that 7KG or 1L is a shade? I chose a gap of over 15%, which leaves "1LB 500g" and "1L 32oz" as sizes.
 
 ## Rules that must always hold
 1. Two different shades or strengths are never paired, even when they have the same code.
@@ -23,10 +24,12 @@ Reading
 - 7.1, 7/1, 7-1 and 7,1 are one shade. 7.10, 7.01 and 71 are others. Red Violet isn't Violet Red.
 - Any number that isn't a size, a count or a strength counts as part of the shade, as in No. 3.
 - A number up to 12 before G is a shade, so a 10 g sachet needs a `size` column. A whole number before "x 60ml" is a pack count.
+- A whole number up to 12 with KG, CC, LB or L joined to it is a shade if the item has other sizes, in its description or its columns, and it's plainly different from each: the smaller is under 85% of the larger, or the other can't be read. So is the 7G of "12 x 7G", and 5 L with a space beside ml or g.
+- If every size of an item could be a shade, 1L or 1KG is the size. Without one, plainly different amounts are all shades, as in "7LB 2L" and "5L 10g", but "7G 5L" is five liters.
 - A percentage of 18 or less is a strength whatever word follows it. A higher one isn't before free, extra, more or off, and 100% never is.
 - One volume is 0.3%. So 20 vol is 6%, but a plain 6 vol is 1.8% and doesn't pair with 1.9%.
-- Milliliters, grams and ounces are never converted into each other. An item with no size is one piece.
-- A `size` or `pack` column that contradicts the description makes the contents unclear.
+- Milliliters, grams and ounces are never converted into each other, except roughly to see whether a label gives one size twice. An item with no size is one piece.
+- A `size` or `pack` column that contradicts the description makes the contents unclear, unless that makes a shade of the description's size.
 
 Pairing
 - A sure pair needs the same, a rewritten or a renamed range. A code alone only breaks a tie, or suggests an uncertain pair.

@@ -18,8 +18,8 @@ pub fn read(description: Str, stated: Stated = Stated {}) -> Product {
   // A stated range or shade is set aside first, so that its words aren't taken for anything else.
   range_tokens = tokens.split(stated.range)
   shade_tokens = tokens.split(stated.shade)
-  var packed = packaging.extract(without(tokens.split(description), range_tokens))
-  packed.add_stated(stated.size, stated.pack)
+  packed =
+    packaging.extract(without(tokens.split(description), range_tokens), stated.size, stated.pack)
   found = strength.extract(
     spelled(without(packed.rest, shade_tokens)),
     spelled(tokens.split(stated.strength)),

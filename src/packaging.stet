@@ -6,27 +6,20 @@ import ./tokens { Token, split }
 pub data Packaging {
   bottles: List<Bottle?> = [],
   packs: List<Count?> = [],
-  rest: List<Token> = [],  // The tokens that say something else.
+  has_stray_number: Bool = false,  // Whether a column has a number that's neither of those.
+  rest: List<Token> = [],          // The tokens that say something else.
 }
 
 // Returns none if the mentions are unreadable or disagree, as in "250ml + 50ml free".
 pub fn Packaging.contents(self) -> Contents? {
+  if @has_stray_number { return none }
+
   // Ounces beside a metric size only repeat it.
   metric = @bottles.filter(mention => mention?.measure != :ounces)
   bottles = if metric.is_empty() { @bottles[..] } else { metric[..] }
   bottle = if bottles.is_empty() { Bottle {} } else { try agreed(bottles) }
   pack = if @packs.is_empty() { 1 } else { try agreed(@packs) }
   Contents { bottle, pack }
-}
-
-// Adds the cells of a size column and a pack column. Either may say both, as 6 x 250ml does.
-pub fn Packaging.add_stated(edit self, size: Str, pack: Str) {
-  for cell in [Text(size), if pack.to_int() is none { Text(pack) } else { "pack of {pack}" }] {
-    stated = extract(split(cell), may_have_shade: false)
-    @bottles += stated.bottles
-    @packs += stated.packs
-    if stated.rest.any(token => token.is_number) { @bottles.push(none) }
-  }
 }
 
 fn agreed<T: Equal + Copy>(mentions: [T?]) -> T? {
@@ -78,12 +71,26 @@ const decimal_marks = ascii_set(".,")
 const count_words: List<Str> = ["pk", "pack", "pc", "pcs", "pieces", "ct", "count"]
 const container_words: List<Str> = ["pack", "pk", "box", "case", "carton", "tray", "bag"]
 
-pub fn extract(tokens: [Token], may_have_shade: Bool = true) -> Packaging {
-  words = tokens.filter(token => token.text != "fl")
+// `size` and `pack` are the cells of those columns. Either may say both, as 6 x 250ml does.
+pub fn extract(description: [Token], size: Str = "", pack: Str = "") -> Packaging {
+  pack_cell = if pack.to_int() is none { Text(pack) } else { "pack of {pack}" }
+  cells = [size, pack_cell[..]].map(cell => scan(without_fluid(split(cell)), shades: []))
+  stated_bottles = cells.flat_map(cell => cell.bottles)
+  words = without_fluid(description)
+  var found = scan(words, shades: find_shades(words, stated_bottles))
+  found.bottles += stated_bottles
+  found.packs += cells.flat_map(cell => cell.packs)
+  found.has_stray_number = cells.any(cell => cell.rest.any(token => token.is_number))
+  found
+}
+
+fn without_fluid(tokens: [Token]) -> List<Token> { tokens.filter(token => token.text != "fl") }
+
+// No size starts at any of the positions in `shades`.
+fn scan(words: [Token], shades: [Size]) -> Packaging {
   var found = Packaging {}, at = 0, follows_bottle = false
   while at < words.size {
-    is_shade = may_have_shade and looks_like_shade(words, at)
-    if not is_shade and found.take_bottle(words, at) is some(used) {
+    if not shades.has(at) and found.take_bottle(words, at) is some(used) {
       (at, follows_bottle) = (at + used, true)
       continue
     }
@@ -126,19 +133,65 @@ fn Packaging.take_bottle(edit self, tokens: [Token], at: Size) -> Int? {
   2
 }
 
+// Something such as 6G or 7KG, which is spelled like both a shade and a size.
+data Lookalike { at: Size, bottle: Bottle?, is_always_shade: Bool }
+
 // Shades run up to level 12, and 6G is a golden one. Reading that as 6 grams would let it pair with
-// 7G as a change of size. 5L is taken for a shade only beside a size that it doesn't repeat.
-fn looks_like_shade(tokens: [Token], at: Size) -> Bool {
-  number = tokens[at].text
-  word = tokens.get(at + 1) else return false
-  level = number.split_in(decimal_marks).first()?.to_int() else return false
+// 7G as a change of size.
+fn lookalike_at(tokens: [Token], at: Size) -> Lookalike? {
+  [number, word, ..] = tokens[at..] else return none
+  level = try number.text.split_in(decimal_marks).first()?.to_int()
+  if level > 12 or number.text.size > 4 { return none }
+
   follows_pack = at >= 2 and tokens[at - 1].text == "x" and is_whole(tokens[at - 2])
-  if level > 12 or number.size > 4 or follows_pack { return false }
-  if word.is_one_of(["g", "gr", "gm"]) { return true }
-  word.text == "l"
-    and number.to_int() is some(liters)
-    and tokens.any(token => token.is_one_of(["ml", "g"]))
-    and not tokens.any(token => token.text == "{liters}000")
+  is_always_shade = word.is_one_of(["g", "gr", "gm"]) and not follows_pack
+  is_joined = word.is_attached and word.is_one_of(["g", "kg", "cc", "lb", "l"])
+
+  // Beside a metric size, 5 L may be a shade even with the space.
+  is_light =
+    word.text == "l" and not follows_pack and tokens.any(token => token.is_one_of(["ml", "g"]))
+  if not (is_always_shade or (is_whole(number) and (is_joined or is_light))) { return none }
+  Lookalike { at, bottle: read_bottle(number.text, try unit_named(word.text)), is_always_shade }
+}
+
+// Returns the positions of the lookalikes that are shades. 7KG is one if the item has other sizes,
+// and it repeats none of them.
+fn find_shades(tokens: [Token], stated: [Bottle?]) -> List<Size> {
+  var lookalikes = List<Lookalike>()
+  for at in 0..tokens.size {
+    if lookalike_at(tokens, at) is some(found) { lookalikes.push(found) }
+  }
+
+  if lookalikes.is_empty() { return [] }
+  plain = scan(tokens, shades: lookalikes.map(one => one.at)).bottles + stated
+  lookalikes
+    .filter(one => {
+      if one.is_always_shade { return true }
+      sizes = if plain.is_empty() { one.possible_sizes(lookalikes) } else { plain }
+      not sizes.is_empty() and not sizes.any(size => are_about_equal(one.bottle, size))
+    })
+    .map(one => one.at)
+}
+
+// Returns what to compare this with if the item has no plain size. In "7LB 1L", the liter is the
+// size. Otherwise either may be the shade, so both are, as in "7LB 2L" or "5L 10g". But a shade
+// usually comes first, so "7G 5L" is five liters.
+fn Lookalike.possible_sizes(self, all: [Lookalike]) -> List<Bottle?> {
+  if all.first_where(one => one.bottle?.amount == 1000) is some(liter) { return [liter.bottle] }
+  all
+    .filter(other => other.at > @at or (other.at < @at and not other.is_always_shade))
+    .map(other => other.bottle)
+}
+
+// Labels round freely, as in "1L 32oz" or "1LB 500g", so amounts within 15% may be the same one.
+fn are_about_equal(first: Bottle?, second: Bottle?) -> Bool {
+  (some(one), some(other)) = (first.map(rough_amount), second.map(rough_amount)) else return false
+  min(one, other) * 100 >= max(one, other) * 85
+}
+
+// Takes a gram for a milliliter, and an ounce for 29 of either. That's too rough for any cost.
+fn rough_amount(bottle: Bottle) -> Int {
+  bottle.amount.units * if bottle.measure is :ounces { 29 } else { 1 }
 }
 
 // Returns the count and how many tokens it took, if the tokens start with a pack count.

@@ -64,6 +64,42 @@ test "a shade isn't taken for a size or a pack count" {
     == "tint 7"
 }
 
+test "a size that's given twice is no shade" {
+  written = each(
+    "1LB 454g",
+    "1LB 16oz",
+    "1LB 500g",
+    "2LB 1KG",
+    "1KG 2.2lb",
+    "1KG 1000g",
+    "1L 33.8oz",
+    "32oz 1L",
+    "1L 1,000ml",
+    "4L 1 gal",
+    "10CC 10ml",
+    "5CC 0.17oz",
+    "6 x 1L 33.8oz",
+    "5 x 8g 0.28oz",
+  )
+  expect rest_of("Lift {written}") == "lift" and contents_of("Lift {written}") != "unclear"
+}
+
+test "a size is only a shade beside one that's plainly different" {
+  expect contents_of("Lift 5L") == "5000 ml" and contents_of("Lift 7KG 6PK") == "6 x 7000 g"
+  expect rest_of("Tint 1L 850ml") == "tint" and rest_of("Tint 1L 849ml") == "tint 1 l"
+  expect rest_of("Tint 12KG 60ml") == "tint 12 kg" and rest_of("Tint 5 L 60ml") == "tint 5 l"
+  expect rest_of("Tint {each("13KG", "1.5KG", "7 KG", "7LBS", "6PK")} 60ml") == "tint"
+  expect contents_of("Tint 7KG 60ml 6PK") == "6 x 60 ml"
+}
+
+test "of two sizes that could each be a shade, no shade is lost" {
+  written = each("Tint 7LB 1L", "Tint 1L 7LB", "Tint 7LB Litre")
+  expect rest_of(written) == "tint 7 lb" and contents_of(written) == "1000 ml"
+  expect rest_of("Tint 7LB 2L") == "tint 7 lb 2 l"
+  expect rest_of("Tint 5L 10g") == "tint 5 l 10 g"
+  expect rest_of("Tint 7G 5L") == "tint 7 g" and contents_of("Tint 7G 5L") == "5000 ml"
+}
+
 test "packaging that's unreadable or says two things is unclear" {
   written = each(
     "250ml + 50ml free",
