@@ -203,3 +203,51 @@ test "a size that's given twice, or stands alone, is no shade" with scenarios {
     """
   expect_report(was, now, printed)
 }
+
+test "Pink doesn't pair with Hot Pink" with scenarios {
+  was = """
+    code,description,cost,price
+    M1,Directions Pink 88ml,3.00,5.00
+    """
+  now = """
+    code,description,cost
+    M1,DIRECTIONS HOT PINK 88ML,3.30
+    """
+  printed = """
+    1 item in the catalog and 1 in the price list: 0 paired, 0 uncertain, 1 new, 1 discontinued
+
+    New (1)
+      [M1] DIRECTIONS HOT PINK 88ML (code reused)
+
+    Discontinued (1)
+      [M1] Directions Pink 88ml (code reused)
+    """
+  expect_report(was, now, printed)
+}
+
+test "a shared code doesn't put Poppy Red beside Pillarbox Red" with scenarios {
+  was = """
+    code,description,cost,price
+    M2,Directions Poppy Red 88ml,3.00,5.00
+    M3,Directions Plum 88ml,3.00,5.00
+    """
+  now = """
+    code,description,cost
+    M2,DIRECTIONS PILLARBOX RED 88ML,3.30
+    M3,DIRECTIONS PLUM 88ML,3.30
+    """
+  printed = """
+    2 items in the catalog and 2 in the price list: 1 paired, 0 uncertain, 1 new, 1 discontinued
+
+    Other price rises (1)
+      [M3] Directions Plum 88ml -> [M3] DIRECTIONS PLUM 88ML
+          from 1: 3.4091 -> 3.7500 per 100 ml (+10.0%)
+
+    New (1)
+      [M2] DIRECTIONS PILLARBOX RED 88ML (code reused)
+
+    Discontinued (1)
+      [M2] Directions Poppy Red 88ml (code reused)
+    """
+  expect_report(was, now, printed)
+}
