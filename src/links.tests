@@ -158,3 +158,24 @@ test "shades are kept apart, even if they're spelled like a size" (
     )
   }
 }
+
+type Adjective = hot | poppy | pillarbox | atlantic
+type Hue = pink | red | blue | plum
+data NamedShade { adjective: Adjective?, hue: Hue }
+
+fn NamedShade.text(self) -> Text { "{@adjective?.name else ""} {@hue.name}" }
+
+test "named shades are kept apart, whether or not they say that they're dyes" (
+  first: NamedShade,
+  second: NamedShade,
+) {
+  if first == second { return }
+  for sort in [""[..], "Dye", "Cream", "Semi-Permanent"] {
+    for size in ["88ml"[..], "100g", "4oz", "6 x 88ml"] {
+      expect_apart(
+        "Directions {first.text()} {sort} {size}",
+        "Directions {second.text()} {sort} {size}",
+      )
+    }
+  }
+}
