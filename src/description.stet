@@ -41,6 +41,7 @@ pub fn read(description: Str, stated: Stated = Stated {}) -> Product {
     shade: Shade { number, words: in_usual_order(colors + stated_shade.words) },
     strength: found.text,
     contents: packed.contents(),
+    has_size: not packed.bottles.is_empty(),
   }
 }
 

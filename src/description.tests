@@ -69,6 +69,15 @@ test "a stated range or shade is taken at its word" {
   expect read("Perm", Stated { strength: "Type A" }).strength == "type a"
 }
 
+test "a column settles whether a color is in the shade's name or in the range's" {
+  expect not may_pair(
+    read("Directions Pink", Stated { shade: "Pink" }),
+    read("Directions Hot Pink", Stated { shade: "Hot Pink" }),
+  )
+  expect read("Silver Shine Cream", Stated { size: "88ml" }).may_hide_shade()
+  expect not read("Silver Shine Cream 88ml", Stated { range: "Silver Shine" }).may_hide_shade()
+}
+
 test "a column that contradicts the description hides neither" {
   expect read("Tint 7N", Stated { shade: "7" }).shade.number == "7n 7"
   expect read("Oxy 6%", Stated { strength: "9%" }).strength == "6% 9%"

@@ -103,6 +103,20 @@ test "dyes whose shades have unknown names don't pair" {
   ) == "A=C B=D"
 }
 
+test "a color in a bottle gets a dye's caution, even if its size is unclear" {
+  expect paired(["A Wild Pink 88ml + 10ml"], ["A Wild Hot Pink 88ml + 10ml"]) == "+A -A"
+  expect paired(["A Wild Pink 88ml"], ["A Wild Hot Pink"]) == "+A -A"
+  expect paired(
+    ["A Wild Red 88ml", "B Wild Blue 88ml"],
+    ["C Wild Pro Red 88ml", "D Wild Pro Blue 88ml"],
+  ) == "A=C B=D"
+}
+
+test "a product that's plainly no dye may still be reworded" {
+  product = each("Pink Comb", "Silver Shampoo 1L", "7.1 Ash 60ml", "Blue 6% 1L", "Cream 88ml")
+  expect paired(["A Wild {product}"], ["B Acme Wild {product}"]) == "A=B"
+}
+
 // Each item pairs with its own successor although the codes are swapped, and never with the other.
 fn expect_apart(first: Str, second: Str) {
   expect (first, second, paired(["A {first}", "B {second}"], ["A {second}", "B {first}"]))

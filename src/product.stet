@@ -1,5 +1,6 @@
 // What a description says about a product.
 import ./contents { Contents }
+import ./vocabulary
 
 // The number is in one spelling, such as 7.43 or 6n, and the words, such as ash blonde, are
 // in their usual order. Either may be empty.
@@ -12,6 +13,7 @@ pub data Product {
   shade: Shade,
   strength: Text,       // In one spelling, such as 6% or extra strong. It may be empty.
   contents: Contents?,  // None if the description is unclear about it.
+  has_size: Bool,       // Whether it gives a volume or a weight, even an unclear one.
 }
 
 // A shade with a number may be described more or less fully, but 7.1 ash isn't 7.1 golden.
@@ -41,9 +43,12 @@ pub fn may_pair(first: Product, second: Product) -> Bool {
 }
 
 // Whether this is a dye or a polish with no shade number. Its name may then hold one, such as
-// Flamingo, that the vocabulary lacks.
+// Flamingo, that the vocabulary lacks. A color in a bottle, such as "Hot Pink 88ml", is taken for a
+// dye unless it's some other kind of product.
 pub fn Product.may_hide_shade(self) -> Bool {
-  is_dye = @kind.is_empty() and @name.any(word => word is "color" | "dye" | "tint")
+  is_bottled_color = @has_size and @shade.words.any(word => vocabulary.role(word) == :color)
+  is_dye =
+    @kind.is_empty() and (is_bottled_color or @name.any(word => word is "color" | "dye" | "tint"))
   @shade.number.is_empty()
     and @strength.is_empty()
     and (is_dye or @kind.any(word => word is "polish" | "toner"))
