@@ -251,3 +251,36 @@ test "a shared code doesn't put Poppy Red beside Pillarbox Red" with scenarios {
     """
   expect_report(was, now, printed)
 }
+
+test "a percentage or a blank is accepted as a discount" with scenarios {
+  was = """
+    code,description,cost,6+,price
+    H1,Hydra Shampoo 1L,9.00,8.10,14.00
+    H2,Hydra Mask 500ml,8.00,,14.00
+    """
+  now = """
+    code,description,cost,discount 6+
+    H1,Hydra Shampoo 1L,9.00,5%
+    H2,Hydra Mask 500ml,8.00,
+    """
+  printed = """
+    2 items in the catalog and 2 in the price list: 2 paired, 0 uncertain, 0 new, 0 discontinued
+
+    Hidden price rises (1)
+      [H1] Hydra Shampoo 1L -> [H1] Hydra Shampoo 1L
+          worse discount; listed cost 9.00 -> 9.00
+          from 1: 0.9000 -> 0.9000 per 100 ml (0%)
+          from 6: 0.8100 -> 0.8550 per 100 ml (+5.6%)
+    """
+  expect_report(was, now, printed)
+}
+
+test "a bare number under a discount heading is refused" with scenarios {
+  with_tool(() => {
+    write_file("old.csv", "code,description,cost,price\nH1,Hydra Shampoo 1L,9.00,14.00\n")
+    write_file("new.csv", "code,description,cost,discount 6+\nH1,Hydra Shampoo 1L,9.00,5\n")
+    expect run_command(command)
+      == refusal(`new.csv: row 2: the discount from 6, "5", isn't a percentage such as 12.5%`)
+    expect read_file("update.csv") == "last year's"
+  })
+}
