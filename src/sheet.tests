@@ -73,3 +73,34 @@ test "a damaged sheet is read or refused, without a panic" (position: u8, byte: 
   if byte is some(other) { bytes[at] = other } else { bytes.truncate(at) }
   _ = problems(bytes.utf8_lossy(), :catalog)
 }
+
+type Figure = Int where 0 <= it < 100
+
+// What a pack at 200 costs from six packs, or none if the sheet is refused.
+fn costs_under(heading: Str, cell: Str, source: Source) -> List<Money>? {
+  text = "code,description,cost,price,{heading}\nA,Comb,200,300,\"{cell}\""
+  sheet = read(text, source) catch _ { return none }
+  sheet.items[0].costs.discounts.map(discount => discount.cost)
+}
+
+// A ? stands for the figure.
+const amounts: List<Str> = ["?", "?.00", "?,5", "0.?", "£?", "$?.50", "? €"]
+
+test "under a discount heading, only a percentage changes a cost" (figure: Figure, source: Source) {
+  for heading in ["discount 6+"[..], "Discount (6+)", "DISCOUNT_6", "discount@6", " discount6"] {
+    expect costs_under(heading, "{figure}%", source) == [Money(200 - 2 * figure)]
+    expect costs_under(heading, "", source) == []
+    for amount in amounts {
+      expect costs_under(heading, amount.replace("?", "{figure}"), source) is none
+    }
+  }
+
+  // These aren't understood, so they're ignored with a warning.
+  for heading in ["discount"[..], "6+ discount", "cost discount 6+", "discount cost 6+"] {
+    expect costs_under(heading, "{figure}", source) == []
+  }
+
+  for heading in ["cost 6+"[..], "6+"] {
+    expect costs_under(heading, "{figure}", source) == [Money(figure)]
+  }
+}
