@@ -8,17 +8,19 @@
 - When is another size "plainly a different amount", so that 7KG or 1L is a shade? I chose a gap of over 15%, which leaves "1LB 500g" and "1L 32oz" as sizes.
 
 ## Rules that must always hold
-1. Two different shades or strengths are never paired, even when they have the same code.
+1. Two different shades or strengths never share a row, sure or uncertain, whatever their codes.
 2. Every item of my catalog and every item of the new list is in the update exactly once.
 3. A pair that's uncertain changes none of my costs or prices.
 4. No rise in unit cost is lost to rounding, or to a change of bottle, pack or discount.
 5. A margin below my minimum is always flagged, and the suggested price really restores it.
 6. My input files are never changed, and I never get half an update.
+7. No figure under a heading that says "discount" is ever taken for a cost.
 
 ## Other rules
 Reading
 - A file with any bad row, such as a cost of POA or a section heading, is refused whole, and each bad row is named. Blank rows are skipped.
 - An amount that could mean two things, such as 1,500, is refused. So is 1.500 in a file with semicolons.
+- A heading such as "discount" or "6+ discount" isn't understood, so its column is ignored with a warning, whatever it holds.
 - Currency signs are ignored. Both lists are taken to be in one currency.
 - An amount has at most six decimal places and is at most a billion. A size or a pack count is at most a million.
 - 7.1, 7/1, 7-1 and 7,1 are one shade. 7.10, 7.01 and 71 are others. Red Violet isn't Violet Red.

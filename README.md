@@ -22,6 +22,7 @@ Both are UTF-8 CSV with a row of headings, in any order and any case. Other colu
 | `code`, `description` | The supplier's code, which may be blank, and description |
 | `cost` | What you pay for one pack. The price list may call it `price` |
 | `cost 6+` or `6+`, and so on | Optional. What each pack costs when you order that many packs, or a discount such as `10%` |
+| `discount 6+`, and so on | Optional, in place of `cost 6+`. A percentage such as `12.5%`, or a blank. A bare number or an amount of money is refused |
 | `price` | In the catalog, what you sell the pack for. It may be blank |
 | `range`, `shade`, `strength`, `size`, `pack` | Optional, for what a description leaves out or is misread on |
 

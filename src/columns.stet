@@ -4,7 +4,8 @@ import ./contents { Count }
 // In the price list, "price" is what the wholesaler pays. In the catalog, it's what they charge.
 pub type Source = catalog | price_list
 
-pub data DiscountColumn { packs: Count, at: Size }
+// Under a heading that says "discount", 5 could be a percentage, an amount off or a cost.
+pub data DiscountColumn { packs: Count, at: Size, needs_percent: Bool }
 
 // What a sheet may say in a column of its own, besides the description.
 pub type Detail = range | shade | strength | size | pack
@@ -72,7 +73,9 @@ pub fn find(headings: [Text], source: Source) -> Columns {
 
     found[holds] = at
     if holds is :detail(detail) { details[detail] = at }
-    if holds is :discount(packs) { discounts.push(DiscountColumn { packs, at }) }
+    if holds is :discount(packs) {
+      discounts.push(DiscountColumn { packs, at, needs_percent: name.contains("discount") })
+    }
   }
 
   Columns {

@@ -91,6 +91,10 @@ fn Layout.read_costs(self, cells: [Text]) -> Costs {
     label = "cost from {column.packs}"
     cost = if cell.ends_with("%") {
       less_percent(base, cell, label)
+    } else if column.needs_percent {
+      fail BadRow {
+        message: "the discount from {column.packs}, \"{cell}\", isn't a percentage such as 12.5%",
+      }
     } else {
       @read_money(cell, label)
     }
