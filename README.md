@@ -47,6 +47,20 @@ Proved of the update's rows, for any two lists of items:
 
 Proved of the arithmetic: one unit cost counts as above another exactly when it is as a fraction, and comparing two offers leaves out no order size.
 
-Only tested: reading the files and the descriptions, choosing pairs and deciding which are uncertain, recognizing renamed ranges, marking a row as a rise and saying what hides it, carrying over the selling price, writing the rows and the report, and that the update is saved whole and never over an input. One test checks a made-up changeover of 21,000 items against its known pairs. That size takes about half a second, and ten times as many take 7 s and 2 GB.
+Only tested: reading the files and the descriptions, which includes finding each shade and strength and never taking a discount for a cost, choosing pairs and deciding which are uncertain, recognizing renamed ranges, marking a row as a rise and saying what hides it, carrying over the selling price, writing the rows and the report, and that the update is saved whole and never over an input. One test checks a made-up changeover of 21,000 items against its known pairs. That size takes about half a second, and ten times as many take 7 s and 2 GB.
 
-Descriptions are read with an English vocabulary, in [src/vocabulary.stet](src/vocabulary.stet). A shade with an invented name, such as Flamingo, may be taken for part of the range's name unless it follows a shade number. Give such shades a `shade` column in both lists.
+## Where a description can mislead
+Descriptions are read with an English vocabulary, in [src/vocabulary.stet](src/vocabulary.stet). The update shows how each was read. In these cases, add the column to both lists.
+
+| Case | What happens | Column that settles it |
+|-|-|-|
+| A strength above 18% before extra, free, more or off, as in `30% Extra Strong` | It's taken for advertising, so it may pair with another strength | `strength` |
+| An offer of 18% or less, as in `10% free` | It's read as a strength, so the item is discontinued and new | `strength`, with that `10%` for the item in both lists. Or take the offer out of the description |
+| A shade such as `5L` or `7KG` with no other size | It's read as a size, so it may pair with another shade | `size`, with its unit, as in `60ml` |
+| Such a shade within 15% of the item's size, as in `9CC 10ml`, or written another way, as in `7 KG` or `7.1CC` | The same | `shade`. It keeps the shades apart, though an unclear size leaves a pair uncertain |
+| A size beside a plainly different one, as in `1L + 250ml free`, or `1L` with a `size` of `500ml` | The `1L` is read as a shade, so the item is discontinued and new | `size`, with `1L`. Two sizes then leave the pair uncertain |
+| An invented shade name with no shade number before it, on an item that doesn't count as a dye, as in `Flamingo 88ml`, `Hot Pink` with no size or `Hot Pink Spray 100ml` | The unknown word is read as part of the range, so it may pair with another shade | `shade` |
+| Two or more shades that gain or lose the same word, as when Pink and Red become Hot Pink and Hot Red | It looks like a reworded or renamed range, so they pair, even if they're dyes | `shade` |
+| A color word in the name of something that isn't a dye, as in `Silver Shine Cream 88ml` | It counts as a dye, so if its name is reworded it may be discontinued and new | `range` |
+
+An item counts as a dye if it says that it's one, or if it has a color word and a size in ml, g or oz, but no shade number, no strength and no kind of product such as shampoo. Dyes, toners and polishes aren't paired on a similar name or a shared code alone.
