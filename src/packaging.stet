@@ -87,7 +87,7 @@ pub fn extract(description: [Token], size: Str = "", pack: Str = "") -> Packagin
 fn without_fluid(tokens: [Token]) -> List<Token> { tokens.filter(token => token.text != "fl") }
 
 // No size starts at any of the positions in `shades`.
-fn scan(words: [Token], shades: [Size]) -> Packaging {
+fn scan(words: [Token], shades: [Int]) -> Packaging {
   var found = Packaging {}, at = 0, follows_bottle = false
   while at < words.size {
     if not shades.has(at) and found.take_bottle(words, at) is some(used) {
@@ -156,7 +156,7 @@ fn lookalike_at(tokens: [Token], at: Size) -> Lookalike? {
 
 // Returns the positions of the lookalikes that are shades. 7KG is one if the item has other sizes,
 // and it repeats none of them.
-fn find_shades(tokens: [Token], stated: [Bottle?]) -> List<Size> {
+fn find_shades(tokens: [Token], stated: [Bottle?]) -> List<Int> {
   var lookalikes = List<Lookalike>()
   for at in 0..tokens.size {
     if lookalike_at(tokens, at) is some(found) { lookalikes.push(found) }
