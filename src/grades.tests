@@ -1,0 +1,76 @@
+// Draws shades and strengths, writes them as the two lists might, and sees which of them pair.
+import ./samples { paired }
+
+// One product, as each list describes it.
+data Written { was: Text, now: Text }
+
+// Each product pairs with its own successor although the codes are swapped. If the two differ, they
+// don't share a row even when there's nothing else to pair them with.
+fn expect_told_apart(first: Written, second: Written, are_same: Bool) {
+  alone = paired(["A {first.was}"], ["A {second.now}"])
+  expect (first, second, alone) == (first, second, if are_same { "A=A" } else { "+A -A" })
+  if are_same { return }
+  swapped = paired(["A {first.was}", "B {second.was}"], ["A {second.now}", "B {first.now}"])
+  expect (first, second, swapped) == (first, second, "A=B B=A")
+}
+
+// There are few of each, and they're easily confused, as 1.1 is with 11, or 7.1 with 7.10 and 7.01.
+const levels: List<Str> = ["1", "7", "10", "11", "12"]
+const tones: List<Str> = ["", "0", "00", "1", "01", "10", "11", "7", "43", "34"]
+const marks: List<Str> = [".", "/", "-", ",", "–"]
+
+type Fifth = Int where 0 <= it < 5
+type Tenth = Int where 0 <= it < 10
+data Numbered { level: Fifth, tone: Tenth }
+
+fn Numbered.text(self, mark: Str) -> Text {
+  if @tone == 0 { levels[@level] } else { "{levels[@level]}{mark}{tones[@tone]}" }
+}
+
+// A ? stands for the shade.
+fn Numbered.written(self, layout: Str, old_mark: Fifth, new_mark: Fifth) -> Written {
+  Written {
+    was: layout.replace("?", @text(marks[old_mark])),
+    now: layout.replace("?", @text(marks[new_mark])).upper_ascii(),
+  }
+}
+
+const layouts: List<Str> = [
+  "Lumina ?",
+  "Lumina ? 60ml",
+  "Lumina 60ml ?",
+  "? Lumina 60g",
+  "Lumina No.? 2oz",
+  "Lumina #? 2 fl oz",
+  "Lumina (?) 60ml",
+  "Lumina ?/60ml",
+  "Lumina ?-60ml",
+  "Lumina ? 12 x 60ml",
+  "Lumina 12 x ? 60ml",
+  "Lumina ? 60ml x 12",
+  "Lumina ? Ash Blonde 60ml",
+  "Lumina ?N 60ml",
+  "Lumina Colour Cream ? 6% 60ml",
+]
+
+// Returns a shade that differs from this one only in its level, and one only in its tone.
+fn Numbered.neighbors(self, other: Numbered) -> List<Numbered> {
+  [Numbered { ..self, level: other.level }, Numbered { ..self, tone: other.tone }]
+}
+
+test "numbered shades pair only with their own, in any two spellings" (
+  shade: Numbered,
+  other: Numbered,
+  old_mark: Fifth,
+  new_mark: Fifth,
+) {
+  for rival in [shade, other] + shade.neighbors(other) {
+    for layout in layouts {
+      expect_told_apart(
+        shade.written(layout, old_mark, new_mark),
+        rival.written(layout, old_mark, new_mark),
+        are_same: shade == rival,
+      )
+    }
+  }
+}
