@@ -26,6 +26,8 @@ Reading
 - 7.1, 7/1, 7-1 and 7,1 are one shade. 7.10, 7.01 and 71 are others. Red Violet isn't Violet Red.
 - Any number that isn't a size, a count or a strength counts as part of the shade, as in No. 3.
 - A number up to 12 before G is a shade, so a 10 g sachet needs a `size` column. A whole number before "x 60ml" is a pack count.
+- 7/3 G is a shade. The 43 of 7/43 G is a tone beside a plainly different size, and otherwise grams, as in 7/60g.
+- Lt means light if a color word comes after it, as in "5 Lt Brown", but 1 Lt is always a liter.
 - A whole number up to 12 with KG, CC, LB or L joined to it is a shade if the item has other sizes, in its description or its columns, and it's plainly different from each: the smaller is under 85% of the larger, or the other can't be read. So is the 7G of "12 x 7G", and 5 L with a space beside ml or g.
 - If every size of an item could be a shade, 1L or 1KG is the size. Without one, plainly different amounts are all shades, as in "7LB 2L" and "5L 10g", but "7G 5L" is five liters.
 - A percentage of 18 or less is a strength whatever word follows it. A higher one isn't before free, extra, more or off, and 100% never is.

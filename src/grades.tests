@@ -74,3 +74,21 @@ test "numbered shades pair only with their own, in any two spellings" (
     }
   }
 }
+
+test "a shade isn't lost to a unit that follows it" (
+  shade: Numbered,
+  other: Numbered,
+  mark: Fifth,
+) {
+  for rival in [shade, other] + shade.neighbors(other) {
+    for layout in ["? Lt Brown 60ml"[..], "? Lt Ash Blonde", "? G 60ml", "?G 2oz", "?GR 12x60ml"] {
+      // This is a liter, since no shade of level 1 is light.
+      if layout.contains("Lt") and [shade, rival].any(one => one.text(".") == "1") { continue }
+      expect_told_apart(
+        shade.written("Lumina {layout}", 0, mark),
+        rival.written("Lumina {layout}", 0, mark),
+        are_same: shade == rival,
+      )
+    }
+  }
+}

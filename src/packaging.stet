@@ -1,6 +1,7 @@
 // Finds the bottle size and the pack count in a description.
 import ./contents { Amount, Bottle, Contents, Count, Measure, Thousandths }
 import ./tokens { Token, split }
+import ./vocabulary
 
 // What a description says of its packaging. A mention is none if its number makes no sense.
 pub data Packaging {
@@ -122,15 +123,21 @@ fn Packaging.take_bottle(edit self, tokens: [Token], at: Size) -> Int? {
 
   // In 7.1/60ml, the size is only the last part.
   var size = number.text[..]
-  if size.bytes.find_last_where(byte => byte is '/' | '-') is some(mark)
+  if cut_last_part(size) is some((front, last))
       and unit.times == 1
       and unit.measure is not :ounces {
-    if mark > 0 { @rest.push(Token { ..number, text: size[..mark] }) }
-    size = size[mark + 1..]
+    if not front.is_empty() { @rest.push(Token { ..number, text: front }) }
+    size = last
   }
 
   @bottles.push(read_bottle(size, unit))
   2
+}
+
+// Returns what comes before and after the last slash or hyphen.
+fn cut_last_part(number: Str) -> (Str, Str)? {
+  mark = try number.bytes.find_last_where(byte => byte is '/' | '-')
+  (number[..mark], number[mark + 1..])
 }
 
 // Something such as 6G or 7KG, which is spelled like both a shade and a size.
@@ -140,11 +147,18 @@ data Lookalike { at: Size, bottle: Bottle?, is_always_shade: Bool }
 // 7G as a change of size.
 fn lookalike_at(tokens: [Token], at: Size) -> Lookalike? {
   [number, word, ..] = tokens[at..] else return none
-  level = try number.text.split_in(decimal_marks).first()?.to_int()
-  if level > 12 or number.text.size > 4 { return none }
+  if is_light_shade(tokens[at..]) { return Lookalike { at, bottle: none, is_always_shade: true } }
 
+  // 7/43 G may be a shade, or 43 grams of the shade 7.
+  is_grams = word.is_one_of(["g", "gr", "gm"])
+  if is_grams and cut_last_part(number.text) is some((_, last)) {
+    bottle = read_bottle(last, try unit_named(word.text))
+    return Lookalike { at, bottle, is_always_shade: is_level(last) }
+  }
+
+  if not is_level(number.text) { return none }
   follows_pack = at >= 2 and tokens[at - 1].text == "x" and is_whole(tokens[at - 2])
-  is_always_shade = word.is_one_of(["g", "gr", "gm"]) and not follows_pack
+  is_always_shade = is_grams and not follows_pack
   is_joined = word.is_attached and word.is_one_of(["g", "kg", "cc", "lb", "l"])
 
   // Beside a metric size, 5 L may be a shade even with the space.
@@ -152,6 +166,23 @@ fn lookalike_at(tokens: [Token], at: Size) -> Lookalike? {
     word.text == "l" and not follows_pack and tokens.any(token => token.is_one_of(["ml", "g"]))
   if not (is_always_shade or (is_whole(number) and (is_joined or is_light))) { return none }
   Lookalike { at, bottle: read_bottle(number.text, try unit_named(word.text)), is_always_shade }
+}
+
+// Whether the number is up to 12, perhaps with tones, as in 10.03. But 1.000 may be a thousand.
+fn is_level(number: Str) -> Bool {
+  split_decimal(number) is some((whole, tones))
+    and tones.size < 3
+    and whole.to_int() is some(level)
+    and level <= 12
+}
+
+// The Lt of "5 Lt Brown" is "light", and not liters. No shade of level 1 is light.
+fn is_light_shade(tokens: [Token]) -> Bool {
+  [number, word, ..] = tokens else return false
+  word.text == "lt"
+    and number.is_number
+    and number.text != "1"
+    and tokens[2..].any(token => vocabulary.role(token.text) == :color)
 }
 
 // Returns the positions of the lookalikes that are shades. 7KG is one if the item has other sizes,

@@ -64,6 +64,21 @@ test "a shade isn't taken for a size or a pack count" {
     == "tint 7"
 }
 
+test "Lt is liters, unless a color follows it" {
+  expect rest_of("Tint 5 Lt Brown 60ml") == "tint 5 lt brown"
+  expect rest_of("Tint 55/0 Lt Intense Brown") == "tint 55/0 lt intense brown"
+  expect contents_of(each("Shampoo 5 Lt", "Silver Shampoo 5 lt Refill")) == "5000 ml"
+  expect contents_of("Shampoo 1 Lt Silver") == "1000 ml"
+}
+
+test "the tones before a G are grams only if they could be the size" {
+  expect rest_of("Tint 7-3G") == "tint 7-3 g" and rest_of("Tint 10.03 G") == "tint 10.03 g"
+  expect rest_of("Tint 7/43 G 60ml") == "tint 7/43 g"
+  expect rest_of(each("Tint 7/60g", "Tint 7/60g 2oz")) == "tint 7"
+  expect contents_of(each("Tint 7/60g", "Tint 7.1-60g 2oz", "Tint 7/43 G 60g")) == "60 g"
+  expect contents_of(each("Bleach 1.000 g", "Bleach 1,000g")) == "1000 g"
+}
+
 test "a size that's given twice is no shade" {
   written = each(
     "1LB 454g",
