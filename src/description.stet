@@ -27,7 +27,7 @@ pub fn read(description: Str, stated: Stated = Stated {}) -> Product {
 
   described = take_shade_numbers(found.rest)
   stated_shade = take_shade_numbers(spelled(shade_tokens))
-  number = Set.of(described.numbers + stated_shade.numbers).keys().join(" ")
+  number = joined_numbers(described.numbers, stated_shade.numbers)
   (colors, unclaimed) = take_colors(described, has_stated_range: not range_tokens.is_empty())
   others = spelled(range_tokens).map(token => token.text) + unclaimed
 
@@ -96,6 +96,21 @@ fn take_shade_numbers(tokens: [Token]) -> Numbered {
   }
 
   found
+}
+
+// A shade that's given twice, as in "7.1 (7/1)" or in its column too, counts once. But a bare
+// number may be a tone, so "7 / 7" isn't the shade 7.
+fn joined_numbers(described: [Text], stated: [Text]) -> Text {
+  var kept = List<Text>(), seen = Set<Text>()
+  for numbers in [described, stated] {
+    for at, number in numbers {
+      is_tone = at > 0 and numbers[at - 1] == number and number.to_int() is not none
+      if is_tone or not seen.has(number) { kept.push(number) }
+      seen.add(number)
+    }
+  }
+
+  kept.join(" ")
 }
 
 // Returns where a shade such as 7/43, 6N, 6 NA, 6N+ or T18 ends, or `start` if none starts there.

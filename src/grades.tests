@@ -92,3 +92,31 @@ test "a shade isn't lost to a unit that follows it" (
     }
   }
 }
+
+test "a shade isn't lost to a size that's joined to it" (
+  shade: Numbered,
+  other: Numbered,
+  mark: Fifth,
+) {
+  for rival in [shade, other] + shade.neighbors(other) {
+    for size in ["/2oz"[..], "-2 fl oz", "/1.7oz", "/1L"] {
+      outcome =
+        paired(["A Lumina {shade.text(".")}{size}"], ["A Lumina {rival.text(marks[mark])}{size}"])
+      expect (size, outcome)
+        == (size, if shade == rival { "A?A:unclear_contents" } else { "+A -A" })
+    }
+  }
+}
+
+test "a tone that repeats its level isn't lost, even with spaces between them" {
+  (level, mark) = (each(1..=12), each(" / ", " - ", " ", ":", "_"))
+  expect paired(["A Lumina {level}{mark}{level} 60ml"], ["A Lumina {level} 60ml"]) == "+A -A"
+  expect paired(["A Lumina {level}.1 ({level}/1) 60ml"], ["A Lumina {level}.1 60ml"]) == "A=A"
+}
+
+test "a letter before a shade's number is part of the shade, even with a hyphen" {
+  (first, second) = (each("", "D", "E", "L"), each("D", "E", "L"))
+  hyphened = if first.is_empty() { "77" } else { "{first}-77" }
+  expect paired(["A Igora {hyphened} 60ml"], ["A IGORA {second}{each("", "-")}77 60ML"])
+    == if first == second { "A=A" } else { "+A -A" }
+}

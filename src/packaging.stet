@@ -121,13 +121,16 @@ fn Packaging.take_bottle(edit self, tokens: [Token], at: Size) -> Int? {
   unit = try unit_named(word.text)
   if not number.is_number { return none }
 
-  // In 7.1/60ml, the size is only the last part.
+  // In 7.1/60ml, the size is only the last part. 1/2 gal is a fraction, and 1-1/2 oz may be one
+  // too, so in those units the size stays unclear.
   var size = number.text[..]
-  if cut_last_part(size) is some((front, last))
-      and unit.times == 1
-      and unit.measure is not :ounces {
-    if not front.is_empty() { @rest.push(Token { ..number, text: front }) }
-    size = last
+  if cut_last_part(size) is some((front, last)) {
+    may_be_fraction = unit.times > 1 or unit.measure is :ounces
+    if not front.is_empty() and not (may_be_fraction and front == "1") {
+      @rest.push(Token { ..number, text: front })
+    }
+
+    if not may_be_fraction { size = last }
   }
 
   @bottles.push(read_bottle(size, unit))

@@ -59,6 +59,7 @@ test "a shade isn't taken for a size or a pack count" {
   expect rest_of("Tint 6G") == "tint 6 g"
   expect rest_of("Tint 5L 60ml") == "tint 5 l"
   expect rest_of("Tint 7.1/60ml") == "tint 7.1" and contents_of("Tint 7.1/60ml") == "60 ml"
+  expect rest_of("Tint 7.1/2oz") == "tint 7.1" and rest_of("Shampoo 1/2 gal") == "shampoo"
   expect rest_of("Color X 6 60ml") == "color x 6"
   expect rest_of(each("Tint 7 x 12", "Tint 7 pack of 12", "Tint 7 12x60ml", "Tint 7 12pk"))
     == "tint 7"

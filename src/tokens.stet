@@ -3,7 +3,7 @@ import text_search
 import unicode
 
 // A number keeps the marks inside it, as in 7/43 or 1,5. A token is attached if nothing comes
-// between it and the one before, as with the `ml` of 250ml.
+// between it and the one before, as with the `ml` of 250ml, or only the hyphen of E-0.
 pub data Token { text: Text, is_number: Bool = false, is_attached: Bool = false }
 
 pub fn Token.is_one_of(self, words: [Str]) -> Bool { words.any(word => word == @text) }
@@ -17,7 +17,7 @@ pub fn split(description: Str) -> List<Token> {
     end = if is_number { number_end(chars, at + 1) } else { word_end(chars, at) }
     text = if end > at { text_of(chars[at..end]) } else { symbol_word(chars[at], is_attached) }
     if not text.is_empty() { tokens.push(Token { text, is_number, is_attached }) }
-    is_attached = not text.is_empty()
+    is_attached = not text.is_empty() or joins_letter_to_number(chars, at)
     at = max(end, at + 1)
   }
 
@@ -27,6 +27,15 @@ pub fn split(description: Str) -> List<Token> {
 // The shade /1 isn't the shade 1, and .5 isn't 5.
 fn opens_number(chars: [Char], at: Size) -> Bool {
   chars[at] is '.' | '/' and (at == 0 or chars[at - 1].is_space()) and is_digit_at(chars, at + 1)
+}
+
+// The shade E-0 is E0. The X of "Color X-6" isn't joined, since x6 is a pack count.
+fn joins_letter_to_number(chars: [Char], at: Size) -> Bool {
+  chars[at] is '-' | '–'
+    and is_digit_at(chars, at + 1)
+    and at >= 1
+    and chars[at - 1] is 'a'..='w' | 'y' | 'z'
+    and (at == 1 or chars[at - 2].is_space())
 }
 
 fn is_digit_at(chars: [Char], at: Int) -> Bool { chars.get(at) is some(char) and char.is_digit() }
@@ -73,3 +82,6 @@ expect texts("L'Oréal Majirel 7/43, 6×50ML") == "loreal majirel 7/43 6 x 50 ml
 expect texts("Me+ No.3 /1 (1,9%) + .5L") == "me plus no 3 /1 1,9 % .5 l"
 expect texts("Nº3 9½-1") == "no 3 9.5-1"
 expect split("6N 6 N").map(token => token.is_attached) == [false, true, false, false]
+
+expect split("E-0 X-6 Silk-7").map(token => token.is_attached)
+  == [false, true, false, false, false, false]
