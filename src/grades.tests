@@ -120,3 +120,46 @@ test "a letter before a shade's number is part of the shade, even with a hyphen"
   expect paired(["A Igora {hyphened} 60ml"], ["A IGORA {second}{each("", "-")}77 60ML"])
     == if first == second { "A=A" } else { "+A -A" }
 }
+
+// A peroxide's strength, which can be written exactly as a volume or as a percentage.
+type Volume = Int where 1 <= it <= 60
+
+// A V stands for the volume, and a P for the percentage.
+const peroxides: List<Str> = [
+  "P%", "P %", "P percent", "V vol", "Vvol.", "V-volume", "vol V", "vol. V", "P% V vol",
+  "V vol (P%)", "vol P%", "strength P%", "strength V vol",
+]
+
+fn developer(spelling: Str, volume: Volume, mark: Str) -> Text {
+  (whole, tenths) = (volume * 3 / 10, volume * 3 % 10)
+  percent = if tenths == 0 { "{whole}" } else { "{whole}{mark}{tenths}" }
+  "Oxyfix Developer {spelling.replace("V", "{volume}").replace("P", percent)} 1000ml"
+}
+
+test "a volume pairs only with its own percentage, in any two spellings" (
+  volume: Volume,
+  other: Volume,
+  choice: u8,
+) {
+  old_spelling = peroxides[Int(choice) % peroxides.size]
+
+  // 20 vol is 6%, so the nearest trap is 6 vol.
+  for rival in [volume, other, Volume.of(volume * 3 / 10) else other] {
+    for spelling in peroxides {
+      [first, second] = [volume, rival].map(one => Written {
+        was: developer(old_spelling, one, "."),
+        now: developer(spelling, one, ",").upper_ascii(),
+      }) else panic("there are two")
+
+      expect_told_apart(first, second, are_same: volume == rival)
+    }
+  }
+}
+
+test "a percentage or a volume isn't taken for a level, nor a violet shade for a volume" {
+  expect paired(["A Oxy Strength 6{each("%", " vol")} 1L"], ["A Oxy Strength 6 1L"]) == "+A -A"
+  expect paired(["A Mousse Hold 3 Volume 1L"], ["A Volume Mousse Hold 3 1L"]) == "A=A"
+  expect paired(["A Lumina 12.1 V 60ml"], ["A Lumina 12.10 V 60ml"]) == "+A -A"
+  expect paired(["A Lumina 12.1 V 60ml"], ["A LUMINA 12/1V 60ML"]) == "A=A"
+  expect paired(["A Oxy 13V 1L"], ["A Oxy 3.9% 1L"]) == "A=A"
+}

@@ -23,7 +23,7 @@ fn extract_known(tokens: [Token]) -> Strength {
     if is_advertising(tokens[at..]) {
       at += if tokens[at].text == "100" { 2 } else { 3 }
     } else if reading_at(tokens[at..]) is some(reading)
-        and tokens[at + 1].is_one_of(["%", "percent", "pct"]) {
+        and tokens[at + 1].is_one_of(percent_words) {
       percents.push(reading)
       at += 2
     } else if reading_at(tokens[at..]) is some(reading)
@@ -32,7 +32,8 @@ fn extract_known(tokens: [Token]) -> Strength {
       at += 2
     } else if tokens[at..] is [word, number, ..]
         and word.text == "vol"
-        and read_number(number) is some(reading) {
+        and read_number(number) is some(reading)
+        and not is_word_at(tokens, at + 2, percent_words) {
       volumes.push(reading)
       at += 2
     } else if starts_with_strength_word(tokens[at..]) {
@@ -41,7 +42,9 @@ fn extract_known(tokens: [Token]) -> Strength {
     } else if tokens[at..] is [scale, level, ..]
         and scale.is_one_of(scale_words)
         and level.is_number
-        and level.text.size == 1 {
+        and level.text.size == 1
+        and not is_word_at(tokens, at + 2, percent_words)
+        and not (scale.text == "strength" and is_word_at(tokens, at + 2, volume_words)) {
       words.push("level {level.text}")
       at += 2
     } else {
@@ -54,6 +57,12 @@ fn extract_known(tokens: [Token]) -> Strength {
 }
 
 const scale_words: List<Str> = ["hold", "strength"]
+const percent_words: List<Str> = ["%", "percent", "pct"]
+const volume_words: List<Str> = ["vol", "vols", "volume", "volumes"]
+
+fn is_word_at(tokens: [Token], at: Int, words: [Str]) -> Bool {
+  tokens.get(at) is some(token) and token.is_one_of(words)
+}
 
 // "100% vegan" and "20% free" aren't strengths, but the 6% of "6% extra creamy" is.
 fn is_advertising(tokens: [Token]) -> Bool {
@@ -84,10 +93,10 @@ fn read_number(number: Token) -> Reading? {
   Reading.of(try Thousandths.read(number.text.replace(",", ".")))
 }
 
-// 10V is a violet shade, unless the product is a developer.
+// 10V or 12.1V is a violet shade, unless the product is a developer.
 fn is_volume(reading: Reading, word: Token, tokens: [Token]) -> Bool {
-  word.is_one_of(["vol", "vols", "volume", "volumes"])
-    or (word.text == "v" and (reading > 12 or tokens.any(token => token.text == "developer")))
+  word.is_one_of(volume_words)
+    or (word.text == "v" and (reading >= 13 or tokens.any(token => token.text == "developer")))
 }
 
 // "Light" is a strength in "light hold", and "extra" is in "extra strong".
