@@ -163,3 +163,46 @@ test "a percentage or a volume isn't taken for a level, nor a violet shade for a
   expect paired(["A Lumina 12.1 V 60ml"], ["A LUMINA 12/1V 60ML"]) == "A=A"
   expect paired(["A Oxy 13V 1L"], ["A Oxy 3.9% 1L"]) == "A=A"
 }
+
+type Degree = extra | very | ultra | super | mega
+type Firmness = light | medium | soft | firm | strong | maximum | low | high | extreme
+type Degrees = List<Degree> where it.size <= 2
+data Hold { degrees: Degrees, firmness: Firmness }
+
+// The price list spells some of the words another way. A ? stands for the strength.
+fn Hold.written(self, layout: Str) -> Written {
+  words = (@degrees.map(degree => Text(degree.name)) + [Text(@firmness.name)]).join(" ")
+  short = words.replace("extra", "xtra").replace("maximum", "max").replace("medium", "med")
+  Written {
+    was: layout.replace("?", words),
+    now: layout.replace("?", short.replace(" ", "-")).upper_ascii(),
+  }
+}
+
+const sprays: List<Str> = [
+  "Fixit Spray ? Hold 300ml",
+  "Fixit ? Hold Gel",
+  "? hold Fixit Wax 6 x 75ml",
+  "Fixit Perm 100ml (? strength)",
+]
+
+test "strengths in words pair only with their own" (hold: Hold, other: Hold) {
+  for rival in [
+    hold,
+    other,
+    Hold { ..hold, degrees: other.degrees },
+    Hold { ..hold, firmness: other.firmness },
+  ] {
+    for layout in sprays {
+      expect_told_apart(hold.written(layout), rival.written(layout), are_same: hold == rival)
+    }
+  }
+}
+
+test "a word such as Mega is part of a strength only if it leads up to one" {
+  more = each("Extra", "Extra Extra", "Mega", "X", "XX")
+  expect paired(["A Fixit Spray {more} Strong 300ml"], ["A Fixit Spray Strong 300ml"]) == "+A -A"
+  expect paired(["A Fixit Spray X-Strong"], ["A Fixit Spray Extra Strong"]) == "A=A"
+  expect paired(["A Mega Shine Extra Light Blonde 60ml"], ["A Shine Mega Extra Lt Blonde 60ml"])
+    == "A=A"
+}

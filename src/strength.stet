@@ -37,7 +37,7 @@ fn extract_known(tokens: [Token]) -> Strength {
       volumes.push(reading)
       at += 2
     } else if starts_with_strength_word(tokens[at..]) {
-      if not tokens[at].is_one_of(scale_words) { words.push(tokens[at].text) }
+      words.push(if tokens[at].text == "x" { "extra" } else { tokens[at].text })
       at += 1
     } else if tokens[at..] is [scale, level, ..]
         and scale.is_one_of(scale_words)
@@ -99,13 +99,14 @@ fn is_volume(reading: Reading, word: Token, tokens: [Token]) -> Bool {
     or (word.text == "v" and (reading >= 13 or tokens.any(token => token.text == "developer")))
 }
 
-// "Light" is a strength in "light hold", and "extra" is in "extra strong".
+// "Light" is a strength in "light hold", and so is each word of "extra extra strong" or "very light
+// hold".
 fn starts_with_strength_word(tokens: [Token]) -> Bool {
-  role = vocabulary.role(tokens[0].text)
-  if role == :strength { return true }
-  next = tokens.get(1) else return false
-  if next.is_one_of(scale_words) { return role == :color or role == :degree }
-  role == :degree and vocabulary.role(next.text) == :strength
+  at = tokens.find_where(token => not vocabulary.qualifies_strength(token.text)) else return false
+  role = vocabulary.role(tokens[at].text)
+  role == :strength
+    or (at > 0 and tokens[at].is_one_of(scale_words))
+    or (role == :color and is_word_at(tokens, at + 1, scale_words))
 }
 
 // Each volume is 0.3%. Labels round that, as in "1.9% 6 vol", so a volume within 0.2% of a stated

@@ -50,6 +50,12 @@ pub fn usual(word: Str) -> Text { terms.get(word)?.word else Text(word) }
 
 pub fn role(word: Str) -> Role? { terms.get(word)?.role }
 
+// Whether the word is part of a strength that follows it, as in "mega strong" or "low hold".
+// Elsewhere, most of these are just words in a name.
+pub fn qualifies_strength(word: Str) -> Bool {
+  role(word) == :degree or word is "x" | "xx" | "mega" | "low" | "high" | "extreme" | "ultimate"
+}
+
 // The parts of a shade's name, in their usual order, as in "very light ash blonde".
 pub type ColorPart = degree | depth | tone | base
 
