@@ -6,8 +6,9 @@ import ./unit_cost { UnitCost }
 // The cost of each pack in an order of at least `packs`.
 pub data Discount { packs: Count, cost: Money }
 
-// The discounts are in order of quantity.
-pub data Costs { base: Money, discounts: List<Discount> = [] }
+pub data Costs { base: Money, discounts: Discounts = [] }
+
+pub type Discounts = List<Discount> where every at in 1..it.size { it[at - 1].packs < it[at].packs }
 
 // Discounts usually lower the cost, but nothing says that they must.
 pub fn Costs.highest(self) -> Money {
@@ -32,6 +33,20 @@ fn Offer.discount_starts(self) -> List<Int> {
 }
 
 pub fn Offer.unit_cost(self, bottles: Int) -> UnitCost {
+  // An order gets the discount for the most packs that it reaches, or else the base cost.
+  claim result.contents == @contents
+  claim if every discount in @costs.discounts { discount.packs * @contents.pack > bottles } {
+    result.cost == @costs.base
+  }
+
+  claim every discount in @costs.discounts {
+    if discount.packs * @contents.pack <= bottles and not any other in @costs.discounts {
+      other.packs > discount.packs and other.packs * @contents.pack <= bottles
+    } {
+      result.cost == discount.cost
+    }
+  }
+
   earned = @costs.discounts.last_where(discount => @bottles_for(discount) <= bottles)
   UnitCost { cost: earned?.cost else @costs.base, contents: @contents }
 }
