@@ -56,20 +56,31 @@ pub data Step { bottles: Int, before: UnitCost, after: UnitCost }
 
 pub fn Step.is_rise(self) -> Bool { @after.is_above(@before) }
 
-// Returns a step for the smallest order, and one wherever either offer has a discount.
-pub fn compare(before: Offer, after: Offer) -> List<Step> {
-  require before.contents.bottle.measure == after.contents.bottle.measure
-
-  // The steps start at one bottle, and each has the true costs of every order up to the next.
-  claim any step in result { step.bottles == 1 }
-  claim every step in result {
-    every bottles: Int {
+// The steps start at one bottle, and each has the true costs of every order up to the next.
+pub spec fn covers_every_order(steps: [Step], before: Offer, after: Offer) -> Bool {
+  (any step in steps { step.bottles == 1 }) and every step in steps {
+    step.bottles >= 1 and every bottles: Int {
       if step.bottles <= bottles
-          and not any next in result { step.bottles < next.bottles <= bottles } {
+          and not any next in steps { step.bottles < next.bottles <= bottles } {
         step.before == before.unit_cost(bottles) and step.after == after.unit_cost(bottles)
       }
     }
   }
+}
+
+// Whether an order of some size costs more for each milliliter, gram, ounce or piece.
+pub spec fn some_order_costs_more(before: Offer, after: Offer) -> Bool {
+  any bottles: Int {
+    bottles >= 1 and after.unit_cost(bottles).is_above(before.unit_cost(bottles))
+  }
+}
+
+// Returns a step for the smallest order, and one wherever either offer has a discount.
+pub fn compare(before: Offer, after: Offer) -> List<Step> {
+  require before.contents.bottle.measure == after.contents.bottle.measure
+
+  claim covers_every_order(result, before, after)
+  claim result.any(step => step.is_rise()) == some_order_costs_more(before, after)
 
   starts = Set.of([1] + before.discount_starts() + after.discount_starts()).keys().sorted()
 
@@ -85,9 +96,42 @@ pub fn compare(before: Offer, after: Offer) -> List<Step> {
     }
   }
 
-  starts.map(bottles => Step {
+  steps = starts.map(bottles => Step {
     bottles,
     before: before.unit_cost(bottles),
     after: after.unit_cost(bottles),
   })
+
+  prove every step in steps { starts.has(step.bottles) and step.bottles >= 1 }
+  prove every start in starts {
+    any step in steps { step.bottles == start }
+  }
+
+  prove covers_every_order(steps, before, after)
+  prove every bottles: Int {
+    if bottles >= 1 and after.unit_cost(bottles).is_above(before.unit_cost(bottles)) {
+      any step in steps { step.is_rise() }
+    }
+  } by {
+    order_has_step(steps, before, after, bottles)
+  }
+
+  steps
+}
+
+// Every order falls in the last step that it reaches.
+proof fn order_has_step(steps: [Step], before: Offer, after: Offer, bottles: Int) {
+  require covers_every_order(steps, before, after), 1 <= bottles <= Int.max_value()
+
+  claim any step in steps {
+    step.before == before.unit_cost(bottles) and step.after == after.unit_cost(bottles)
+  }
+
+  reached = steps.filter(step => step.bottles <= bottles)
+  prove not reached.is_empty()
+  if reached.max_by(step => step.bottles) is some(last) {
+    prove steps.has(last) and last.bottles <= bottles
+    prove not any next in steps { last.bottles < next.bottles <= bottles }
+    prove last.before == before.unit_cost(bottles) and last.after == after.unit_cost(bottles)
+  }
 }

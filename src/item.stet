@@ -13,7 +13,12 @@ pub data Item {
   price: Money? = none,  // What the wholesaler sells the pack for.
 }
 
-pub fn Item.offer(self) -> Offer? { Offer { contents: try @product.contents, costs: @costs } }
+pub fn Item.offer(self) -> Offer? {
+  claim result?.contents == @product.contents
+  claim if result is some(offer) { offer.costs == @costs }
+
+  Offer { contents: try @product.contents, costs: @costs }
+}
 
 // The thinnest margin at any quantity, or none if the item has no selling price.
 pub fn Item.margin(self) -> Margin? { Margin { cost: @costs.highest(), price: try @price } }

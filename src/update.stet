@@ -60,6 +60,16 @@ spec fn changes_prices_only_if_sure(row: Row) -> Bool {
   }
 }
 
+// Two items with clear contents in one measure are compared at every order size, and nothing else
+// is.
+spec fn shows_every_rise(row: Row) -> Bool {
+  (some(before), some(after)) =
+    (row.was?.offer(), row.now?.offer()) else return row.steps.is_empty()
+  if before.contents.bottle.measure != after.contents.bottle.measure { return row.steps.is_empty() }
+  costs.covers_every_order(row.steps, before, after)
+    and row.is_rise() == costs.some_order_costs_more(before, after)
+}
+
 // At some quantity, the cost is more than the price leaves room for.
 spec fn flags_thin_margin(row: Row, minimum: Percent) -> Bool {
   item = row.listing else return row.thin is none
@@ -89,6 +99,7 @@ pub fn build(catalog: [Item], price_list: [Item], minimum: Percent) -> List<Row>
 
   claim every row in result { keeps_grades_apart(row) }
   claim every row in result { changes_prices_only_if_sure(row) }
+  claim every row in result { shows_every_rise(row) }
   claim every row in result {
     flags_thin_margin(row, minimum) and suggests_enough(row, minimum)
   }
