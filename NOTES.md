@@ -51,5 +51,5 @@ Costs and margins
 - Discounts are lined up by bottles, so 2 packs of 12 are set against 4 packs of 6.
 - A rise is hidden if the bottle is smaller, the pack count changed, a code was reused, or a discount got worse. A discount is worse if only larger orders cost more, or it lost a percentage point.
 - A margin is judged at the item's highest cost, and shown rounded down. One that was already thin is flagged as such.
-- When the pack count changes, the selling price is scaled to it and rounded up to a cent.
+- When the pack count changes, the selling price is scaled to it and rounded up to a cent. If that's over a billion, the item needs a price.
 - In the update, a cell that a spreadsheet could run as a formula gets a ' in front.

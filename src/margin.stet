@@ -27,13 +27,18 @@ pub fn restoring_price(cost: Money, minimum: Percent) -> Hundredths {
 
 const units_per_cent = 10_000
 
+// Whether each bottle sells for what it did. A new pack count may add less than a cent to the
+// pack's price, and leaves no price only if that would be over a billion. A unit is a millionth.
+pub spec fn keeps_bottle_price(price: Money, was: Count, new_price: Money?, now: Count) -> Bool {
+  if was == now { return new_price == price }
+  scaled = new_price else return price.units * now > 1_000_000_000_000_000 * was
+  price.units * now <= scaled.units * was < price.units * now + 10_000 * was
+}
+
 // Keeps the price of each bottle when the pack count changes, rounding up to a whole cent. Returns
 // none if that's more than any amount can be.
 pub fn price_for_pack(price: Money, was: Count, now: Count) -> Money? {
-  claim if was == now { result == price }
-  claim if result is some(scaled) {
-    price.units * now <= scaled.units * was < price.units * now + units_per_cent * was
-  }
+  claim keeps_bottle_price(price, was, result, now)
 
   if was == now { return price }
   cents = try price.units.mul_div(now, was * units_per_cent, :ceiling)

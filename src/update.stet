@@ -56,8 +56,20 @@ spec fn changes_prices_only_if_sure(row: Row) -> Bool {
   match row.status() {
     :uncertain | :discontinued => row.listing == row.was
     :new => row.listing == row.now
-    :paired => row.listing is some(item) and row.now is some(now) and item.costs == now.costs
+    :paired => row.listing is some(item)
+      and row.now is some(now)
+      and item == Item { ..now, price: item.price }
   }
+}
+
+// A sure pair sells at the catalog's price for each bottle, and has no price if the catalog had
+// none.
+spec fn keeps_selling_price(row: Row) -> Bool {
+  if row.status() is not :paired { return true }
+  (some(was), some(item)) = (row.was, row.listing) else return false
+  (some(before), some(after)) = (was.product.contents, item.product.contents) else return false
+  price = was.price else return item.price is none
+  margin.keeps_bottle_price(price, before.pack, item.price, after.pack)
 }
 
 // Two items with clear contents in one measure are compared at every order size, and nothing else
@@ -99,6 +111,7 @@ pub fn build(catalog: [Item], price_list: [Item], minimum: Percent) -> List<Row>
 
   claim every row in result { keeps_grades_apart(row) }
   claim every row in result { changes_prices_only_if_sure(row) }
+  claim every row in result { keeps_selling_price(row) }
   claim every row in result { shows_every_rise(row) }
   claim every row in result {
     flags_thin_margin(row, minimum) and suggests_enough(row, minimum)

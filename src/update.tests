@@ -36,6 +36,13 @@ test "a rise is found behind a smaller bottle, a changed pack and a reused code"
   expect rows[1].listing?.price == 12.5
 }
 
+test "a sure pair has no price if the catalog had none, or if it would be over a billion" {
+  (was, now) = (items(["A Gel 60ml"])[0], items(["A Gel 2x60ml @ 20"]))
+  expect build([was], now, 20).map(row => (row.status(), row.listing?.price)) == [(:paired, none)]
+  expect build([Item { ..was, price: 500_000_000 }], now, 20)[0].listing?.price == 1_000_000_000
+  expect build([Item { ..was, price: 500_000_000.01 }], now, 20)[0].listing?.price is none
+}
+
 test "a smaller bottle that costs as much less is no rise" {
   [row] = updated(["A Shampoo 1L"], ["A Shampoo 900ml @ 9"]) else panic("one row")
   expect not row.is_rise() and row.covers() == []
