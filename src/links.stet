@@ -36,7 +36,7 @@ pub fn propose(catalog: [Item], price_list: [Item]) -> List<Link> {
   links
 }
 
-// Two ranges are related in just one way, the surest, or their items would tie with themselves.
+// Two ranges are related in just one way, the surest.
 fn all_kin(current: [Range], offered: [Range]) -> List<Kin> {
   by_name = ranges.find_kin(current, offered)
   var kin = by_name + renames.find(current, offered, by_name)
