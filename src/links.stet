@@ -2,22 +2,78 @@
 import ./contents { Contents }
 import ./item { Item }
 import ./pairing { Doubt, Link }
-import ./product { Product, Shade, is_within }
+import ./product {
+  Product, Shade, are_comparable, are_same_product, are_same_words, is_unchanged, is_within,
+}
 import ./ranges { Kin, Kinship, Range }
 import ./renames
 import ./vocabulary
 
+// Only an unchanged item's link has a rank below this. Its last digit is for the code.
+const changed_rank = 10
+
+// Whether the link is sure only if its items can be compared, and has a top rank only if they read
+// the same.
+pub spec fn is_ranked_fairly(link: Link, catalog: [Item], price_list: [Item]) -> Bool {
+  (some(was), some(now)) =
+    (catalog.get(link.current), price_list.get(link.offered)) else return false
+  (link.doubt is not none or are_comparable(was.product, now.product))
+    and (link.rank >= changed_rank
+      or (link.doubt is none
+        and (is_unchanged(was.product, now.product)
+          or was.product.strength != now.product.strength)))
+}
+
+// Whether the two items have a link, which has a top rank if they read the same.
+pub spec fn are_linked(links: [Link], from: Int, to: Int, was: Product, now: Product) -> Bool {
+  any link in links {
+    link.current == from
+      and link.offered == to
+      and (link.rank < changed_rank or not is_unchanged(was, now))
+  }
+}
+
 pub fn propose(catalog: [Item], price_list: [Item]) -> List<Link> {
+  claim every found in result { is_ranked_fairly(found, catalog, price_list) }
+  claim every from, was in catalog {
+    every to, now in price_list {
+      if are_same_product(was.product, now.product) {
+        are_linked(result, from, to, was.product, now.product)
+      }
+    }
+  }
+
   (current, offered) = (ranges.group(catalog), ranges.group(price_list))
   kin = all_kin(current, offered)
   var links = List<Link>()
-  for related in kin {
-    (was, now) = (current[related.current], offered[related.offered])
-    is_borne_out = related.kinship is :same | :renamed or ranges.shared_variants(was, now).size >= 2
-    for (from, to) in counterparts(was, now) {
-      if is_borne_out or not may_differ_in_shade(catalog[from], price_list[to]) {
-        links.push(link(catalog, price_list, from, to, related.kinship))
+  for done, related in kin {
+    invariant every found in links { is_ranked_fairly(found, catalog, price_list) }
+    invariant every earlier in kin[..done] {
+      if earlier.kinship is :same {
+        joins_ranges(links, current[earlier.current], offered[earlier.offered], catalog, price_list)
       }
+    }
+
+    (was, now) = (current[related.current], offered[related.offered])
+    links += links_between(was, now, related.kinship, catalog, price_list)
+  }
+
+  spec by_range = links
+  prove every from, was in catalog {
+    every to, now in price_list {
+      if are_same_product(was.product, now.product) {
+        are_linked(by_range, from, to, was.product, now.product)
+      }
+    }
+  } by {
+    if current.find_where(range => range.lists(from, ranges.variant_of(was.product))) is some(first)
+        and offered.find_where(range => range.lists(to, ranges.variant_of(now.product)))
+          is some(second) {
+      prove are_same_words(was.product.name, current[first].name)
+      prove are_same_words(now.product.name, offered[second].name)
+      prove are_same_words(current[first].name, offered[second].name)
+      prove joins_ranges(by_range, current[first], offered[second], catalog, price_list)
+      prove ranges.variant_of(was.product) == ranges.variant_of(now.product)
     }
   }
 
@@ -27,6 +83,9 @@ pub fn propose(catalog: [Item], price_list: [Item]) -> List<Link> {
   known = positions_in(offered, sure.map(related => related.offered))
   linked = Set.of(links.map(found => (found.current, found.offered)))
   for (from, to) in sharing_codes(catalog, price_list) {
+    invariant every found in links { is_ranked_fairly(found, catalog, price_list) }
+    invariant every found in by_range { links.has(found) }
+
     if linked.has((from, to)) or (going_on.has(from) and known.has(to)) { continue }
     if not are_alike_but_for_name(catalog[from].product, price_list[to].product) { continue }
     if may_differ_in_shade(catalog[from], price_list[to]) { continue }
@@ -36,8 +95,59 @@ pub fn propose(catalog: [Item], price_list: [Item]) -> List<Link> {
   links
 }
 
+// Whether the items of each variant that both ranges have are linked.
+spec fn joins_ranges(
+  links: [Link],
+  was: Range,
+  now: Range,
+  catalog: [Item],
+  price_list: [Item],
+) -> Bool {
+  every from, first in catalog {
+    every to, second in price_list {
+      if was.shares_variant(from, now, to) {
+        are_linked(links, from, to, first.product, second.product)
+      }
+    }
+  }
+}
+
+fn links_between(
+  was: Range,
+  now: Range,
+  kinship: Kinship,
+  catalog: [Item],
+  price_list: [Item],
+) -> List<Link> {
+  proved require was.is_named_for(catalog) and now.is_named_for(price_list)
+  proved require if kinship is :same { are_same_words(was.name, now.name) }
+
+  claim every found in result { is_ranked_fairly(found, catalog, price_list) }
+  claim if kinship is :same { joins_ranges(result, was, now, catalog, price_list) }
+
+  is_borne_out = kinship is :same | :renamed or ranges.shared_variants(was, now).size >= 2
+  var links = List<Link>()
+  pairs = counterparts(was, now)
+  for done, (from, to) in pairs {
+    invariant every found in links { is_ranked_fairly(found, catalog, price_list) }
+    invariant if kinship is :same {
+      every pair in pairs[..done] {
+        are_linked(links, pair.0, pair.1, catalog[pair.0].product, price_list[pair.1].product)
+      }
+    }
+
+    if is_borne_out or not may_differ_in_shade(catalog[from], price_list[to]) {
+      links.push(link(catalog, price_list, from, to, kinship))
+    }
+  }
+
+  links
+}
+
 // Two ranges are related in just one way, the surest.
 fn all_kin(current: [Range], offered: [Range]) -> List<Kin> {
+  claim if ranges.have_own_names(offered) { ranges.joins_same_names(result, current, offered) }
+
   by_name = ranges.find_kin(current, offered)
   var kin = by_name + renames.find(current, offered, by_name)
   kin.sort_by(related => (related.current, related.offered, Int(related.kinship)))
@@ -46,6 +156,16 @@ fn all_kin(current: [Range], offered: [Range]) -> List<Kin> {
 }
 
 fn link(catalog: [Item], price_list: [Item], from: Size, to: Size, kinship: Kinship) -> Link {
+  claim result.current == from and result.offered == to
+  claim if kinship is not :same
+      or are_same_words(catalog[from].product.name, price_list[to].product.name) {
+    is_ranked_fairly(result, catalog, price_list)
+  }
+
+  claim if kinship is :same and is_unchanged(catalog[from].product, price_list[to].product) {
+    result.rank < changed_rank
+  }
+
   (was, now) = (catalog[from], price_list[to])
   doubt = doubt_about_range(kinship) else doubt_about(was, now)
   Link { current: from, offered: to, rank: rank(was, now, kinship, doubt), doubt }
@@ -88,18 +208,48 @@ fn are_alike_but_for_name(was: Product, now: Product) -> Bool {
 
 // Returns the positions of the items that could be the same product, if the ranges are the same.
 fn counterparts(current: Range, offered: Range) -> List<(Size, Size)> {
+  claim every pair in result { current.has_item(pair.0) and offered.has_item(pair.1) }
+  claim every from: Size {
+    every to: Size {
+      if current.shares_variant(from, offered, to) { result.has((from, to)) }
+    }
+  }
+
   var found = List<(Size, Size)>()
   for variant, items in current.items {
+    invariant every done, positions in current.items {
+      if not _rest.has(done) and offered.items.get(done) is some(others) {
+        has_all_pairs(found, positions, others)
+      }
+    }
+
+    spec before = found
     for other, others in offered.items {
+      invariant every pair in before { found.has(pair) }
+      invariant if not _rest.has(variant) and offered.items.get(variant) is some(same) {
+        has_all_pairs(found, items, same)
+      }
+
       if variant.shade != other.shade or variant.strength != other.strength { continue }
       if not could_be_same_kind(variant.kind, other.kind) { continue }
-      for from in items {
-        for to in others { found.push((from, to)) }
-      }
+      found += all_pairs(items, others)
     }
   }
 
   found
+}
+
+spec fn has_all_pairs(pairs: [(Size, Size)], firsts: [Size], seconds: [Size]) -> Bool {
+  every first in firsts {
+    every second in seconds { pairs.has((first, second)) }
+  }
+}
+
+fn all_pairs(firsts: [Size], seconds: [Size]) -> List<(Size, Size)> {
+  claim has_all_pairs(result, firsts, seconds)
+  claim every pair in result { firsts.has(pair.0) and seconds.has(pair.1) }
+
+  firsts.flat_map(first => seconds.map(second => (first, second)))
 }
 
 fn could_be_same_kind(first: [Text], second: [Text]) -> Bool {

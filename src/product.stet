@@ -25,6 +25,29 @@ fn is_same_shade(first: Shade, second: Shade) -> Bool {
 
 pub fn is_within(words: [Text], others: [Text]) -> Bool { words.all(word => others.has(word)) }
 
+pub spec fn are_same_words(first: [Text], second: [Text]) -> Bool {
+  (every word in first { second.has(word) }) and every word in second { first.has(word) }
+}
+
+// Whether the two were read as the same product, though perhaps not in the same bottle or pack.
+pub spec fn are_same_product(first: Product, second: Product) -> Bool {
+  are_same_words(first.name, second.name)
+    and first.kind == second.kind
+    and first.shade == second.shade
+    and first.strength == second.strength
+}
+
+// Whether they're also in the same bottle and pack, and that's clear.
+pub spec fn is_unchanged(was: Product, now: Product) -> Bool {
+  are_same_product(was, now) and was.contents is not none and was.contents == now.contents
+}
+
+// Whether both have clear contents, in one measure.
+pub spec fn are_comparable(first: Product, second: Product) -> Bool {
+  (some(one), some(other)) = (first.contents, second.contents) else return false
+  one.bottle.measure == other.bottle.measure
+}
+
 // Whether the two have different strengths or shade numbers, or shade names that contradict each
 // other. Without a number, any difference in the name is one of shade.
 pub spec fn differ_in_grade(first: Product, second: Product) -> Bool {

@@ -13,6 +13,8 @@ const kept_codes_bonus = 50
 
 // Returns the renames among the products that the `known` kin leave unexplained.
 pub fn find(current: [Range], offered: [Range], known: [Kin]) -> List<Kin> {
+  claim every kin in result { kin.kinship is :renamed | :maybe_renamed }
+
   sure = known.filter(kin => kin.kinship.is_sure)
   gone = unexplained(current, offered, sure.map(kin => (kin.current, kin.offered)))
   arrived = unexplained(offered, current, sure.map(kin => (kin.offered, kin.current)))

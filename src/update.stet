@@ -5,7 +5,7 @@ import ./links
 import ./margin
 import ./money { Hundredths, Percent }
 import ./pairing { Doubt, Entry }
-import ./product { differ_in_grade }
+import ./product { are_comparable, are_same_product, differ_in_grade, is_unchanged }
 import ./rises { Cover }
 
 pub type Status = paired | uncertain | new | discontinued
@@ -31,6 +31,10 @@ pub fn Row.doubt(self) -> Doubt? {
 }
 
 pub fn Row.status(self) -> Status {
+  claim (result is :paired) == (@entry is :pair(_, _, none))
+  claim (result is :new) == (@entry is :only_offered(_, false))
+  claim (result is :discontinued) == (@entry is :only_current(_, false))
+
   if @doubt() is not none { return :uncertain }
   match @entry {
     :pair(_, _, _) => :paired
@@ -100,6 +104,14 @@ spec fn suggests_enough(row: Row, minimum: Percent) -> Bool {
     and every discount in item.costs.discounts { discount.cost.units <= room }
 }
 
+// Whether the two items read the same, and neither list has another that does.
+spec fn are_only_match(catalog: [Item], from: Int, price_list: [Item], to: Int) -> Bool {
+  (some(was), some(now)) = (catalog.get(from), price_list.get(to)) else return false
+  is_unchanged(was.product, now.product)
+    and (every at, other in catalog { at == from or not is_unchanged(other.product, now.product) })
+    and every at, other in price_list { at == to or not is_unchanged(was.product, other.product) }
+}
+
 // Returns the catalog's items in order, and then the price list's that have no partner.
 pub fn build(catalog: [Item], price_list: [Item], minimum: Percent) -> List<Row> {
   // Every item is in exactly one row, which holds that very item.
@@ -117,7 +129,34 @@ pub fn build(catalog: [Item], price_list: [Item], minimum: Percent) -> List<Row>
     flags_thin_margin(row, minimum) and suggests_enough(row, minimum)
   }
 
-  entries = pairing.settle(catalog, price_list, links.propose(catalog, price_list))
+  // A sure pair is always compared.
+  claim every row in result { row.status() is not :paired or not row.steps.is_empty() }
+
+  // If both lists have a product, at least one of its two items gets a partner. If nothing about it
+  // has changed, and neither list has it twice, they're a sure pair.
+  claim every from, was in catalog {
+    every to, now in price_list {
+      if are_same_product(was.product, now.product) {
+        any row in result {
+          row.was is not none
+            and row.now is not none
+            and (row.entry.current() == from or row.entry.offered() == to)
+        }
+      }
+    }
+  }
+
+  claim every from in 0..catalog.size {
+    every to in 0..price_list.size {
+      if are_only_match(catalog, from, price_list, to) {
+        any row in result {
+          row.status() is :paired and row.entry.current() == from and row.entry.offered() == to
+        }
+      }
+    }
+  }
+
+  entries = entries_for(catalog, price_list)
   codes = Codes { current: codes_of(catalog), offered: codes_of(price_list) }
   in_order = entries.sorted_by(entry => entry.current() else catalog.size)
   var rows = List<Row>()
@@ -132,11 +171,68 @@ pub fn build(catalog: [Item], price_list: [Item], minimum: Percent) -> List<Row>
         == in_order[..done].count(other => other.offered() == at)
     }
 
+    invariant every other in in_order[..done] {
+      any row in rows { row.entry == other }
+    }
+
     (was, now) = (item_at(catalog, entry.current()), item_at(price_list, entry.offered()))
     rows.push(row_for(entry, was, now, codes, minimum))
   }
 
+  prove every entry in in_order {
+    any row in rows { row.entry == entry }
+  }
+
+  prove every from in 0..catalog.size {
+    every to in 0..price_list.size {
+      if are_only_match(catalog, from, price_list, to) {
+        any row in rows { row.entry == :pair(from, to, none) }
+      }
+    }
+  }
+
   rows
+}
+
+fn entries_for(catalog: [Item], price_list: [Item]) -> List<Entry> {
+  claim every entry in result {
+    if entry is :pair(from, to, none) {
+      from < catalog.size
+        and to < price_list.size
+        and are_comparable(catalog[from].product, price_list[to].product)
+    }
+  }
+
+  claim every from, was in catalog {
+    every to, now in price_list {
+      if are_same_product(was.product, now.product) {
+        any entry in result {
+          entry is :pair(first, second, _) and (first == from or second == to)
+        }
+      }
+    }
+  }
+
+  claim every from in 0..catalog.size {
+    every to in 0..price_list.size {
+      if are_only_match(catalog, from, price_list, to) { result.has(:pair(from, to, none)) }
+    }
+  }
+
+  proposed = links.propose(catalog, price_list)
+  prove every from in 0..catalog.size {
+    every to in 0..price_list.size {
+      if are_only_match(catalog, from, price_list, to) {
+        any link in proposed {
+          link.current == from
+            and link.offered == to
+            and pairing.is_unrivaled(link, proposed, catalog, price_list)
+        }
+      }
+    }
+  }
+
+  pairing.settle(catalog, price_list, proposed)
 }
 
 fn item_at(items: [Item], at: Size?) -> Item? { items[try at] }
