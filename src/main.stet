@@ -55,7 +55,40 @@ fn refuse_to_overwrite(input: cli.File, out: cli.File) {
   }
 }
 
+// The only way that any file changes is by one save, which replaces it whole.
+claim never uses files except [files.read, io.save]
+claim never uses io.save except [run]
+
 fn run(options: Options) {
+  claim io.save.calls.size <= 1
+  claim before io.save(path, _, _) {
+    path == options.out.path()
+      and io.is_same_file(options.catalog.path(), path) returned false
+      and io.is_same_file(options.price_list.path(), path) returned false
+  }
+
+  // What's saved and what's printed are written from the same rows, which come from the two lists.
+  claim before io.save(_, bytes, _) {
+    any update.build(was, now, minimum) returned rows {
+      minimum == options.min_margin
+        and bytes == update_sheet.write(rows).bytes
+        and (any read_sheet(file, source) returned found {
+          file == options.catalog and source is :catalog and found.items == was
+        })
+        and any read_sheet(file, source) returned found {
+          file == options.price_list and source is :price_list and found.items == now
+        }
+    }
+  }
+
+  claim if succeeds {
+    io.save returned _ and any update.build(_, _, _) returned rows {
+      io.printed() == report.write(rows, options.min_margin).bytes
+    }
+  }
+
+  claim update.build.calls.size <= 1
+
   catalog = read_sheet(options.catalog, :catalog)
   price_list = read_sheet(options.price_list, :price_list)
   refuse_to_overwrite(options.catalog, options.out)
