@@ -1,3 +1,4 @@
+import ./model { Changeover, Finding, Line, amount_text }
 import ./sheet
 
 fn written(catalog: Str, price_list: Str) -> Text {
@@ -77,4 +78,57 @@ test "every kind of row has a cell for each heading" {
 test "a spreadsheet won't run the supplier's text, or garble it" {
   text = written("", "=1+1,Crème,1,")
   expect text.starts_with("\u{feff}status,") and first_row(text).has("code: '=1+1")
+}
+
+// Returns the cells that aren't empty, by heading.
+fn modeled_cells(finding: Finding) -> Map<Text, Text> {
+  var cells = Map<Text, Text>()
+  cells["status"] = finding.status
+  cells["notes"] = finding.notes().join(" | ")
+  cells["old margin"] = finding.was?.margin() else ""
+  cells["suggested price"] = finding.suggested_price() else ""
+  cells["unit costs"] = finding.unit_costs().join(" | ")
+  if finding.listing is some(line) {
+    cells["code"] = line.code
+    cells["description"] = line.description()
+    cells["cost"] = amount_text(line.cost)
+    for (packs, cost) in line.deals { cells["cost {packs}+"] = amount_text(cost) }
+    cells["price"] = line.price.map(amount_text) else ""
+    cells["margin"] = line.margin() else ""
+  }
+
+  for (side, source) in [("old", finding.was), ("new", finding.now)] {
+    line = source else continue
+    deals = line.deals.map(((packs, cost)) => " | {amount_text(cost)} from {packs}")
+    cells["{side} row"] = "{line.row}"
+    cells["{side} code"] = line.code
+    cells["{side} description"] = line.description()
+    cells["{side} costs"] = amount_text(line.cost) + deals.join("")
+    cells["{side} reading"] =
+      "range {line.range} | shade {line.level}.1 | contents {contents_text(line)}"
+  }
+
+  cells.retain((_, cell) => not cell.is_empty())
+  cells
+}
+
+fn contents_text(line: Line) -> Text {
+  if line.unit == "" { return "unclear" }
+  "{if line.pack > 1 { "{line.pack} x " } else { "" }}{line.amount} {line.unit}"
+}
+
+test "every cell of the update agrees with a plain model" (changeover: Changeover) {
+  rows = changeover.rows()
+  var reader = csv.named_reader(write(rows), ',')
+  for finding in changeover.findings(rows.map(row => row.entry)) {
+    expect reader.next()
+    var cells = Map<Text, Text>()
+    for at, cell in reader.row {
+      if not cell.is_empty() { cells[reader.names[at]] = csv.unescape_formula(cell) }
+    }
+
+    expect cells == modeled_cells(finding)
+  }
+
+  expect not reader.next()
 }
