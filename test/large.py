@@ -4,8 +4,10 @@
 The checks use Python's own fractions, and nothing that the program worked out.
 """
 import csv
+import math
 import os
 import random
+import re
 import subprocess
 import sys
 from dataclasses import dataclass, replace
@@ -26,6 +28,7 @@ class Product:
     size: int
     pack: int
     cents: int
+    discount: tuple = None  # The packs that earn it, and the percentage off.
 
 
 def new_name():
@@ -61,6 +64,8 @@ def make_lists():
                 if fate < 0.97:
                     new.append(now)
     rng.shuffle(new)
+    for item in old + new:
+        item.discount = rng.choice([None, (6, 10), (6, 10), (6, 5), (12, 10)])
     return old, new
 
 
@@ -88,34 +93,81 @@ def price_cents(product):
     return product.cents * 13 // 10
 
 
+def cost(product, bottles):
+    """What each pack costs in an order of this many bottles."""
+    packs, percent = product.discount or (1, 0)
+    is_earned = bottles >= packs * product.pack
+    return Fraction(product.cents * (100 - percent * is_earned), 10_000)
+
+
+def discount_cells(product):
+    packs, percent = product.discount or (1, 0)
+    return ",".join(f"{percent}%" if packs == column else "" for column in (6, 12))
+
+
 def write_lists(old, new):
     # Both lists number their rows from 0, so nearly every code is reused.
     with open("catalog.csv", "w") as file:
-        file.write("code,description,cost,price\n")
+        file.write("code,description,cost,price,6+,12+\n")
         for code, item in enumerate(old):
-            cost, price = amount(item.cents), amount(price_cents(item))
-            file.write(f"{code},{old_description(item)},{cost},{price}\n")
+            amounts = f"{amount(item.cents)},{amount(price_cents(item))},{discount_cells(item)}"
+            file.write(f"{code},{old_description(item)},{amounts}\n")
     with open("list.csv", "w") as file:
-        file.write("code,description,cost\n")
+        file.write("code,description,cost,discount 6+,discount 12+\n")
         for code, item in enumerate(new):
-            file.write(f"{code},{new_description(item)},{amount(item.cents)}\n")
+            file.write(f"{code},{new_description(item)},{amount(item.cents)},{discount_cells(item)}\n")
 
 
-def unit_cost(product):
-    return Fraction(product.cents, product.size * product.pack)
+def unit_cost(product, bottles):
+    return cost(product, bottles) / (product.size * product.pack)
+
+
+def is_rise(was, now):
+    # A cost only changes at 6 or 12 packs of one of the two.
+    orders = [1] + [packs * item.pack for packs in (6, 12) for item in (was, now)]
+    return any(unit_cost(now, bottles) > unit_cost(was, bottles) for bottles in orders)
+
+
+def check_costs(row, item):
+    assert row["cost"] == amount(item.cents), row
+    cells = {packs: row[f"cost {packs}+"] for packs in (6, 12)}
+    written = {packs: Fraction(cell) for packs, cell in cells.items() if cell}
+    packs = item.discount and item.discount[0]
+    assert written == ({packs: cost(item, packs * item.pack)} if packs else {}), row
 
 
 def check_row(row, was, now):
     if was and now:
         assert was.variant == now.variant, row
-        assert ("rise" in row["notes"]) == (unit_cost(now) > unit_cost(was)), row
+        assert ("rise" in row["notes"]) == is_rise(was, now), row
     if row["status"] == "paired":
         assert was.identity == now.identity, row
-        assert row["cost"] == amount(now.cents), row
+        carried = math.ceil(Fraction(price_cents(was) * now.pack, was.pack))
+        assert row["price"] == amount(carried), row
+        check_costs(row, now)
         margin = 1 - Fraction(row["cost"]) / Fraction(row["price"])
         assert ("thin" in row["notes"]) == (margin < Fraction(1, 5)), row
-    if row["status"] == "uncertain" and was:
-        assert (row["cost"], row["price"]) == (amount(was.cents), amount(price_cents(was))), row
+    elif was:
+        assert row["price"] == amount(price_cents(was)), row
+        check_costs(row, was)
+
+
+def check_report(report, rows):
+    """Each section names just the items that the update says it should."""
+    listed = {}
+    for section in report.split("\n\n")[1:]:
+        heading = section.split(" (")[0]
+        listed[heading] = re.findall(r"^  \[(\d+)\]", section, re.MULTILINE)
+
+    def codes(status, note="", column="old code"):
+        return [row[column] for row in rows
+                if row["status"] == status and re.match(note, row["notes"])]
+
+    assert listed["Hidden price rises"] == codes("paired", "hidden rise")
+    assert listed.get("Other price rises", []) == codes("paired", "rise")
+    assert listed["Margins below 20%"] == [row["code"] for row in rows if "thin" in row["notes"]]
+    assert listed["New"] == codes("new", column="new code")
+    assert listed["Discontinued"] == codes("discontinued")
 
 
 def main():
@@ -134,6 +186,7 @@ def main():
         was = old[int(row["old code"])] if row["old code"] else None
         now = new[int(row["new code"])] if row["new code"] else None
         check_row(row, was, now)
+    check_report(report.stdout, rows)
 
     true_pairs = len({item.identity for item in old} & {item.identity for item in new})
     found = sum(row["status"] == "paired" for row in rows)
