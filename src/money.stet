@@ -56,6 +56,7 @@ pub fn read_percent(text: Str) -> Percent? {
 
 // Returns none if the answer would have to be rounded.
 pub fn discounted(amount: Money, discount: Percent) -> Money? {
+  claim (result is none) == (amount.units * (10_000 - discount.units) % 10_000 != 0)
   claim if result is some(less) {
     less.units * 10_000 == amount.units * (10_000 - discount.units)
   }

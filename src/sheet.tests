@@ -67,6 +67,11 @@ test "every bad row is reported" {
     == "line 2: a quote isn't closed"
 }
 
+test "a discount that would have to be rounded is refused" {
+  expect problems("code,description,cost,6+\nA,Comb,1.00001,12.5%\n", :price_list)
+    == "row 2: the cost from 6, 12.5% off, has more than six decimal places"
+}
+
 test "a damaged sheet is read or refused, without a panic" (position: u8, byte: u8?) {
   var bytes = copy "code,description,cost,6+,price\nA,\"Tint 7/1 6x60ml\",4.50,5%,9\n".bytes
   at = Int(position) % bytes.size
