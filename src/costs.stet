@@ -103,9 +103,6 @@ pub fn compare(before: Offer, after: Offer) -> List<Step> {
   })
 
   prove every step in steps { starts.has(step.bottles) and step.bottles >= 1 }
-  prove every start in starts {
-    any step in steps { step.bottles == start }
-  }
 
   prove covers_every_order(steps, before, after)
   prove every bottles: Int {

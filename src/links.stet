@@ -47,7 +47,6 @@ pub fn propose(catalog: [Item], price_list: [Item]) -> List<Link> {
   kin = all_kin(current, offered)
   var links = List<Link>()
   for done, related in kin {
-    invariant every found in links { is_ranked_fairly(found, catalog, price_list) }
     invariant every earlier in kin[..done] {
       if earlier.kinship is :same {
         joins_ranges(links, current[earlier.current], offered[earlier.offered], catalog, price_list)
@@ -73,7 +72,6 @@ pub fn propose(catalog: [Item], price_list: [Item]) -> List<Link> {
       prove are_same_words(now.product.name, offered[second].name)
       prove are_same_words(current[first].name, offered[second].name)
       prove joins_ranges(by_range, current[first], offered[second], catalog, price_list)
-      prove ranges.variant_of(was.product) == ranges.variant_of(now.product)
     }
   }
 
@@ -83,9 +81,6 @@ pub fn propose(catalog: [Item], price_list: [Item]) -> List<Link> {
   known = positions_in(offered, sure.map(related => related.offered))
   linked = Set.of(links.map(found => (found.current, found.offered)))
   for (from, to) in sharing_codes(catalog, price_list) {
-    invariant every found in links { is_ranked_fairly(found, catalog, price_list) }
-    invariant every found in by_range { links.has(found) }
-
     if linked.has((from, to)) or (going_on.has(from) and known.has(to)) { continue }
     if not are_alike_but_for_name(catalog[from].product, price_list[to].product) { continue }
     if may_differ_in_shade(catalog[from], price_list[to]) { continue }

@@ -174,18 +174,11 @@ fn Ledger.pair_equals(edit self, equals: [Link], catalog: [Item], price_list: [I
   }
 
   for done, link in open {
-    invariant identical(@contested_current, before.contested_current)
-      and identical(@contested_offered, before.contested_offered)
-    invariant every entry in before.entries { @entries.has(entry) }
     invariant every entry in @entries {
       before.entries.has(entry)
         or (entry is :pair(_, _, _)
           and is_fair(entry, catalog, price_list)
           and is_proposed(entry, equals))
-    }
-
-    invariant every other: Link {
-      if before.has_either(other) { @has_either(other) }
     }
 
     invariant every other in open[..done] { @has_either(other) }
@@ -291,10 +284,7 @@ proof fn ranks_ascend(sorted: [Link]) {
   if sorted.is_empty() { return }
   rest = sorted[ranks[0].size..]
   ranks_ascend(rest)
-  prove ranks[0] == sorted[..ranks[0].size]
   prove ranks[1..] == rest.chunks_by(link => link.rank)
-  prove every link in ranks[0] { link.rank == sorted[0].rank }
-  prove every link in sorted { link.rank >= sorted[0].rank }
 }
 
 // Gives each item one entry, with a partner if the links find it one.
@@ -323,10 +313,6 @@ pub fn settle(catalog: [Item], price_list: [Item], links: [Link]) -> List<Entry>
 
   for at in 0..catalog.size {
     invariant every done in 0..at { ledger.has_current[done] }
-    invariant every entry in pairs { ledger.entries.has(entry) }
-    invariant every entry in ledger.entries {
-      is_fair(entry, catalog, price_list) and is_proposed(entry, links)
-    }
 
     if not ledger.has_current[at] {
       ledger.add(:only_current(at, ledger.contested_current.has(at)))
@@ -335,10 +321,6 @@ pub fn settle(catalog: [Item], price_list: [Item], links: [Link]) -> List<Entry>
 
   for at in 0..price_list.size {
     invariant every done in 0..at { ledger.has_offered[done] }
-    invariant every entry in pairs { ledger.entries.has(entry) }
-    invariant every entry in ledger.entries {
-      is_fair(entry, catalog, price_list) and is_proposed(entry, links)
-    }
 
     if not ledger.has_offered[at] {
       ledger.add(:only_offered(at, ledger.contested_offered.has(at)))

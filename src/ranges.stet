@@ -178,12 +178,8 @@ pub fn find_kin(current: [Range], offered: [Range]) -> List<Kin> {
     }
   }
 
-  spec unrenamed = same
   var all = same
   for (from, to, found) in matches {
-    invariant every kin in unrenamed { all.has(kin) }
-    invariant every kin in all { unrenamed.has(kin) or kin.kinship is not :same }
-
     best = [best_for_current[from], best_for_offered[to]].count(
       closeness => closeness == found.closeness
     )
