@@ -13,7 +13,7 @@ import ./vocabulary
 const changed_rank = 10
 
 // Whether the link is sure only if its items can be compared, and has a top rank only if they read
-// the same.
+// the same. A link between two strengths is let off, since `settle` never takes one.
 pub spec fn is_ranked_fairly(link: Link, catalog: [Item], price_list: [Item]) -> Bool {
   (some(was), some(now)) =
     (catalog.get(link.current), price_list.get(link.offered)) else return false

@@ -121,6 +121,7 @@ spec fn Ledger.has_either(self, link: Link) -> Bool {
   @has_current.get(link.current) == true or @has_offered.get(link.offered) == true
 }
 
+// Whether the link could still become a sure pair.
 spec fn Ledger.is_untouched(self, link: Link) -> Bool {
   not @has_either(link)
     and not @contested_current.has(link.current)
@@ -151,6 +152,7 @@ fn Ledger.pair_equals(edit self, equals: [Link], catalog: [Item], price_list: [I
     if is_allowed(link, catalog, price_list) { @has_either(link) }
   }
 
+  // Nothing here spoils a link that it has no rival for, even one of a later rank.
   claim every link: Link {
     if (old self).is_untouched(link)
         and is_allowed(link, catalog, price_list)

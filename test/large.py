@@ -115,7 +115,8 @@ def write_lists(old, new):
     with open("list.csv", "w") as file:
         file.write("code,description,cost,discount 6+,discount 12+\n")
         for code, item in enumerate(new):
-            file.write(f"{code},{new_description(item)},{amount(item.cents)},{discount_cells(item)}\n")
+            amounts = f"{amount(item.cents)},{discount_cells(item)}"
+            file.write(f"{code},{new_description(item)},{amounts}\n")
 
 
 def unit_cost(product, bottles):
