@@ -39,15 +39,32 @@ It has one row for each pair and each item without a partner.
 The other columns give the notes, the margins, a suggested price for a thin margin, the unit costs at each discount, and both source rows with how each was read. In the unit costs, "from 6" counts bottles, not packs. Codes get reused, so apply the update by `old row` or `old code`. Settle an uncertain row by hand. If a range "may have been renamed" and was, give it its new name in the catalog and run again.
 
 ## What's proved, and what's only tested
-Proved of the update's rows, for any two lists of items:
+The proofs start from the items as they were read, and stop at the rows that the update and the report are written from.
+
+Proved of those rows, for any two lists of items:
 - Every old and every new item is in exactly one row.
 - No row has two items that were read as different shades or strengths, whatever their codes.
-- An uncertain or discontinued row keeps the catalog's costs and price. A sure pair takes the new costs.
-- A row is marked thin exactly when its margin is below the minimum at some quantity, and the suggested price reaches the minimum at every quantity.
+- An item that reads the same in both lists, down to a clear size and pack count, is a sure pair, unless either list has it twice.
+- If only the size or the pack count differs, the two items are never both left without a partner. That partner may be another item, and the pair may be uncertain.
+- A row with two clear sizes in one measure has the unit costs of its own two items, for every order size, each at the largest discount that the order earns. It's marked as a rise exactly when some order costs more for each unit, as an exact fraction. Every sure pair is such a row, and no other kind of row is marked as a rise.
+- An uncertain or discontinued row keeps the catalog's costs and price.
+- A sure pair takes the new code, description and costs, and keeps the catalog's price for each bottle. A new pack count adds less than a cent to the pack's price, and leaves it blank only if it would be over a billion.
+- A row is marked thin exactly when its margin at that price is below the minimum at some quantity, and the suggested price reaches the minimum at every quantity.
 
-Proved of the arithmetic: one unit cost counts as above another exactly when it is as a fraction, and comparing two offers leaves out no order size.
+Proved of a run: it saves at most one file, the one named by `--out`, and only after the system has said that this is neither input. It changes files in no other way. The update and the report are written from the same rows, made from the two lists as read and your `--min-margin`. Stet's library is trusted to replace the file whole, which is also tested under crashes and disk faults.
 
-Only tested: reading the files and the descriptions, which includes finding each shade and strength and never taking a discount for a cost, choosing pairs and deciding which are uncertain, recognizing renamed ranges, marking a row as a rise and saying what hides it, carrying over the selling price, writing the rows and the report, and that the update is saved whole and never over an input. One test checks a made-up changeover of 21,000 items against its known pairs. That size takes about half a second, and ten times as many take 7 s and 2 GB.
+Checked on every run: each item's discounts are in order of quantity, and every amount, size and pack count is in range.
+
+Only tested:
+
+| Job | How |
+|-|-|
+| Finding each shade and strength in a description | Drawn pairs of numbered shades in five spellings, shades such as 7KG, named shades, percentages, volumes against percentages, and strengths in words. The table below has the known exceptions |
+| Reading the files, sizes and costs, and never taking a discount for a cost | Fixed cases, and drawn figures under each kind of heading |
+| Pairing a product whose wording or contents changed, recognizing a renamed range, and deciding which of those pairs, or which ties, are uncertain | Fixed cases, and the large changeover |
+| Writing the update and the report, which includes rounding for display, what hides a rise, reused codes and "already thin" | On drawn lists with discounts, every cell and the whole report are compared with [a plain model](src/model.tests), which is told only how the items were paired |
+
+The large changeover is made up, with 21,000 items and their discounts, and the built program's update and report are checked against its known pairs. That size takes about half a second, and ten times as many take 7 s and 2 GB.
 
 ## Where a description can mislead
 Descriptions are read with an English vocabulary, in [src/vocabulary.stet](src/vocabulary.stet). The update shows how each was read. In these cases, add the column to both lists.
@@ -57,7 +74,11 @@ Descriptions are read with an English vocabulary, in [src/vocabulary.stet](src/v
 | A strength above 18% before extra, free, more or off, as in `30% Extra Strong` | It's taken for advertising, so it may pair with another strength | `strength` |
 | An offer of 18% or less, as in `10% free` | It's read as a strength, so the item is discontinued and new | `strength`, with that `10%` for the item in both lists. Or take the offer out of the description |
 | A shade such as `5L` or `7KG` with no other size | It's read as a size, so it may pair with another shade | `size`, with its unit, as in `60ml` |
-| Such a shade within 15% of the item's size, as in `9CC 10ml`, or written another way, as in `7 KG` or `7.1CC` | The same | `shade`. It keeps the shades apart, though an unclear size leaves a pair uncertain |
+| Such a shade within 15% of the item's size, as in `9CC 10ml`, or written another way, as in `7 KG`, `7.1CC` or `7 CL` | The same | `shade`. It keeps the shades apart, though an unclear size leaves a pair uncertain |
+| Tones before a G, as in `7/43 G`, with no other size or one within 15% of 43 | They're read as grams, so it may pair with another shade of that level | `shade` |
+| A shade that reads as a pack count, a size or a volume, as in `7PK`, `7 x 60ml`, `7/1,60ml` or `7.1 Volume` | It may pair with another shade | `shade` |
+| A strength's number just before a unit or an x, as in `Vol 20 Litre` or `Hold 3 x 300ml` | It's read as a size or a pack count, so it may pair with another strength | `strength` |
+| A strength in words that the vocabulary lacks, or that's qualified afterward or stands alone, as in `Strong+`, `Hold: Extra` or `Relaxer Super` | The word is read as part of the range, so it may pair with another strength | `strength` |
 | A size beside a plainly different one, as in `1L + 250ml free`, or `1L` with a `size` of `500ml` | The `1L` is read as a shade, so the item is discontinued and new | `size`, with `1L`. Two sizes then leave the pair uncertain |
 | An invented shade name with no shade number before it, on an item that doesn't count as a dye, as in `Flamingo 88ml`, `Hot Pink` with no size or `Hot Pink Spray 100ml` | The unknown word is read as part of the range, so it may pair with another shade | `shade` |
 | Two or more shades that gain or lose the same word, as when Pink and Red become Hot Pink and Hot Red | It looks like a reworded or renamed range, so they pair, even if they're dyes | `shade` |

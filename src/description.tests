@@ -114,3 +114,32 @@ test "any description can be read" (choices: List<u8>, text: Text) {
   expect may_pair(read(description), read(description))
   expect may_pair(read(text), read(text))
 }
+
+// These are among the cases in README.md where a description can mislead.
+test "a shade column keeps apart what a description alone doesn't" {
+  (layout, first, second) = each(
+    ("Lumina ? 60ml", "7PK", "8PK"),
+    ("Lumina ? x 60ml", "7", "8"),
+    ("Lumina ?,60ml", "7/1", "7/3"),
+    ("Lumina ?", "7/43 G", "7/44 G"),
+    ("Lumina ? Volume 60ml", "7.1", "7.10"),
+  )
+  [one, other] = [first, second].map(shade => read(layout.replace("?", shade), Stated { shade }))
+    else panic("there are two")
+  expect not may_pair(one, other)
+}
+
+test "a strength column does too" {
+  (first, second) = each(
+    ("Vol 20", "Vol 30"),
+    ("Hold 3 x", "Hold 4 x"),
+    ("Strong+", "Strong"),
+    ("Hold: Extra", "Hold: Ultra"),
+    ("Super", ""),
+  )
+  [one, other] = [first, second].map(strength => read("Fixit {strength} Litre", Stated {
+    strength,
+  })) else panic("there are two")
+
+  expect not may_pair(one, other)
+}
