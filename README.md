@@ -48,7 +48,7 @@ Proved of those rows, for any two lists of items:
 - If only the size or the pack count differs, the two items are never both left without a partner. That partner may be another item, and the pair may be uncertain.
 - A row with two clear sizes in one measure has the unit costs of its own two items, for every order size, each at the largest discount that the order earns. It's marked as a rise exactly when some order costs more for each unit, as an exact fraction. Every sure pair is such a row, and no other kind of row is marked as a rise.
 - An uncertain or discontinued row keeps the catalog's costs and price.
-- A sure pair takes the new code, description and costs, and keeps the catalog's price for each bottle. A new pack count adds less than a cent to the pack's price, and leaves it blank only if it would be over a billion.
+- A sure pair takes the new code, description and costs, and keeps the catalog's price for each bottle. With a new pack count, the scaled price is rounded up by less than a cent, and is left blank only if it would be over a billion.
 - A row is marked thin exactly when its margin at that price is below the minimum at some quantity, and the suggested price reaches the minimum at every quantity.
 
 Proved of a run: it saves at most one file, the one named by `--out`, and only after the system has said that this is neither input. It changes files in no other way. The update and the report are written from the same rows, made from the two lists as read and your `--min-margin`. Stet's library is trusted to replace the file whole, which is also tested under crashes and disk faults.

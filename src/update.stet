@@ -79,9 +79,9 @@ spec fn keeps_selling_price(row: Row) -> Bool {
 // Two items with clear contents in one measure are compared at every order size, and nothing else
 // is.
 spec fn shows_every_rise(row: Row) -> Bool {
-  (some(before), some(after)) =
-    (row.was?.offer(), row.now?.offer()) else return row.steps.is_empty()
-  if before.contents.bottle.measure != after.contents.bottle.measure { return row.steps.is_empty() }
+  is_left_out = row.steps.is_empty() and not row.is_rise()
+  (some(before), some(after)) = (row.was?.offer(), row.now?.offer()) else return is_left_out
+  if before.contents.bottle.measure != after.contents.bottle.measure { return is_left_out }
   costs.covers_every_order(row.steps, before, after)
     and row.is_rise() == costs.some_order_costs_more(before, after)
 }
