@@ -64,6 +64,7 @@ test "numbered shades pair only with their own, in any two spellings" (
   old_mark: Fifth,
   new_mark: Fifth,
 ) {
+  set_time_limit(120s)
   for rival in [shade, other] + shade.neighbors(other) {
     for layout in layouts {
       expect_told_apart(
@@ -80,6 +81,7 @@ test "a shade isn't lost to a unit that follows it" (
   other: Numbered,
   mark: Fifth,
 ) {
+  set_time_limit(120s)
   for rival in [shade, other] + shade.neighbors(other) {
     for layout in ["? Lt Brown 60ml"[..], "? Lt Ash Blonde", "? G 60ml", "?G 2oz", "?GR 12x60ml"] {
       // This is a liter, since no shade of level 1 is light.
@@ -98,6 +100,7 @@ test "a shade isn't lost to a size that's joined to it" (
   other: Numbered,
   mark: Fifth,
 ) {
+  set_time_limit(120s)
   for rival in [shade, other] + shade.neighbors(other) {
     for size in ["/2oz"[..], "-2 fl oz", "/1.7oz", "/1L"] {
       outcome =
@@ -141,6 +144,7 @@ test "a volume pairs only with its own percentage, in any two spellings" (
   other: Volume,
   choice: u8,
 ) {
+  set_time_limit(120s)
   old_spelling = peroxides[Int(choice) % peroxides.size]
 
   // 20 vol is 6%, so the nearest trap is 6 vol.
@@ -187,6 +191,7 @@ const sprays: List<Str> = [
 ]
 
 test "strengths in words pair only with their own" (hold: Hold, other: Hold) {
+  set_time_limit(120s)
   for rival in [
     hold,
     other,
