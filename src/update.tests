@@ -124,3 +124,16 @@ fn sure_pairs(was: [Text], now: [Text]) -> List<(Int?, Text?)> {
     .filter(row => row.status() is :paired)
     .map(row => (row.was?.row, row.now?.description))
 }
+
+// What becomes of an item whose description changes, and whose cost doesn't.
+fn outcome(was: Str, now: Str) -> (Status, List<Cover>) {
+  row = updated(["A {was}"], ["A {now}"])[0]
+  (row.status(), row.covers())
+}
+
+test "a size that's a fraction hides no rise" {
+  expect outcome("Shampoo Gallon", "Shampoo Half Gallon") == (:uncertain, [:smaller_bottle])
+  expect outcome("Oil (.5oz)", "Oil (.45oz)") == (:paired, [:smaller_bottle])
+  expect outcome("Oil ¾L", "Oil ½L") == (:paired, [:smaller_bottle])
+  expect outcome("Bleach 2kgs", "Bleach 1.8kgs") == (:paired, [:smaller_bottle])
+}
