@@ -128,3 +128,50 @@ test "packaging that's unreadable or says two things is unclear" {
   )
   expect contents_of("Shampoo {written}") == "unclear"
 }
+
+type Quarters = Int where 1 <= it <= 48
+
+// Returns the ways to write this many quarters in figures.
+fn in_figures(quarters: Quarters) -> List<Text> {
+  whole = if quarters < 4 { "" } else { "{quarters / 4}" }
+  decimals = ["", ".25", ".5", ".75"][quarters % 4]
+  sign = ["", "¼", "½", "¾"][quarters % 4]
+  ["{quarters / 4}{decimals}", "{whole}{decimals}", "{whole}{sign}"]
+}
+
+const large_units: List<(Str, Int, Measure)> = [
+  ("litre", 1000, :milliliters),
+  ("ltr", 1000, :milliliters),
+  ("lts", 1000, :milliliters),
+  ("kilo", 1000, :grams),
+  ("kgs", 1000, :grams),
+  ("kilograms", 1000, :grams),
+  ("gallon", 128, :ounces),
+  ("gal", 128, :ounces),
+]
+
+// A ? stands for the size.
+const surroundings: List<Str> = ["?", "(?)", "[?]", "- ?", "-?", "6x?", "6 x ?", "6×?", "6*?"]
+
+test "a size is read at its value, in any figures and any surroundings" (quarters: Quarters) {
+  for (unit, times, measure) in large_units {
+    bottle = Bottle { amount: Amount(Thousandths.units(250 * quarters * times)), measure }
+    for figures in in_figures(quarters) {
+      for around in surroundings {
+        written = "Hydra {around.replace("?", "{figures} {unit}")}"
+        pack = if around.starts_with("6") { 6 } else { 1 }
+        expect (written, contents_of(written)) == (written, Contents { bottle, pack }.show())
+        expect rest_of(written) == "hydra"
+      }
+    }
+  }
+}
+
+test "a size in words is read at its value" {
+  (unit, _, _) = large_units[each(0..large_units.size)]
+  (words, figures) =
+    each(("Quarter", "0.25"), ("Half", "0.5"), ("Half a", "0.5"), ("One", "1"), ("Five", "5"))
+  expect contents_of("Hydra {words} {unit}") == contents_of("Hydra {figures} {unit}")
+  expect rest_of("Hydra {words} {unit}") == "hydra"
+  expect rest_of("Hydra {words} 1 {unit}") == "hydra {words.lower_ascii()}"
+}
