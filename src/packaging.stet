@@ -31,14 +31,20 @@ data Unit { measure: Measure, times: u16 }
 
 fn unit_named(word: Str) -> Unit? {
   match word {
-    "ml" | "mls" | "cc" | "milliliters" | "millilitres" => Unit { measure: :milliliters, times: 1 }
+    "ml" | "mls" | "cc" | "milliliter" | "milliliters" | "millilitre" | "millilitres" => Unit {
+      measure: :milliliters,
+      times: 1,
+    }
     "cl" => Unit { measure: :milliliters, times: 10 }
-    "l" | "lt" | "ltr" | "ltrs" | "liter" | "liters" | "litre" | "litres" => Unit {
+    "l" | "lt" | "lts" | "ltr" | "ltrs" | "liter" | "liters" | "litre" | "litres" => Unit {
       measure: :milliliters,
       times: 1000,
     }
     "g" | "gr" | "gm" | "gms" | "gram" | "grams" => Unit { measure: :grams, times: 1 }
-    "kg" | "kilo" => Unit { measure: :grams, times: 1000 }
+    "kg" | "kgs" | "kilo" | "kilos" | "kilogram" | "kilograms" => Unit {
+      measure: :grams,
+      times: 1000,
+    }
     "oz" | "floz" | "ounce" | "ounces" => Unit { measure: :ounces, times: 1 }
     "lb" | "lbs" => Unit { measure: :ounces, times: 16 }
     "gal" | "gallon" | "gallons" => Unit { measure: :ounces, times: 128 }
@@ -112,9 +118,9 @@ fn scan(words: [Token], shades: [Int]) -> Packaging {
 
 // Returns how many tokens the size took, if one starts at `at`.
 fn Packaging.take_bottle(edit self, tokens: [Token], at: Size) -> Int? {
-  if tokens[at].is_one_of(["liter", "litre", "gallon"]) {
-    @bottles.push(read_bottle("1", try unit_named(tokens[at].text)))
-    return 1
+  if size_in_words(tokens[at..]) is some((amount, named, used)) {
+    @bottles.push(read_bottle(amount, named))
+    return used
   }
 
   [number, word, ..] = tokens[at..] else return none
@@ -135,6 +141,18 @@ fn Packaging.take_bottle(edit self, tokens: [Token], at: Size) -> Int? {
 
   @bottles.push(read_bottle(size, unit))
   2
+}
+
+// Returns the amount, the unit and how many tokens they took, for "litre" or "half a gallon".
+fn size_in_words(tokens: [Token]) -> (Str, Unit, Int)? {
+  first = try tokens.first()
+  if first.is_one_of(["liter", "litre", "gallon"]) { return ("1", try unit_named(first.text), 1) }
+  at = if tokens.get(1)?.text == "a" { 2 } else { 1 }
+  word = try tokens.get(at)
+
+  // One or two letters, such as G, may be a shade.
+  if word.text.size <= 2 { return none }
+  (try vocabulary.figures(first.text), try unit_named(word.text), at + 1)
 }
 
 // Returns what comes before and after the last slash or hyphen.

@@ -9,11 +9,11 @@ pub data Token { text: Text, is_number: Bool = false, is_attached: Bool = false 
 pub fn Token.is_one_of(self, words: [Str]) -> Bool { words.any(word => word == @text) }
 
 pub fn split(description: Str) -> List<Token> {
-  plain = description.replace("½", ".5").replace("º", "o")
+  plain = description.replace("¼", ".25").replace("½", ".5").replace("¾", ".75").replace("º", "o")
   chars = text_search.fold(plain).char_list().filter(char => char is not '\'' | '’')
   var tokens = List<Token>(), at = 0, is_attached = false
   while at < chars.size {
-    is_number = chars[at].is_digit() or opens_number(chars, at)
+    is_number = chars[at].is_digit() or opens_number(chars, at, tokens.last()?.text == "x")
     end = if is_number { number_end(chars, at + 1) } else { word_end(chars, at) }
     text = if end > at { text_of(chars[at..end]) } else { symbol_word(chars[at], is_attached) }
     if not text.is_empty() { tokens.push(Token { text, is_number, is_attached }) }
@@ -24,9 +24,13 @@ pub fn split(description: Str) -> List<Token> {
   tokens
 }
 
-// The shade /1 isn't the shade 1, and .5 isn't 5.
-fn opens_number(chars: [Char], at: Size) -> Bool {
-  chars[at] is '.' | '/' and (at == 0 or chars[at - 1].is_space()) and is_digit_at(chars, at + 1)
+// The shade /1 isn't the shade 1, and .5 isn't 5. But the point of No.3 only ends a word.
+fn opens_number(chars: [Char], at: Size, follows_times: Bool) -> Bool {
+  if not (chars[at] is '.' | '/' and is_digit_at(chars, at + 1)) { return false }
+  before = chars.get(at - 1) else return true
+  before.is_space()
+    or before is '(' | '[' | '#'
+    or (chars[at] == '.' and (follows_times or before is '-' | '–' | '/' | '+'))
 }
 
 // The shade E-0 is E0. The X of "Color X-6" isn't joined, since x6 is a pack count.

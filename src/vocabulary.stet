@@ -56,6 +56,25 @@ pub fn qualifies_strength(word: Str) -> Bool {
   role(word) == :degree or word is "x" | "xx" | "mega" | "low" | "high" | "extreme" | "ultimate"
 }
 
+// A number that's written as a word.
+pub table figures(word: Str) -> Str? {
+  "quarter" => "0.25"
+  "half"    => "0.5"
+  "one"     => "1"
+  "two"     => "2"
+  "three"   => "3"
+  "four"    => "4"
+  "five"    => "5"
+  "six"     => "6"
+  "seven"   => "7"
+  "eight"   => "8"
+  "nine"    => "9"
+  "ten"     => "10"
+  "eleven"  => "11"
+  "twelve"  => "12"
+  else      => none
+}
+
 // The parts of a shade's name, in their usual order, as in "very light ash blonde".
 pub type ColorPart = degree | depth | tone | base
 
