@@ -137,3 +137,9 @@ test "a size that's a fraction hides no rise" {
   expect outcome("Oil ¾L", "Oil ½L") == (:paired, [:smaller_bottle])
   expect outcome("Bleach 2kgs", "Bleach 1.8kgs") == (:paired, [:smaller_bottle])
 }
+
+test "a pack count in words hides no rise" {
+  expect outcome("Gel 60ml Dozen", "Gel 60ml Ten Pack") == (:paired, [:changed_pack])
+  expect outcome("Gel 60ml Triple Pack", "Gel 60ml") == (:uncertain, [:changed_pack])
+  expect outcome("Gel 60ml Duo", "Gel 60ml").0 == :uncertain
+}
