@@ -175,3 +175,40 @@ test "a size in words is read at its value" {
   expect rest_of("Hydra {words} {unit}") == "hydra"
   expect rest_of("Hydra {words} 1 {unit}") == "hydra {words.lower_ascii()}"
 }
+
+const numbers: List<Str> = [
+  "one", "two", "three", "four", "five", "six", "seven", "eight", "nine", "ten", "eleven", "twelve",
+]
+
+test "a pack count in words is the same as in figures" {
+  (at, layout) = (each(0..numbers.size), each("? pack", "?-pk", "pack of ?", "case of ?", "? x"))
+  words = layout.replace("?", numbers[at])
+  written = each("Hydra {words} 250ml", "Hydra 250ml {words}")
+  expect contents_of(written) == contents_of("Hydra {at + 1} x 250ml")
+  expect rest_of(written) == "hydra"
+}
+
+test "a pack count in words is never taken for one bottle" {
+  (words, contents) = each(
+    ("twinpack", "2 x 250 ml"),
+    ("duo pack", "2 x 250 ml"),
+    ("double pack", "2 x 250 ml"),
+    ("triple pack", "3 x 250 ml"),
+    ("trio pk", "3 x 250 ml"),
+    ("half dozen", "6 x 250 ml"),
+    ("half a dozen", "6 x 250 ml"),
+    ("dozen", "12 x 250 ml"),
+    ("two doz", "24 x 250 ml"),
+    ("duo", "unclear"),
+    ("twin", "unclear"),
+    ("trio", "unclear"),
+  )
+  expect contents_of("Hydra 250ml {words}") == contents
+  expect rest_of("Hydra 250ml {words}") == "hydra"
+}
+
+test "a pack count in words takes nothing from a name or a shade" {
+  name = each("duo", "double shine", "uniq one", "triple action", "tint 7")
+  written = "{name} {each("12 x 250ml", "x12 250ml", "pack of 12 250ml", "250ml dozen")}"
+  expect contents_of(written) == "12 x 250 ml" and rest_of(written) == name
+}
