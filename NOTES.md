@@ -27,6 +27,7 @@ Reading
 - E-0 is the shade E0. 7 / 7 isn't 7, but with its spaces it doesn't pair with 7/7 either.
 - In 7.1/2oz or 20/1L, the first part is the shade and the size is unclear. 1/2 gal is only an unclear size, but 3/4 gal also has the shade 3.
 - A size may be in words, as in Half Gallon, or have a fraction, as in (.5oz) or ¾L.
+- A pack count may be in words, as in Six Pack, Triple Pack or Dozen. Duo, Twin or Trio straight after the size makes the count unclear.
 - Any number that isn't a size, a count or a strength counts as part of the shade, as in No. 3.
 - A number up to 12 before G is a shade, so a 10 g sachet needs a `size` column. A whole number before "x 60ml" is a pack count.
 - 7/3 G is a shade. The 43 of 7/43 G is a tone beside a plainly different size, and otherwise grams, as in 7/60g.

@@ -105,6 +105,9 @@ fn scan(words: [Token], shades: [Int]) -> Packaging {
     if pack_at(words[at..], follows_bottle) is some((number, used)) {
       found.packs.push(Count.of(number.replace(",", "").to_int() else 0))
       at += used
+    } else if pack_in_words(words[at..], follows_bottle) is some((count, used)) {
+      found.packs.push(count)
+      at += used
     } else {
       found.rest.push(words[at])
       at += 1
@@ -250,7 +253,6 @@ fn rough_amount(bottle: Bottle) -> Int {
 fn pack_at(tokens: [Token], follows_bottle: Bool) -> (Str, Int)? {
   [first, second, ..] = tokens else return none
   after = tokens[2..]
-  if first.text == "twin" and second.text == "pack" { return ("2", 2) }
 
   // The 6 of "6 x 250ml", "6 x Shampoo" or "6 pack". In "7 x 12" or "7 pack of 12", 7 is a shade.
   if is_whole(first) and second.text == "x" and not starts_with_count(after) {
@@ -273,6 +275,29 @@ fn pack_at(tokens: [Token], follows_bottle: Bool) -> (Str, Int)? {
   if starts_with_count(tokens[1..]) and after.is_empty() { return (second.text, 2) }
   none
 }
+
+// Returns the count, if it's clear, and how many tokens it took, for "six pack" or "half a dozen".
+fn pack_in_words(tokens: [Token], follows_bottle: Bool) -> (Count?, Int)? {
+  match tokens.first_items(3).map(token => token.text[..]) {
+    // In "Duo pack of 6" and "Uniq One x 6", the first word is part of the name.
+    [_, "pack" | "pk" | "x", next] if next == "of" or starts_with_count(tokens[2..]) => none
+    ["twinpack", ..] => (some(2), 1)
+    ["twin" | "duo" | "double", "pack" | "pk", ..] => (some(2), 2)
+    ["trio" | "triple", "pack" | "pk", ..] => (some(3), 2)
+    ["half", "a", "dozen" | "doz"] => (some(6), 3)
+    ["half", "dozen" | "doz", ..] => (some(6), 2)
+    ["dozen" | "doz", ..] => (some(12), 1)
+
+    // This may be two bottles, or the product's name.
+    ["twin" | "duo" | "trio", ..] if follows_bottle => (none, 1)
+    [word, "dozen" | "doz", ..] => (Count.of(12 * (try count_named(word))), 2)
+    [container, "of", word] if container_words.has(container) => (some(try count_named(word)), 3)
+    [word, "pack" | "pk" | "x", ..] => (some(try count_named(word)), 2)
+    else => none
+  }
+}
+
+fn count_named(word: Str) -> Count? { Count.of(try vocabulary.figures(word)?.to_int()) }
 
 fn is_whole(token: Token) -> Bool {
   token.is_number and match token.text.split(',').list() {
