@@ -143,3 +143,9 @@ test "a pack count in words hides no rise" {
   expect outcome("Gel 60ml Triple Pack", "Gel 60ml") == (:uncertain, [:changed_pack])
   expect outcome("Gel 60ml Duo", "Gel 60ml").0 == :uncertain
 }
+
+test "amounts that add up or multiply aren't taken for one that's repeated" {
+  expect outcome("Gel 250ml + 250ml free", "Gel 250ml").0 == :uncertain
+  expect outcome("Gel 250ml + 20% free", "Gel 250ml").0 == :uncertain
+  expect outcome("Ampoules 10 x 10 x 5ml", "Ampoules 10 x 5ml").0 == :uncertain
+}
