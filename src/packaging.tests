@@ -212,3 +212,27 @@ test "a pack count in words takes nothing from a name or a shade" {
   written = "{name} {each("12 x 250ml", "x12 250ml", "pack of 12 250ml", "250ml dozen")}"
   expect contents_of(written) == "12 x 250 ml" and rest_of(written) == name
 }
+
+const bottles: List<Str> = ["250ml", "25cl", "8.5oz", "50ml", "250g"]
+
+test "whatever is added to a bottle leaves the contents unclear" {
+  (first, second) = (bottles[each(0..bottles.size)], bottles[each(0..bottles.size)])
+  joint = each(" + ", "+", " +", " & ", " and ", " plus ", " with ", " + free ", " & Mask ")
+  expect contents_of("Shampoo {first}{joint}{second}") == "unclear"
+  expect contents_of("Shampoo {first}{joint}25% {each("free", "extra")}") == "unclear"
+}
+
+test "whatever is added to a name leaves the contents clear" {
+  joint = each(" + ", "+ ", " & ", " and ", " with ")
+  expect contents_of("Curl{joint}Shine 250ml 8.5oz") == "250 ml"
+  expect contents_of("Shampoo 250ml 8.5oz{joint}{each("Pump", "100% Argan")}") == "250 ml"
+}
+
+type FewBottles = Int where 2 <= it <= 4
+
+test "packs of packs leave the contents unclear" (outer: FewBottles, inner: FewBottles) {
+  for layout in ["A x B x 5ml"[..], "AxBx5ml", "B x 5ml x A", "A x (B x 5ml)", "5ml xB x A"] {
+    written = layout.replace("A", "{outer}").replace("B", "{inner}")
+    expect (written, contents_of("Serum {written}")) == (written, "unclear")
+  }
+}
