@@ -75,6 +75,7 @@ fn split_decimal(number: Str) -> (Str, Str)? {
 }
 
 const decimal_marks = ascii_set(".,")
+const adding_words: List<Str> = ["and", "plus", "with"]
 const count_words: List<Str> = ["pk", "pack", "pc", "pcs", "pieces", "ct", "count"]
 const container_words: List<Str> = ["pack", "pk", "box", "case", "carton", "tray", "bag"]
 
@@ -96,13 +97,23 @@ fn without_fluid(tokens: [Token]) -> List<Token> { tokens.filter(token => token.
 // No size starts at any of the positions in `shades`.
 fn scan(words: [Token], shades: [Int]) -> Packaging {
   var found = Packaging {}, at = 0, follows_bottle = false
+
+  // Two equal mentions only repeat each other unless they add up, as in "250ml + 250ml", or
+  // multiply, as in "10 x 10 x 5ml".
+  var is_adding = false, is_multiplying = false
   while at < words.size {
     if not shades.has(at) and found.take_bottle(words, at) is some(used) {
+      if is_adding { found.bottles.push(none) }
       (at, follows_bottle) = (at + used, true)
       continue
     }
 
+    if words[at].is_one_of(adding_words) and not found.bottles.is_empty() { is_adding = true }
+    if is_adding and is_free_share(words[at..]) { found.bottles.push(none) }
     if pack_at(words[at..], follows_bottle) is some((number, used)) {
+      has_times = words[at..at + used].any(token => token.text == "x")
+      if has_times and is_multiplying { found.packs.push(none) }
+      is_multiplying = is_multiplying or has_times
       found.packs.push(Count.of(number.replace(",", "").to_int() else 0))
       at += used
     } else if pack_in_words(words[at..], follows_bottle) is some((count, used)) {
@@ -117,6 +128,11 @@ fn scan(words: [Token], shades: [Int]) -> Packaging {
   }
 
   found
+}
+
+// Whether the tokens start with something such as "20% free".
+fn is_free_share(tokens: [Token]) -> Bool {
+  tokens is [_, sign, word, ..] and sign.text == "%" and word.is_one_of(["free", "extra", "more"])
 }
 
 // Returns how many tokens the size took, if one starts at `at`.
@@ -267,6 +283,11 @@ fn pack_at(tokens: [Token], follows_bottle: Bool) -> (Str, Int)? {
   if first.text == "x"
       and starts_with_count(tokens[1..])
       and (follows_bottle or second.is_attached or after.is_empty()) {
+    return (second.text, 2)
+  }
+
+  // The first 6 of "250ml x 6 x 4".
+  if follows_bottle and first.text == "x" and is_whole(second) and after.first()?.text == "x" {
     return (second.text, 2)
   }
 

@@ -77,13 +77,14 @@ table symbol_word(symbol: Char, is_attached: Bool) -> Text {
   '%'        | _    => "%"
   '×' or '*' | _    => "x"
   '+'        | true => "plus"
+  '+' or '&' | _    => "and"
   _          | _    => ""
 }
 
 fn texts(description: Str) -> Text { split(description).map(token => token.text).join(" ") }
 
 expect texts("L'Oréal Majirel 7/43, 6×50ML") == "loreal majirel 7/43 6 x 50 ml"
-expect texts("Me+ No.3 /1 (1,9%) + .5L") == "me plus no 3 /1 1,9 % .5 l"
+expect texts("Me+ No.3 /1 (1,9%) + .5L") == "me plus no 3 /1 1,9 % and .5 l"
 expect texts("Nº3 9½-1") == "no 3 9.5-1"
 expect split("6N 6 N").map(token => token.is_attached) == [false, true, false, false]
 

@@ -127,7 +127,7 @@ fn sure_pairs(was: [Text], now: [Text]) -> List<(Int?, Text?)> {
 
 // What becomes of an item whose description changes, and whose cost doesn't.
 fn outcome(was: Str, now: Str) -> (Status, List<Cover>) {
-  row = updated(["A {was}"], ["A {now}"])[0]
+  row = updated(["A Hydra {was}"], ["A Hydra {now}"])[0]
   (row.status(), row.covers())
 }
 
