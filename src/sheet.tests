@@ -109,3 +109,17 @@ test "under a discount heading, only a percentage changes a cost" (figure: Figur
     expect costs_under(heading, "{figure}", source) == [Money(figure)]
   }
 }
+
+fn product_with(text: Str, size: Str = "", pack: Str = "") -> Text {
+  sheet = read("code,description,cost,size,pack\nA,{text},1,{size},{pack}", :price_list)
+  sheet.items[0].product.show()
+}
+
+test "a size or a pack that can't be read isn't one piece" {
+  expect product_with("Gel", size: each("Quart", "Pint")) == "kind gel | contents unclear"
+  expect product_with("Gel 1L", pack: "Case") == "kind gel | contents unclear"
+}
+
+test "a size column settles that a sachet's 10g is its size" {
+  expect product_with("Mask 10g", size: "10g") == "kind mask | contents 10 g"
+}
