@@ -236,3 +236,30 @@ test "packs of packs leave the contents unclear" (outer: FewBottles, inner: FewB
     expect (written, contents_of("Serum {written}")) == (written, "unclear")
   }
 }
+
+type Letter = u8 where 'a' <= it <= 'z'
+
+fn contents_with(description: Str, size: Str = "", pack: Str = "") -> Text {
+  extract(tokens.split(description), size, pack).contents()?.show() else "unclear"
+}
+
+test "a column's unknown word is unclear, unless the description answers for it" (
+  letters: List<Letter>,
+) {
+  // No word of the vocabulary starts this way.
+  word = "qu{letters.map(letter => "{Char(letter)}").join("")}"
+  expect contents_with("Gel", size: word) == "unclear"
+  expect contents_with("Gel 60ml", pack: word) == "unclear"
+  expect contents_with("Gel 6 x 60ml", size: word, pack: word) == "6 x 60 ml"
+}
+
+test "a column's word for one piece, or for nothing, is clear" {
+  cell = each("", "-", "N/A", "none", "Each", "EA", "single", "unit", "One Size", "Bottle", "pc")
+  expect contents_with("Comb", size: cell, pack: cell) == "1 piece"
+}
+
+test "a column's size, repeated in the description, is the size and no shade" {
+  size = "{each(1..=13)}{each("", ".5")}{each("g", " gr", "kg", "cc", "lb", "l", " l", "ml")}"
+  found = extract(tokens.split("Mask {size}"), size)
+  expect found.rest.size == 1 and found.contents() == extract([], size).contents()
+}
