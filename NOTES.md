@@ -39,7 +39,7 @@ Reading
 - One volume is 0.3%. So 20 vol is 6%, but a plain 6 vol is 1.8% and doesn't pair with 1.9%.
 - Milliliters, grams and ounces are never converted into each other, except roughly to see whether a label gives one size twice. An item with no size is one piece.
 - Amounts that add up or multiply make the contents unclear, as in 250ml + 250ml, 250ml + 20% free or 10 x 10 x 5ml. But "6 x 250ml, case of 6" is six bottles.
-- A `size` or `pack` column that contradicts the description makes the contents unclear, unless that makes a shade of the description's size.
+- A `size` or `pack` column that contradicts the description makes the contents unclear, unless that makes a shade of the description's size. So does a word such as Quart or Case there, if nothing else gives that size or count. Each, Single and N/A mean one piece.
 
 Pairing
 - A sure pair needs the same, a rewritten or a renamed range. A code alone only breaks a tie, or suggests an uncertain pair.

@@ -7,13 +7,13 @@ import ./vocabulary
 pub data Packaging {
   bottles: List<Bottle?> = [],
   packs: List<Count?> = [],
-  has_stray_number: Bool = false,  // Whether a column has a number that's neither of those.
-  rest: List<Token> = [],          // The tokens that say something else.
+  has_unread_cell: Bool = false,  // Whether a column says something that's neither of those.
+  rest: List<Token> = [],         // The tokens that say something else.
 }
 
 // Returns none if the mentions are unreadable or disagree, as in "250ml + 50ml free".
 pub fn Packaging.contents(self) -> Contents? {
-  if @has_stray_number { return none }
+  if @has_unread_cell { return none }
 
   // Ounces beside a metric size only repeat it.
   metric = @bottles.filter(mention => mention?.measure != :ounces)
@@ -88,8 +88,23 @@ pub fn extract(description: [Token], size: Str = "", pack: Str = "") -> Packagin
   var found = scan(words, shades: find_shades(words, stated_bottles))
   found.bottles += stated_bottles
   found.packs += cells.flat_map(cell => cell.packs)
-  found.has_stray_number = cells.any(cell => cell.rest.any(token => token.is_number))
+  found.has_unread_cell = cells.any(cell => cell.rest.any(token => token.is_number))
+    or (found.bottles.is_empty() and has_unknown_word(cells[0]))
+    or (found.packs.is_empty() and has_unknown_word(cells[1]))
   found
+}
+
+// What a column may say of an item that's one piece, or that it doesn't apply to.
+const single_words: List<Str> = [
+  "each", "ea", "single", "one", "size", "unit", "piece", "pc", "pcs", "item", "bottle", "btl",
+  "tube", "jar", "tub", "can", "n", "a", "na", "none",
+]
+
+// Whether the cell has only words, such as Quart or Case, that may stand for any amount.
+fn has_unknown_word(cell: Packaging) -> Bool {
+  cell.bottles.is_empty()
+    and cell.packs.is_empty()
+    and not cell.rest.all(token => token.is_one_of(single_words))
 }
 
 fn without_fluid(tokens: [Token]) -> List<Token> { tokens.filter(token => token.text != "fl") }
@@ -237,6 +252,7 @@ fn find_shades(tokens: [Token], stated: [Bottle?]) -> List<Int> {
   plain = scan(tokens, shades: lookalikes.map(one => one.at)).bottles + stated
   lookalikes
     .filter(one => {
+      if one.bottle is not none and stated.has(one.bottle) { return false }
       if one.is_always_shade { return true }
       sizes = if plain.is_empty() { one.possible_sizes(lookalikes) } else { plain }
       not sizes.is_empty() and not sizes.any(size => are_about_equal(one.bottle, size))
