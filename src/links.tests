@@ -193,3 +193,15 @@ test "named shades are kept apart, whether or not they say that they're dyes" (
     }
   }
 }
+
+test "a strength isn't lost to the words around it" {
+  (first, second) = each(
+    ("Peel 30% Extra Strong 100ml", "Peel 40% Extra Strong 100ml"),
+    ("Fixit Spray Strong+ 300ml", "Fixit Spray Strong 300ml"),
+    ("Fixit Spray Hold: Extra 300ml", "Fixit Spray Hold: Ultra 300ml"),
+    ("Fixit Relaxer Super 300ml", "Fixit Relaxer 300ml"),
+    ("Fixit Perm A 100ml", "Fixit Perm B 100ml"),
+    ("Oxy Vol 20 Litre", "Oxy Vol 30 Litre"),
+  )
+  expect_apart(first, second)
+}
