@@ -143,3 +143,16 @@ test "a strength column does too" {
 
   expect not may_pair(one, other)
 }
+
+const strength_cells: List<Str> = [
+  "", "100%", "99%", "30% extra", "40% extra", "30% free", "+", "++", "+++", "*", "**", "★★★",
+  "★★★★", "A", "B",
+]
+
+test "any two strengths in a column are told apart" {
+  (first, second) = (each(0..strength_cells.size), each(0..strength_cells.size))
+  expect may_pair(
+    read("Fixit", Stated { strength: strength_cells[first] }),
+    read("Fixit", Stated { strength: strength_cells[second] }),
+  ) == (first == second)
+}

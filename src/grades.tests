@@ -211,3 +211,45 @@ test "a word such as Mega is part of a strength only if it leads up to one" {
   expect paired(["A Mega Shine Extra Light Blonde 60ml"], ["A Shine Mega Extra Lt Blonde 60ml"])
     == "A=A"
 }
+
+// Each layout has a ?, for any of the strengths that follow it.
+const scales: List<(Str, Str)> = [
+  ("Peel ? Extra Strong 100ml", "18%,20%,30%,35%,70%"),
+  ("Peel ? Xtra Mild 100ml", "20%,30%"),
+  ("Fixit Spray ? 300ml", "Strong,Strong+,Strong++,Extra Strong,Extra Strong+,Hold 3,Hold 3+"),
+  ("Fixit Spray Strong Hold? 300ml", ",+,++"),
+  ("Fixit Gel Hold: ? 100ml", "Extra,Ultra,Mega,Low,High,Very High,Extreme,Strong,Extra Strong"),
+  ("Fixit Relaxer ? 450g", ",Mild,Regular,Super,Ultra,Extra,Super+"),
+  ("Fixit ? Perm 100ml", ",A,B,C,F,N,I,II,III,Super,Extra"),
+  ("Fixit Perm Lotion (?) 1L", "A,B,N,0,1,1A,1B"),
+  ("Oxy Vol ? Litre", "6,10,20,30,40"),
+  ("Oxy Vol. ? Gallon", "10,20,30,40"),
+]
+
+test "any two strengths on one scale are told apart" {
+  set_time_limit(120s)
+  for (layout, scale) in scales {
+    written = scale.split(',').map(strength => layout.replace("?", strength))
+    for first in written {
+      for second in written {
+        expect_told_apart(
+          Written { was: first, now: first.upper_ascii() },
+          Written { was: second, now: second.upper_ascii() },
+          are_same: first == second,
+        )
+      }
+    }
+  }
+}
+
+test "a word or a size beside a strength isn't drawn into it" {
+  (was, now) = each(
+    ("Fixit Spray Strong Hold Extra Shine", "Fixit Extra Shine Spray Strong Hold"),
+    ("Fixit Plus Spray Strong", "Fixit+ Spray Strong"),
+    ("Oxy 20 Vol 10 Litre", "Oxy 6% 10000ml"),
+    ("Oxy Vol 20 Litre", "Oxy 6% 1000ml"),
+    ("Vol 5 Litre Shampoo", "Vol Shampoo 5000ml"),
+    ("Hydra Mask 300ml 33% Extra Free", "Hydra Mask 300ml"),
+  )
+  expect paired(["A {was}"], ["B {now}"]) == "A=B"
+}
