@@ -34,8 +34,10 @@ Reading
 - Lt means light if a color word comes after it, as in "5 Lt Brown", but 1 Lt is always a liter.
 - A whole number up to 12 with KG, CC, LB or L joined to it is a shade if the item has other sizes, in its description or its columns, and it's plainly different from each: the smaller is under 85% of the larger, or the other can't be read. So is the 7G of "12 x 7G", and 5 L with a space beside ml or g.
 - If every size of an item could be a shade, 1L or 1KG is the size. Without one, plainly different amounts are all shades, as in "7LB 2L" and "5L 10g", but "7G 5L" is five liters.
-- A percentage of 18 or less is a strength whatever word follows it. A higher one isn't before free, extra, more or off, and 100% never is.
-- Words such as extra, very, mega, low and high are part of the strength if they lead up to a strength word or to "hold" or "strength". X-Strong is Extra Strong.
+- A percentage of 18 or less is a strength whatever word follows it. A higher one isn't before free, extra, more or off, unless it's as in 30% Extra Strong, and 100% never is. In a `strength` column, everything is.
+- Words such as extra, very, mega, low and high are part of the strength if they lead up to a strength word or to "hold" or "strength". X-Strong is Extra Strong. They also count after a bare "hold", as in Hold: Extra, and so does the + of Strong+.
+- On a perm or a relaxer, a lone letter, II, III or a word such as Super is a strength.
+- Vol 20 Litre is one liter of 20 vol. Up to Vol 5 Litre, the number is the size.
 - One volume is 0.3%. So 20 vol is 6%, but a plain 6 vol is 1.8% and doesn't pair with 1.9%.
 - Milliliters, grams and ounces are never converted into each other, except roughly to see whether a label gives one size twice. An item with no size is one piece.
 - Amounts that add up or multiply make the contents unclear, as in 250ml + 250ml, 250ml + 20% free or 10 x 10 x 5ml. But "6 x 250ml, case of 6" is six bottles.

@@ -222,6 +222,7 @@ const scales: List<(Str, Str)> = [
   ("Fixit Relaxer ? 450g", ",Mild,Regular,Super,Ultra,Extra,Super+"),
   ("Fixit ? Perm 100ml", ",A,B,C,F,N,I,II,III,Super,Extra"),
   ("Fixit Perm Lotion (?) 1L", "A,B,N,0,1,1A,1B"),
+  ("Fixit Perm ? 8% 1L", ",A,B"),
   ("Oxy Vol ? Litre", "6,10,20,30,40"),
   ("Oxy Vol. ? Gallon", "10,20,30,40"),
 ]

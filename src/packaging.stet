@@ -159,7 +159,7 @@ fn Packaging.take_bottle(edit self, tokens: [Token], at: Size) -> Int? {
 
   [number, word, ..] = tokens[at..] else return none
   unit = try unit_named(word.text)
-  if not number.is_number { return none }
+  if not number.is_number or is_volume_at(tokens, at, unit) { return none }
 
   // In 7.1/60ml, the size is only the last part. 1/2 gal is a fraction, and 1-1/2 oz may be one
   // too, so in those units the size stays unclear.
@@ -175,6 +175,15 @@ fn Packaging.take_bottle(edit self, tokens: [Token], at: Size) -> Int? {
 
   @bottles.push(read_bottle(size, unit))
   2
+}
+
+// "Vol 20 Litre" is one liter of 20 volume. But "20 Vol 10 Litre" and "Vol 5 Litre" give sizes.
+fn is_volume_at(tokens: [Token], at: Size, unit: Unit) -> Bool {
+  unit.times >= 128
+    and tokens.get(at - 1)?.text == "vol"
+    and not (tokens.get(at - 2) is some(before) and (before.is_number or before.text == "%"))
+    and tokens[at].text.to_int() is some(volume)
+    and volume > 5
 }
 
 // Returns the amount, the unit and how many tokens they took, for "litre" or "half a gallon".

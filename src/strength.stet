@@ -9,18 +9,19 @@ type Reading = Thousandths where 0 <= it <= 1000
 
 // Both lists have to be in their usual spellings. All of `stated` counts as a strength.
 pub fn extract(description: [Token], stated: [Token]) -> Strength {
-  described = extract_known(description)
-  known = extract_known(stated)
+  described = extract_known(description, may_advertise: true)
+  known = extract_known(stated, may_advertise: false)
   text = ([known.text] + known.rest.map(token => token.text)).join(" ").trim()
   if text.is_empty() or text == described.text { return described }
   Strength { ..described, text: "{described.text} {text}".trim() }
 }
 
-fn extract_known(tokens: [Token]) -> Strength {
+fn extract_known(tokens: [Token], may_advertise: Bool) -> Strength {
   var percents = List<Reading>(), volumes = List<Reading>(), words = List<Text>()
-  var rest = List<Token>(), at = 0
+  var rest = List<Token>(), at = 0, strength_end = -1, has_bare_scale = false
+  is_perm = tokens.any(token => token.is_one_of(["perm", "relaxer"]))
   while at < tokens.size {
-    if is_advertising(tokens[at..]) {
+    if may_advertise and is_advertising(tokens[at..]) {
       at += if tokens[at].text == "100" { 2 } else { 3 }
     } else if reading_at(tokens[at..]) is some(reading)
         and tokens[at + 1].is_one_of(percent_words) {
@@ -36,9 +37,12 @@ fn extract_known(tokens: [Token]) -> Strength {
         and not is_word_at(tokens, at + 2, percent_words) {
       volumes.push(reading)
       at += 2
-    } else if starts_with_strength_word(tokens[at..]) {
+    } else if starts_with_strength_word(tokens[at..])
+        or (at == strength_end and extends_strength(tokens[at].text, has_bare_scale))
+        or (is_perm and is_perm_strength(tokens, at)) {
       words.push(if tokens[at].text == "x" { "extra" } else { tokens[at].text })
       at += 1
+      strength_end = at
     } else if tokens[at..] is [scale, level, ..]
         and scale.is_one_of(scale_words)
         and level.is_number
@@ -47,8 +51,12 @@ fn extract_known(tokens: [Token]) -> Strength {
         and not (scale.text == "strength" and is_word_at(tokens, at + 2, volume_words)) {
       words.push("level {level.text}")
       at += 2
+      strength_end = at
+    } else if tokens[at].is_one_of(scale_words) {
+      at += 1
+      (strength_end, has_bare_scale) = (at, words.is_empty())
     } else {
-      if not tokens[at].is_one_of(scale_words) { rest.push(tokens[at]) }
+      rest.push(tokens[at])
       at += 1
     }
   }
@@ -64,14 +72,17 @@ fn is_word_at(tokens: [Token], at: Int, words: [Str]) -> Bool {
   tokens.get(at) is some(token) and token.is_one_of(words)
 }
 
-// "100% vegan" and "20% free" aren't strengths, but the 6% of "6% extra creamy" is.
+// "100% vegan" and "20% free" aren't strengths, but the 6% of "6% extra creamy" is, and so is the
+// 30% of "30% extra strong".
 fn is_advertising(tokens: [Token]) -> Bool {
   [number, sign, ..] = tokens else return false
   number.is_number
     and sign.text == "%"
     and not is_always_strength(number.text)
     and (number.text == "100"
-      or (tokens.get(2) is some(next) and next.is_one_of(["free", "extra", "more", "off"])))
+      or (tokens.get(2) is some(next)
+        and next.is_one_of(["free", "extra", "more", "off"])
+        and not starts_with_strength_word(tokens[2..])))
 }
 
 const joining_marks = ascii_set("/-")
@@ -107,6 +118,24 @@ fn starts_with_strength_word(tokens: [Token]) -> Bool {
   role == :strength
     or (at > 0 and tokens[at].is_one_of(scale_words))
     or (role == :color and is_word_at(tokens, at + 1, scale_words))
+}
+
+// The plus of "strong+" or "hold 3+" is part of the strength, and so are the words after "hold" in
+// "hold: very high". But in "strong hold extra shine", the hold already has its word.
+fn extends_strength(word: Str, has_bare_scale: Bool) -> Bool {
+  word == "plus" or (has_bare_scale and vocabulary.qualifies_strength(word))
+}
+
+// Perms and relaxers are graded by a letter, a Roman numeral, or a word such as Super by itself. A
+// letter beside a number, as in 1A, stays with it.
+fn is_perm_strength(tokens: [Token], at: Size) -> Bool {
+  word = tokens[at].text
+  is_letter = word.size == 1
+    and word[0].is_letter()
+    and word != "x"
+    and tokens.get(at - 1)?.is_number != true
+    and not (tokens.get(at + 1) is some(next) and next.is_number and next.is_attached)
+  is_letter or word is "ii" | "iii" or vocabulary.role(word) == :degree
 }
 
 // Each volume is 0.3%. Labels round that, as in "1.9% 6 vol", so a volume within 0.2% of a stated

@@ -76,6 +76,7 @@ fn text_of(chars: [Char]) -> Text {
 table symbol_word(symbol: Char, is_attached: Bool) -> Text {
   '%'        | _    => "%"
   '×' or '*' | _    => "x"
+  '★'        | _    => "star"
   '+'        | true => "plus"
   '+' or '&' | _    => "and"
   _          | _    => ""
