@@ -205,3 +205,16 @@ test "a strength isn't lost to the words around it" {
   )
   expect_apart(first, second)
 }
+
+test "no part of a shade's code is lost" {
+  (first, second) = each(
+    ("7N/A", "7N"),
+    ("7N-B", "7N"),
+    ("7FL", "7"),
+    ("UL-A", "UL-V"),
+    ("HL-12", "SB-12"),
+    ("7.1 Volume", "7.10 Volume"),
+  )
+  expect_apart("Lumina {first} 60ml", "Lumina {second} 60ml")
+  expect_apart("Lumina 7/1,60ml", "Lumina 7/3,60ml")
+}
