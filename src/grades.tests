@@ -254,3 +254,63 @@ test "a word or a size beside a strength isn't drawn into it" {
   )
   expect paired(["A {was}"], ["B {now}"]) == "A=B"
 }
+
+type Letter = u8 where 'A' <= it <= 'Z'
+type Letters = List<Letter> where 1 <= it.size <= 2
+
+fn text_of(letters: Letters) -> Text { letters.map(letter => "{Char(letter)}").join("") }
+
+// Each of the codes is another shade.
+fn expect_codes_apart(codes: [Text]) {
+  for first in codes {
+    for second in codes {
+      expect_told_apart(
+        Written { was: "Lumina {first} 60ml", now: "LUMINA {first} 60ML" },
+        Written { was: "Lumina {second} 60ml", now: "LUMINA {second} 60ML" },
+        are_same: first == second,
+      )
+    }
+  }
+}
+
+// After a number, these say something else: a unit, a count, or a small word as in 2-in-1.
+const not_tones: List<Str> = ["ML", "CL", "OZ", "LT", "PK", "PC", "CT"]
+const small_words: List<Str> = ["IN", "OF", "BY", "NO", "EA", "XX", "LT", "DK"]
+
+test "every letter joined to a shade's number counts" {
+  tone = "{Char(each(u8('A')..=u8('Z')))}{Char(each(u8('A')..=u8('Z')))}"
+  if not_tones.has(tone) or tone.ends_with("X") { return }
+  expect (tone, paired(["A Lumina 7{tone} 60ml"], ["A Lumina 7 60ml"])) == (tone, "+A -A")
+}
+
+test "every letter of a shade's second tone counts" (second: Letters, mark: Fifth) {
+  tone = text_of(second)
+  if small_words.has(tone) or tone.ends_with("X") { return }
+  expect_codes_apart(["7N", "7N{marks[mark]}{tone}", "7.1N {tone}", "7.1N", "T18 {tone}", "T18"])
+}
+
+test "every letter of a high-lift shade counts" {
+  (prefix, mark) = (each("UL", "HL", "SL", "SB"), each("-", " ", ""))
+  endings = ["A"[..], "AA", "N", "N+", "NV", "V", "12", "12.1"]
+  expect_codes_apart(endings.map(ending => "{prefix}{mark}{ending}") + ["12"])
+  expect paired(["A Lumina {prefix}{mark}V 60ml"], ["B Lumina {prefix}-V 60ml"]) == "A=B"
+}
+
+test "every letter and tone counts, whatever size or word follows" (
+  shade: Numbered,
+  other: Numbered,
+  mark: Fifth,
+) {
+  set_time_limit(120s)
+  for rival in [shade, other] + shade.neighbors(other) {
+    // With no tones, 7,60ml may be a size, and 7 Volume a strength.
+    if shade.tone == 0 or rival.tone == 0 { continue }
+    for layout in ["Lumina ?,60ml"[..], "Lumina ?.60g", "Lumina ?,100ml", "Lumina ? Volume 60ml"] {
+      expect_told_apart(
+        shade.written(layout, 0, mark),
+        rival.written(layout, 0, mark),
+        are_same: shade == rival,
+      )
+    }
+  }
+}
