@@ -76,7 +76,7 @@ Descriptions are read with an English vocabulary, in [src/vocabulary.stet](src/v
 | A shade such as `5L` or `7KG` with no other size | It's read as a size, so it may pair with another shade | `size`, with its unit, as in `60ml` |
 | Such a shade within 15% of the item's size, as in `9CC 10ml`, or written another way, as in `7 KG`, `7.1CC` or `7 CL` | The same | `shade`. It keeps the shades apart, though an unclear size leaves a pair uncertain |
 | Tones before a G, as in `7/43 G`, with no other size or one within 15% of 43 | They're read as grams, so it may pair with another shade of that level | `shade` |
-| A shade that reads as a pack count, a size or a volume, as in `7PK`, `7 x 60ml`, `7/1,60ml` or `7.1 Volume` | It may pair with another shade | `shade` |
+| A shade that reads as a pack count, a size or a volume, as in `7PK`, `7CT`, `7 x 60ml`, `7,60ml` or `7.1 Vol` | It may pair with another shade | `shade` |
 | A strength's number just before an x or a *, as in `Hold 3 x 300ml` | It's read as a pack count, so it may pair with another strength | `strength` |
 | A strength in words that the vocabulary lacks, or in stars, as in `Perm Sensitive` or `Hold ***` | It's read as part of the range or left out, so it may pair with another strength | `strength` |
 | A size beside a plainly different one, as in `1L + 250ml free`, or `1L` with a `size` of `500ml` | The `1L` is read as a shade, so the item is discontinued and new | `size`, with `1L`. Two sizes then leave the pair uncertain |

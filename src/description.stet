@@ -113,30 +113,43 @@ fn joined_numbers(described: [Text], stated: [Text]) -> Text {
   kept.join(" ")
 }
 
-// Returns where a shade such as 7/43, 6N, 6 NA, 6N+ or T18 ends, or `start` if none starts there.
+// Returns where a shade such as 7/43, 6N, 6 NA, 6N/A, 6N+, T18 or UL-A ends, or `start` if none
+// starts there.
 fn shade_end(tokens: [Token], start: Int) -> Int {
-  first = tokens[start]
-  has_prefix = first.text.size <= 2
-    and not first.is_one_of(["no", "nr", "x"])
-    and tokens.get(start + 1) is some(next)
-    and next.is_number
-    and next.is_attached
-  if not first.is_number and not has_prefix { return start }
-
-  var end = start + 1
-  if tokens.get(end) is some(letters) and not letters.is_number and is_tone(letters.text) {
+  var end = start + opening_size(tokens[start..])
+  if end == start { return start }
+  while tokens.get(end) is some(next)
+      and ((next.is_attached and next.text != "x") or (not next.is_number and is_tone(next.text))) {
     end += 1
   }
 
-  while end < tokens.size and tokens[end].is_attached and tokens[end].text != "x" { end += 1 }
   end
 }
+
+// These mark a high-lift shade, which may have tones and no number.
+const lift_prefixes: List<Str> = ["ul", "hl", "sl", "sb"]
+
+// Returns how many tokens show that a shade starts here, or 0 if none does.
+fn opening_size(tokens: [Token]) -> Int {
+  first = tokens[0]
+  is_lift = lift_prefixes.any(
+    prefix => first.text.strip_prefix(prefix) is some(tones) and are_lift_tones(tones)
+  )
+  if first.is_number or is_lift { return 1 }
+  next = tokens.get(1) else return 0
+  if first.is_one_of(lift_prefixes) and (next.is_number or are_lift_tones(next.text)) { return 2 }
+  is_prefix = first.text.size <= 2 and not first.is_one_of(["no", "nr", "x"])
+  if is_prefix and next.is_number and next.is_attached { 2 } else { 0 }
+}
+
+fn are_lift_tones(word: Str) -> Bool { 1 <= word.size <= 2 and are_tone_letters(word) }
+
+fn are_tone_letters(word: Str) -> Bool { word.bytes.all(byte => tone_letters.has(byte)) }
 
 const tone_letters = ascii_set("abcgkmnprvw")
 
 fn is_tone(word: Str) -> Bool {
-  (word.size <= 2 and vocabulary.role(word) is none)
-    or (word.size <= 3 and word.bytes.all(byte => tone_letters.has(byte)))
+  (word.size <= 2 and vocabulary.role(word) is none) or (word.size <= 3 and are_tone_letters(word))
 }
 
 // 7/43, 7-43 and 7,43 are all 7.43. Zeros stay, since 7.1, 7.10 and 7.01 are three shades.

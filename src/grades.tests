@@ -286,7 +286,8 @@ test "every letter joined to a shade's number counts" {
 test "every letter of a shade's second tone counts" (second: Letters, mark: Fifth) {
   tone = text_of(second)
   if small_words.has(tone) or tone.ends_with("X") { return }
-  expect_codes_apart(["7N", "7N{marks[mark]}{tone}", "7.1N {tone}", "7.1N", "T18 {tone}", "T18"])
+  expect_codes_apart(["7N", "7N{marks[mark]}{tone}", "7.1N {tone}", "7.1N"])
+  if not not_tones.has(tone) { expect_codes_apart(["T18 {tone}", "T18"]) }
 }
 
 test "every letter of a high-lift shade counts" {

@@ -107,7 +107,18 @@ fn has_unknown_word(cell: Packaging) -> Bool {
     and not cell.rest.all(token => token.is_one_of(single_words))
 }
 
-fn without_fluid(tokens: [Token]) -> List<Token> { tokens.filter(token => token.text != "fl") }
+// Leaves out the fl of "fl oz", but not of the shade 7FL.
+fn without_fluid(tokens: [Token]) -> List<Token> {
+  var kept = List<Token>()
+  for at, token in tokens {
+    is_fluid = token.text == "fl"
+      and tokens.get(at + 1) is some(next)
+      and next.is_one_of(["oz", "ounce", "ounces"])
+    if not is_fluid { kept.push(token) }
+  }
+
+  kept
+}
 
 // No size starts at any of the positions in `shades`.
 fn scan(words: [Token], shades: [Int]) -> Packaging {
@@ -164,8 +175,9 @@ fn Packaging.take_bottle(edit self, tokens: [Token], at: Size) -> Int? {
   // In 7.1/60ml, the size is only the last part. 1/2 gal is a fraction, and 1-1/2 oz may be one
   // too, so in those units the size stays unclear.
   var size = number.text[..]
-  if cut_last_part(size) is some((front, last)) {
-    may_be_fraction = unit.times > 1 or unit.measure is :ounces
+  may_be_fraction = unit.times > 1 or unit.measure is :ounces
+  tube = if may_be_fraction { none } else { cut_tube_size(size) }
+  if (tube else cut_last_part(size)) is some((front, last)) {
     if not front.is_empty() and not (may_be_fraction and front == "1") {
       @rest.push(Token { ..number, text: front })
     }
@@ -204,6 +216,15 @@ fn cut_last_part(number: Str) -> (Str, Str)? {
   (number[..mark], number[mark + 1..])
 }
 
+// In 7/1,60ml or 7.1.100g, the last mark ends the shade, since no tube holds 1.60 ml.
+fn cut_tube_size(number: Str) -> (Str, Str)? {
+  mark = try number.bytes.find_last_where(byte => decimal_marks.has(byte))
+  (front, last) = (number[..mark], number[mark + 1..])
+  is_tube =
+    last.parse_digits(10) is some(amount) and not last.starts_with("0") and 12 < amount <= 100
+  if is_tube and not front.bytes.all(byte => byte.is_digit()) { (front, last) } else { none }
+}
+
 // Something such as 6G or 7KG, which is spelled like both a shade and a size.
 data Lookalike { at: Size, bottle: Bottle?, is_always_shade: Bool }
 
@@ -211,7 +232,11 @@ data Lookalike { at: Size, bottle: Bottle?, is_always_shade: Bool }
 // 7G as a change of size.
 fn lookalike_at(tokens: [Token], at: Size) -> Lookalike? {
   [number, word, ..] = tokens[at..] else return none
-  if is_light_shade(tokens[at..]) { return Lookalike { at, bottle: none, is_always_shade: true } }
+  if is_light_shade(tokens[at..]) or is_lettered_shade(tokens, at) {
+    return Lookalike { at, bottle: none, is_always_shade: true }
+  }
+
+  if cut_tube_size(number.text) is not none { return none }
 
   // 7/43 G may be a shade, or 43 grams of the shade 7.
   is_grams = word.is_one_of(["g", "gr", "gm"])
@@ -247,6 +272,18 @@ fn is_light_shade(tokens: [Token]) -> Bool {
     and number.is_number
     and number.text != "1"
     and tokens[2..].any(token => vocabulary.role(token.text) == :color)
+}
+
+// The number of "T18 L" is joined to its letter, and not to the unit.
+fn is_lettered_shade(tokens: [Token], at: Size) -> Bool {
+  if at == 0 { return false }
+  [letter, number, word, ..] = tokens[at - 1..] else return false
+  letter.text.size == 1
+    and letter.text != "x"
+    and not letter.is_attached
+    and number.is_attached
+    and not word.is_attached
+    and word.is_one_of(["g", "gr", "gm", "kg", "cc", "lb", "l"])
 }
 
 // Returns the positions of the lookalikes that are shades. 7KG is one if the item has other sizes,

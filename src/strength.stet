@@ -28,7 +28,7 @@ fn extract_known(tokens: [Token], may_advertise: Bool) -> Strength {
       percents.push(reading)
       at += 2
     } else if reading_at(tokens[at..]) is some(reading)
-        and is_volume(reading, tokens[at + 1], tokens) {
+        and is_volume(reading, tokens[at], tokens[at + 1], tokens) {
       volumes.push(reading)
       at += 2
     } else if tokens[at..] is [word, number, ..]
@@ -104,10 +104,11 @@ fn read_number(number: Token) -> Reading? {
   Reading.of(try Thousandths.read(number.text.replace(",", ".")))
 }
 
-// 10V or 12.1V is a violet shade, unless the product is a developer.
-fn is_volume(reading: Reading, word: Token, tokens: [Token]) -> Bool {
-  word.is_one_of(volume_words)
-    or (word.text == "v" and (reading >= 13 or tokens.any(token => token.text == "developer")))
+// 10V or 12.1V is a violet shade, and 7.1 Volume a shade too, unless the product is a developer.
+fn is_volume(reading: Reading, number: Token, word: Token, tokens: [Token]) -> Bool {
+  may_be_shade = word.text == "v" or (word.text == "volume" and number.text.to_int() is none)
+  if not may_be_shade { return word.is_one_of(volume_words) }
+  reading >= 13 or tokens.any(token => token.text == "developer")
 }
 
 // "Light" is a strength in "light hold", and so is each word of "extra extra strong" or "very light
