@@ -218,3 +218,8 @@ test "no part of a shade's code is lost" {
   expect_apart("Lumina {first} 60ml", "Lumina {second} 60ml")
   expect_apart("Lumina 7/1,60ml", "Lumina 7/3,60ml")
 }
+
+test "the order and the number of a shade's tones count" {
+  expect_apart("Lumina 7 Red Violet 60ml", "Lumina 7 Violet Red 60ml")
+  expect_apart("Lumina Red Red 60ml", "Lumina Red 60ml")
+}
