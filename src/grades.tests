@@ -315,3 +315,25 @@ test "every letter and tone counts, whatever size or word follows" (
     }
   }
 }
+
+type Tone = red | violet | copper
+type Tones = List<Tone> where 1 <= it.size <= 2
+
+fn named(shade: Tones, level: Str) -> Written {
+  words = shade.map(tone => tone.name).join(" ")
+  Written {
+    was: "Lumina {level} Dark {words} Brown 60ml",
+    now: "LUMINA {level} BRN {words} DK 60ML",
+  }
+}
+
+test "shades that are named by their tones pair only with their own" (shade: Tones, other: Tones) {
+  for rival in [shade, other, Tones(shade.reversed())] {
+    expect_told_apart(named(shade, ""), named(rival, ""), are_same: shade == rival)
+
+    // After a number, a shorter name may be the same shade, less fully described.
+    if shade.size == rival.size and Set.of(shade).size == Set.of(rival).size {
+      expect_told_apart(named(shade, "7"), named(rival, "7"), are_same: shade == rival)
+    }
+  }
+}

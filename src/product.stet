@@ -49,7 +49,8 @@ pub spec fn are_comparable(first: Product, second: Product) -> Bool {
 }
 
 // Whether the two have different strengths or shade numbers, or shade names that contradict each
-// other. Without a number, any difference in the name is one of shade.
+// other. Without a number, any difference in the name is one of shade. A whole number gives only
+// the depth, so there the order of the tones matters too.
 pub spec fn differ_in_grade(first: Product, second: Product) -> Bool {
   (one, other) = (first.shade, second.shade)
   first.strength != second.strength
@@ -57,6 +58,16 @@ pub spec fn differ_in_grade(first: Product, second: Product) -> Bool {
     or (one.number == "" and one.words != other.words)
     or ((any word in one.words { not other.words.has(word) })
       and (any word in other.words { not one.words.has(word) }))
+    or (one.number.to_int() is not none and any first_word in one.words {
+      any second_word in one.words {
+        comes_before(one.words, first_word, second_word)
+          and comes_before(other.words, second_word, first_word)
+      }
+    })
+}
+
+fn comes_before(words: [Text], first: Text, second: Text) -> Bool {
+  (words.find(first), words.find(second)) is (some(earlier), some(later)) and earlier < later
 }
 
 pub fn may_pair(first: Product, second: Product) -> Bool {
