@@ -23,7 +23,7 @@ Reading
 - A heading such as "discount" or "6+ discount" isn't understood, so its column is ignored with a warning, whatever it holds.
 - Currency signs are ignored. Both lists are taken to be in one currency.
 - An amount has at most six decimal places and is at most a billion. A size or a pack count is at most a million.
-- 7.1, 7/1, 7-1 and 7,1 are one shade. 7.10, 7.01 and 71 are others. Red Violet isn't Violet Red.
+- 7.1, 7/1, 7-1 and 7,1 are one shade. 7.10, 7.01 and 71 are others. Red Violet isn't Violet Red, with no number or a whole one, and Red Red isn't Red.
 - E-0 is the shade E0. 7 / 7 isn't 7, but with its spaces it doesn't pair with 7/7 either.
 - One or two letters after a shade's number are part of it, so 7N-B is 7NB. UL, HL, SL or SB before tones or a number is a shade too, as in UL-A or HL-12.
 - 7/1,60ml is 60 ml of the shade 7/1. 7.1 Volume is a shade, unless the product is a developer.

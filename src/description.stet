@@ -38,7 +38,7 @@ pub fn read(description: Str, stated: Stated = Stated {}) -> Product {
     range: range.join(" "),
     name: range.filter(word => not (is_self_evident and vocabulary.role(word) == :generic)),
     kind: sorted_set(others.filter(word => vocabulary.role(word) == :kind)),
-    shade: Shade { number, words: in_usual_order(colors + stated_shade.words) },
+    shade: Shade { number, words: in_usual_order(colors, stated_shade.words) },
     strength: found.text,
     contents: packed.contents(),
     has_size: not packed.bottles.is_empty(),
@@ -68,9 +68,10 @@ fn sorted_set(take words: List<Text>) -> List<Text> {
 }
 
 // "Blonde ash light" is "light ash blonde". Tones keep their order, since red violet isn't violet
-// red.
-fn in_usual_order(colors: [Text]) -> List<Text> {
-  Set.of(colors).keys().sorted_by(word => Int(vocabulary.color_part(word)))
+// red, and red red isn't red.
+fn in_usual_order(described: [Text], stated: [Text]) -> List<Text> {
+  without_repeats(described, stated, word => vocabulary.color_part(word) is not :base)
+    .sorted_by(word => Int(vocabulary.color_part(word)))
 }
 
 data Numbered {
@@ -98,19 +99,24 @@ fn take_shade_numbers(tokens: [Token]) -> Numbered {
   found
 }
 
-// A shade that's given twice, as in "7.1 (7/1)" or in its column too, counts once. But a bare
-// number may be a tone, so "7 / 7" isn't the shade 7.
+// A bare number may be a tone, so "7 / 7" isn't the shade 7.
 fn joined_numbers(described: [Text], stated: [Text]) -> Text {
+  without_repeats(described, stated, number => number.to_int() is not none).join(" ")
+}
+
+// A part of a shade that's given twice, as in "7.1 (7/1)" or in its column too, counts once. But
+// one that `may_double` counts again if it comes straight after itself.
+fn without_repeats(described: [Text], stated: [Text], may_double: fn(Text) -> Bool) -> List<Text> {
   var kept = List<Text>(), seen = Set<Text>()
-  for numbers in [described, stated] {
-    for at, number in numbers {
-      is_tone = at > 0 and numbers[at - 1] == number and number.to_int() is not none
-      if is_tone or not seen.has(number) { kept.push(number) }
-      seen.add(number)
+  for parts in [described, stated] {
+    for at, part in parts {
+      is_doubled = at > 0 and parts[at - 1] == part and may_double(part)
+      if is_doubled or not seen.has(part) { kept.push(part) }
+      seen.add(part)
     }
   }
 
-  kept.join(" ")
+  kept
 }
 
 // Returns where a shade such as 7/43, 6N, 6 NA, 6N/A, 6N+, T18 or UL-A ends, or `start` if none

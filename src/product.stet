@@ -20,7 +20,18 @@ pub data Product {
 fn is_same_shade(first: Shade, second: Shade) -> Bool {
   if first.number != second.number { return false }
   if first.number.is_empty() { return first.words == second.words }
+  if first.number.to_int() is not none and swaps_tones(first.words, second.words) { return false }
   is_within(first.words, second.words) or is_within(second.words, first.words)
+}
+
+fn swaps_tones(words: [Text], others: [Text]) -> Bool {
+  words.any(first => {
+    words.any(second => comes_before(words, first, second) and comes_before(others, second, first))
+  })
+}
+
+fn comes_before(words: [Text], first: Text, second: Text) -> Bool {
+  (words.find(first), words.find(second)) is (some(earlier), some(later)) and earlier < later
 }
 
 pub fn is_within(words: [Text], others: [Text]) -> Bool { words.all(word => others.has(word)) }
@@ -58,16 +69,19 @@ pub spec fn differ_in_grade(first: Product, second: Product) -> Bool {
     or (one.number == "" and one.words != other.words)
     or ((any word in one.words { not other.words.has(word) })
       and (any word in other.words { not one.words.has(word) }))
-    or (one.number.to_int() is not none and any first_word in one.words {
-      any second_word in one.words {
-        comes_before(one.words, first_word, second_word)
-          and comes_before(other.words, second_word, first_word)
-      }
-    })
+    or (one.number.to_int() is not none and are_in_other_order(one.words, other.words))
 }
 
-fn comes_before(words: [Text], first: Text, second: Text) -> Bool {
-  (words.find(first), words.find(second)) is (some(earlier), some(later)) and earlier < later
+// Whether both names have two words, and first mention them in opposite orders.
+spec fn are_in_other_order(first: [Text], second: [Text]) -> Bool {
+  any word in first {
+    any other in first {
+      (first.find(word), first.find(other), second.find(word), second.find(other))
+          is (some(at), some(other_at), some(moved), some(other_moved))
+        and at < other_at
+        and moved > other_moved
+    }
+  }
 }
 
 pub fn may_pair(first: Product, second: Product) -> Bool {
