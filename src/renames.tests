@@ -79,3 +79,10 @@ test "the rest of a renamed range follows it" {
     range("B", "Chroma", "{shades},Shampoo,Intense Mask"),
   ) == "A1=B1 A2=B2 A3=B3 A4=B4 A5=B5"
 }
+
+test "dyes that gain a word are other shades, if their range goes on" {
+  expect paired(
+    range("A", "Directions", "Pink,Red,Plum"),
+    range("A", "Directions", "Hot Pink,Hot Red,Plum"),
+  ) == "+A1 +A2 -A1 -A2 A3=A3"
+}
