@@ -86,3 +86,18 @@ test "dyes that gain a word are other shades, if their range goes on" {
     range("A", "Directions", "Hot Pink,Hot Red,Plum"),
   ) == "+A1 +A2 -A1 -A2 A3=A3"
 }
+
+const hues: List<Str> = ["Pink", "Red", "Blue", "Green", "Violet"]
+
+test "in a range of dyes that goes on, only the same shades pair" {
+  (before, after) = (each("", "Hot", "Poppy"), each("", "Hot", "Poppy", "Hot Poppy"))
+  (count, sort, code) = (each(1..=5), each("", "Dye", "Toner"), each("A", "B"))
+  [was, now] = [before, after].map(word => { hues[..count].map(hue => "{word} {hue}").join(",") })
+    else panic("there are two")
+  outcome = paired(
+    range("A", "Directions {sort}", "Plum,{was}"),
+    range(code, "Directions {sort}", "Plum,{now}"),
+  )
+  expect outcome.count("=") == if before == after { count + 1 } else { 1 }
+  expect outcome.contains("A1={code}1") and not outcome.contains("?")
+}
