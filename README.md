@@ -81,7 +81,7 @@ Descriptions are read with an English vocabulary, in [src/vocabulary.stet](src/v
 | A strength in words that the vocabulary lacks, or in stars, as in `Perm Sensitive` or `Hold ***` | It's read as part of the range or left out, so it may pair with another strength | `strength` |
 | A size beside a plainly different one, as in `1L + 250ml free`, or `1L` with a `size` of `500ml` | The `1L` is read as a shade, so the item is discontinued and new | `size`, with `1L`. Two sizes then leave the pair uncertain |
 | An invented shade name with no shade number before it, on an item that doesn't count as a dye, as in `Flamingo 88ml`, `Hot Pink` with no size or `Hot Pink Spray 100ml` | The unknown word is read as part of the range, so it may pair with another shade | `shade` |
-| Two or more shades that gain or lose the same word, as when Pink and Red become Hot Pink and Hot Red | It looks like a reworded or renamed range, so they pair, even if they're dyes | `shade` |
+| Two or more shades that gain or lose the same word, as when Pink and Red become Hot Pink and Hot Red, unless both lists also have a plain shade such as Plum | It looks like a reworded or renamed range, so they pair, even if they're dyes | `shade` |
 | A color word in the name of something that isn't a dye, as in `Silver Shine Cream 88ml` | It counts as a dye, so if its name is reworded it may be discontinued and new | `range` |
 
 An item counts as a dye if it says that it's one, or if it has a color word and a size in ml, g or oz, but no shade number, no strength and no kind of product such as shampoo. Dyes, toners and polishes aren't paired on a similar name or a shared code alone.

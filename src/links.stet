@@ -45,6 +45,7 @@ pub fn propose(catalog: [Item], price_list: [Item]) -> List<Link> {
 
   (current, offered) = (ranges.group(catalog), ranges.group(price_list))
   kin = all_kin(current, offered)
+  lasting_dyes = dye_names(catalog).intersection(dye_names(price_list))
   var links = List<Link>()
   for done, related in kin {
     invariant every earlier in kin[..done] {
@@ -54,7 +55,7 @@ pub fn propose(catalog: [Item], price_list: [Item]) -> List<Link> {
     }
 
     (was, now) = (current[related.current], offered[related.offered])
-    links += links_between(was, now, related.kinship, catalog, price_list)
+    links += links_between(was, now, related.kinship, lasting_dyes, catalog, price_list)
   }
 
   spec by_range = links
@@ -111,6 +112,7 @@ fn links_between(
   was: Range,
   now: Range,
   kinship: Kinship,
+  lasting_dyes: Set<List<Text>>,
   catalog: [Item],
   price_list: [Item],
 ) -> List<Link> {
@@ -120,7 +122,11 @@ fn links_between(
   claim every found in result { is_ranked_fairly(found, catalog, price_list) }
   claim if kinship is :same { joins_ranges(result, was, now, catalog, price_list) }
 
-  is_borne_out = kinship is :same | :renamed or ranges.shared_variants(was, now).size >= 2
+  // If both lists have dyes called just Directions, then the Hot of "Directions Hot Pink" is part
+  // of a shade, however many shades have it.
+  is_borne_out = kinship is :same
+    or (not lasting_dyes.any(name => has_name(was, name) and has_name(now, name))
+      and (kinship is :renamed or ranges.shared_variants(was, now).size >= 2))
   var links = List<Link>()
   pairs = counterparts(was, now)
   for done, (from, to) in pairs {
@@ -169,6 +175,20 @@ fn link(catalog: [Item], price_list: [Item], from: Size, to: Size, kinship: Kins
 // Whether the difference between two names could be one of shade.
 fn may_differ_in_shade(was: Item, now: Item) -> Bool {
   was.product.may_hide_shade() or now.product.may_hide_shade()
+}
+
+fn has_name(range: Range, name: [Text]) -> Bool {
+  not name.is_empty() and is_within(name, range.name)
+}
+
+// Returns the names of the ranges that have a dye with no shade number.
+fn dye_names(items: [Item]) -> Set<List<Text>> {
+  var names = Set<List<Text>>()
+  for item in items {
+    if item.product.may_hide_shade() { names.add(ranges.key_of(item.product.name)) }
+  }
+
+  names
 }
 
 // Returns the positions of all the items in the chosen ranges.

@@ -32,13 +32,13 @@ pub fn Range.shares_code(self, other: Range, variant: Variant) -> Bool {
 }
 
 // The order of a name's words doesn't matter.
-fn key_of(name: [Text]) -> List<Text> {
+pub fn key_of(name: [Text]) -> List<Text> {
   claim is_key_of(result, name)
 
   Set.of(name).keys().sorted()
 }
 
-spec fn is_key_of(key: [Text], name: [Text]) -> Bool {
+pub spec fn is_key_of(key: [Text], name: [Text]) -> Bool {
   are_same_words(key, name) and key.strictly_sorted((first, second) => first < second)
 }
 
