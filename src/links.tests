@@ -223,3 +223,9 @@ test "the order and the number of a shade's tones count" {
   expect_apart("Lumina 7 Red Violet 60ml", "Lumina 7 Violet Red 60ml")
   expect_apart("Lumina Red Red 60ml", "Lumina Red 60ml")
 }
+
+test "a reused code doesn't choose between sizes" {
+  was = ["A Hydra Shampoo 250ml"[..], "B Hydra Shampoo 300ml"]
+  expect not paired(was, ["B Hydra Shampoo 225ml", "A Hydra Shampoo 270ml"]).contains("=")
+  expect not paired(was[..1], ["B Hydra Shampoo 240ml", "A Hydra Shampoo 370ml"]).contains("=")
+}
