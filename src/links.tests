@@ -1,4 +1,5 @@
 import ./samples { paired }
+import ./update
 
 test "products pair by description, whatever their codes" {
   expect paired(
@@ -228,4 +229,39 @@ test "a reused code doesn't choose between sizes" {
   was = ["A Hydra Shampoo 250ml"[..], "B Hydra Shampoo 300ml"]
   expect not paired(was, ["B Hydra Shampoo 225ml", "A Hydra Shampoo 270ml"]).contains("=")
   expect not paired(was[..1], ["B Hydra Shampoo 240ml", "A Hydra Shampoo 370ml"]).contains("=")
+}
+
+type Milliliters = Int where 200 <= it <= 300
+type Bottles = List<Milliliters> where it.size <= 3
+type Code = Int where 0 <= it < 3
+
+// The sizes are all near each other, so any of them could pair.
+fn shampoos(amounts: [Milliliters], codes: [Code]) -> List<Item> {
+  lines = List.filled_by(amounts.size, at => "C{codes[at]} Hydra Shampoo {amounts[at]}ml")
+  samples.items(lines.map(line => line[..]))
+}
+
+test "whatever the codes, sizes that change pair in order, or with the nearest" (
+  old_sizes: Bottles,
+  new_sizes: Bottles,
+  codes: [Code; 3],
+) {
+  was = Set.of(old_sizes).keys().sorted()
+  now = Set.of(new_sizes).keys().filter(size => not was.has(size)).sorted()
+  for row in update.build(shampoos(was, [0, 1, 2]), shampoos(now, codes), 20) {
+    :pair(from, to, none) = row.entry else continue
+    gap = (was[from] - now[to]).abs()
+    if was.size == now.size {
+      expect from == to
+    } else if was.size == 1 or now.size == 1 {
+      expect was.all(one => now.all(other => (one - other).abs() >= gap))
+    }
+  }
+}
+
+test "sizes that shrink together under their own codes are sure pairs" {
+  expect paired(
+    ["A Hydra Mask 250ml", "B Hydra Mask 300ml", "C Hydra Mask 1L", "D Hydra Mask 280ml"],
+    ["A Hydra Mask 225ml", "B Hydra Mask 270ml", "C Hydra Mask 1L", "D Hydra Mask 252ml"],
+  ) == "A=A B=B C=C D=D"
 }
