@@ -47,6 +47,7 @@ Reading
 
 Pairing
 - A sure pair needs the same, a rewritten or a renamed range. A code alone only breaks a tie, or suggests an uncertain pair.
+- A code breaks a tie between changed sizes only if the sizes bear it out: they have the same place in order, where as many sizes go as come, and otherwise neither has a nearer one.
 - A rewritten name has the same words in any order, perhaps abbreviated, and may add some. It's uncertain if either range has a closer match.
 - A dye, a toner or a polish with no shade number and no strength pairs only within the same or a renamed range, or one that has two products in common with its own. It stays within the same range if both lists have such dyes under a name that's part of both names, as Directions is of Directions Hot. An item with a color word, a size in ml, g or oz and no kind of product counts as a dye. A color word in a `range` column doesn't count.
 - A rename is sure if it has no close rival, the ranges share at least half of their products, and those are: three shades or strengths, five products, three products and a word of the name that no other range has, or two products with their codes.

@@ -7,6 +7,7 @@ import ./product {
 }
 import ./ranges { Kin, Kinship, Range }
 import ./renames
+import ./sizes
 import ./vocabulary
 
 // Only an unchanged item's link has a rank below this. Its last digit is for the code.
@@ -85,7 +86,7 @@ pub fn propose(catalog: [Item], price_list: [Item]) -> List<Link> {
     if linked.has((from, to)) or (going_on.has(from) and known.has(to)) { continue }
     if not are_alike_but_for_name(catalog[from].product, price_list[to].product) { continue }
     if may_differ_in_shade(catalog[from], price_list[to]) { continue }
-    links.push(link(catalog, price_list, from, to, :same_code))
+    links.push(link(catalog, price_list, from, to, :same_code, has_code: true))
   }
 
   links
@@ -138,7 +139,10 @@ fn links_between(
     }
 
     if is_borne_out or not may_differ_in_shade(catalog[from], price_list[to]) {
-      links.push(link(catalog, price_list, from, to, kinship))
+      has_code = catalog[from].has_code_of(price_list[to])
+        and (catalog[from].product.contents == price_list[to].product.contents
+          or sizes.are_in_step(lineup(was, catalog, from), lineup(now, price_list, to)))
+      links.push(link(catalog, price_list, from, to, kinship, has_code))
     }
   }
 
@@ -156,7 +160,14 @@ fn all_kin(current: [Range], offered: [Range]) -> List<Kin> {
   kin
 }
 
-fn link(catalog: [Item], price_list: [Item], from: Size, to: Size, kinship: Kinship) -> Link {
+fn link(
+  catalog: [Item],
+  price_list: [Item],
+  from: Size,
+  to: Size,
+  kinship: Kinship,
+  has_code: Bool,
+) -> Link {
   claim result.current == from and result.offered == to
   claim if kinship is not :same
       or are_same_words(catalog[from].product.name, price_list[to].product.name) {
@@ -169,7 +180,16 @@ fn link(catalog: [Item], price_list: [Item], from: Size, to: Size, kinship: Kins
 
   (was, now) = (catalog[from], price_list[to])
   doubt = doubt_about_range(kinship) else doubt_about(was, now)
-  Link { current: from, offered: to, rank: rank(was, now, kinship, doubt), doubt }
+  Link { current: from, offered: to, rank: rank(was, now, kinship, doubt, has_code), doubt }
+}
+
+// Returns the item's bottle, with all that its range has of the same product.
+fn lineup(range: Range, items: [Item], at: Size) -> sizes.Lineup {
+  positions = range.items[ranges.variant_of(items[at].product)]
+  sizes.Lineup {
+    own: items[at].product.contents?.bottle,
+    all: Set.of(positions.filter_map(other => items[other].product.contents?.bottle)),
+  }
 }
 
 // Whether the difference between two names could be one of shade.
@@ -308,13 +328,13 @@ fn may_be_other_shade(was: Shade, now: Shade) -> Bool {
 
 // The criteria are digits, with the weightiest first. Codes get reshuffled, so they only break
 // ties.
-fn rank(was: Item, now: Item, kinship: Kinship, doubt: Doubt?) -> Int {
+fn rank(was: Item, now: Item, kinship: Kinship, doubt: Doubt?, has_code: Bool) -> Int {
   criteria = [
     Int(doubt is not none),
     Int(kinship),
     Int(was.product.shade != now.product.shade),
     contents_gap(was.product, now.product),
-    Int(not was.has_code_of(now)),
+    Int(not has_code),
   ]
   var rank = 0
   for criterion in criteria { rank = rank * 10 + criterion }
