@@ -265,3 +265,9 @@ test "sizes that shrink together under their own codes are sure pairs" {
     ["A Hydra Mask 225ml", "B Hydra Mask 270ml", "C Hydra Mask 1L", "D Hydra Mask 252ml"],
   ) == "A=A B=B C=C D=D"
 }
+
+test "a placeholder for a code doesn't set every item against every other" {
+  lines = List.filled_by(100, at => "N/A Lumina {at}.1 60ml")
+  list = samples.items(lines.map(line => line[..]))
+  expect sharing_codes(list, list).size == 100
+}
