@@ -271,3 +271,19 @@ test "a placeholder for a code doesn't set every item against every other" {
   list = samples.items(lines.map(line => line[..]))
   expect sharing_codes(list, list).size == 100
 }
+
+data Coded { code: Code, level: Code, percent: Code, kind: Code }
+
+fn coded_items(drawn: [Coded]) -> List<Item> {
+  lines = drawn.map(one => {
+    "C{one.code} Silk {["Toner", "Gel", "Mask"][one.kind]} {one.level}.1 {one.percent + 1}%"
+  })
+
+  samples.items(lines.map(line => line[..]))
+}
+
+test "a code only brings together items that could pair" (was: List<Coded>, now: List<Coded>) {
+  found = sharing_codes(coded_items(was), coded_items(now))
+  expect found.all(((from, to)) => was[from] == now[to])
+  expect found.size == was.sum(one => now.count(other => other == one))
+}
