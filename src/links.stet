@@ -84,7 +84,7 @@ pub fn propose(catalog: [Item], price_list: [Item]) -> List<Link> {
   linked = Set.of(links.map(found => (found.current, found.offered)))
   for (from, to) in sharing_codes(catalog, price_list) {
     if linked.has((from, to)) or (going_on.has(from) and known.has(to)) { continue }
-    if not are_alike_but_for_name(catalog[from].product, price_list[to].product) { continue }
+    if has_only_name(catalog[from].product) { continue }
     if may_differ_in_shade(catalog[from], price_list[to]) { continue }
     links.push(link(catalog, price_list, from, to, :same_code, has_code: true))
   }
@@ -221,15 +221,17 @@ fn positions_in(all: [Range], chosen: [Size]) -> Set<Size> {
   positions
 }
 
+// Only items of one variant are set side by side, since a list may give thousands the code N/A.
 fn sharing_codes(catalog: [Item], price_list: [Item]) -> List<(Size, Size)> {
-  var by_code = Map<Text, List<Size>>(), found = List<(Size, Size)>()
+  var by_code = Map<(Text, ranges.Variant), List<Size>>(), found = List<(Size, Size)>()
   for to, item in price_list {
-    if item.code_key() is some(code) { by_code.get_or_insert(code, []).push(to) }
+    code = item.code_key() else continue
+    by_code.get_or_insert((code, ranges.variant_of(item.product)), []).push(to)
   }
 
   for from, item in catalog {
     code = item.code_key() else continue
-    others = by_code.get(code) else continue
+    others = by_code.get((code, ranges.variant_of(item.product))) else continue
     for to in others { found.push((from, to)) }
   }
 
@@ -237,8 +239,8 @@ fn sharing_codes(catalog: [Item], price_list: [Item]) -> List<(Size, Size)> {
 }
 
 // Two products of which only the names are known, such as a comb and a cape, aren't alike.
-fn are_alike_but_for_name(was: Product, now: Product) -> Bool {
-  was.kind == now.kind and (not was.kind.is_empty() or ranges.variant_of(was).is_graded())
+fn has_only_name(product: Product) -> Bool {
+  product.kind.is_empty() and not ranges.variant_of(product).is_graded()
 }
 
 // Returns the positions of the items that could be the same product, if the ranges are the same.
