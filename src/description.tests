@@ -107,6 +107,7 @@ test "different shades and strengths may not pair" {
 const pieces: List<Str> = [
   " ", " ", "6", "0", "250", "99999999999999999999", ".", ",", "/", "-", "x", "ml", "l", "g", "oz",
   "%", "vol", "v", "pack", "of", "hold", "extra", "red", "é", "+", "free", "100", "litre",
+  "(", "&", "¼", "fl", "half", "a", "six", "dozen", "perm", "ul", "t", "strong",
 ]
 
 test "any description can be read" (choices: List<u8>, text: Text) {

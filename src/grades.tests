@@ -307,11 +307,10 @@ test "every letter and tone counts, whatever size or word follows" (
     // With no tones, 7,60ml may be a size, and 7 Volume a strength.
     if shade.tone == 0 or rival.tone == 0 { continue }
     for layout in ["Lumina ?,60ml"[..], "Lumina ?.60g", "Lumina ?,100ml", "Lumina ? Volume 60ml"] {
-      expect_told_apart(
-        shade.written(layout, 0, mark),
-        rival.written(layout, 0, mark),
-        are_same: shade == rival,
-      )
+      (was, now) = (shade.written(layout, 0, mark).was, rival.written(layout, 0, mark).now)
+      same = if layout.contains("Volume") { "A=A" } else { "A?A:unclear_contents" }
+      expect (was, now, paired(["A {was}"], ["A {now}"]))
+        == (was, now, if shade == rival { same } else { "+A -A" })
     }
   }
 }

@@ -217,7 +217,9 @@ test "no part of a shade's code is lost" {
     ("7.1 Volume", "7.10 Volume"),
   )
   expect_apart("Lumina {first} 60ml", "Lumina {second} 60ml")
-  expect_apart("Lumina 7/1,60ml", "Lumina 7/3,60ml")
+  expect paired(["A Lumina 7/1,60ml"], ["A Lumina 7/3,60ml"]) == "+A -A"
+  expect paired(["A Lumina 7/1,60ml"], ["A Lumina 7/3,60ml", "B Lumina 7/1,60ml"])
+    == "+A A?B:unclear_contents"
 }
 
 test "the order and the number of a shade's tones count" {

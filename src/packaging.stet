@@ -185,7 +185,7 @@ fn Packaging.take_bottle(edit self, tokens: [Token], at: Size) -> Int? {
     if not may_be_fraction { size = last }
   }
 
-  @bottles.push(read_bottle(size, unit))
+  @bottles.push(if tube is none { read_bottle(size, unit) } else { none })
   2
 }
 
@@ -216,7 +216,8 @@ fn cut_last_part(number: Str) -> (Str, Str)? {
   (number[..mark], number[mark + 1..])
 }
 
-// In 7/1,60ml or 7.1.100g, the last mark ends the shade, since no tube holds 1.60 ml.
+// 7/1,60ml may be a tube of the shade 7/1, so all before its last mark is kept as the shade. But
+// 12/3.75ml may be twelve vials, so the size is unclear.
 fn cut_tube_size(number: Str) -> (Str, Str)? {
   mark = try number.bytes.find_last_where(byte => decimal_marks.has(byte))
   (front, last) = (number[..mark], number[mark + 1..])

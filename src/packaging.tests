@@ -125,6 +125,8 @@ test "packaging that's unreadable or says two things is unclear" {
     "0 x 250ml",
     "6 x 10 x 5ml",
     "12 x 10ml case of 6",
+    "12/3.75g",
+    "12/7,50ml",
   )
   expect contents_of("Shampoo {written}") == "unclear"
 }
