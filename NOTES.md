@@ -6,6 +6,13 @@
 - Should a selling price follow the bottle's size? For now the price of each bottle stays the same, and a higher one is only suggested.
 - A renamed range looks just like one that's dropped while a similar one is launched. The thresholds below are a guess, and haven't been tried on a real supplier's list.
 - When is another size "plainly a different amount", so that 7KG or 1L is a shade? I chose a gap of over 15%, which leaves "1LB 500g" and "1L 32oz" as sizes.
+- Rule 1 still fails for the ambiguous descriptions in README.md's last table. Three questions follow from that:
+  - Should `7 KG`, `7.1CC`, `7 CL` or `33G` beside a 60ml be a shade, like 7KG? Today it's a second size, so two such shades share an uncertain row. As a shade, "1.5KG + 500g free" would become discontinued and new.
+  - Should an item with no shade number pair surely when its name gains a word? Today it does, unless it counts as a dye. That suits Hydra to Acme Hydra, but not Flamingo to Flamingo Glow, or Comb to Comb Holder at five times the cost. Such pairs could all be uncertain instead.
+  - Are `5` and `5 Ash` two shades? Today they're an uncertain pair.
+- Does the supplier write pack counts as 12/250ml, 12/cs or (12)? Today those are shades, so a changed pack is discontinued and new. They could be counts on a shampoo or another product that has no shades.
+- Under `6+`, is 0 a cost of nothing or no discount? Today it's a cost, and goes into the update.
+- Is the update opened in a spreadsheet before it's applied? Codes are written as they are, so Excel would turn 00123 into 123. A ' in front would stop that, but would get in the way of an import.
 
 ## Rules that must always hold
 1. Two different shades or strengths never share a row, sure or uncertain, whatever their codes.

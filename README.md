@@ -12,10 +12,10 @@ That prints [this report](examples/report.txt), with findings such as:
         from 1: 0.9000 -> 1.0000 per 100 ml (+11.1%)
         from 6: 0.8100 -> 0.9000 per 100 ml (+11.1%)
 
-`--min-margin 25` flags margins below 25% of the selling price, in place of 20%. The exit code is 2 for bad input, in which case nothing is written, and 3 if the update or the report can't be written.
+`--min-margin 25` flags margins below 25% of the selling price, in place of 20%. The exit code is 2 for bad input, in which case nothing is written, and 3 if the update or the report can't be written. If the report goes to a pipe that closes early, the update is saved and the code is 141.
 
 ## The two lists
-Both are UTF-8 CSV with a row of headings, in any order and any case. Other columns are ignored, and named in a warning.
+Both are UTF-8 CSV with a row of headings, in any order and any case. Other columns are ignored, and named in a warning if they have a heading.
 
 | Column | Holds |
 |-|-|
@@ -43,7 +43,7 @@ The proofs start from the items as they were read, and stop at the rows that the
 
 Proved of those rows, for any two lists of items:
 - Every old and every new item is in exactly one row.
-- No row has two items that were read as different shades or strengths, whatever their codes.
+- No row has two items that were read as different shades or strengths, whatever their codes. With the same shade number, a longer name isn't a different shade: `7.1 Ash` may pair with `7.1 Ash Intense`, and `5` with `5 Ash`.
 - An item that reads the same in both lists, down to a clear size and pack count, is a sure pair, unless either list has it twice.
 - If only the size or the pack count differs, the two items are never both left without a partner. That partner may be another item, and the pair may be uncertain.
 - A row with two clear sizes in one measure has the unit costs of its own two items, for every order size, each at the largest discount that the order earns. It's marked as a rise exactly when some order costs more for each unit, as an exact fraction. Every sure pair is such a row, and no other kind of row is marked as a rise.
@@ -59,12 +59,12 @@ Only tested:
 
 | Job | How |
 |-|-|
-| Finding each shade and strength in a description | Drawn pairs of numbered shades in five spellings, shades such as 7KG, named shades, percentages, volumes against percentages, and strengths in words. The table below has the known exceptions |
-| Reading the files, sizes and costs, and never taking a discount for a cost | Fixed cases, and drawn figures under each kind of heading |
-| Pairing a product whose wording or contents changed, recognizing a renamed range, and deciding which of those pairs, or which ties, are uncertain | Fixed cases, and the large changeover |
+| Finding each shade and strength in a description | Drawn pairs of numbered shades in five spellings, shades such as 7KG, 7N-B and UL-A, named shades, percentages, volumes against percentages, and strengths in words and letters. The table below has the known exceptions |
+| Reading the files, sizes and costs, and never taking a discount for a cost | Fixed cases, drawn fractions of a size, counts in words, and drawn figures under each kind of heading |
+| Pairing a product whose wording or contents changed, recognizing a renamed range, and deciding which of those pairs, or which ties, are uncertain | Fixed cases, drawn sizes under shuffled codes, and the large changeover. No proof says that a sure pair is of one range or one kind of product |
 | Writing the update and the report, which includes rounding for display, what hides a rise, reused codes and "already thin" | On drawn lists with discounts, every cell and the whole report are compared with [a plain model](src/model.tests), which is told only how the items were paired |
 
-The large changeover is made up, with 21,000 items and their discounts, and the built program's update and report are checked against its known pairs. That size takes about half a second, and ten times as many take 7 s and 2 GB.
+The large changeover is made up, with 21,000 items and their discounts, and the built program's update and report are checked against its known pairs. That size takes about half a second, and ten times as many take 7 s and 2 GB. Items that could all be each other are slower: 4,000 that read the same, or 2,000 look-alike ranges that are all renamed, take up to 10 s and 2 GB.
 
 ## Where a description can mislead
 Descriptions are read with an English vocabulary, in [src/vocabulary.stet](src/vocabulary.stet). The update shows how each was read. In these cases, add the column to both lists.
@@ -74,14 +74,17 @@ Descriptions are read with an English vocabulary, in [src/vocabulary.stet](src/v
 | A strength above 18% before extra, free, more or off, as in `30% Extra Creamy` | It's taken for advertising, so it may pair with another strength | `strength` |
 | An offer of 18% or less, as in `10% free` | It's read as a strength, so the item is discontinued and new | `strength`, with that `10%` for the item in both lists. Or take the offer out of the description |
 | A shade such as `5L` or `7KG` with no other size | It's read as a size, so it may pair with another shade | `size`, with its unit, as in `60ml` |
-| Such a shade within 15% of the item's size, as in `9CC 10ml`, or written another way, as in `7 KG`, `7.1CC` or `7 CL` | The same | `shade`. It keeps the shades apart, though an unclear size leaves a pair uncertain |
+| Such a shade within 15% of the item's size, as in `9CC 10ml`, or written another way, as in `7 KG`, `7.1CC`, `7 CL` or `33G` | The same | `shade`. It keeps the shades apart, though an unclear size leaves a pair uncertain |
 | Tones before a G, as in `7/43 G`, with no other size or one within 15% of 43 | They're read as grams, so it may pair with another shade of that level | `shade` |
 | A shade that reads as a pack count, a size or a volume, as in `7PK`, `7CT`, `7 x 60ml`, `7,60ml` or `7.1 Vol` | It may pair with another shade | `shade` |
+| Letters that stand before a shade's number, as in `N 7` | They're read as part of the range, so it may pair with another shade | `shade`, written as `N7` |
+| Black, brown or blonde on either side of a tone, as in `Black Cherry` and `Cherry Black` | They're read as one shade, like `Blonde Ash` and `Ash Blonde` | `shade`, with a number for each |
 | A strength's number just before an x or a *, as in `Hold 3 x 300ml` | It's read as a pack count, so it may pair with another strength | `strength` |
-| A strength in words that the vocabulary lacks, or in stars, as in `Perm Sensitive` or `Hold ***` | It's read as part of the range or left out, so it may pair with another strength | `strength` |
+| A strength in words that the vocabulary lacks, or in signs, as in `Perm Sensitive` or `Hold ★★★` | It's read as part of the range, so it may pair with another strength | `strength` |
 | A size beside a plainly different one, as in `1L + 250ml free`, or `1L` with a `size` of `500ml` | The `1L` is read as a shade, so the item is discontinued and new | `size`, with `1L`. Two sizes then leave the pair uncertain |
 | An invented shade name with no shade number before it, on an item that doesn't count as a dye, as in `Flamingo 88ml`, `Hot Pink` with no size or `Hot Pink Spray 100ml` | The unknown word is read as part of the range, so it may pair with another shade | `shade` |
 | Two or more shades that gain or lose the same word, as when Pink and Red become Hot Pink and Hot Red, unless both lists also have a plain shade such as Plum | It looks like a reworded or renamed range, so they pair, even if they're dyes | `shade` |
+| A pack count or a length that's written as in `12/250ml`, `12/cs`, `(12)` or `100m` | It's read as a shade, so if it changes the item is discontinued and new, and no rise is shown | `pack`, with the number taken out of the description |
 | A color word in the name of something that isn't a dye, as in `Silver Shine Cream 88ml` | It counts as a dye, so if its name is reworded it may be discontinued and new | `range` |
 
 An item counts as a dye if it says that it's one, or if it has a color word and a size in ml, g or oz, but no shade number, no strength and no kind of product such as shampoo. Dyes, toners and polishes aren't paired on a similar name or a shared code alone.
