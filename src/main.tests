@@ -284,3 +284,102 @@ test "a bare number under a discount heading is refused" with scenarios {
     expect read_file("update.csv") == "last year's"
   })
 }
+
+test "another product doesn't take over an item by adding a word" with scenarios {
+  was = """
+    code,description,cost,price
+    W1,Wahl Super Taper Clipper,45.00,70.00
+    H1,Hydra Shampoo 250ml,4.00,7.00
+    H2,Hydra Shampoo 1L,9.00,14.00
+    L1,Lumina Permanent 7.1 60ml,4.20,7.00
+    """
+  now = """
+    code,description,cost
+    W1,WAHL SUPER TAPER CLIPPER BLADE,12.00
+    H1,HYDRA KIDS SHAMPOO 250ML,4.20
+    H2,HYDRA KIDS SHAMPOO 1L,9.00
+    L1,LUMINA DEMI PERMANENT 7.1 60ML,4.20
+    """
+  printed = """
+    4 items in the catalog and 4 in the price list: 0 paired, 4 uncertain, 0 new, 0 discontinued
+
+    Uncertain, so no price changes (4)
+      [W1] Wahl Super Taper Clipper -> [W1] WAHL SUPER TAPER CLIPPER BLADE
+          the range names are only alike
+          from 1: 45.0000 -> 12.0000 per piece (-73.3%)
+      [H1] Hydra Shampoo 250ml -> [H1] HYDRA KIDS SHAMPOO 250ML
+          the range names are only alike; rise
+          from 1: 1.6000 -> 1.6800 per 100 ml (+5.0%)
+      [H2] Hydra Shampoo 1L -> [H2] HYDRA KIDS SHAMPOO 1L
+          the range names are only alike
+          from 1: 0.9000 -> 0.9000 per 100 ml (0%)
+      [L1] Lumina Permanent 7.1 60ml -> [L1] LUMINA DEMI PERMANENT 7.1 60ML
+          the range names are only alike
+          from 1: 7.0000 -> 7.0000 per 100 ml (0%)
+    """
+  expect_report(was, now, printed)
+}
+
+test "a dropped brand is borne out in another range, but one dropped word isn't" with scenarios {
+  was = """
+    code,description,cost,price
+    E1,Wella EIMI Sugar Lift 150ml,6.00,10.00
+    E2,Wella EIMI Ocean Spritz 150ml,6.00,10.00
+    K1,Koleston Perfect 7/1 60ml,5.00,8.00
+    H1,Hydra Professional Mask 500ml,8.00,14.00
+    C1,Tail Comb Holder,2.00,4.00
+    """
+  now = """
+    code,description,cost
+    E1,EIMI SUGAR LIFT 150ML,6.00
+    E2,EIMI OCEAN SPRITZ 125ML,6.00
+    K1,KOL PERF 7/1 60ML,5.00
+    H1,HYDRA MASK 500ML,8.00
+    C1,TAIL COMB,1.50
+    """
+  printed = """
+    5 items in the catalog and 5 in the price list: 4 paired, 1 uncertain, 0 new, 0 discontinued
+
+    Hidden price rises (1)
+      [E2] Wella EIMI Ocean Spritz 150ml -> [E2] EIMI OCEAN SPRITZ 125ML
+          smaller bottle; listed cost 6.00 -> 6.00
+          from 1: 4.0000 -> 4.8000 per 100 ml (+20.0%)
+
+    Uncertain, so no price changes (1)
+      [C1] Tail Comb Holder -> [C1] TAIL COMB
+          the range names are only alike
+          from 1: 2.0000 -> 1.5000 per piece (-25.0%)
+    """
+  expect_report(was, now, printed)
+}
+
+test "pumps don't take over the bottles that they fit" with scenarios {
+  was = """
+    code,description,cost,price
+    H1,Hydra Shampoo 1L,9.00,14.00
+    H2,Hydra Conditioner 1L,10.00,15.00
+    B1,Lift Bleach 500g,9.00,30.00
+    """
+  now = """
+    code,description,cost
+    P1,HYDRA SHAMPOO 1L PUMP,1.80
+    P2,HYDRA CONDITIONER 1L PUMP,1.80
+    B1,LIFT BLEACH 500G,18.00
+    """
+  printed = """
+    3 items in the catalog and 3 in the price list: 1 paired, 2 uncertain, 0 new, 0 discontinued
+
+    Uncertain, so no price changes (2)
+      [H1] Hydra Shampoo 1L -> [P1] HYDRA SHAMPOO 1L PUMP
+          the unit cost would double or halve
+          from 1: 0.9000 -> 0.1800 per 100 ml (-80.0%)
+      [H2] Hydra Conditioner 1L -> [P2] HYDRA CONDITIONER 1L PUMP
+          the unit cost would double or halve
+          from 1: 1.0000 -> 0.1800 per 100 ml (-82.0%)
+
+    Other price rises (1)
+      [B1] Lift Bleach 500g -> [B1] LIFT BLEACH 500G
+          from 1: 1.8000 -> 3.6000 per 100 g (+100.0%)
+    """
+  expect_report(was, now, printed)
+}
