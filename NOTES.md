@@ -6,9 +6,8 @@
 - Should a selling price follow the bottle's size? For now the price of each bottle stays the same, and a higher one is only suggested.
 - A renamed range looks just like one that's dropped while a similar one is launched. The thresholds below are a guess, and haven't been tried on a real supplier's list.
 - When is another size "plainly a different amount", so that 7KG or 1L is a shade? I chose a gap of over 15%, which leaves "1LB 500g" and "1L 32oz" as sizes.
-- Rule 1 still fails for the ambiguous descriptions in README.md's last table. Three questions follow from that:
+- Rule 1 still fails for the ambiguous descriptions in README.md's last table. Two questions follow from that:
   - Should `7 KG`, `7.1CC`, `7 CL` or `33G` beside a 60ml be a shade, like 7KG? Today it's a second size, so two such shades share an uncertain row. As a shade, "1.5KG + 500g free" would become discontinued and new.
-  - Should an item with no shade number pair surely when its name gains a word? Today it does, unless it counts as a dye. That suits Hydra to Acme Hydra, but not Flamingo to Flamingo Glow, or Comb to Comb Holder at five times the cost. Such pairs could all be uncertain instead.
   - Are `5` and `5 Ash` two shades? Today they're an uncertain pair.
 - Does the supplier write pack counts as 12/250ml, 12/cs or (12)? Today those are shades, so a changed pack is discontinued and new. They could be counts on a shampoo or another product that has no shades.
 - Under `6+`, is 0 a cost of nothing or no discount? Today it's a cost, and goes into the update.
@@ -22,6 +21,7 @@
 5. A margin below my minimum is always flagged, and the suggested price really restores it.
 6. My input files are never changed, and I never get half an update.
 7. No figure under a heading that says "discount" is ever taken for a cost.
+8. A name that gains or loses a word, with no other product to bear it out, never changes my costs or prices.
 
 ## Other rules
 Reading
@@ -56,6 +56,8 @@ Pairing
 - A sure pair needs the same, a rewritten or a renamed range. A code alone only breaks a tie, or suggests an uncertain pair.
 - A code breaks a tie between changed sizes only if the sizes bear it out: they have the same place in order, where as many sizes go as come, and otherwise neither has a nearer one.
 - A rewritten name has the same words in any order, perhaps abbreviated, and may add some. It's uncertain if either range has a closer match.
+- Where one range's name is the other's plus some words, the pair keeps its partner, but is sure only if another product, in any range, gains just the same words, or loses them. Even then it's uncertain if the unit cost before discounts doubles or halves. Abbreviations, word order and words such as Professional aren't a gain or a loss, but Hydra Hydrating gains a word on Hydra.
+- That other product has to be in a pair, and to differ in more than its size, pack or spelling. It doesn't count if its own range is in doubt, if another name fits it as well, or if it spells the added words another way.
 - A dye, a toner or a polish with no shade number and no strength pairs only within the same or a renamed range, or one that has two products in common with its own. It stays within the same range if both lists have such dyes under a name that's part of both names, as Directions is of Directions Hot. An item with a color word, a size in ml, g or oz and no kind of product counts as a dye. A color word in a `range` column doesn't count.
 - A rename is sure if it has no close rival, the ranges share at least half of their products, and those are: three shades or strengths, five products, three products and a word of the name that no other range has, or two products with their codes.
 - A pair is uncertain if another item fits as well, the contents are unclear or in different measures, the smaller bottle is under two thirds of the larger, or the kind of product is worded differently.

@@ -62,6 +62,7 @@ Only tested:
 | Finding each shade and strength in a description | Drawn pairs of numbered shades in five spellings, shades such as 7KG, 7N-B and UL-A, named shades, percentages, volumes against percentages, and strengths in words and letters. The table below has the known exceptions |
 | Reading the files, sizes and costs, and never taking a discount for a cost | Fixed cases, drawn fractions of a size, counts in words, and drawn figures under each kind of heading |
 | Pairing a product whose wording or contents changed, recognizing a renamed range, and deciding which of those pairs, or which ties, are uncertain | Fixed cases, drawn sizes under shuffled codes, and the large changeover. No proof says that a sure pair is of one range or one kind of product |
+| Leaving a pair uncertain if its range's name gains or loses words that no other product bears out, or its cost doubles or halves too | Drawn ranges, words, sizes, spellings and costs, and fixed cases of what bears a word out |
 | Writing the update and the report, which includes rounding for display, what hides a rise, reused codes and "already thin" | On drawn lists with discounts, every cell and the whole report are compared with [a plain model](src/model.tests), which is told only how the items were paired |
 
 The large changeover is made up, with 21,000 items and their discounts, and the built program's update and report are checked against its known pairs. That size takes about half a second, and ten times as many take 7 s and 2 GB. Items that could all be each other are slower: 4,000 that read the same, or 2,000 look-alike ranges that are all renamed, take up to 10 s and 2 GB.
@@ -84,6 +85,8 @@ Descriptions are read with an English vocabulary, in [src/vocabulary.stet](src/v
 | A size beside a plainly different one, as in `1L + 250ml free`, or `1L` with a `size` of `500ml` | The `1L` is read as a shade, so the item is discontinued and new | `size`, with `1L`. Two sizes then leave the pair uncertain |
 | An invented shade name with no shade number before it, on an item that doesn't count as a dye, as in `Flamingo 88ml`, `Hot Pink` with no size or `Hot Pink Spray 100ml` | The unknown word is read as part of the range, so it may pair with another shade | `shade` |
 | Two or more shades that gain or lose the same word, as when Pink and Red become Hot Pink and Hot Red, unless both lists also have a plain shade such as Plum | It looks like a reworded or renamed range, so they pair, even if they're dyes | `shade` |
+| Two or more products whose sister products take their place, as when Hydra's shampoo and mask go and Hydra Kids' come | Each bears the other out, so they're sure pairs unless the unit cost doubles or halves | `shade`, with the added word |
+| An added word that's passed over, as in `Clipper Case`, that's joined on, as in `Tail Combholder`, or that follows a shade's number, as in `Lumina 7.1 Demi` | The range's name gains no word, so the pair may be sure | `shade`, with a number for each |
 | A pack count or a length that's written as in `12/250ml`, `12/cs`, `(12)` or `100m` | It's read as a shade, so if it changes the item is discontinued and new, and no rise is shown | `pack`, with the number taken out of the description |
 | A color word in the name of something that isn't a dye, as in `Silver Shine Cream 88ml` | It counts as a dye, so if its name is reworded it may be discontinued and new | `range` |
 

@@ -20,6 +20,12 @@ pub fn Item.offer(self) -> Offer? {
   Offer { contents: try @product.contents, costs: @costs }
 }
 
+// Whether either's unit cost, before discounts, is at least twice the other's.
+pub fn Item.is_far_in_cost_from(self, other: Item) -> Bool {
+  (some(own), some(others)) = (@offer(), other.offer()) else return false
+  own.unit_cost(1).is_far_from(others.unit_cost(1))
+}
+
 // The thinnest margin at any quantity, or none if the item has no selling price.
 pub fn Item.margin(self) -> Margin? { Margin { cost: @costs.highest(), price: try @price } }
 

@@ -308,9 +308,7 @@ fn doubt_about(was: Item, now: Item) -> Doubt? {
   if may_be_other_shade(was.product.shade, now.product.shade) { return :other_shade_name }
 
   // Such a jump more likely means that one description leaves out its pack count.
-  if before.contents != after.contents and before.unit_cost(1).is_far_from(after.unit_cost(1)) {
-    return :distant_cost
-  }
+  if before.contents != after.contents and was.is_far_in_cost_from(now) { return :distant_cost }
 
   none
 }

@@ -62,8 +62,14 @@ expect paired([], []) == "" and paired(["A Comb"], []) == "-A" and paired([], ["
 
 test "a rewritten name pairs" {
   was = ["A Koleston Perfect 7/1 60ml"[..]]
-  name = each("KOL PERF", "KolestonPerfect", "Koleston Perfect Me+", "Wella Koleston Perfect")
-  expect paired(was, ["B {name} 7.1 60ml"]) == "A=B"
+  expect paired(was, ["B {each("KOL PERF", "KolestonPerfect")} 7.1 60ml"]) == "A=B"
+}
+
+test "a name that adds words pairs, and is sure once a second product bears it out" {
+  was = ["A Koleston Perfect 7/1 60ml"[..], "C Koleston Perfect 8/1 60ml"]
+  name = each("Koleston Perfect Me+", "Wella Koleston Perfect")
+  expect paired(was[..1], ["B {name} 7.1 60ml"]) == "A?B:similar_name"
+  expect paired(was, ["B {name} 7.1 60ml", "D {name} 8.1 60ml"]) == "A=B C=D"
 }
 
 test "one abbreviated word is only sure if more than one product bears it out" {
@@ -80,8 +86,10 @@ test "a sister range isn't a rewritten name" {
 }
 
 test "two rewrites that fit equally are a tie" {
-  expect paired(["A Hydra Mask 1L"], ["B Hydra Men Mask 1L", "C Hydra Kids Mask 1L"])
-    == "?C A?B:tie"
+  (was, now) = (["A Hydra Mask 1L"[..]], ["B Hydra Men Mask 1L"[..], "C Hydra Kids Mask 1L"])
+  expect paired(was, now) == "?C A?B:similar_name"
+  expect paired(was + ["D Volta Gel", "E Volta Wax"], now + ["D Volta Men Gel", "E Volta Men Wax"])
+    == "?C A?B:tie D=D E=E"
 }
 
 test "a code alone never makes a pair sure" {
@@ -115,7 +123,8 @@ test "a color in a bottle gets a dye's caution, even if its size is unclear" {
 
 test "a product that's plainly no dye may still be reworded" {
   product = each("Pink Comb", "Silver Shampoo 1L", "7.1 Ash 60ml", "Blue 6% 1L", "Cream 88ml")
-  expect paired(["A Wild {product}"], ["B Acme Wild {product}"]) == "A=B"
+  expect paired(["A Wild {product}", "C Volta Gel"], ["B Acme Wild {product}", "D Acme Volta Gel"])
+    == "A=B C=D"
 }
 
 // Each item pairs with its own successor although the codes are swapped, and never with the other.

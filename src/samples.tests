@@ -2,9 +2,8 @@
 import ./costs { Costs }
 import ./description
 import ./item { Item }
-import ./links
 import ./money
-import ./pairing
+import ./update
 
 // Each line is a code and a description, and may end in "@ cost". The cost is otherwise 10.
 pub fn items(lines: [Str]) -> List<Item> {
@@ -28,8 +27,7 @@ pub fn items(lines: [Str]) -> List<Item> {
 // Shows each entry by its codes: A=B is sure, A?B isn't, -A is discontinued and +B is new.
 pub fn paired(was: [Str], now: [Str]) -> Text {
   (catalog, price_list) = (items(was), items(now))
-  entries = pairing.settle(catalog, price_list, links.propose(catalog, price_list))
-  entries
+  update.entries_for(catalog, price_list)
     .map(entry => match entry {
       :pair(from, to, none) => "{catalog[from].code}={price_list[to].code}"
       :pair(from, to, some(doubt)) => "{catalog[from].code}?{price_list[to].code}:{doubt.name}"

@@ -22,7 +22,7 @@ fn extract_known(tokens: [Token], may_advertise: Bool) -> Strength {
   is_perm = tokens.any(token => token.is_one_of(["perm", "relaxer"]))
   while at < tokens.size {
     if may_advertise and is_advertising(tokens[at..]) {
-      at += if tokens[at].text == "100" { 2 } else { 3 }
+      at += advertising_size(tokens[at..])
     } else if reading_at(tokens[at..]) is some(reading)
         and tokens[at + 1].is_one_of(percent_words) {
       percents.push(reading)
@@ -33,10 +33,11 @@ fn extract_known(tokens: [Token], may_advertise: Bool) -> Strength {
       at += 2
     } else if tokens[at..] is [word, number, ..]
         and word.text == "vol"
-        and read_number(number) is some(reading)
-        and not is_word_at(tokens, at + 2, percent_words) {
-      volumes.push(reading)
-      at += 2
+        and read_number(number) is some(reading) {
+      // In "vol 6%", the number is a percentage, and is read next.
+      is_percent = is_word_at(tokens, at + 2, percent_words)
+      if not is_percent { volumes.push(reading) }
+      at += if is_percent { 1 } else { 2 }
     } else if starts_with_strength_word(tokens[at..])
         or (at == strength_end and extends_strength(tokens[at].text, has_bare_scale))
         or (is_perm and is_perm_strength(tokens, at)) {
@@ -83,6 +84,10 @@ fn is_advertising(tokens: [Token]) -> Bool {
       or (tokens.get(2) is some(next)
         and next.is_one_of(["free", "extra", "more", "off"])
         and not starts_with_strength_word(tokens[2..])))
+}
+
+fn advertising_size(tokens: [Token]) -> Int {
+  if tokens[0].text == "100" { 2 } else if is_word_at(tokens, 3, ["free"]) { 4 } else { 3 }
 }
 
 const joining_marks = ascii_set("/-")

@@ -4,6 +4,7 @@ import ./item { Item }
 import ./links
 import ./margin
 import ./money { Hundredths, Percent }
+import ./name_changes { Witnesses }
 import ./pairing { Doubt, Entry }
 import ./product { are_comparable, are_same_product, differ_in_grade, is_unchanged }
 import ./rises { Cover }
@@ -194,7 +195,10 @@ pub fn build(catalog: [Item], price_list: [Item], minimum: Percent) -> List<Row>
   rows
 }
 
-fn entries_for(catalog: [Item], price_list: [Item]) -> List<Entry> {
+pub fn entries_for(catalog: [Item], price_list: [Item]) -> List<Entry> {
+  claim every entry in result { pairing.is_fair(entry, catalog, price_list) }
+  claim every at in 0..catalog.size { result.count(entry => entry.current() == at) == 1 }
+  claim every at in 0..price_list.size { result.count(entry => entry.offered() == at) == 1 }
   claim every entry in result {
     if entry is :pair(from, to, none) {
       from < catalog.size
@@ -232,7 +236,17 @@ fn entries_for(catalog: [Item], price_list: [Item]) -> List<Entry> {
     }
   }
 
-  pairing.settle(catalog, price_list, proposed)
+  settled = pairing.settle(catalog, price_list, proposed)
+  witnesses = name_changes.find_witnesses(settled, proposed, catalog, price_list)
+  settled.map(entry => reconsidered(entry, witnesses, catalog, price_list))
+}
+
+// These doubts come after the pairing, so that they don't send an item to another partner.
+fn reconsidered(entry: Entry, witnesses: Witnesses, catalog: [Item], price_list: [Item]) -> Entry {
+  claim result.current() == entry.current() and result.offered() == entry.offered()
+
+  :pair(from, to, doubt) = entry else return entry
+  :pair(from, to, witnesses.judge(from, to, doubt, catalog, price_list))
 }
 
 fn item_at(items: [Item], at: Size?) -> Item? { items[try at] }

@@ -1,5 +1,5 @@
 // Says whether one range name could be a rewrite of another.
-import ./product { is_within }
+import ./product { are_same_words, is_within }
 
 // A higher closeness is a better match. A match is thin if it's just one abbreviated word, which
 // could be chance, as with Sun and Sunflower.
@@ -15,13 +15,43 @@ pub fn compare(first: [Text], second: [Text]) -> Match? {
     return Match { closeness: 2 * longer.size + 1, is_respelling: true }
   }
 
-  if not shorter.all(word => longer.any(other => is_same_word(word, other))) { return none }
-  is_respelling = longer.all(word => shorter.any(other => is_same_word(word, other)))
+  if not is_spelled_within(shorter, longer) { return none }
+  is_respelling = is_spelled_within(longer, shorter)
   Match {
     closeness: 2 * shorter.size + Int(is_respelling),
     is_respelling,
     is_thin: shorter.size == 1 and not is_within(shorter, longer),
   }
+}
+
+fn is_spelled_within(words: [Text], others: [Text]) -> Bool {
+  words.all(word => others.any(other => is_same_word(word, other)))
+}
+
+// The words that only the old name has, and only the new one. Both lists are sorted.
+pub data Change { lost: List<Text>, gained: List<Text> }
+
+// Returns none unless one name is the other plus some words. A word stands for just one in the
+// other name, so Hydra Hydrating gains a word on Hydra.
+pub fn change(was: [Text], now: [Text]) -> Change? {
+  claim if are_same_words(was, now) { result is none }
+
+  if (is_within(was, now) and is_within(now, was)) or was.join("") == now.join("") { return none }
+  if not is_spelled_within(was, now) and not is_spelled_within(now, was) { return none }
+  var lost = List<Text>(), gained = words_not_in(now, was)
+  for word in words_not_in(was, now) {
+    if gained.find_where(other => is_same_word(word, other)) is some(at) {
+      _ = gained.remove(at)
+    } else {
+      lost.push(word)
+    }
+  }
+
+  if lost.is_empty() and gained.is_empty() { none } else { Change { lost, gained } }
+}
+
+fn words_not_in(words: [Text], others: [Text]) -> List<Text> {
+  Set.of(words).difference(Set.of(others)).keys().sorted()
 }
 
 // Koleston may be written kol or klstn, and moisture may become moisturising.
