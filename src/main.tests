@@ -383,3 +383,98 @@ test "pumps don't take over the bottles that they fit" with scenarios {
     """
   expect_report(was, now, printed)
 }
+
+test "a smaller case or box shows its rise" with scenarios {
+  was = """
+    code,description,cost,price
+    H1,Hydra Shampoo 250ml 12/cs,36.00,60.00
+    G1,Nitrile Gloves 100/bx,4.50,8.00
+    L1,Lumina 7N 60ml 12/case,36.00,72.00
+    """
+  now = """
+    code,description,cost
+    H1,HYDRA SHAMPOO 250ML 10/CS,33.00
+    G1,NITRILE GLOVES 90/BOX,4.50
+    L1,LUMINA 7N 6 X 60ML,18.90
+    """
+  printed = """
+    3 items in the catalog and 3 in the price list: 3 paired, 0 uncertain, 0 new, 0 discontinued
+
+    Hidden price rises (3)
+      [H1] Hydra Shampoo 250ml 12/cs -> [H1] HYDRA SHAMPOO 250ML 10/CS
+          changed pack; listed cost 36.00 -> 33.00
+          from 1: 1.2000 -> 1.3200 per 100 ml (+10.0%)
+      [G1] Nitrile Gloves 100/bx -> [G1] NITRILE GLOVES 90/BOX
+          changed pack; listed cost 4.50 -> 4.50
+          from 1: 0.0450 -> 0.0500 per piece (+11.1%)
+      [L1] Lumina 7N 60ml 12/case -> [L1] LUMINA 7N 6 X 60ML
+          changed pack; listed cost 36.00 -> 18.90
+          from 1: 5.0000 -> 5.2500 per 100 ml (+5.0%)
+    """
+  expect_report(was, now, printed)
+}
+
+test "a shampoo's count before a slash or in brackets shows its rise" with scenarios {
+  was = """
+    code,description,cost,price
+    H1,Hydra Shampoo 12/250ml,36.00,60.00
+    H2,Hydra Conditioner 6/1L,48.00,84.00
+    V1,Volta Shampoo 300ml (12),36.00,60.00
+    V2,Volta Conditioner 12/10.1oz,48.00,84.00
+    """
+  now = """
+    code,description,cost
+    H1,HYDRA SHP 10/250ML,33.00
+    H2,HYDRA COND 6 X 1000ML,48.00
+    V1,VOLTA SHP 300ML (10),33.00
+    V2,VOLTA COND 12/8.5OZ,48.00
+    """
+  printed = """
+    4 items in the catalog and 4 in the price list: 4 paired, 0 uncertain, 0 new, 0 discontinued
+
+    Hidden price rises (3)
+      [H1] Hydra Shampoo 12/250ml -> [H1] HYDRA SHP 10/250ML
+          changed pack; listed cost 36.00 -> 33.00
+          from 1: 1.2000 -> 1.3200 per 100 ml (+10.0%)
+      [V1] Volta Shampoo 300ml (12) -> [V1] VOLTA SHP 300ML (10)
+          changed pack; listed cost 36.00 -> 33.00
+          from 1: 1.0000 -> 1.1000 per 100 ml (+10.0%)
+      [V2] Volta Conditioner 12/10.1oz -> [V2] VOLTA COND 12/8.5OZ
+          smaller bottle; listed cost 48.00 -> 48.00
+          from 1: 0.3960 -> 0.4706 per oz (+18.8%)
+    """
+  expect_report(was, now, printed)
+}
+
+test "a shade or a strength before a slash is no pack count" with scenarios {
+  was = """
+    code,description,cost,price
+    L1,Lumina 7/60ml,4.00,8.00
+    T1,Tonal 7/CS 60ml,4.00,8.00
+    X1,Oxy 20/1L,3.00,5.00
+    P1,Plexa Shampoo No. 4/250ml,10.00,18.00
+    """
+  now = """
+    code,description,cost
+    L1,LUMINA 8/60ML,4.00
+    T1,TONAL 8/CS 60ML,4.00
+    X1,OXY 30/1L,3.00
+    P1,PLEXA SHAMPOO NO. 5/250ML,10.00
+    """
+  printed = """
+    4 items in the catalog and 4 in the price list: 0 paired, 0 uncertain, 4 new, 4 discontinued
+
+    New (4)
+      [L1] LUMINA 8/60ML (code reused)
+      [T1] TONAL 8/CS 60ML (code reused)
+      [X1] OXY 30/1L (code reused)
+      [P1] PLEXA SHAMPOO NO. 5/250ML (code reused)
+
+    Discontinued (4)
+      [L1] Lumina 7/60ml (code reused)
+      [T1] Tonal 7/CS 60ml (code reused)
+      [X1] Oxy 20/1L (code reused)
+      [P1] Plexa Shampoo No. 4/250ml (code reused)
+    """
+  expect_report(was, now, printed)
+}
