@@ -9,7 +9,6 @@
 - Rule 1 still fails for the ambiguous descriptions in README.md's last table. Two questions follow from that:
   - Should `7 KG`, `7.1CC`, `7 CL` or `33G` beside a 60ml be a shade, like 7KG? Today it's a second size, so two such shades share an uncertain row. As a shade, "1.5KG + 500g free" would become discontinued and new.
   - Are `5` and `5 Ash` two shades? Today they're an uncertain pair.
-- Does the supplier write pack counts as 12/250ml, 12/cs or (12)? Today those are shades, so a changed pack is discontinued and new. They could be counts on a shampoo or another product that has no shades.
 - Under `6+`, is 0 a cost of nothing or no discount? Today it's a cost, and goes into the update.
 - Is the update opened in a spreadsheet before it's applied? Codes are written as they are, so Excel would turn 00123 into 123. A ' in front would stop that, but would get in the way of an import.
 
@@ -34,9 +33,12 @@ Reading
 - E-0 is the shade E0. 7 / 7 isn't 7, but with its spaces it doesn't pair with 7/7 either.
 - One or two letters after a shade's number are part of it, so 7N-B is 7NB. UL, HL, SL or SB before tones or a number is a shade too, as in UL-A or HL-12.
 - 7/1,60ml has the shade 7/1 and an unclear size. 7.1 Volume is a shade, unless the product is a developer.
-- In 7.1/2oz or 20/1L, the first part is the shade and the size is unclear. 1/2 gal is only an unclear size, but 3/4 gal also has the shade 3.
+- In 7.1/2oz or a developer's 20/1L, the first part is the shade and the size is unclear. 1/2 gal is only an unclear size, but 3/4 gal also has the shade 3.
 - A size may be in words, as in Half Gallon, or have a fraction, as in (.5oz) or ¾L.
 - A pack count may be in words, as in Six Pack, Triple Pack or Dozen. Duo, Twin or Trio straight after the size makes the count unclear.
+- On any item, a whole number before /case, /box or /bx is a pack count. So is one before /cs, unless a size comes anywhere after it in the description. The 7 of "7/Box of 12" or "7 x 12/cs" is a shade.
+- On a shampoo or a conditioner, a whole number from 2 up is a pack count before a slash and a size, or alone in round or square brackets straight after the size. 2/3 and 3/4 are fractions, 7/3 G and 12/10g are shades, and "Hold 3/250ml" and "Vol 20/1L" have strengths.
+- Neither sort of count comes after No., Nr, Number, Shade, # or °, or is joined to a letter, as in B3/250ml. Either may have spaces around its slash, or be in a `size` or `pack` column.
 - Any number that isn't a size, a count or a strength counts as part of the shade, as in No. 3.
 - A number up to 12 before G is a shade, so a 10 g sachet needs a `size` column. A whole number before "x 60ml" is a pack count.
 - 7/3 G is a shade. The 43 of 7/43 G is a tone beside a plainly different size, and otherwise grams, as in 7/60g.

@@ -60,7 +60,7 @@ Only tested:
 | Job | How |
 |-|-|
 | Finding each shade and strength in a description | Drawn pairs of numbered shades in five spellings, shades such as 7KG, 7N-B and UL-A, named shades, percentages, volumes against percentages, and strengths in words and letters. The table below has the known exceptions |
-| Reading the files, sizes and costs, and never taking a discount for a cost | Fixed cases, drawn fractions of a size, counts in words, and drawn figures under each kind of heading |
+| Reading the files, sizes and costs, and never taking a discount for a cost | Fixed cases, drawn fractions of a size, counts in words, counts with a slash or brackets, and drawn figures under each kind of heading |
 | Pairing a product whose wording or contents changed, recognizing a renamed range, and deciding which of those pairs, or which ties, are uncertain | Fixed cases, drawn sizes under shuffled codes, and the large changeover. No proof says that a sure pair is of one range or one kind of product |
 | Leaving a pair uncertain if its range's name gains or loses words that no other product bears out, or its cost doubles or halves too | Drawn ranges, words, sizes, spellings and costs, and fixed cases of what bears a word out |
 | Writing the update and the report, which includes rounding for display, what hides a rise, reused codes and "already thin" | On drawn lists with discounts, every cell and the whole report are compared with [a plain model](src/model.tests), which is told only how the items were paired |
@@ -87,7 +87,8 @@ Descriptions are read with an English vocabulary, in [src/vocabulary.stet](src/v
 | Two or more shades that gain or lose the same word, as when Pink and Red become Hot Pink and Hot Red, unless both lists also have a plain shade such as Plum | It looks like a reworded or renamed range, so they pair, even if they're dyes | `shade` |
 | Two or more products whose sister products take their place, as when Hydra's shampoo and mask go and Hydra Kids' come | Each bears the other out, so they're sure pairs unless the unit cost doubles or halves | `shade`, with the added word |
 | An added word that's passed over, as in `Clipper Case`, that's joined on, as in `Tail Combholder`, or that follows a shade's number, as in `Lumina 7.1 Demi` | The range's name gains no word, so the pair may be sure | `shade`, with a number for each |
-| A pack count or a length that's written as in `12/250ml`, `12/cs`, `(12)` or `100m` | It's read as a shade, so if it changes the item is discontinued and new, and no rise is shown | `pack`, with the number taken out of the description |
+| A pack count as in `12/250ml` or `250ml (12)` on anything but a shampoo or a conditioner, one as in `12/cs 250ml` or `12/10g` on any item, or a length such as `100m` | It's read as a shade, like the 7 of `Lumina 7/60ml` and the 20 of `Oxy 20/1L`. So if it changes the item is discontinued and new, and no rise is shown | `pack`, with the number taken out of the description |
+| A shampoo's or a conditioner's own number, as in `Color Shampoo 7/250ml` or `250ml (7)`, or any shade such as `7/CS` with no size after it | It's read as a pack count, so it may pair with another shade | `shade`. Or write it as `No. 7` |
 | A color word in the name of something that isn't a dye, as in `Silver Shine Cream 88ml` | It counts as a dye, so if its name is reworded it may be discontinued and new | `range` |
 
 An item counts as a dye if it says that it's one, or if it has a color word and a size in ml, g or oz, but no shade number, no strength and no kind of product such as shampoo. Dyes, toners and polishes aren't paired on a similar name or a shared code alone.

@@ -18,8 +18,9 @@ pub fn read(description: Str, stated: Stated = Stated {}) -> Product {
   // A stated range or shade is set aside first, so that its words aren't taken for anything else.
   range_tokens = tokens.split(stated.range)
   shade_tokens = tokens.split(stated.shade)
-  packed =
-    packaging.extract(without(tokens.split(description), range_tokens), stated.size, stated.pack)
+  words = without(tokens.split(description), range_tokens)
+  is_wash = names_wash(words) or names_wash(range_tokens)
+  packed = packaging.extract(words, stated.size, stated.pack, is_wash)
   found = strength.extract(
     spelled(without(packed.rest, shade_tokens)),
     spelled(tokens.split(stated.strength)),
@@ -45,6 +46,8 @@ pub fn read(description: Str, stated: Stated = Stated {}) -> Product {
   }
 }
 
+fn names_wash(tokens: [Token]) -> Bool { tokens.any(token => vocabulary.is_wash(token.text)) }
+
 fn spelled(tokens: [Token]) -> List<Token> {
   tokens.map(token => Token { ..token, text: vocabulary.usual(token.text) })
 }
@@ -53,9 +56,8 @@ fn spelled(tokens: [Token]) -> List<Token> {
 fn without(tokens: [Token], phrase: [Token]) -> List<Token> {
   for start in 0..=tokens.size - phrase.size {
     end = start + phrase.size
-    if tokens[start..end] == phrase and tokens.get(end)?.is_attached != true {
-      return tokens[..start] + tokens[end..]
-    }
+    is_phrase = every at, word in phrase { tokens[start + at].reads_as(word) }
+    if is_phrase and tokens.get(end)?.is_attached != true { return tokens[..start] + tokens[end..] }
   }
 
   copy tokens

@@ -1,5 +1,8 @@
 // Finds the bottle size and the pack count in a description.
+part marked_counts
+
 import ./contents { Amount, Bottle, Contents, Count, Measure, Thousandths }
+import ./strength
 import ./tokens { Token, split }
 import ./vocabulary
 
@@ -79,19 +82,30 @@ const adding_words: List<Str> = ["and", "plus", "with"]
 const count_words: List<Str> = ["pk", "pack", "pc", "pcs", "pieces", "ct", "count"]
 const container_words: List<Str> = ["pack", "pk", "box", "case", "carton", "tray", "bag"]
 
-// `size` and `pack` are the cells of those columns. Either may say both, as 6 x 250ml does.
-pub fn extract(description: [Token], size: Str = "", pack: Str = "") -> Packaging {
+// `size` and `pack` are the cells of those columns. Either may say both, as 6 x 250ml does. A wash
+// is a shampoo or a conditioner.
+pub fn extract(
+  description: [Token],
+  size: Str = "",
+  pack: Str = "",
+  is_wash: Bool = false,
+) -> Packaging {
   pack_cell = if pack.to_int() is none { Text(pack) } else { "pack of {pack}" }
-  cells = [size, pack_cell[..]].map(cell => scan(without_fluid(split(cell)), shades: []))
+  cells = [size, pack_cell[..]].map(cell => read(split(cell), is_wash, _ => []))
   stated_bottles = cells.flat_map(cell => cell.bottles)
-  words = without_fluid(description)
-  var found = scan(words, shades: find_shades(words, stated_bottles))
+  var found = read(description, is_wash, words => find_shades(words, stated_bottles))
   found.bottles += stated_bottles
   found.packs += cells.flat_map(cell => cell.packs)
   found.has_unread_cell = cells.any(cell => cell.rest.any(token => token.is_number))
     or (found.bottles.is_empty() and has_unknown_word(cells[0]))
     or (found.packs.is_empty() and has_unknown_word(cells[1]))
   found
+}
+
+fn read(tokens: [Token], is_wash: Bool, find_shades_in: fn([Token]) -> List<Int>) -> Packaging {
+  written = without_fluid(tokens)
+  words = with_plain_counts(written, is_wash, find_shades_in) else written
+  scan(words, shades: find_shades_in(words))
 }
 
 // What a column may say of an item that's one piece, or that it doesn't apply to.

@@ -128,7 +128,7 @@ test "packaging that's unreadable or says two things is unclear" {
     "12/3.75g",
     "12/7,50ml",
   )
-  expect contents_of("Shampoo {written}") == "unclear"
+  expect contents_of("Serum {written}") == "unclear"
 }
 
 type Quarters = Int where 1 <= it <= 48

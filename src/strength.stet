@@ -65,6 +65,16 @@ fn extract_known(tokens: [Token], may_advertise: Bool) -> Strength {
   Strength { text: (as_percents(percents, volumes) + words).join(" "), rest }
 }
 
+// Whether the words before a number make it a strength, as in "Hold 3" or "Vol 20". They don't if
+// they already give one, as "Extra Strength" and "20 Vol" do.
+pub fn is_announced(number: Token, before: [Token]) -> Bool {
+  scale = before.last() else return false
+  has_value = before is [.., value, _]
+    and (value.is_number or starts_with_strength_word(before.last_items(2)))
+  not has_value
+    and (scale.text == "vol" or (scale.is_one_of(scale_words) and number.text.size == 1))
+}
+
 const scale_words: List<Str> = ["hold", "strength"]
 const percent_words: List<Str> = ["%", "percent", "pct"]
 const volume_words: List<Str> = ["vol", "vols", "volume", "volumes"]

@@ -4,7 +4,22 @@ import unicode
 
 // A number keeps the marks inside it, as in 7/43 or 1,5. A token is attached if nothing comes
 // between it and the one before, as with the `ml` of 250ml, or only the hyphen of E-0.
-pub data Token { text: Text, is_number: Bool = false, is_attached: Bool = false }
+pub data Token {
+  text: Text,
+  is_number: Bool = false,
+  is_attached: Bool = false,
+  follows: Char? = none,  // The nearest character on each side, other than a space.
+  precedes: Char? = none,
+}
+
+// Whether the two are the same, whatever punctuation is around them.
+pub fn Token.reads_as(self, other: Token) -> Bool {
+  @text == other.text and @is_attached == other.is_attached
+}
+
+pub fn Token.is_bracketed(self) -> Bool {
+  (@follows, @precedes) is (some('(' | '['), some(')' | ']'))
+}
 
 pub fn Token.is_one_of(self, words: [Str]) -> Bool { words.any(word => word == @text) }
 
@@ -16,9 +31,15 @@ pub fn split(description: Str) -> List<Token> {
     is_number = chars[at].is_digit() or opens_number(chars, at, tokens.last()?.text == "x")
     end = if is_number { number_end(chars, at + 1) } else { word_end(chars, at) }
     text = if end > at { text_of(chars[at..end]) } else { symbol_word(chars[at], is_attached) }
-    if not text.is_empty() { tokens.push(Token { text, is_number, is_attached }) }
+    next = max(end, at + 1)
+    if not text.is_empty() {
+      follows = chars[..at].last_where(char => not char.is_space())
+      precedes = chars[next..].first_where(char => not char.is_space())
+      tokens.push(Token { text, is_number, is_attached, follows, precedes })
+    }
+
     is_attached = not text.is_empty() or joins_letter_to_number(chars, at)
-    at = max(end, at + 1)
+    at = next
   }
 
   tokens

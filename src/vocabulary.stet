@@ -50,6 +50,11 @@ pub fn usual(word: Str) -> Text { terms.get(word)?.word else Text(word) }
 
 pub fn role(word: Str) -> Role? { terms.get(word)?.role }
 
+// A shampoo or a conditioner seldom has a shade, so more of its numbers are taken for pack counts.
+pub fn is_wash(word: Str) -> Bool {
+  terms.get(word) is some(term) and term.word is "shampoo" | "conditioner"
+}
+
 // Whether the word is part of a strength that follows it, as in "mega strong" or "low hold".
 // Elsewhere, most of these are just words in a name.
 pub fn qualifies_strength(word: Str) -> Bool {
