@@ -478,3 +478,27 @@ test "a shade or a strength before a slash is no pack count" with scenarios {
     """
   expect_report(was, now, printed)
 }
+
+test "a 0 under a quantity is no discount" with scenarios {
+  was = """
+    code,description,cost,6+,12+,price
+    H1,Hydra Shampoo 1L,9.00,8.10,,14.00
+    H2,Hydra Mask 500ml,8.00,0,0.00,14.00
+    """
+  now = """
+    code,description,cost,6+,12+
+    H1,Hydra Shampoo 1L,9.00,0,8.10
+    H2,Hydra Mask 500ml,8.00,,0
+    """
+  printed = """
+    2 items in the catalog and 2 in the price list: 2 paired, 0 uncertain, 0 new, 0 discontinued
+
+    Hidden price rises (1)
+      [H1] Hydra Shampoo 1L -> [H1] Hydra Shampoo 1L
+          worse discount; listed cost 9.00 -> 9.00
+          from 1: 0.9000 -> 0.9000 per 100 ml (0%)
+          from 6: 0.8100 -> 0.9000 per 100 ml (+11.1%)
+          from 12: 0.8100 -> 0.8100 per 100 ml (0%)
+    """
+  expect_report(was, now, printed)
+}
