@@ -6,7 +6,9 @@ import ./unit_cost { UnitCost }
 // The cost of each pack in an order of at least `packs`.
 pub data Discount { packs: Count, cost: Money }
 
+// No discount gives away what's otherwise paid for.
 pub data Costs { base: Money, discounts: Discounts = [] }
+  where base == 0 or every discount in discounts { discount.cost > 0 }
 
 pub type Discounts = List<Discount> where every at in 1..it.size { it[at - 1].packs < it[at].packs }
 

@@ -23,7 +23,7 @@ const bottle_costs: List<Int> = [4_000_000, 4_000_100, 3_600_000, 4_400_000]
 const bottle_prices: List<Int> = [5_000_000, 5_555_000, 9_000_000, 0]
 const percents_off: List<Int> = [0, 9, 10, 25]
 
-type Deal = percent_off(Choice) | cost(Choice)
+type Deal = percent_off(Choice) | cost(Choice) | zero
 
 // What one list says of a product.
 data Terms {
@@ -68,6 +68,7 @@ fn Terms.line(self, row: Int, range: Str, level: Int, few_packs: Int) -> Line {
   for (packs, deal) in [(few_packs, @few), (12, @many)] {
     match deal {
       none => deal_cells.push("")
+      some(:zero) => deal_cells.push("0")
       some(:percent_off(at)) => {
         deal_cells.push("{percents_off[at]}%")
         deals.push((packs, cost * (100 - percents_off[at]) / 100))

@@ -106,8 +106,22 @@ test "under a discount heading, only a percentage changes a cost" (figure: Figur
   }
 
   for heading in ["cost 6+"[..], "6+"] {
-    expect costs_under(heading, "{figure}", source) == [Money(figure)]
+    expect costs_under(heading, "{figure}", source)
+      == if figure == 0 { [] } else { [Money(figure)] }
   }
+}
+
+test "under a quantity, any amount of 0 is a blank, but 0% is a discount" (source: Source) {
+  for heading in ["cost 6+"[..], "6+", "cost@12"] {
+    for zero in ["0"[..], "00", "0.00", "0,00", "0.000000", "£0", "$0.00", "0,00 €"] {
+      expect costs_under(heading, zero, source) == []
+    }
+
+    expect costs_under(heading, "0%", source) == [Money(200)]
+    expect costs_under(heading, "0.000001", source) == [Money(0.000001)]
+  }
+
+  expect costs_under("discount 6+", "0", source) is none
 }
 
 fn product_with(text: Str, size: Str = "", pack: Str = "") -> Text {
