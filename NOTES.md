@@ -9,7 +9,6 @@
 - Rule 1 still fails for the ambiguous descriptions in README.md's last table. Two questions follow from that:
   - Should `7 KG`, `7.1CC`, `7 CL` or `33G` beside a 60ml be a shade, like 7KG? Today it's a second size, so two such shades share an uncertain row. As a shade, "1.5KG + 500g free" would become discontinued and new.
   - Are `5` and `5 Ash` two shades? Today they're an uncertain pair.
-- Under `6+`, is 0 a cost of nothing or no discount? Today it's a cost, and goes into the update.
 - Is the update opened in a spreadsheet before it's applied? Codes are written as they are, so Excel would turn 00123 into 123. A ' in front would stop that, but would get in the way of an import.
 
 ## Rules that must always hold

@@ -21,7 +21,7 @@ Both are UTF-8 CSV with a row of headings, in any order and any case. Other colu
 |-|-|
 | `code`, `description` | The supplier's code, which may be blank, and description |
 | `cost` | What you pay for one pack. The price list may call it `price` |
-| `cost 6+` or `6+`, and so on | Optional. What each pack costs when you order that many packs, or a discount such as `10%` |
+| `cost 6+` or `6+`, and so on | Optional. What each pack costs when you order that many packs, or a discount such as `10%`. An amount of 0 is the same as a blank |
 | `discount 6+`, and so on | Optional, in place of `cost 6+`. A percentage such as `12.5%`, or a blank. A bare number or an amount of money is refused |
 | `price` | In the catalog, what you sell the pack for. It may be blank |
 | `range`, `shade`, `strength`, `size`, `pack` | Optional, for what a description leaves out or is misread on |
@@ -53,7 +53,7 @@ Proved of those rows, for any two lists of items:
 
 Proved of a run: it saves at most one file, the one named by `--out`, and only after the system has said that this is neither input. It changes files in no other way. The update and the report are written from the same rows, made from the two lists as read and your `--min-margin`. Stet's library is trusted to replace the file whole, which is also tested under crashes and disk faults.
 
-Checked on every run: each item's discounts are in order of quantity, and every amount, size and pack count is in range.
+Checked on every run: each item's discounts are in order of quantity, none is 0 unless its `cost` is, and every amount, size and pack count is in range.
 
 Only tested:
 

@@ -96,7 +96,11 @@ fn Layout.read_costs(self, cells: [Text]) -> Costs {
         message: "the discount from {column.packs}, \"{cell}\", isn't a percentage such as 12.5%",
       }
     } else {
-      @read_money(cell, label)
+      amount = @read_money(cell, label)
+
+      // An exported list has 0 where it has no figure.
+      if amount == 0 { continue }
+      amount
     }
 
     discounts.push(Discount { packs: column.packs, cost })
