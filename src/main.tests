@@ -502,3 +502,31 @@ test "a 0 under a quantity is no discount" with scenarios {
     """
   expect_report(was, now, printed)
 }
+
+test "a cost that falls to 0 keeps its partner, and changes nothing" with scenarios {
+  was = """
+    code,description,cost,price
+    H1,Hydra Mask 500ml,8.00,14.00
+    S1,Lumina Swatch Book,0,
+    """
+  now = """
+    code,description,cost
+    H1,HYDRA MASK 500ML,0.00
+    H2,HYDRA MASK 450ML,8.00
+    S1,LUMINA SWATCH BOOK,0.00
+    S2,WINDOW POSTER,0
+    """
+  printed = """
+    2 items in the catalog and 4 in the price list: 1 paired, 1 uncertain, 2 new, 0 discontinued
+
+    Uncertain, so no price changes (1)
+      [H1] Hydra Mask 500ml -> [H1] HYDRA MASK 500ML
+          the new cost is 0
+          from 1: 1.6000 -> 0.0000 per 100 ml (-100.0%)
+
+    New (2)
+      [H2] HYDRA MASK 450ML
+      [S2] WINDOW POSTER
+    """
+  expect_report(was, now, printed)
+}
