@@ -77,6 +77,14 @@ spec fn keeps_selling_price(row: Row) -> Bool {
   margin.keeps_bottle_price(price, before.pack, item.price, after.pack)
 }
 
+// What the catalog pays for doesn't become free, at any quantity.
+spec fn is_still_paid_for(row: Row) -> Bool {
+  was = row.was else return true
+  item = row.listing else return false
+  was.costs.base == 0
+    or (item.costs.base > 0 and every discount in item.costs.discounts { discount.cost > 0 })
+}
+
 // Two items with clear contents in one measure are compared at every order size, and nothing else
 // is.
 spec fn shows_every_rise(row: Row) -> Bool {
@@ -125,6 +133,7 @@ pub fn build(catalog: [Item], price_list: [Item], minimum: Percent) -> List<Row>
   claim every row in result { keeps_grades_apart(row) }
   claim every row in result { changes_prices_only_if_sure(row) }
   claim every row in result { keeps_selling_price(row) }
+  claim every row in result { is_still_paid_for(row) }
   claim every row in result { shows_every_rise(row) }
   claim every row in result {
     flags_thin_margin(row, minimum) and suggests_enough(row, minimum)
