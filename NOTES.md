@@ -20,6 +20,7 @@
 6. My input files are never changed, and I never get half an update.
 7. No figure under a heading that says "discount" is ever taken for a cost.
 8. A name that gains or loses a word, with no other product to bear it out, never changes my costs or prices.
+9. A 0 in the price list never becomes my cost for an item that I pay for.
 
 ## Other rules
 Reading
@@ -63,6 +64,7 @@ Pairing
 - A rename is sure if it has no close rival, the ranges share at least half of their products, and those are: three shades or strengths, five products, three products and a word of the name that no other range has, or two products with their codes.
 - A pair is uncertain if another item fits as well, the contents are unclear or in different measures, the smaller bottle is under two thirds of the larger, or the kind of product is worded differently.
 - It's also uncertain if the contents change and the unit cost doubles or halves, or if a bare shade number is named differently, as with 5 and 5 Ash.
+- A pair that would be sure, but whose `cost` falls to 0 from above 0, keeps its partner and is uncertain. An item that's free in both lists is a sure pair, and one that's new and free is listed at 0.
 - An item that loses a tie is uncertain, and not new or discontinued.
 
 Costs and margins

@@ -44,7 +44,8 @@ The proofs start from the items as they were read, and stop at the rows that the
 Proved of those rows, for any two lists of items:
 - Every old and every new item is in exactly one row.
 - No row has two items that were read as different shades or strengths, whatever their codes. With the same shade number, a longer name isn't a different shade: `7.1 Ash` may pair with `7.1 Ash Intense`, and `5` with `5 Ash`.
-- An item that reads the same in both lists, down to a clear size and pack count, is a sure pair, unless either list has it twice.
+- An item that reads the same in both lists, down to a clear size and pack count, is a pair, unless either list has it twice. That pair is sure, unless its `cost` falls to 0 from above 0.
+- An item whose `cost` in the catalog is above 0 never comes to cost 0, at any quantity.
 - If only the size or the pack count differs, the two items are never both left without a partner. That partner may be another item, and the pair may be uncertain.
 - A row with two clear sizes in one measure has the unit costs of its own two items, for every order size, each at the largest discount that the order earns. It's marked as a rise exactly when some order costs more for each unit, as an exact fraction. Every sure pair is such a row, and no other kind of row is marked as a rise.
 - An uncertain or discontinued row keeps the catalog's costs and price.

@@ -6,6 +6,7 @@ import ./sheet
 import ./update { Row }
 
 type Choice = Int where 0 <= it < 4
+type Cost = Int where 0 <= it < 5
 type Level = Int where 5 <= it <= 10
 
 // The last of these is unclear.
@@ -19,7 +20,7 @@ const sizes: List<(Str, Int, Str)> = [
 
 // Amounts are in millionths, for each bottle. Some differ by too little to show, and some leave a
 // margin of exactly 20%.
-const bottle_costs: List<Int> = [4_000_000, 4_000_100, 3_600_000, 4_400_000]
+const bottle_costs: List<Int> = [4_000_000, 4_000_100, 3_600_000, 4_400_000, 0]
 const bottle_prices: List<Int> = [5_000_000, 5_555_000, 9_000_000, 0]
 const percents_off: List<Int> = [0, 9, 10, 25]
 
@@ -31,7 +32,7 @@ data Terms {
   is_unusual: Bool,  // Whether the size may be far from the usual one, or not comparable with it.
   size: Choice,
   pack: Choice,
-  cost: Choice,
+  cost: Cost,
   few: Deal?,
   many: Deal?,
   price: Choice?,
@@ -192,7 +193,18 @@ pub fn Changeover.findings(self, entries: [Entry]) -> List<Finding> {
       :only_offered(at, is_tie) => (none, some(price_list[at]), if is_tie { :tie } else { none })
     }
 
-    (was, now, doubt) = sides
+    (was, now, told) = sides
+
+    // A pair that would be sure is uncertain if its cost falls to 0.
+    falls_to_zero = was is some(line) and line.cost > 0 and now?.cost == 0
+    doubt: Doubt? = if told is not none | some(:zero_cost) {
+      told
+    } else if falls_to_zero {
+      :zero_cost
+    } else {
+      none
+    }
+
     (status, listing) = match (was, now) {
       _ if doubt is not none => ("uncertain", was)
       (some(before), some(after)) =>
@@ -245,7 +257,7 @@ pub fn Finding.hidden_by(self) -> Text {
   if dearer.is_empty() { return "" }
 
   // The share of the listed cost that's paid has gone up by a point.
-  has_lost_point = dearer.any(bottles => {
+  has_lost_point = was.cost > 0 and dearer.any(bottles => {
     (now.cost_for(bottles) * was.cost - was.cost_for(bottles) * now.cost) * 100
       >= was.cost * now.cost
   })
@@ -268,10 +280,14 @@ pub fn Finding.unit_costs(self) -> List<Text> {
     shown =
       [was, now].map(line => rounded(line.cost_for(bottles), line.amount * line.pack * 10_000, 4))
     (before, after) = scaled(was, now, bottles)
-    size = rounded((after - before).abs() * 100, before, 1)
-    change = if after > before { "+{size}" } else if after < before { "-{size}" } else { "0" }
-    "from {bottles}: {shown.join(" -> ")} per 100 {was.unit} ({change}%)"
+    "from {bottles}: {shown.join(" -> ")} per 100 {was.unit} ({change_text(before, after)})"
   })
+}
+
+fn change_text(before: Int, after: Int) -> Text {
+  if after == before { return "0%" }
+  if before == 0 { return "was free" }
+  "{if after > before { "+" } else { "-" }}{rounded((after - before).abs() * 100, before, 1)}%"
 }
 
 pub fn Finding.was_thin(self) -> Bool { @was?.is_thin(@minimum) == true }

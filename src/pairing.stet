@@ -14,6 +14,7 @@ pub table Doubt    | message: Str {
   similar_name     | "the range names are only alike"
   only_code        | "the code is the same, but the range isn't"
   other_shade_name | "the shade is worded differently"
+  zero_cost        | "the new cost is 0"
 }
 
 // A possible pair, by position in the catalog and in the price list. A lower rank fits better.

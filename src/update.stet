@@ -121,6 +121,11 @@ spec fn are_only_match(catalog: [Item], from: Int, price_list: [Item], to: Int) 
     and every at, other in price_list { at == to or not is_unchanged(was.product, other.product) }
 }
 
+// The only doubt about an item that reads the same.
+spec fn doubt_if_unchanged(was: Item, now: Item) -> Doubt? {
+  if was.costs.base > 0 and now.costs.base == 0 { :zero_cost } else { none }
+}
+
 // Returns the catalog's items in order, and then the price list's that have no partner.
 pub fn build(catalog: [Item], price_list: [Item], minimum: Percent) -> List<Row> {
   // Every item is in exactly one row, which holds that very item.
@@ -143,7 +148,8 @@ pub fn build(catalog: [Item], price_list: [Item], minimum: Percent) -> List<Row>
   claim every row in result { row.status() is not :paired or not row.steps.is_empty() }
 
   // If both lists have a product, at least one of its two items gets a partner. If nothing about it
-  // has changed, and neither list has it twice, they're a sure pair.
+  // has changed, and neither list has it twice, they're a pair, which is sure unless its cost falls
+  // to 0.
   claim every from, was in catalog {
     every to, now in price_list {
       if are_same_product(was.product, now.product) {
@@ -160,7 +166,7 @@ pub fn build(catalog: [Item], price_list: [Item], minimum: Percent) -> List<Row>
     every to in 0..price_list.size {
       if are_only_match(catalog, from, price_list, to) {
         any row in result {
-          row.status() is :paired and row.entry.current() == from and row.entry.offered() == to
+          row.entry == :pair(from, to, doubt_if_unchanged(catalog[from], price_list[to]))
         }
       }
     }
@@ -196,7 +202,9 @@ pub fn build(catalog: [Item], price_list: [Item], minimum: Percent) -> List<Row>
   prove every from in 0..catalog.size {
     every to in 0..price_list.size {
       if are_only_match(catalog, from, price_list, to) {
-        any row in rows { row.entry == :pair(from, to, none) }
+        any row in rows {
+          row.entry == :pair(from, to, doubt_if_unchanged(catalog[from], price_list[to]))
+        }
       }
     }
   }
@@ -213,6 +221,7 @@ pub fn entries_for(catalog: [Item], price_list: [Item]) -> List<Entry> {
       from < catalog.size
         and to < price_list.size
         and are_comparable(catalog[from].product, price_list[to].product)
+        and (catalog[from].costs.base == 0 or price_list[to].costs.base > 0)
     }
   }
 
@@ -228,7 +237,9 @@ pub fn entries_for(catalog: [Item], price_list: [Item]) -> List<Entry> {
 
   claim every from in 0..catalog.size {
     every to in 0..price_list.size {
-      if are_only_match(catalog, from, price_list, to) { result.has(:pair(from, to, none)) }
+      if are_only_match(catalog, from, price_list, to) {
+        result.has(:pair(from, to, doubt_if_unchanged(catalog[from], price_list[to])))
+      }
     }
   }
 
@@ -255,7 +266,9 @@ fn reconsidered(entry: Entry, witnesses: Witnesses, catalog: [Item], price_list:
   claim result.current() == entry.current() and result.offered() == entry.offered()
 
   :pair(from, to, doubt) = entry else return entry
-  :pair(from, to, witnesses.judge(from, to, doubt, catalog, price_list))
+  judged = witnesses.judge(from, to, doubt, catalog, price_list)
+  falls_to_zero = catalog[from].costs.base > 0 and price_list[to].costs.base == 0
+  :pair(from, to, if judged is none and falls_to_zero { :zero_cost } else { judged })
 }
 
 fn item_at(items: [Item], at: Size?) -> Item? { items[try at] }

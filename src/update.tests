@@ -149,3 +149,12 @@ test "amounts that add up or multiply aren't taken for one that's repeated" {
   expect outcome("Gel 250ml + 20% free", "Gel 250ml").0 == :uncertain
   expect outcome("Ampoules 10 x 10 x 5ml", "Ampoules 10 x 5ml").0 == :uncertain
 }
+
+test "a cost that falls to 0 is uncertain, unless the pair is already in doubt" {
+  was = ["A Hydra Mask 300ml"[..]]
+  expect samples.paired(was, ["B {each("Hydra", "Hydra Professional")} Mask 300ml @ 0"])
+    == "A?B:zero_cost"
+  expect samples.paired(was, ["B Hydra Mask 270ml @ 0"]) == "A?B:distant_cost"
+  expect samples.paired(was, ["B Hydra Mask 300ml @ 0", "C Hydra Mask 300ml"]) == "?C A?B:tie"
+  expect samples.paired(["A Comb @ 0"], ["B Comb @ {each("0", "1")}"]) == "A=B"
+}
