@@ -1,15 +1,8 @@
 # Notes
 
 ## Open questions
-- SPEC.md gives no file format. Both lists are taken to be CSV, and the update is CSV too.
-- SPEC.md doesn't say how thin is too thin. It's an option, with 20% of the selling price as its default.
-- Should a selling price follow the bottle's size? For now the price of each bottle stays the same, and a higher one is only suggested.
-- A renamed range looks just like one that's dropped while a similar one is launched. The thresholds below are a guess, and haven't been tried on a real supplier's list.
-- When is another size "plainly a different amount", so that 7KG or 1L is a shade? I chose a gap of over 15%, which leaves "1LB 500g" and "1L 32oz" as sizes.
-- Rule 1 still fails for the ambiguous descriptions in README.md's last table. Two questions follow from that:
-  - Should `7 KG`, `7.1CC`, `7 CL` or `33G` beside a 60ml be a shade, like 7KG? Today it's a second size, so two such shades share an uncertain row. As a shade, "1.5KG + 500g free" would become discontinued and new.
-  - Are `5` and `5 Ash` two shades? Today they're an uncertain pair.
-- Is the update opened in a spreadsheet before it's applied? Codes are written as they are, so Excel would turn 00123 into 123. A ' in front would stop that, but would get in the way of an import.
+- Should a word that's added after a shade's number need a second product too? `Lumina 7.1` to `Lumina 7.1 Demi` is a sure pair, since Demi is read as the shade's name, like the Ash of `7.1 Ash`. Rule 8 is taken to be about the range's name.
+- Is an item paid for if the catalog has 0 under `cost`, but an amount under `6+`? Today it counts as free, so a price list with 0 for both is a sure pair, and takes that amount away.
 
 ## Rules that must always hold
 1. Two different shades or strengths never share a row, sure or uncertain, whatever their codes.
@@ -32,7 +25,7 @@ Reading
 - 7.1, 7/1, 7-1 and 7,1 are one shade. 7.10, 7.01 and 71 are others. Red Violet isn't Violet Red, with no number or a whole one, and Red Red isn't Red.
 - E-0 is the shade E0. 7 / 7 isn't 7, but with its spaces it doesn't pair with 7/7 either.
 - One or two letters after a shade's number are part of it, so 7N-B is 7NB. UL, HL, SL or SB before tones or a number is a shade too, as in UL-A or HL-12.
-- 7/1,60ml has the shade 7/1 and an unclear size. 7.1 Volume is a shade, unless the product is a developer.
+- 7/1,60ml has the shade 7/1 and an unclear size, except on a shampoo or a conditioner. 7.1 Volume is a shade, unless the product is a developer.
 - In 7.1/2oz or a developer's 20/1L, the first part is the shade and the size is unclear. 1/2 gal is only an unclear size, but 3/4 gal also has the shade 3.
 - A size may be in words, as in Half Gallon, or have a fraction, as in (.5oz) or ¾L.
 - A pack count may be in words, as in Six Pack, Triple Pack or Dozen. Duo, Twin or Trio straight after the size makes the count unclear.
@@ -72,4 +65,4 @@ Costs and margins
 - A rise is hidden if the bottle is smaller, the pack count changed, a code was reused, or a discount got worse. A discount is worse if only larger orders cost more, or it lost a percentage point.
 - A margin is judged at the item's highest cost, and shown rounded down. One that was already thin is flagged as such.
 - When the pack count changes, the selling price is scaled to it and rounded up to a cent. If that's over a billion, the item needs a price.
-- In the update, a cell that a spreadsheet could run as a formula gets a ' in front.
+- In the update, a cell that a spreadsheet could run as a formula gets a ' in front. Other codes are written as they are, so Excel would turn 00123 into 123.

@@ -89,7 +89,7 @@ Descriptions are read with an English vocabulary, in [src/vocabulary.stet](src/v
 | Two or more products whose sister products take their place, as when Hydra's shampoo and mask go and Hydra Kids' come | Each bears the other out, so they're sure pairs unless the unit cost doubles or halves | `shade`, with the added word |
 | An added word that's passed over, as in `Clipper Case`, that's joined on, as in `Tail Combholder`, or that follows a shade's number, as in `Lumina 7.1 Demi` | The range's name gains no word, so the pair may be sure | `shade`, with a number for each |
 | A pack count as in `12/250ml` or `250ml (12)` on anything but a shampoo or a conditioner, one as in `12/cs 250ml` or `12/10g` on any item, or a length such as `100m` | It's read as a shade, like the 7 of `Lumina 7/60ml` and the 20 of `Oxy 20/1L`. So if it changes the item is discontinued and new, and no rise is shown | `pack`, with the number taken out of the description |
-| A shampoo's or a conditioner's own number, as in `Color Shampoo 7/250ml` or `250ml (7)`, or any shade such as `7/CS` with no size after it | It's read as a pack count, so it may pair with another shade | `shade`. Or write it as `No. 7` |
+| A shampoo's or a conditioner's own number, as in `Color Shampoo 7/250ml`, `7/1,60ml` or `250ml (7)`, or any shade such as `7/CS` with no size after it | It's read as a pack count, so it may pair with another shade | `shade`. Or write it as `No. 7` |
 | A color word in the name of something that isn't a dye, as in `Silver Shine Cream 88ml` | It counts as a dye, so if its name is reworded it may be discontinued and new | `range` |
 
 An item counts as a dye if it says that it's one, or if it has a color word and a size in ml, g or oz, but no shade number, no strength and no kind of product such as shampoo. Dyes, toners and polishes aren't paired on a similar name or a shared code alone.
