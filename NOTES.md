@@ -1,19 +1,20 @@
 # Notes
 
 ## Open questions
-- Should a word that's added after a shade's number need a second product too? `Lumina 7.1` to `Lumina 7.1 Demi` is a sure pair, since Demi is read as the shade's name, like the Ash of `7.1 Ash`. Rule 8 is taken to be about the range's name.
-- Is an item paid for if the catalog has 0 under `cost`, but an amount under `6+`? Today it counts as free, so a price list with 0 for both is a sure pair, and takes that amount away.
+None.
 
 ## Rules that must always hold
-1. Two different shades or strengths never share a row, sure or uncertain, whatever their codes.
-2. Every item of my catalog and every item of the new list is in the update exactly once.
+1. Two items that are read as different shades or strengths never share a row, sure or uncertain, whatever their codes or my decisions.
+2. Every item of my catalog and every item of the new list is in the update exactly once, whatever I decide.
 3. A pair that's uncertain changes none of my costs or prices.
 4. No rise in unit cost is lost to rounding, or to a change of bottle, pack or discount.
 5. A margin below my minimum is always flagged, and the suggested price really restores it.
-6. My input files are never changed, and I never get half an update.
+6. My input files, the decisions among them, are never changed, and I never get half an update.
 7. No figure under a heading that says "discount" is ever taken for a cost.
-8. A name that gains or loses a word, with no other product to bear it out, never changes my costs or prices.
+8. A name that gains or loses a word, with no other product to bear it out, never changes my costs or prices, unless I decide that the two are the same.
 9. A 0 in the price list never becomes my cost for an item that I pay for.
+10. A decision changes only the rows of the items that it names, and of their former partners.
+11. An update given back unedited as the decisions, with the same lists and minimum margin, gives the same update.
 
 ## Other rules
 Reading
@@ -47,7 +48,7 @@ Reading
 - Amounts that add up or multiply make the contents unclear, as in 250ml + 250ml, 250ml + 20% free or 10 x 10 x 5ml. But "6 x 250ml, case of 6" is six bottles.
 - A `size` or `pack` column that contradicts the description makes the contents unclear, unless that makes a shade of the description's size. So does a word such as Quart or Case there, if nothing else gives that size or count. Each, Single and N/A mean one piece.
 
-Pairing
+Pairing, before any decisions
 - A sure pair needs the same, a rewritten or a renamed range. A code alone only breaks a tie, or suggests an uncertain pair.
 - A code breaks a tie between changed sizes only if the sizes bear it out: they have the same place in order, where as many sizes go as come, and otherwise neither has a nearer one.
 - A rewritten name has the same words in any order, perhaps abbreviated, and may add some. It's uncertain if either range has a closer match.
@@ -59,6 +60,14 @@ Pairing
 - It's also uncertain if the contents change and the unit cost doubles or halves, or if a bare shade number is named differently, as with 5 and 5 Ash.
 - A pair that would be sure, but whose `cost` falls to 0 from above 0, keeps its partner and is uncertain. An item that's free in both lists is a sure pair, and one that's new and free is listed at 0.
 - An item that loses a tie is uncertain, and not new or discontinued.
+
+Decisions
+- A description has to match letter for letter, capitals included, apart from spaces at its ends and any ' that the update added.
+- A description or a row number that the decision doesn't need isn't looked at. Nor are those of a row with no decision, but a `read as` there is refused.
+- The same decision given twice puts its items in two decisions, unless it's `different`. Every row of a clash is named, but a row that's unreadable or names no item clashes with nothing.
+- A decision that only confirms what the pairing found is still carried and counted, unless it's a `different` that parts nothing.
+- An item that lost a tie stays uncertain when its rivals are decided, until a decision names it too.
+- After a `read as`, the update's `old reading` or `new reading` shows the corrected reading, and the report's renamed ranges go by it.
 
 Costs and margins
 - Discounts are lined up by bottles, so 2 packs of 12 are set against 4 packs of 6.
