@@ -189,8 +189,8 @@ pub fn Changeover.findings(self, entries: [Entry]) -> List<Finding> {
   entries.map(entry => {
     sides: (Line?, Line?, Doubt?) = match entry {
       :pair(from, to, doubt) => (some(catalog[from]), some(price_list[to]), doubt)
-      :only_current(at, is_tie) => (some(catalog[at]), none, if is_tie { :tie } else { none })
-      :only_offered(at, is_tie) => (none, some(price_list[at]), if is_tie { :tie } else { none })
+      :only_current(at, doubt) => (some(catalog[at]), none, doubt)
+      :only_offered(at, doubt) => (none, some(price_list[at]), doubt)
     }
 
     (was, now, told) = sides

@@ -20,11 +20,11 @@ pub table Doubt    | message: Str {
 // A possible pair, by position in the catalog and in the price list. A lower rank fits better.
 pub data Link { current: Size, offered: Size, rank: Int, doubt: Doubt? = none }
 
-// An item is contested if it lost a tie, so it may not really be discontinued or new.
+// An item that's alone and in doubt, as after losing a tie, may not really be discontinued or new.
 pub type Entry =
   | pair(current: Size, offered: Size, doubt: Doubt?)
-  | only_current(current: Size, is_contested: Bool)
-  | only_offered(offered: Size, is_contested: Bool)
+  | only_current(current: Size, doubt: Doubt?)
+  | only_offered(offered: Size, doubt: Doubt?)
 
 pub fn Entry.current(self) -> Size? {
   match self {
@@ -318,7 +318,7 @@ pub fn settle(catalog: [Item], price_list: [Item], links: [Link]) -> List<Entry>
     invariant every done in 0..at { ledger.has_current[done] }
 
     if not ledger.has_current[at] {
-      ledger.add(:only_current(at, ledger.contested_current.has(at)))
+      ledger.add(:only_current(at, if ledger.contested_current.has(at) { :tie } else { none }))
     }
   }
 
@@ -326,7 +326,7 @@ pub fn settle(catalog: [Item], price_list: [Item], links: [Link]) -> List<Entry>
     invariant every done in 0..at { ledger.has_offered[done] }
 
     if not ledger.has_offered[at] {
-      ledger.add(:only_offered(at, ledger.contested_offered.has(at)))
+      ledger.add(:only_offered(at, if ledger.contested_offered.has(at) { :tie } else { none }))
     }
   }
 

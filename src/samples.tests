@@ -31,9 +31,8 @@ pub fn paired(was: [Str], now: [Str]) -> Text {
     .map(entry => match entry {
       :pair(from, to, none) => "{catalog[from].code}={price_list[to].code}"
       :pair(from, to, some(doubt)) => "{catalog[from].code}?{price_list[to].code}:{doubt.name}"
-      :only_current(at, is_contested) => "{if is_contested { "?" } else { "-" }}{catalog[at].code}"
-      :only_offered(at, is_contested) =>
-        "{if is_contested { "?" } else { "+" }}{price_list[at].code}"
+      :only_current(at, doubt) => "{if doubt is not none { "?" } else { "-" }}{catalog[at].code}"
+      :only_offered(at, doubt) => "{if doubt is not none { "?" } else { "+" }}{price_list[at].code}"
     })
     .sorted()
     .join(" ")

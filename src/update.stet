@@ -25,16 +25,14 @@ pub data ThinMargin { was_thin: Bool, restoring_price: Hundredths }
 
 pub fn Row.doubt(self) -> Doubt? {
   match @entry {
-    :pair(_, _, doubt) => doubt
-    :only_current(_, true) | :only_offered(_, true) => :tie
-    else => none
+    :pair(_, _, doubt) | :only_current(_, doubt) | :only_offered(_, doubt) => doubt
   }
 }
 
 pub fn Row.status(self) -> Status {
   claim (result is :paired) == (@entry is :pair(_, _, none))
-  claim (result is :new) == (@entry is :only_offered(_, false))
-  claim (result is :discontinued) == (@entry is :only_current(_, false))
+  claim (result is :new) == (@entry is :only_offered(_, none))
+  claim (result is :discontinued) == (@entry is :only_current(_, none))
 
   if @doubt() is not none { return :uncertain }
   match @entry {
@@ -276,7 +274,7 @@ fn item_at(items: [Item], at: Size?) -> Item? { items[try at] }
 fn row_for(entry: Entry, was: Item?, now: Item?, codes: Codes, minimum: Percent) -> Row {
   listing = match (entry, was, now) {
     (:pair(_, _, none), some(current), some(offered)) => some(succeeded(current, offered))
-    (:only_offered(_, false), _, _) => now
+    (:only_offered(_, none), _, _) => now
     else => was
   }
 
