@@ -15,6 +15,7 @@ pub table Doubt    | message: Str {
   only_code        | "the code is the same, but the range isn't"
   other_shade_name | "the shade is worded differently"
   zero_cost        | "the new cost is 0"
+  lost_partner     | "a decision took its partner"
 }
 
 // A possible pair, by position in the catalog and in the price list. A lower rank fits better.

@@ -1,5 +1,6 @@
 // Works out what becomes of each item.
 import ./costs { Step }
+import ./decisions { Decision, Decisions, Outcome }
 import ./item { Item }
 import ./links
 import ./margin
@@ -13,6 +14,7 @@ pub type Status = paired | uncertain | new | discontinued
 
 pub data Row {
   entry: Entry,
+  decision: Decision?,  // The one that gave the row its status.
   was: Item?,
   now: Item?,
   listing: Item?,     // What the catalog should say from now on.
@@ -125,7 +127,12 @@ spec fn doubt_if_unchanged(was: Item, now: Item) -> Doubt? {
 }
 
 // Returns the catalog's items in order, and then the price list's that have no partner.
-pub fn build(catalog: [Item], price_list: [Item], minimum: Percent) -> List<Row> {
+pub fn build(
+  catalog: [Item],
+  price_list: [Item],
+  minimum: Percent,
+  decisions: Decisions = Decisions(),
+) -> List<Row> {
   // Every item is in exactly one row, which holds that very item.
   claim every at in 0..catalog.size { result.count(row => row.entry.current() == at) == 1 }
   claim every at in 0..price_list.size { result.count(row => row.entry.offered() == at) == 1 }
@@ -170,31 +177,32 @@ pub fn build(catalog: [Item], price_list: [Item], minimum: Percent) -> List<Row>
     }
   }
 
-  entries = entries_for(catalog, price_list)
+  outcomes = decisions.apply(entries_for(catalog, price_list))
   codes = Codes { current: codes_of(catalog), offered: codes_of(price_list) }
-  in_order = entries.sorted_by(entry => entry.current() else catalog.size)
+  in_order = outcomes.sorted_by(
+    outcome => (outcome.entry.current() else catalog.size, outcome.entry.offered() else 0)
+  )
   var rows = List<Row>()
-  for done, entry in in_order {
+  for done, outcome in in_order {
     invariant every at in 0..catalog.size {
       rows.count(row => row.entry.current() == at)
-        == in_order[..done].count(other => other.current() == at)
+        == in_order[..done].count(other => other.entry.current() == at)
     }
 
     invariant every at in 0..price_list.size {
       rows.count(row => row.entry.offered() == at)
-        == in_order[..done].count(other => other.offered() == at)
+        == in_order[..done].count(other => other.entry.offered() == at)
     }
 
     invariant every other in in_order[..done] {
-      any row in rows { row.entry == other }
+      any row in rows { row.entry == other.entry }
     }
 
-    (was, now) = (item_at(catalog, entry.current()), item_at(price_list, entry.offered()))
-    rows.push(row_for(entry, was, now, codes, minimum))
+    rows.push(row_for(outcome, catalog, price_list, codes, minimum))
   }
 
-  prove every entry in in_order {
-    any row in rows { row.entry == entry }
+  prove every outcome in in_order {
+    any row in rows { row.entry == outcome.entry }
   }
 
   prove every from in 0..catalog.size {
@@ -271,7 +279,15 @@ fn reconsidered(entry: Entry, witnesses: Witnesses, catalog: [Item], price_list:
 
 fn item_at(items: [Item], at: Size?) -> Item? { items[try at] }
 
-fn row_for(entry: Entry, was: Item?, now: Item?, codes: Codes, minimum: Percent) -> Row {
+fn row_for(
+  outcome: Outcome,
+  catalog: [Item],
+  price_list: [Item],
+  codes: Codes,
+  minimum: Percent,
+) -> Row {
+  entry = outcome.entry
+  (was, now) = (item_at(catalog, entry.current()), item_at(price_list, entry.offered()))
   listing = match (entry, was, now) {
     (:pair(_, _, none), some(current), some(offered)) => some(succeeded(current, offered))
     (:only_offered(_, none), _, _) => now
@@ -280,6 +296,7 @@ fn row_for(entry: Entry, was: Item?, now: Item?, codes: Codes, minimum: Percent)
 
   Row {
     entry,
+    decision: outcome.decision,
     was,
     now,
     listing,
