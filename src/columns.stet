@@ -1,5 +1,6 @@
 // Works out from a sheet's headings what each column holds.
 import ./contents { Count }
+import ./grid
 
 // In the price list, "price" is what the wholesaler pays. In the catalog, it's what they charge.
 pub type Source = catalog | price_list
@@ -19,8 +20,6 @@ pub data Columns {
   details: Map<Detail, Size>,
   ignored: List<Text>,
 }
-
-pub data BadHeadings { message: Text }
 
 type Meaning = code | description | cost | discount(packs: Count) | price | detail(Detail)
 
@@ -48,12 +47,8 @@ fn discount_quantity(heading: Str, cost_word: Str) -> Count? {
 
 const around_quantity = ascii_set(" @+()")
 
-fn tidy(heading: Str) -> Text {
-  heading.lower_ascii().replace("_", " ").words().list().join(" ")
-}
-
 pub fn find(headings: [Text], source: Source) -> Columns {
-  names = headings.map(heading => tidy(heading))
+  names = headings.map(heading => grid.tidy(heading))
   has_only_price = source is :price_list and names.has("price") and not names.has("cost")
   cost_word = if has_only_price { "price" } else { "cost" }
 
@@ -66,9 +61,7 @@ pub fn find(headings: [Text], source: Source) -> Columns {
     }
 
     if found.get(holds) is some(earlier) {
-      fail BadHeadings {
-        message: "the columns \"{headings[earlier]}\" and \"{headings[at]}\" mean the same",
-      }
+      fail grid.repeated_column(headings[earlier], headings[at])
     }
 
     found[holds] = at
@@ -90,5 +83,5 @@ pub fn find(headings: [Text], source: Source) -> Columns {
 }
 
 fn required(found: Map<Meaning, Size>, holds: Meaning, name: Str) -> Size {
-  found.get(holds) else fail BadHeadings { message: "there's no \"{name}\" column" }
+  found.get(holds) else fail grid.missing_column(name)
 }

@@ -1,59 +1,28 @@
 // Reads the catalog or the price list from CSV.
-import csv
-import unicode
 import ./columns { Columns, Detail, Source }
 import ./costs { Costs, Discount }
 import ./description
+import ./grid { BadRow }
 import ./item { Item }
 import ./money { Money }
 
 pub data Sheet { items: List<Item>, ignored_columns: List<Text> }
 
-// A sheet with any bad row is refused whole, since a skipped row would look discontinued.
-pub data BadSheet { problems: List<Text> }
-data BadRow { message: Text }
-
 pub fn read(text: Str, source: Source) -> Sheet {
-  read_rows(text, source) catch e {
-    match e {
-      BadSheet(bad) => fail bad
-      columns.BadHeadings(bad) => fail BadSheet { problems: [bad.message] }
-      csv.ParseError(bad) => fail BadSheet { problems: ["line {bad.line}: {bad.kind.message()}"] }
-    }
-  }
-}
-
-fn read_rows(text: Str, source: Source) -> Sheet {
-  separator = csv.guess_separator(text)
-  var reader = csv.reader(text, separator)
-  if not reader.next() { fail BadSheet { problems: ["the file is empty"] } }
+  var rows = grid.open(text), items = List<Item>()
   layout = Layout {
-    columns: columns.find(reader.row, source),
-    width: reader.row.size,
-    may_have_decimal_commas: separator == ';',
+    columns: columns.find(rows.headings, source),
+    may_have_decimal_commas: rows.has_semicolons,
   }
 
-  var items = List<Item>(), problems = List<Text>()
-  while reader.next() {
-    cells = reader.row.map(cell => Text(unicode.trim(cell)))
-    if cells.all(cell => cell.is_empty()) { continue }
-    items.push(layout.read_item(cells, reader.row_number) catch bad {
-      problems.push("row {reader.row_number}: {bad.message}")
-      continue
-    })
-  }
-
-  if not problems.is_empty() { fail BadSheet { problems } }
+  rows.each_row((cells, row) => items.push(layout.read_item(cells, row)))
+  rows.finish()
   Sheet { items, ignored_columns: layout.columns.ignored }
 }
 
-data Layout { columns: Columns, width: Size, may_have_decimal_commas: Bool }
+data Layout { columns: Columns, may_have_decimal_commas: Bool }
 
 fn Layout.read_item(self, cells: [Text], row: Int) -> Item {
-  if cells.size != @width {
-    fail BadRow { message: "it has {cells.size} cells, but there are {@width} headings" }
-  }
-
   text = cells[@columns.description]
   if text.is_empty() { fail BadRow { message: "there's no description" } }
   stated = description.Stated {
