@@ -530,3 +530,183 @@ test "a cost that falls to 0 keeps its partner, and changes nothing" with scenar
     """
   expect_report(was, now, printed)
 }
+
+const deciding = "{command} --decisions decisions.csv"
+
+fn expect_decided_report(was: Str, now: Str, decided: Str, printed: Str) {
+  with_tool(() => {
+    write_file("old.csv", was)
+    write_file("new.csv", now)
+    write_file("decisions.csv", decided)
+    expect run_command(deciding) == CommandResult { exit_code: 0, stdout: "{printed}\n" }
+  })
+}
+
+test "same makes a sure pair, with its rise and margin, and leaves the rest of its range"
+    with scenarios {
+  was = """
+    code,description,cost,price
+    E2,EIMI Super Set Finishing Spray 300ml,4.60,6.00
+    L1,Lumina 7.1 60ml,4.00,7.00
+    L2,Lumina 7.3 60ml,4.00,7.00
+    """
+  now = """
+    code,description,cost
+    E2,EIMI SUPER SET 250ML,4.90
+    V1,VIVIDA 7.1 60ML,4.20
+    V2,VIVIDA 7.3 60ML,4.20
+    """
+  decided = """
+    status,old row,old description,new row,new description,Decision
+    uncertain,2,EIMI Super Set Finishing Spray 300ml,2,EIMI SUPER SET 250ML,same
+    uncertain,4,Lumina 7.1 60ml,4,VIVIDA 7.1 60ML,SAME
+    uncertain,3,Lumina 7.3 60ml,3,VIVIDA 7.3 60ML,
+    """
+  printed = """
+    3 items in the catalog and 3 in the price list: 2 paired, 1 uncertain, 0 new, 0 discontinued
+    Decided by you: 2
+
+    Hidden price rises (1)
+      [E2] EIMI Super Set Finishing Spray 300ml -> [E2] EIMI SUPER SET 250ML
+          smaller bottle; listed cost 4.60 -> 4.90
+          from 1: 1.5333 -> 1.9600 per 100 ml (+27.8%)
+
+    Margins below 20% (1)
+      [E2] EIMI SUPER SET 250ML
+          23.3% -> 18.3%; raise the price from 6.00 to 6.13
+
+    Uncertain, so no price changes (1)
+      [L2] Lumina 7.3 60ml -> [V2] VIVIDA 7.3 60ML
+          the range may have been renamed; rise
+          from 1: 6.6667 -> 7.0000 per 100 ml (+5.0%)
+
+    Other price rises (1)
+      [L1] Lumina 7.1 60ml -> [V1] VIVIDA 7.1 60ML
+          from 1: 6.6667 -> 7.0000 per 100 ml (+5.0%)
+    """
+  expect_decided_report(was, now, decided, printed)
+}
+
+test "different parts a pair, and discontinued leaves the partner uncertain" with scenarios {
+  was = """
+    code,description,cost,price
+    W1,Wahl Super Taper Clipper,45.00,70.00
+    H1,Hydra Shampoo 250ml,4.00,7.00
+    L1,Lumina 7.1 60ml,4.00,7.00
+    """
+  now = """
+    code,description,cost
+    W1,WAHL SUPER TAPER CLIPPER CASE,12.00
+    K1,HYDRA KIDS SHP 250ML,4.20
+    L1,LUMINA 7.1 60ML,4.00
+    """
+  decided = """
+    decision,old description,new description
+    different,Wahl Super Taper Clipper,WAHL SUPER TAPER CLIPPER CASE
+    discontinued,Hydra Shampoo 250ml,HYDRA KIDS SHP 250ML
+    different,Lumina 7.1 60ml,HYDRA KIDS SHP 250ML
+    """
+  printed = """
+    3 items in the catalog and 3 in the price list: 1 paired, 1 uncertain, 1 new, 2 discontinued
+    Decided by you: 3
+
+    Uncertain, so no price changes (1)
+      [K1] HYDRA KIDS SHP 250ML (price list)
+          a decision took its partner
+
+    New (1)
+      [W1] WAHL SUPER TAPER CLIPPER CASE (code reused)
+
+    Discontinued (2)
+      [W1] Wahl Super Taper Clipper (code reused)
+      [H1] Hydra Shampoo 250ml
+    """
+  expect_decided_report(was, now, decided, printed)
+}
+
+test "a row number chooses among items with one description" with scenarios {
+  was = """
+    code,description,cost,price
+    H1,Hydra Mask 150ml,6.00,10.00
+    """
+  now = """
+    code,description,cost
+    N1,HYDRA MASK 150ML,6.30
+    N2,HYDRA MASK 150ML,6.60
+    N3,HYDRA MASK 150ML,6.90
+    """
+  decided = """
+    decision,old description,new description,new row
+    same,Hydra Mask 150ml,HYDRA MASK 150ML,3
+    new,,HYDRA MASK 150ML,4
+    """
+  printed = """
+    1 item in the catalog and 3 in the price list: 1 paired, 1 uncertain, 1 new, 0 discontinued
+    Decided by you: 2
+
+    Uncertain, so no price changes (1)
+      [N1] HYDRA MASK 150ML (price list)
+          a decision took its partner
+
+    Other price rises (1)
+      [H1] Hydra Mask 150ml -> [N2] HYDRA MASK 150ML
+          from 1: 4.0000 -> 4.4000 per 100 ml (+10.0%)
+
+    New (1)
+      [N3] HYDRA MASK 150ML
+    """
+  expect_decided_report(was, now, decided, printed)
+}
+
+test "same is refused for two shades, and for a cost that falls to 0" with scenarios {
+  with_tool(() => {
+    write_file(
+      "old.csv",
+      "code,description,cost,price\nH1,Hydra Shampoo 250ml,4.00,7.00\n"
+        + "L1,Lumina 7.1 60ml,4.00,7.00\n",
+    )
+    write_file(
+      "new.csv",
+      "code,description,cost\nH1,HYDRA SHP 250ML,4.20\nL1,LUMINA 7.3 60ML,4.20\n",
+    )
+    shampoo = "decision,old description,new description\nsame,Hydra Shampoo 250ml,HYDRA SHP 250ML\n"
+    write_file("decisions.csv", "{shampoo}same,Lumina 7.1 60ml,LUMINA 7.3 60ML\n")
+    expect run_command(deciding)
+      == refusal("decisions.csv: row 3: the two are read as different shades or strengths")
+
+    write_file("new.csv", "code,description,cost\nH1,HYDRA SHP 250ML,0\n")
+    write_file("decisions.csv", shampoo)
+    expect run_command(deciding) == refusal("decisions.csv: row 2: the cost would fall to 0")
+    expect read_file("update.csv") == "last year's"
+  })
+}
+
+test "decisions that can't be read are refused" with scenarios {
+  with_tool(() => {
+    expect run_command(deciding) == refusal("decisions.csv: no such file or folder")
+    write_file("decisions.csv", [0xa3])
+    expect run_command(deciding)
+      == refusal("decisions.csv: it isn't UTF-8 text, so save it as CSV UTF-8")
+    expect read_file("update.csv") == "last year's"
+  })
+}
+
+test "the decisions are never overwritten" with scenarios {
+  with_tool(() => {
+    decided =
+      "decision,old description,new description\nsame,Hydra Shampoo 1L,Hydra Shampoo 900ml\n"
+    write_file("decisions.csv", decided)
+    out = each("decisions.csv", "./decisions.csv")
+    expect run_command("old.csv new.csv --out {out} --decisions decisions.csv")
+      == refusal("--out would overwrite decisions.csv")
+    expect read_file("decisions.csv") == decided
+  })
+}
+
+test "a file with no decisions says so" with scenarios {
+  with_tool(() => {
+    write_file("decisions.csv", "decision,old description,new description,remark\n")
+    result = run_command(deciding)
+    expect result.stdout.lines()[1] == "Decided by you: 0" and result.stderr == ""
+  })
+}

@@ -5,12 +5,16 @@ import ./money { Percent }
 import ./notes
 import ./update { Row, Status }
 
-pub fn write(rows: [Row], minimum: Percent) -> Text {
+pub fn write(rows: [Row], minimum: Percent, has_decisions: Bool = false) -> Text {
   paired_rises = rows.filter(row => row.status() is :paired and row.is_rise())
   hidden = paired_rises.filter(row => not row.covers().is_empty())
   plain = paired_rises.filter(row => row.covers().is_empty())
 
   var lines: List<Text> = [totals(rows)]
+  if has_decisions {
+    lines.push("Decided by you: {rows.count(row => row.decision is not none).with_commas()}")
+  }
+
   lines += section("Hidden price rises", hidden.map(row => hidden_rise(row)))
   lines += section(
     "Margins below {minimum.text().without_trailing_zeros()}%",
