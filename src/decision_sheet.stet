@@ -1,8 +1,9 @@
 // Reads the user's decisions from CSV, and finds the items that they name.
 import csv
-import ./decisions { Decision, Decisions }
+import ./decisions { Corrections, Decision, Decisions }
+import ./description
 import ./grid { BadRow }
-import ./item { Item }
+import ./item { Correction, Item }
 
 table Column      | heading: Str      | is_required: Bool {
   decision        | "decision"        | true
@@ -10,6 +11,8 @@ table Column      | heading: Str      | is_required: Bool {
   new_description | "new description" | true
   old_row         | "old row"         | false
   new_row         | "new row"         | false
+  old_read_as     | "old read as"     | false
+  new_read_as     | "new read as"     | false
 }
 
 type Choice = given(Decision) | different(current: Size, offered: Size)
@@ -69,9 +72,17 @@ data Layout { columns: Map<Column, Size>, current: Index, offered: Index }
 // Returns none if the row has no decision.
 fn Layout.read_choice(self, cells: [Text]) -> Choice? {
   word = @cell(cells, :decision)
+  read_as = Corrections {
+    was: correction(@cell(cells, :old_read_as)),
+    now: correction(@cell(cells, :new_read_as)),
+  }
+
   match word.lower_ascii() {
+    "same" => :given(:same(@old_item(cells), @new_item(cells), read_as))
+    "" | "different" | "discontinued" | "new" if read_as != Corrections {} => fail BadRow {
+      message: "there's a \"read as\", but the decision isn't same",
+    }
     "" => none
-    "same" => :given(:same(@old_item(cells), @new_item(cells)))
     "different" => :different(@old_item(cells), @new_item(cells))
     "discontinued" => :given(:discontinued(@old_item(cells)))
     "new" => :given(:new(@new_item(cells)))
@@ -79,6 +90,11 @@ fn Layout.read_choice(self, cells: [Text]) -> Choice? {
       message: "the decision, \"{word}\", isn't same, different, discontinued or new",
     }
   }
+}
+
+fn correction(cell: Str) -> Correction? {
+  text = csv.unescape_formula(cell)
+  if text.is_empty() { none } else { Correction { text, product: description.read(text) } }
 }
 
 fn Layout.cell(self, cells: [Text], column: Column) -> Str {
@@ -112,12 +128,12 @@ fn index(items: [Item], side: Str, list: Str) -> Index {
   built
 }
 
-fn Index.find(self, description: Str, row: Str) -> Size {
-  if description.is_empty() { fail BadRow { message: "there's no {@side} description" } }
+fn Index.find(self, text: Str, row: Str) -> Size {
+  if text.is_empty() { fail BadRow { message: "there's no {@side} description" } }
 
   // The update puts a ' before what a spreadsheet could run, but a list may have its own ' there.
-  var spellings: List<Text> = [description]
-  spellings.push_unique(csv.unescape_formula(description))
+  var spellings: List<Text> = [text]
+  spellings.push_unique(csv.unescape_formula(text))
   var count = 0, first: Size = 0
   for spelling in spellings {
     positions = @by_description.get(spelling) else continue
@@ -132,7 +148,7 @@ fn Index.find(self, description: Str, row: Str) -> Size {
     return at
   }
 
-  named = "the {@side} description, \"{description}\", names"
+  named = "the {@side} description, \"{text}\", names"
   if count == 0 { fail BadRow { message: "{named} no item in the {@list}" } }
   fail BadRow { message: "{named} {count} items, and \"{@side} row\" doesn't say which" }
 }
@@ -145,7 +161,7 @@ data Mentions { rows: Map<Subject, List<Int>> = Map() }
 
 fn Mentions.add(edit self, choice: Choice, row: Int) {
   subjects: List<Subject> = match choice {
-    :given(:same(from, to)) => [:current(from), :offered(to), :same(from, to)]
+    :given(:same(from, to, _)) => [:current(from), :offered(to), :same(from, to)]
     :given(:discontinued(at)) => [:current(at)]
     :given(:new(at)) => [:offered(at)]
     :different(from, to) => [:different(from, to)]
@@ -157,7 +173,7 @@ fn Mentions.add(edit self, choice: Choice, row: Int) {
 // Says why another row rules this one out, if any does.
 fn Mentions.clash(self, choice: Choice, row: Int) -> Text? {
   rivals: List<Subject> = match choice {
-    :given(:same(from, to)) => [:current(from), :offered(to), :different(from, to)]
+    :given(:same(from, to, _)) => [:current(from), :offered(to), :different(from, to)]
     :given(:discontinued(at)) => [:current(at)]
     :given(:new(at)) => [:offered(at)]
     :different(from, to) => [:same(from, to)]

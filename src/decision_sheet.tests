@@ -1,4 +1,4 @@
-import ./samples { items }
+import ./samples { items, same }
 
 const catalog: List<Str> = ["A Comb", "B Cape", "C Lumina 7.1 60ml", "D Cape", "E =Gel"]
 const price_list: List<Str> = ["V COMB", "W CAPE", "X LUMINA 7.3 60ML", "Y -Wax", "Z '-Wax"]
@@ -20,7 +20,7 @@ test "decisions are read by their headings, in any order and case, and other col
   text = "\u{feff}New_Description;x;x; DECISION ;Old description\r\n"
     + "COMB;1;2;Same; Comb \r\n;;;;\r\nCAPE;;;DIFFERENT;Comb\r\nCAPE;;;new;\r\ngone;;;;gone\r\n"
   found = read(text, items(catalog), items(price_list))
-  expect found.given == [:same(0, 0), :new(1)] and found.different == Set.of([(0, 1)])
+  expect found.given == [same(0, 0), :new(1)] and found.different == Set.of([(0, 1)])
 }
 
 test "bad headings are refused" {
@@ -33,7 +33,7 @@ test "bad headings are refused" {
 
 test "a row number counts only where several items have the description" {
   expect given("discontinued,Comb,,{each("", "2", "3", "junk")},") == [:discontinued(0)]
-  expect given("same,Cape,CAPE,5,2\ndiscontinued,Cape,,3,") == [:same(3, 1), :discontinued(1)]
+  expect given("same,Cape,CAPE,5,2\ndiscontinued,Cape,,3,") == [same(3, 1), :discontinued(1)]
   expect bad_rows("discontinued,Cape,,{each("", "2", "99", "junk")},3")
     == [`row 2: the old description, "Cape", names 2 items, and "old row" doesn't say which`]
 }
@@ -95,4 +95,22 @@ test "damaged decisions are read or refused, without a panic" (position: u8, byt
   at = Int(position) % bytes.size
   if byte is some(other) { bytes[at] = other } else { bytes.truncate(at) }
   _ = problems(bytes.utf8_lossy())
+}
+
+const with_read_as = "decision,old description,new description,old read as,new read as"
+
+test "a read as needs same" {
+  row = "{each("", "different", "discontinued", "new")},Comb,COMB,{each("Comb,", ",Comb")}"
+  expect problems("{with_read_as}\n{row}")
+    == [`row 2: there's a "read as", but the decision isn't same`]
+}
+
+test "same is judged after any read as" {
+  shades = "{with_read_as}\nsame,Lumina 7.1 60ml,LUMINA 7.3 60ML"
+  expect problems("{shades},{each("Lumina 7.3 60ml,", ",Lumina 7.1 50ml")}") == []
+  expect problems("{shades},Lumina 7.3 60g,") == ["row 2: the sizes aren't in the same measure"]
+  expect problems("{shades},,Lumina 7.1 60ml + 6ml")
+    == ["row 2: the new item's size or pack count is unclear"]
+  expect problems("{with_read_as}\nsame,Comb,COMB,Comb No. 3,")
+    == ["row 2: the two are read as different shades or strengths"]
 }

@@ -1,20 +1,26 @@
 // What the user has decided, and what that makes of the pairing.
-import ./item { Item }
+import ./item { Correction, Item }
 import ./pairing { Entry }
 import ./product { may_pair }
 
+pub data Corrections { was: Correction? = none, now: Correction? = none }
+
 // Items are named by their positions in the catalog and in the price list.
 pub type Decision =
-  | same(current: Size, offered: Size)
+  | same(current: Size, offered: Size, read_as: Corrections)
   | discontinued(current: Size)
   | new(offered: Size)
 
 pub fn Decision.entry(self) -> Entry {
   match self {
-    :same(from, to) => :pair(from, to, none)
+    :same(from, to, _) => :pair(from, to, none)
     :discontinued(at) => :only_current(at, none)
     :new(at) => :only_offered(at, none)
   }
+}
+
+pub fn corrections(decision: Decision?) -> Corrections {
+  if decision is some(:same(_, _, read_as)) { read_as } else { Corrections {} }
 }
 
 // Why two items can't be a sure pair, whatever the user says.
@@ -27,8 +33,8 @@ pub table Objection | message: Str {
 }
 
 pub fn Decision.objection(self, catalog: [Item], price_list: [Item]) -> Objection? {
-  :same(from, to) = self else return none
-  (was, now) = (catalog[from], price_list[to])
+  :same(from, to, read_as) = self else return none
+  (was, now) = (catalog[from].corrected(read_as.was), price_list[to].corrected(read_as.now))
   if not may_pair(was.product, now.product) { return :other_grade }
   before = was.product.contents else return :unclear_current
   after = now.product.contents else return :unclear_offered

@@ -1,4 +1,4 @@
-import ./samples { items }
+import ./samples { items, same }
 import ./update
 
 const catalog: List<Str> = [
@@ -27,11 +27,11 @@ const undecided = "AX paired, BY maybe_renamed, CZ maybe_renamed, D discontinued
 expect settled([]) == undecided
 
 test "confirming one shade doesn't confirm its range" {
-  expect settled([:same(1, 2)]) == "AX paired, BY paired*, CZ maybe_renamed, D discontinued, W new"
+  expect settled([same(1, 2)]) == "AX paired, BY paired*, CZ maybe_renamed, D discontinued, W new"
 }
 
 test "a decision that confirms the pairing is carried too" {
-  expect settled([:same(0, 1), :discontinued(3), :new(0)])
+  expect settled([same(0, 1), :discontinued(3), :new(0)])
     == "AX paired*, BY maybe_renamed, CZ maybe_renamed, D discontinued*, W new*"
 }
 
@@ -50,15 +50,15 @@ test "different parts only two items that would have shared a row" {
 test "same may give another partner to an item that different has parted" {
   var all = Decisions()
   all.add_different(0, 0)
-  all.add(:same(0, 1))
+  all.add(same(0, 1))
   rows = update.build(items(["A Comb", "B Cape"]), items(["X Comb", "Y Cape"]), 20, all)
   expect rows.map(row => row.entry)
     == [:pair(0, 1, none), :only_current(1, :lost_partner), :only_offered(0, none)]
-  expect rows.map(row => row.decision) == [:same(0, 1), none, :new(0)]
+  expect rows.map(row => row.decision) == [same(0, 1), none, :new(0)]
 }
 
 fn objection(was: Str, now: Str) -> Objection? {
-  Decision.same(0, 0).objection(items(["A {was}"]), items(["B {now}"]))
+  same(0, 0).objection(items(["A {was}"]), items(["B {now}"]))
 }
 
 test "what stands in the way of same" {

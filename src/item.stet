@@ -13,6 +13,13 @@ pub data Item {
   price: Money? = none,  // What the wholesaler sells the pack for.
 }
 
+// What the user says that a misread item's description should have been, and how that reads.
+pub data Correction { text: Text, product: Product }
+
+pub fn Item.corrected(self, correction: Correction?) -> Item {
+  Item { ..self, product: correction?.product else @product }
+}
+
 pub fn Item.offer(self) -> Offer? {
   claim result?.contents == @product.contents
   claim if result is some(offer) { offer.costs == @costs }

@@ -710,3 +710,71 @@ test "a file with no decisions says so" with scenarios {
     expect result.stdout.lines()[1] == "Decided by you: 0" and result.stderr == ""
   })
 }
+
+test "a read as corrects a count, a strength or a size" with scenarios {
+  was = """
+    code,description,cost,price
+    N1,Neck Strips 5 Rolls,3.00,4.95
+    T1,Touch Emulsion 1.9% 1L,6.10,9.25
+    H1,Hydra Shampoo 33.8oz,9.00,14.00
+    C1,Tail Comb,1.50,3.00
+    """
+  now = """
+    code,description,cost
+    N1,NECK STRIPS 4 ROLLS,3.20
+    T9,TOUCH EMULSION 6 VOL 1L,6.40
+    H1,HYDRA SHP 900ML,9.00
+    C2,TAIL COMB HOLDER,2.00
+    """
+  decided = """
+    decision,old description,new description,old read as,new read as
+    same,Neck Strips 5 Rolls,NECK STRIPS 4 ROLLS,Neck Strips 5 pack,Neck Strips 4 pack
+    same,Touch Emulsion 1.9% 1L,TOUCH EMULSION 6 VOL 1L,,Touch Emulsion 1.9% 1L
+    same,Hydra Shampoo 33.8oz,HYDRA SHP 900ML,Hydra Shampoo 1L,
+    different,Tail Comb,TAIL COMB HOLDER,,
+    """
+  printed = """
+    4 items in the catalog and 4 in the price list: 3 paired, 0 uncertain, 1 new, 1 discontinued
+    Decided by you: 5
+
+    Hidden price rises (2)
+      [N1] Neck Strips 5 Rolls -> [N1] NECK STRIPS 4 ROLLS
+          changed pack; listed cost 3.00 -> 3.20
+          from 1: 0.6000 -> 0.8000 per piece (+33.3%)
+      [H1] Hydra Shampoo 33.8oz -> [H1] HYDRA SHP 900ML
+          smaller bottle; listed cost 9.00 -> 9.00
+          from 1: 0.9000 -> 1.0000 per 100 ml (+11.1%)
+
+    Margins below 20% (1)
+      [N1] NECK STRIPS 4 ROLLS
+          39.3% -> 19.1%; raise the price from 3.96 to 4.00
+
+    Other price rises (1)
+      [T1] Touch Emulsion 1.9% 1L -> [T9] TOUCH EMULSION 6 VOL 1L
+          from 1: 0.6100 -> 0.6400 per 100 ml (+4.9%)
+
+    New (1)
+      [C2] TAIL COMB HOLDER
+
+    Discontinued (1)
+      [C1] Tail Comb
+    """
+  expect_decided_report(was, now, decided, printed)
+}
+
+test "a read as takes the place of the columns too, but the real description is shown"
+    with scenarios {
+  was = "code,description,cost,price,range,shade,strength,size,pack\nA,Gel,6,12,Volta,7,6%,1kg,2"
+  now = "code,description,cost\nB,Hydra Gel 3 x 100ml,6"
+  decided = "decision,old description,new description,old read as\nsame,Gel,Hydra Gel 3 x 100ml,Gel 4 x 100ml"
+  printed = """
+    1 item in the catalog and 1 in the price list: 1 paired, 0 uncertain, 0 new, 0 discontinued
+    Decided by you: 1
+
+    Hidden price rises (1)
+      [A] Gel -> [B] Hydra Gel 3 x 100ml
+          changed pack; listed cost 6.00 -> 6.00
+          from 1: 1.5000 -> 2.0000 per 100 ml (+33.3%)
+    """
+  expect_decided_report(was, now, decided, printed)
+}

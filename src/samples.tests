@@ -1,5 +1,6 @@
 // Builds and pairs lists for tests.
 import ./costs { Costs }
+import ./decisions { Corrections, Decision }
 import ./description
 import ./item { Item }
 import ./money
@@ -37,3 +38,5 @@ pub fn paired(was: [Str], now: [Str]) -> Text {
     .sorted()
     .join(" ")
 }
+
+pub fn same(from: Size, to: Size) -> Decision { :same(from, to, Corrections {}) }

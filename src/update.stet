@@ -1,7 +1,7 @@
 // Works out what becomes of each item.
 import ./costs { Step }
-import ./decisions { Decision, Decisions, Outcome }
-import ./item { Item }
+import ./decisions { Decision, Decisions, Outcome, corrections }
+import ./item { Correction, Item }
 import ./links
 import ./margin
 import ./money { Hundredths, Percent }
@@ -277,7 +277,9 @@ fn reconsidered(entry: Entry, witnesses: Witnesses, catalog: [Item], price_list:
   :pair(from, to, if judged is none and falls_to_zero { :zero_cost } else { judged })
 }
 
-fn item_at(items: [Item], at: Size?) -> Item? { items[try at] }
+fn item_at(items: [Item], at: Size?, correction: Correction?) -> Item? {
+  items[try at].corrected(correction)
+}
 
 fn row_for(
   outcome: Outcome,
@@ -286,8 +288,9 @@ fn row_for(
   codes: Codes,
   minimum: Percent,
 ) -> Row {
-  entry = outcome.entry
-  (was, now) = (item_at(catalog, entry.current()), item_at(price_list, entry.offered()))
+  (entry, read_as) = (outcome.entry, corrections(outcome.decision))
+  was = item_at(catalog, entry.current(), read_as.was)
+  now = item_at(price_list, entry.offered(), read_as.now)
   listing = match (entry, was, now) {
     (:pair(_, _, none), some(current), some(offered)) => some(succeeded(current, offered))
     (:only_offered(_, none), _, _) => now
