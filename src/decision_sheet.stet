@@ -1,5 +1,6 @@
 // Reads the user's decisions from CSV, and finds the items that they name.
 import csv
+import unicode
 import ./decisions { Corrections, Decision, Decisions }
 import ./description
 import ./grid { BadRow }
@@ -18,7 +19,8 @@ table Column      | heading: Str      | is_required: Bool {
 type Choice = given(Decision) | different(current: Size, offered: Size)
 
 pub fn read(text: Str, catalog: [Item], price_list: [Item]) -> Decisions {
-  var rows = grid.open(text), choices = List<(Int, Choice)>(), mentions = Mentions {}
+  var rows = grid.open(text, find_separator(text))
+  var choices = List<(Int, Choice)>(), mentions = Mentions {}
   layout = Layout {
     columns: find_columns(rows.headings),
     current: index(catalog, "old", "catalog"),
@@ -50,6 +52,19 @@ pub fn read(text: Str, catalog: [Item], price_list: [Item]) -> Decisions {
   rows.finish()
   accepted
 }
+
+// The headings settle it where they can. A guess goes by the rows, so descriptions with semicolons
+// and line breaks could keep an update from being read back.
+fn find_separator(text: Str) -> csv.Separator {
+  for separator in separators {
+    rows = grid.open(text, separator) catch _ { continue }
+    if rows.headings.any(heading => grid.tidy(heading) == "decision") { return separator }
+  }
+
+  csv.guess_separator(text)
+}
+
+const separators: List<csv.Separator> = [',', ';', '\t', '|']
 
 fn find_columns(headings: [Text]) -> Map<Column, Size> {
   var found = Map<Column, Size>()
@@ -93,7 +108,8 @@ fn Layout.read_choice(self, cells: [Text]) -> Choice? {
 }
 
 fn correction(cell: Str) -> Correction? {
-  text = csv.unescape_formula(cell)
+  // A ' may hide a space, which would be lost when the update is read back.
+  text = Text(unicode.trim(csv.unescape_formula(cell)))
   if text.is_empty() { none } else { Correction { text, product: description.read(text) } }
 }
 

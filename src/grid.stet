@@ -8,16 +8,14 @@ pub data BadRow { message: Text }
 
 pub type Grid {
   pub readonly headings: List<Text>,
-  pub readonly has_semicolons: Bool,
   reader: csv.Reader,
   bad_rows: List<(Int, Text)> = [],
 }
 
-pub fn open(text: Str) -> Grid {
-  separator = csv.guess_separator(text)
+pub fn open(text: Str, separator: csv.Separator) -> Grid {
   var reader = csv.reader(text, separator)
   if not advance(edit reader) { fail BadSheet { problems: ["the file is empty"] } }
-  Grid { headings: reader.row, has_semicolons: separator == ';', reader }
+  Grid { headings: reader.row, reader }
 }
 
 fn advance(edit reader: csv.Reader) -> Bool {

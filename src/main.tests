@@ -533,12 +533,16 @@ test "a cost that falls to 0 keeps its partner, and changes nothing" with scenar
 
 const deciding = "{command} --decisions decisions.csv"
 
+// Also gives the update back as the decisions, which has to change nothing.
 fn expect_decided_report(was: Str, now: Str, decided: Str, printed: Str) {
   with_tool(() => {
     write_file("old.csv", was)
     write_file("new.csv", now)
     write_file("decisions.csv", decided)
-    expect run_command(deciding) == CommandResult { exit_code: 0, stdout: "{printed}\n" }
+    expected = CommandResult { exit_code: 0, stdout: "{printed}\n" }
+    expect run_command(deciding) == expected
+    expect run_command("old.csv new.csv --out again.csv --decisions update.csv") == expected
+    expect read_file("again.csv") == read_file("update.csv")
   })
 }
 

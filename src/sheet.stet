@@ -1,4 +1,5 @@
 // Reads the catalog or the price list from CSV.
+import csv
 import ./columns { Columns, Detail, Source }
 import ./costs { Costs, Discount }
 import ./description
@@ -9,10 +10,11 @@ import ./money { Money }
 pub data Sheet { items: List<Item>, ignored_columns: List<Text> }
 
 pub fn read(text: Str, source: Source) -> Sheet {
-  var rows = grid.open(text), items = List<Item>()
+  separator = csv.guess_separator(text)
+  var rows = grid.open(text, separator), items = List<Item>()
   layout = Layout {
     columns: columns.find(rows.headings, source),
-    may_have_decimal_commas: rows.has_semicolons,
+    may_have_decimal_commas: separator == ';',
   }
 
   rows.each_row((cells, row) => items.push(layout.read_item(cells, row)))

@@ -2,6 +2,7 @@
 import csv
 import ./contents { Count }
 import ./costs { Costs }
+import ./decisions { Decision }
 import ./item { Item }
 import ./money
 import ./notes
@@ -37,7 +38,8 @@ fn headings(quantities: [Count]) -> List<Text> {
   all += quantities.map(packs => "cost {packs}+")
   all += ["price", "margin", "old margin", "suggested price", "unit costs"]
   all += source_headings.map(heading => "old {heading}")
-  all + source_headings.map(heading => "new {heading}")
+  all += source_headings.map(heading => "new {heading}")
+  all + ["decision", "old read as", "new read as"]
 }
 
 fn cells(row: Row, quantities: [Count]) -> List<Text> {
@@ -49,7 +51,7 @@ fn cells(row: Row, quantities: [Count]) -> List<Text> {
     row.thin?.restoring_price.text() else "",
     notes.unit_costs(row).join(" | "),
   ]
-  all + source_cells(row.was) + source_cells(row.now)
+  all + source_cells(row.was) + source_cells(row.now) + decision_cells(row.decision)
 }
 
 // The code, the description, each cost and the price.
@@ -68,6 +70,16 @@ fn listing_cells(listing: Item?, quantities: [Count]) -> List<Text> {
 fn source_cells(source: Item?) -> List<Text> {
   item = source else return List.filled(source_headings.size, Text(""))
   ["{item.row}", item.code, item.description, show_costs(item.costs), item.product.show()]
+}
+
+// These are read back, if the update is given as the decisions.
+fn decision_cells(decision: Decision?) -> List<Text> {
+  match decision {
+    none => ["", "", ""]
+    some(:same(_, _, read_as)) => ["same", read_as.was?.text else "", read_as.now?.text else ""]
+    some(:discontinued(_)) => ["discontinued", "", ""]
+    some(:new(_)) => ["new", "", ""]
+  }
 }
 
 fn show_costs(costs: Costs) -> Text {

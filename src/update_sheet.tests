@@ -1,3 +1,5 @@
+import unicode
+import ./decision_sheet
 import ./model { Changeover, Finding, Line, amount_text }
 import ./sheet
 
@@ -131,4 +133,92 @@ test "every cell of the update agrees with a plain model" (changeover: Changeove
   }
 
   expect not reader.next()
+}
+
+// Writes the update for two lists and some decisions, each given as CSV.
+fn decided(catalog: Str, price_list: Str, choices: Str) -> Text {
+  (was, now) = (sheet.read(catalog, :catalog).items, sheet.read(price_list, :price_list).items)
+  write(update.build(was, now, 20, decision_sheet.read(choices, was, now)))
+}
+
+test "the last three columns carry the decision that gave each row its status" {
+  text = decided(
+    "code,description,cost,price\nA,Strips 5 Rolls,3,5\nB,Comb,1,2\nC,Cape,1,2\nD,Gel,1,2",
+    "code,description,cost\nA,STRIPS 4 PK,3\nB,COMB,1\nC,CAPE,1\nD,GEL,1",
+    "decision,old description,new description,old read as\n"
+      + "SAME,Strips 5 Rolls,STRIPS 4 PK,Strips 5 pack\ndifferent,Comb,COMB,\nnew,,CAPE,",
+  )
+  expect csv.rows(text, ',').map(row => "{row[0]}: {row.last_items(3).join(",")}") == [
+    "status: decision,old read as,new read as",
+    "paired: same,Strips 5 pack,",
+    "discontinued: discontinued,,",
+    "uncertain: ,,",
+    "paired: ,,",
+    "new: new,,",
+    "new: new,,",
+  ]
+  expect first_row(text).has("old description: Strips 5 Rolls")
+  expect first_row(text).has("old reading: range strips | contents 5 pieces")
+}
+
+// What a spreadsheet, a CSV reader or the writer's guard against formulas treats specially.
+const awkward: List<Str> = [
+  "'",
+  "=",
+  "+",
+  "-",
+  "@",
+  ",",
+  ";",
+  "|",
+  "\t",
+  "\n",
+  "\r",
+  "\"",
+  " ",
+  "\u{a0}",
+  "\u{feff}",
+  "é",
+  "7",
+  "true",
+]
+
+type Awkward = Int where 0 <= it < 18
+type Wording = List<Awkward> where it.size <= 5
+
+fn spelled(wording: Wording) -> Text { wording.map(at => awkward[at]).join("") }
+
+fn quoted(cell: Str) -> Text { "\"{cell.replace("\"", "\"\"")}\"" }
+
+test "an update given back gives the same update, whatever its texts hold" (
+  wordings: List<(Wording, Wording)>,
+) {
+  var catalog = "code,description,cost,price\n", price_list = "code,description,cost\n"
+  var choices = "decision,old description,new description,old row,new row,old read as,new read as\n"
+  for at, (name, reading) in wordings {
+    text = if unicode.trim(spelled(name)).is_empty() { "Gel" } else { spelled(name) }
+    (cell, read_as) = (quoted(text), quoted(spelled(reading)))
+    catalog.add("A,{cell},1,2\n")
+    price_list.add("A,{cell},1\n")
+    choices.add("same,{cell},{cell},{at + 2},{at + 2},{read_as},{read_as}\n")
+  }
+
+  first = decided(catalog, price_list, choices)
+  expect decided(catalog, price_list, first) == first
+}
+
+test "a read as with a space behind a ' survives being given back" {
+  (catalog, price_list) =
+    ("code,description,cost,price\nA,Gel,1,2", "code,description,cost\nA,Gel,1")
+  choices = "decision,old description,new description,old read as\nsame,Gel,Gel,' Gel"
+  first = decided(catalog, price_list, choices)
+  expect decided(catalog, price_list, first) == first
+}
+
+test "an update is read back though a description has a semicolon and a line break" {
+  catalog = "code,description,cost,price\nA,\";\n'\",1,2"
+  price_list = "code,description,cost\nA,\";\n'\",1"
+  choices = "decision,old description,new description\nsame,\";\n'\",\";\n'\""
+  first = decided(catalog, price_list, choices)
+  expect decided(catalog, price_list, first) == first
 }
