@@ -1,3 +1,4 @@
+import ./model { Changeover, decisions_csv }
 import ./samples { items, same }
 
 const catalog: List<Str> = ["A Comb", "B Cape", "C Lumina 7.1 60ml", "D Cape", "E =Gel"]
@@ -113,4 +114,19 @@ test "same is judged after any read as" {
     == ["row 2: the new item's size or pack count is unclear"]
   expect problems("{with_read_as}\nsame,Comb,COMB,Comb No. 3,")
     == ["row 2: the two are read as different shades or strengths"]
+}
+
+test "the rows that are refused agree with a plain model" (changeover: Changeover) {
+  rulings = changeover.rulings()
+  var modeled = List<Text>()
+  for at, ruling in rulings {
+    if ruling.is_refused(rulings) { modeled.push("row {at + 2}") }
+  }
+
+  _ = changeover.rows_for(decisions_csv(rulings)) catch bad {
+    expect bad.problems.map(problem => Text(problem.cut(':').0)) == modeled
+    return
+  }
+
+  expect modeled == []
 }

@@ -1,7 +1,10 @@
 // A slow, plain model of all that's written about a changeover. It's told which items share a row
-// and how sure that is, and works out the rest from drawn lists, with none of the program's code.
+// before any decisions, and how sure that is. It works out the rest from drawn lists and decisions,
+// with none of the program's code.
+import ./decision_sheet
+import ./item { Item }
 import ./money { Percent }
-import ./pairing { Doubt, Entry }
+import ./pairing { Doubt }
 import ./sheet
 import ./update { Row }
 
@@ -44,7 +47,14 @@ type Fate = goes_on | stays_the_same | is_dropped | is_launched
 type Products = List<Product> where it.size <= 12
 type Minimum = Int where 0 <= it < 100
 
-pub data Changeover { products: Products, minimum: Minimum? }
+type Position = Int where 0 <= it < 12
+type Word = same | different | discontinued | new
+
+// A decision about an old item, and about another new item or else its partner.
+data Pick { word: Word, was: Position, other: Position?, reads_old_as: Bool, reads_new_as: Bool }
+type Picks = List<Pick> where it.size <= 6
+
+pub data Changeover { products: Products, minimum: Minimum?, picks: Picks }
 
 pub data Line {
   row: Int,
@@ -59,6 +69,7 @@ pub data Line {
   deals: List<(Int, Int)>,  // Each quantity, with its cost.
   deal_cells: List<Text>,
   price: Int?,
+  misread: Text? = none,  // The real description, if the rest is from a read as.
 }
 
 fn Terms.line(self, row: Int, range: Str, level: Int, few_packs: Int) -> Line {
@@ -116,25 +127,111 @@ pub fn Changeover.price_list(self) -> List<Line> {
 pub fn Changeover.percent(self) -> Int { @minimum else 20 }
 
 // The comma and the quotes have to be escaped.
-pub fn Line.description(self) -> Text { "\"{@range}\", {@level}.1 {@pack} x {@size}" }
+fn Line.wording(self) -> Text { "\"{@range}\", {@level}.1 {@pack} x {@size}" }
+
+pub fn Line.description(self) -> Text { @misread else @wording() }
+
+pub fn Line.read_as(self) -> Text {
+  if @misread is none { "" } else { @wording() }
+}
+
+fn quoted(cell: Str) -> Text { "\"{cell.replace("\"", "\"\"")}\"" }
 
 fn as_csv(headings: Str, lines: [Line]) -> Text {
   var text = "{headings}\n"
   for line in lines {
-    quoted = "\"{line.description().replace("\"", "\"\"")}\""
-    cells = [line.code, quoted, amount_text(line.cost)] + line.deal_cells
+    cells = [line.code, quoted(line.description()), amount_text(line.cost)] + line.deal_cells
     text.add("{cells.join(",")},{line.price.map(amount_text) else ""}\n")
   }
 
   text
 }
 
-// Returns the program's own rows.
-pub fn Changeover.rows(self) -> List<Row> {
+fn Changeover.items(self) -> (List<Item>, List<Item>) {
   catalog = sheet.read(as_csv("code,description,cost,2+,cost 12+,price", @catalog()), :catalog)
   price_list =
     sheet.read(as_csv("code,description,cost,cost 3+,12+,rrp", @price_list()), :price_list)
-  update.build(catalog.items, price_list.items, Percent(@percent()))
+  (catalog.items, price_list.items)
+}
+
+// Returns the program's own rows, for decisions given as CSV.
+pub fn Changeover.rows_for(self, decisions: Str) -> List<Row> {
+  (catalog, price_list) = @items()
+  decided = decision_sheet.read(decisions, catalog, price_list)
+  update.build(catalog, price_list, Percent(@percent()), decided)
+}
+
+// The same, for the drawn decisions that aren't refused.
+pub fn Changeover.rows(self) -> List<Row> { @rows_for(decisions_csv(@accepted())) }
+
+pub fn Changeover.undecided_rows(self) -> List<Row> {
+  (catalog, price_list) = @items()
+  update.build(catalog, price_list, Percent(@percent()))
+}
+
+// One row of the decisions. It shows two items, even if its word is about only one.
+pub data Ruling { word: Word, was: Line, now: Line }
+
+pub fn Changeover.rulings(self) -> List<Ruling> {
+  (catalog, price_list) = (@catalog(), @price_list())
+  if catalog.is_empty() or price_list.is_empty() { return [] }
+  undecided = @undecided_rows()
+  @picks.map(pick => {
+    from = pick.was % catalog.size
+    to = pick.other else undecided[from].entry.offered() else 0
+    (was, now) = (catalog[from], price_list[to % price_list.size])
+    is_same = pick.word is :same
+    Ruling {
+      word: pick.word,
+      was: if is_same and pick.reads_old_as { corrected(was, now.level, 6) } else { was },
+      now: if is_same and pick.reads_new_as { corrected(now, was.level, 1) } else { now },
+    }
+  })
+}
+
+fn corrected(line: Line, level: Int, pack: Int) -> Line {
+  Line { ..line, level, pack, size: "60ml", amount: 60, unit: "ml", misread: line.description() }
+}
+
+pub fn decisions_csv(rulings: [Ruling]) -> Text {
+  var text = "decision,old row,old description,old read as,new row,new description,new read as\n"
+  for ruling in rulings {
+    sides = [ruling.was, ruling.now].map(
+      line => "{line.row},{quoted(line.description())},{quoted(line.read_as())}"
+    )
+    text.add("{ruling.word.name},{sides.join(",")}\n")
+  }
+
+  text
+}
+
+fn Ruling.decides_old(self, row: Int?) -> Bool {
+  @word is :same | :discontinued and @was.row == row
+}
+
+fn Ruling.decides_new(self, row: Int?) -> Bool { @word is :same | :new and @now.row == row }
+
+fn Ruling.says(self, word: Word, was: Int?, now: Int?) -> Bool {
+  @word == word and @was.row == was and @now.row == now
+}
+
+pub fn Ruling.is_refused(self, all: [Ruling]) -> Bool {
+  (was, now) = (@was, @now)
+  is_impossible = was.level != now.level
+    or was.unit == ""
+    or was.unit != now.unit
+    or (was.cost > 0 and now.cost == 0)
+  is_both =
+    [Word.same, Word.different].all(word => all.any(other => other.says(word, was.row, now.row)))
+  (@word is :same and is_impossible)
+    or (@word is :same | :different and is_both)
+    or (@decides_old(was.row) and all.count(other => other.decides_old(was.row)) > 1)
+    or (@decides_new(now.row) and all.count(other => other.decides_new(now.row)) > 1)
+}
+
+pub fn Changeover.accepted(self) -> List<Ruling> {
+  all = @rulings()
+  all.filter(ruling => not ruling.is_refused(all))
 }
 
 pub fn amount_text(millionths: Int) -> Text {
@@ -177,6 +274,7 @@ pub fn Line.is_thin(self, minimum: Int) -> Bool {
 pub data Finding {
   status: Text,
   doubt: Text?,
+  decision: Text,
   was: Line?,
   now: Line?,
   listing: Line?,
@@ -184,16 +282,60 @@ pub data Finding {
   minimum: Int,
 }
 
-pub fn Changeover.findings(self, entries: [Entry]) -> List<Finding> {
-  (catalog, price_list) = (@catalog(), @price_list())
-  entries.map(entry => {
-    sides: (Line?, Line?, Doubt?) = match entry {
-      :pair(from, to, doubt) => (some(catalog[from]), some(price_list[to]), doubt)
-      :only_current(at, doubt) => (some(catalog[at]), none, doubt)
-      :only_offered(at, doubt) => (none, some(price_list[at]), doubt)
-    }
+// The items of one row.
+data Sides { was: Line? = none, now: Line? = none, doubt: Doubt? = none, decision: Text = "" }
 
-    (was, now, told) = sides
+// The row of each old item, and then of each new item that's in none of those.
+fn Changeover.sides(self) -> List<Sides> {
+  (catalog, price_list, rulings) = (@catalog(), @price_list(), @accepted())
+  paired = @undecided_rows().map(row => match row.entry {
+    :pair(from, to, doubt) => Sides { was: catalog[from], now: price_list[to], doubt }
+    :only_current(at, doubt) => Sides { was: catalog[at], doubt }
+    :only_offered(at, doubt) => Sides { now: price_list[at], doubt }
+  })
+
+  var all = List<Sides>()
+  for was in catalog {
+    before = paired.first_where(sides => sides.was == was) else panic("every item has a row")
+    own = rulings.first_where(ruling => ruling.decides_old(was.row))
+    all.push(
+      if own is some(ruling) and ruling.word is :same {
+        Sides { was: ruling.was, now: ruling.now, decision: "same" }
+      } else if own is not none or before.is_parted(rulings) {
+        Sides { was, decision: "discontinued" }
+      } else if rulings.any(ruling => ruling.decides_new(before.now?.row)) {
+        Sides { was, doubt: :lost_partner }
+      } else {
+        before
+      }
+    )
+  }
+
+  for now in price_list {
+    if all.any(sides => sides.now?.row == now.row) { continue }
+    before = paired.first_where(sides => sides.now == now) else panic("every item has a row")
+    all.push(
+      if rulings.any(ruling => ruling.decides_new(now.row)) or before.is_parted(rulings) {
+        Sides { now, decision: "new" }
+      } else if before.was is not none {
+        Sides { now, doubt: :lost_partner }
+      } else {
+        before
+      }
+    )
+  }
+
+  all
+}
+
+fn Sides.is_parted(self, rulings: [Ruling]) -> Bool {
+  rulings.any(ruling => ruling.says(:different, @was?.row, @now?.row))
+}
+
+pub fn Changeover.findings(self) -> List<Finding> {
+  (catalog, price_list) = (@catalog(), @price_list())
+  @sides().map(sides => {
+    (was, now, told) = (sides.was, sides.now, sides.doubt)
 
     // A pair that would be sure is uncertain if its cost falls to 0.
     falls_to_zero = was is some(line) and line.cost > 0 and now?.cost == 0
@@ -215,7 +357,16 @@ pub fn Changeover.findings(self, entries: [Entry]) -> List<Finding> {
 
     is_reused = was?.code.lower_ascii() != now?.code.lower_ascii()
       and (has_code(price_list, was) or has_code(catalog, now))
-    Finding { status, doubt: doubt?.message, was, now, listing, is_reused, minimum: @percent() }
+    Finding {
+      status,
+      doubt: doubt?.message,
+      decision: sides.decision,
+      was,
+      now,
+      listing,
+      is_reused,
+      minimum: @percent(),
+    }
   })
 }
 

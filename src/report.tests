@@ -89,12 +89,16 @@ fn modeled_renames(findings: [Finding]) -> List<(Text, List<Text>)> {
 
 test "the whole report agrees with a plain model" (changeover: Changeover) {
   (rows, minimum) = (changeover.rows(), changeover.percent())
-  findings = changeover.findings(rows.map(row => row.entry))
+  findings = changeover.findings()
   counts = ["paired"[..], "uncertain", "new", "discontinued"].map(
     status => "{findings.count(finding => finding.status == status)} {status}"
   )
   var modeled = "{changeover.catalog().size.with_noun("item", "items")} in the catalog and "
     + "{changeover.price_list().size} in the price list: {counts.join(", ")}\n"
+  has_decisions = not changeover.picks.is_empty()
+  if has_decisions {
+    modeled.add("Decided by you: {findings.count(finding => finding.decision != "")}\n")
+  }
 
   places = findings.flat_map(modeled_places) + modeled_renames(findings)
   headings: List<Text> = [
@@ -112,5 +116,5 @@ test "the whole report agrees with a plain model" (changeover: Changeover) {
     for (_, lines) in listed { modeled.add("  {lines.join("\n      ")}\n") }
   }
 
-  expect write(rows, Percent(minimum)) == modeled
+  expect write(rows, Percent(minimum), has_decisions) == modeled
 }

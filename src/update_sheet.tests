@@ -86,6 +86,7 @@ test "a spreadsheet won't run the supplier's text, or garble it" {
 fn modeled_cells(finding: Finding) -> Map<Text, Text> {
   var cells = Map<Text, Text>()
   cells["status"] = finding.status
+  cells["decision"] = finding.decision
   cells["notes"] = finding.notes().join(" | ")
   cells["old margin"] = finding.was?.margin() else ""
   cells["suggested price"] = finding.suggested_price() else ""
@@ -105,6 +106,7 @@ fn modeled_cells(finding: Finding) -> Map<Text, Text> {
     cells["{side} row"] = "{line.row}"
     cells["{side} code"] = line.code
     cells["{side} description"] = line.description()
+    cells["{side} read as"] = line.read_as()
     cells["{side} costs"] = amount_text(line.cost) + deals.join("")
     cells["{side} reading"] =
       "range {line.range} | shade {line.level}.1 | contents {contents_text(line)}"
@@ -122,7 +124,7 @@ fn contents_text(line: Line) -> Text {
 test "every cell of the update agrees with a plain model" (changeover: Changeover) {
   rows = changeover.rows()
   var reader = csv.named_reader(write(rows), ',')
-  for finding in changeover.findings(rows.map(row => row.entry)) {
+  for finding in changeover.findings() {
     expect reader.next()
     var cells = Map<Text, Text>()
     for at, cell in reader.row {
@@ -221,4 +223,9 @@ test "an update is read back though a description has a semicolon and a line bre
   choices = "decision,old description,new description\nsame,\";\n'\",\";\n'\""
   first = decided(catalog, price_list, choices)
   expect decided(catalog, price_list, first) == first
+}
+
+test "an update given back gives the same update, whatever was decided" (changeover: Changeover) {
+  first = write(changeover.rows())
+  expect write(changeover.rows_for(first)) == first
 }
