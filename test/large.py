@@ -4,12 +4,14 @@
 The checks use Python's own fractions, and nothing that the program worked out.
 """
 import csv
+import filecmp
 import math
 import os
 import random
 import re
 import subprocess
 import sys
+import time
 from dataclasses import dataclass, replace
 from fractions import Fraction
 
@@ -171,13 +173,15 @@ def check_report(report, rows):
     assert listed["Discontinued"] == codes("discontinued")
 
 
-def main():
-    old, new = make_lists()
-    write_lists(old, new)
-    command = [os.environ["PROGRAM"], "catalog.csv", "list.csv", "--out", "update.csv"]
+def run(out, *options):
+    command = [os.environ["PROGRAM"], "catalog.csv", "list.csv", "--out", out, *options]
+    start = time.monotonic()
     report = subprocess.run(command, check=True, capture_output=True, text=True, timeout=120)
-    print(report.stdout.splitlines()[0])
+    print(f"{report.stdout.splitlines()[0]} ({time.monotonic() - start:.1f} s)")
+    return report.stdout
 
+
+def check_update(old, new, report):
     with open("update.csv") as file:
         rows = list(csv.DictReader(file))
     for side, items in (("old", old), ("new", new)):
@@ -187,11 +191,43 @@ def main():
         was = old[int(row["old code"])] if row["old code"] else None
         now = new[int(row["new code"])] if row["new code"] else None
         check_row(row, was, now)
-    check_report(report.stdout, rows)
+    check_report(report, rows)
 
     true_pairs = len({item.identity for item in old} & {item.identity for item in new})
     found = sum(row["status"] == "paired" for row in rows)
     assert found == true_pairs, f"found {found} of {true_pairs} pairs"
+    return rows
+
+
+def write_decisions(rows):
+    """Decides every row, by its descriptions alone. Every true pair was sure, so no other is one."""
+    with open("decisions.csv", "w") as file:
+        file.write("decision,old description,new description,old read as\n")
+        for row in rows:
+            if row["old code"] and row["new code"]:
+                word = "same" if row["status"] == "paired" else "different"
+            else:
+                word = "discontinued" if row["old code"] else "new"
+            read_as = row["old description"].upper() if word == "same" else ""
+            file.write(f"{word},{row['old description']},{row['new description']},{read_as}\n")
+
+
+def main():
+    old, new = make_lists()
+    write_lists(old, new)
+    write_decisions(check_update(old, new, run("update.csv")))
+
+    # The decisions have to survive lists in another order.
+    rng.shuffle(old)
+    rng.shuffle(new)
+    write_lists(old, new)
+    report = run("update.csv", "--decisions", "decisions.csv")
+    rows = check_update(old, new, report)
+    assert all(row["decision"] for row in rows)
+    assert report.splitlines()[1] == f"Decided by you: {len(rows):,}"
+
+    assert run("again.csv", "--decisions", "update.csv") == report
+    assert filecmp.cmp("again.csv", "update.csv", shallow=False)
 
 
 main()

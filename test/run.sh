@@ -16,4 +16,10 @@ code=0
 grep -qF 'would overwrite catalog.csv' errors
 cmp catalog.csv original.csv
 
+ln -s update.csv decisions.csv
+code=0
+"$PROGRAM" catalog.csv list.csv --out update.csv --decisions decisions.csv 2> errors || code=$?
+[ "$code" = 2 ]
+grep -qF 'would overwrite decisions.csv' errors
+
 "$PROGRAM" --help | grep -qF -- '--min-margin'
