@@ -19,6 +19,8 @@ table Column      | heading: Str      | is_required: Bool {
 type Choice = given(Decision) | different(current: Size, offered: Size)
 
 pub fn read(text: Str, catalog: [Item], price_list: [Item]) -> Decisions {
+  claim if succeeds { result.are_allowed(catalog, price_list) }
+
   var rows = grid.open(text, find_separator(text))
   var choices = List<(Int, Choice)>(), mentions = Mentions {}
   layout = Layout {

@@ -1,6 +1,6 @@
 // Works out what becomes of each item.
 import ./costs { Step }
-import ./decisions { Decision, Decisions, Outcome, corrections }
+import ./decisions { Corrections, Decision, Decisions, Outcome, corrections }
 import ./item { Correction, Item }
 import ./links
 import ./margin
@@ -48,8 +48,17 @@ pub fn Row.is_rise(self) -> Bool { @steps.any(step => step.is_rise()) }
 
 pub fn Row.covers(self) -> List<Cover> { rises.covers(@steps, @has_reused_code) }
 
-spec fn holds(held: Item?, items: [Item], position: Size?) -> Bool {
-  if position is some(at) { at < items.size and held == items[at] } else { held is none }
+// A correction changes how the item is read, and nothing else about it.
+spec fn holds(held: Item?, items: [Item], position: Size?, correction: Correction?) -> Bool {
+  at = position else return held is none
+  item = items.get(at) else return false
+  held == if correction is some(read_as) { Item { ..item, product: read_as.product } } else { item }
+}
+
+spec fn holds_own_items(row: Row, catalog: [Item], price_list: [Item]) -> Bool {
+  read_as = if row.decision is some(:same(_, _, given)) { given } else { Corrections {} }
+  holds(row.was, catalog, row.entry.current(), read_as.was)
+    and holds(row.now, price_list, row.entry.offered(), read_as.now)
 }
 
 spec fn keeps_grades_apart(row: Row) -> Bool {
@@ -133,11 +142,35 @@ pub fn build(
   minimum: Percent,
   decisions: Decisions = Decisions(),
 ) -> List<Row> {
+  proved require decisions.are_allowed(catalog, price_list)
+
   // Every item is in exactly one row, which holds that very item.
   claim every at in 0..catalog.size { result.count(row => row.entry.current() == at) == 1 }
   claim every at in 0..price_list.size { result.count(row => row.entry.offered() == at) == 1 }
+  claim every row in result { holds_own_items(row, catalog, price_list) }
+
+  // Every decision is followed, and what none concerns stays as it was paired.
+  spec entries = entries_for(catalog, price_list)
+  claim every decision in decisions.given {
+    any row in result { row.decision == decision }
+  }
+
   claim every row in result {
-    holds(row.was, catalog, row.entry.current()) and holds(row.now, price_list, row.entry.offered())
+    decisions.account_for(Outcome { entry: row.entry, decision: row.decision }, entries)
+  }
+
+  claim every entry in entries {
+    decisions.concern(entry) or any row in result { row.entry == entry and row.decision is none }
+  }
+
+  claim every row in result {
+    row == row_for(
+      Outcome { entry: row.entry, decision: row.decision },
+      catalog,
+      price_list,
+      all_codes(catalog, price_list),
+      minimum,
+    )
   }
 
   claim every row in result { keeps_grades_apart(row) }
@@ -154,22 +187,26 @@ pub fn build(
 
   // If both lists have a product, at least one of its two items gets a partner. If nothing about it
   // has changed, and neither list has it twice, they're a pair, which is sure unless its cost falls
-  // to 0.
+  // to 0. A decision outranks both rules.
   claim every from, was in catalog {
     every to, now in price_list {
       if are_same_product(was.product, now.product) {
-        any row in result {
+        (any row in result {
           row.was is not none
             and row.now is not none
             and (row.entry.current() == from or row.entry.offered() == to)
-        }
+        })
+          or any entry in entries {
+            decisions.concern(entry) and (entry.current() == from or entry.offered() == to)
+          }
       }
     }
   }
 
   claim every from in 0..catalog.size {
     every to in 0..price_list.size {
-      if are_only_match(catalog, from, price_list, to) {
+      if are_only_match(catalog, from, price_list, to)
+          and not decisions.concern(:pair(from, to, none)) {
         any row in result {
           row.entry == :pair(from, to, doubt_if_unchanged(catalog[from], price_list[to]))
         }
@@ -177,37 +214,23 @@ pub fn build(
     }
   }
 
-  outcomes = decisions.apply(entries_for(catalog, price_list))
-  codes = Codes { current: codes_of(catalog), offered: codes_of(price_list) }
-  in_order = outcomes.sorted_by(
-    outcome => (outcome.entry.current() else catalog.size, outcome.entry.offered() else 0)
-  )
-  var rows = List<Row>()
-  for done, outcome in in_order {
-    invariant every at in 0..catalog.size {
-      rows.count(row => row.entry.current() == at)
-        == in_order[..done].count(other => other.entry.current() == at)
+  outcomes = outcomes_for(catalog, price_list, decisions)
+  codes = all_codes(catalog, price_list)
+  rows = outcomes.map(outcome => row_for(outcome, catalog, price_list, codes, minimum))
+  prove every outcome in outcomes {
+    any row in rows {
+      row.entry == outcome.entry and row.decision == outcome.decision
     }
-
-    invariant every at in 0..price_list.size {
-      rows.count(row => row.entry.offered() == at)
-        == in_order[..done].count(other => other.entry.offered() == at)
-    }
-
-    invariant every other in in_order[..done] {
-      any row in rows { row.entry == other.entry }
-    }
-
-    rows.push(row_for(outcome, catalog, price_list, codes, minimum))
   }
 
-  prove every outcome in in_order {
-    any row in rows { row.entry == outcome.entry }
+  prove every entry in entries {
+    decisions.concern(entry) or any row in rows { row.entry == entry and row.decision is none }
   }
 
   prove every from in 0..catalog.size {
     every to in 0..price_list.size {
-      if are_only_match(catalog, from, price_list, to) {
+      if are_only_match(catalog, from, price_list, to)
+          and not decisions.concern(:pair(from, to, none)) {
         any row in rows {
           row.entry == :pair(from, to, doubt_if_unchanged(catalog[from], price_list[to]))
         }
@@ -216,6 +239,71 @@ pub fn build(
   }
 
   rows
+}
+
+// A decision changes only the rows of the items that it names, and of their former partners.
+pub proof fn other_rows_are_unchanged(
+  catalog: [Item],
+  price_list: [Item],
+  minimum: Percent,
+  decisions: Decisions,
+) {
+  require decisions.are_allowed(catalog, price_list)
+
+  claim if build(catalog, price_list, minimum) returns plain
+      and build(catalog, price_list, minimum, decisions) returns decided {
+    every row in plain { decisions.concern(row.entry) or decided.has(row) }
+  }
+
+  if build(catalog, price_list, minimum) returns plain
+      and build(catalog, price_list, minimum, decisions) returns decided {
+    entries = entries_for(catalog, price_list)
+    prove every row in plain { row.decision is none }
+    prove every row in plain { entries.has(row.entry) }
+    prove every row in plain {
+      decisions.concern(row.entry)
+        or any other in decided { other.entry == row.entry and other.decision is none }
+    }
+
+    prove every row in plain {
+      every other in decided {
+        if other.entry == row.entry and other.decision is none { other == row }
+      }
+    }
+  }
+}
+
+// Whether the outcome's items, after any `read as`, may share a row and be as sure as it says.
+spec fn is_sound(outcome: Outcome, catalog: [Item], price_list: [Item]) -> Bool {
+  :pair(from, to, doubt) = outcome.entry else return true
+  read_as = corrections(outcome.decision)
+  if doubt is none {
+    return Decision.same(from, to, read_as).is_allowed(catalog, price_list)
+  }
+
+  outcome.decision is none and pairing.is_fair(outcome.entry, catalog, price_list)
+}
+
+fn outcomes_for(catalog: [Item], price_list: [Item], decisions: Decisions) -> List<Outcome> {
+  proved require decisions.are_allowed(catalog, price_list)
+
+  spec entries = entries_for(catalog, price_list)
+  claim every at in 0..catalog.size { result.count(outcome => outcome.entry.current() == at) == 1 }
+  claim every at in 0..price_list.size {
+    result.count(outcome => outcome.entry.offered() == at) == 1
+  }
+
+  claim every outcome in result { decisions.account_for(outcome, entries) }
+  claim every outcome in result { is_sound(outcome, catalog, price_list) }
+  claim every decision in decisions.given {
+    any outcome in result { outcome.decision == decision }
+  }
+
+  claim every entry in entries { decisions.concern(entry) or result.has(Outcome { entry }) }
+
+  decisions.apply(entries_for(catalog, price_list)).sorted_by(
+    outcome => (outcome.entry.current() else catalog.size, outcome.entry.offered() else 0)
+  )
 }
 
 pub fn entries_for(catalog: [Item], price_list: [Item]) -> List<Entry> {
@@ -288,6 +376,17 @@ fn row_for(
   codes: Codes,
   minimum: Percent,
 ) -> Row {
+  claim result.entry == outcome.entry and result.decision == outcome.decision
+  claim holds_own_items(result, catalog, price_list)
+  claim changes_prices_only_if_sure(result) and keeps_selling_price(result)
+  claim shows_every_rise(result)
+  claim flags_thin_margin(result, minimum) and suggests_enough(result, minimum)
+  claim if is_sound(outcome, catalog, price_list) {
+    keeps_grades_apart(result)
+      and is_still_paid_for(result)
+      and (result.status() is not :paired or not result.steps.is_empty())
+  }
+
   (entry, read_as) = (outcome.entry, corrections(outcome.decision))
   was = item_at(catalog, entry.current(), read_as.was)
   now = item_at(price_list, entry.offered(), read_as.now)
@@ -338,6 +437,10 @@ fn thin_margin(was: Item?, listing: Item?, minimum: Percent) -> ThinMargin? {
 }
 
 data Codes { current: Set<Text>, offered: Set<Text> }
+
+fn all_codes(catalog: [Item], price_list: [Item]) -> Codes {
+  Codes { current: codes_of(catalog), offered: codes_of(price_list) }
+}
 
 fn codes_of(items: [Item]) -> Set<Text> { Set.of(items.filter_map(item => item.code_key())) }
 
