@@ -135,13 +135,13 @@ pub spec fn Decisions.account_for(self, outcome: Outcome, entries: [Entry]) -> B
 
 // Returns what becomes of the pairing's entries, in no particular order.
 pub fn Decisions.apply(self, entries: [Entry]) -> List<Outcome> {
-  claim every at: Size {
+  claim every at: Int {
     if entries.count(entry => entry.current() == at) == 1 {
       result.count(outcome => outcome.entry.current() == at) == 1
     }
   }
 
-  claim every at: Size {
+  claim every at: Int {
     if entries.count(entry => entry.offered() == at) == 1 {
       result.count(outcome => outcome.entry.offered() == at) == 1
     }

@@ -227,6 +227,17 @@ pub fn build(
     decisions.concern(entry) or any row in rows { row.entry == entry and row.decision is none }
   }
 
+  prove every entry in entries {
+    if entry is :pair(from, to, _) and not decisions.concern(entry) {
+      any row in rows {
+        row.was is not none
+          and row.now is not none
+          and row.entry.current() == from
+          and row.entry.offered() == to
+      }
+    }
+  }
+
   prove every from in 0..catalog.size {
     every to in 0..price_list.size {
       if are_only_match(catalog, from, price_list, to)
@@ -301,7 +312,8 @@ fn outcomes_for(catalog: [Item], price_list: [Item], decisions: Decisions) -> Li
 
   claim every entry in entries { decisions.concern(entry) or result.has(Outcome { entry }) }
 
-  decisions.apply(entries_for(catalog, price_list)).sorted_by(
+  outcomes = decisions.apply(entries_for(catalog, price_list))
+  outcomes.sorted_by(
     outcome => (outcome.entry.current() else catalog.size, outcome.entry.offered() else 0)
   )
 }
