@@ -66,6 +66,7 @@ Decisions
 - A description or a row number that the decision doesn't need isn't looked at. Nor are those of a row with no decision, but a `read as` there is refused.
 - The same decision given twice puts its items in two decisions, unless it's `different`. Every row of a clash is named, but a row that's unreadable or names no item clashes with nothing.
 - A decision that only confirms what the pairing found is still carried and counted, unless it's a `different` that parts nothing.
+- The report's count of decided rows has commas, as in 21,000, like its other counts.
 - An item that lost a tie stays uncertain when its rivals are decided, until a decision names it too.
 - After a `read as`, the update's `old reading` or `new reading` shows the corrected reading, and the report's renamed ranges go by it.
 

@@ -36,25 +36,53 @@ It has one row for each pair and each item without a partner.
 | `new` | The new item, with no price |
 | `discontinued` | What your catalog has now |
 
-The other columns give the notes, the margins, a suggested price for a thin margin, the unit costs at each discount, and both source rows with how each was read. In the unit costs, "from 6" counts bottles, not packs. Codes get reused, so apply the update by `old row` or `old code`. Settle an uncertain row by hand. If a range "may have been renamed" and was, give it its new name in the catalog and run again.
+The other columns give the notes, the margins, a suggested price for a thin margin, the unit costs at each discount, and both source rows with how each was read. In the unit costs, "from 6" counts bottles, not packs. Codes get reused, so apply the update by `old row` or `old code`. If a range "may have been renamed" and was, you can give it its new name in the catalog and run again. For any other row that's uncertain or wrong, give your decision.
+
+## Your decisions
+The update's last three columns are `decision`, `old read as` and `new read as`. Fill them in, save a copy, and run again with it:
+
+    tmp/main catalog.csv price-list.csv --out update.csv --decisions decisions.csv
+
+| `decision`, in any case | Effect |
+|-|-|
+| blank | None |
+| `same` | The two are a sure pair, whatever doubts or partners they had |
+| `different` | If the two would have shared a row, they're discontinued and new, unless `same` gives either another partner |
+| `discontinued` | The old item is discontinued |
+| `new` | The new item is new |
+
+The file is CSV like the lists. It needs `decision`, `old description` and `new description`, and may have `old row`, `new row` and the two `read as` columns. Others are ignored. To pair a discontinued item with a new one, copy the new one's description into its row, and say `same`.
+
+- An item is named by its description, as its list or the update writes it. The row number counts only where several items have that description, so check those decisions if you re-sort a list.
+- Decisions come after the pairing, so confirming one shade doesn't confirm its range. An item that loses its partner, and isn't decided itself, is uncertain: "a decision took its partner".
+- On a `same` row, a `read as` corrects a misread item, such as `Neck Strips 5 pack` for `Neck Strips 5 Rolls`. It's read in place of the description and any `range`, `shade`, `strength`, `size` and `pack`. The real description is still the one that's shown and written.
+- Each row whose status a decision gave carries that decision, and the report counts them. So the new update can be your next decisions. The rows that `different` parts carry `discontinued` and `new`, so clear that cell before you give either item a partner.
+
+The file is refused, with each bad row named, for any of these:
+- An unknown decision, or a `read as` without `same`.
+- A description that the decision needs is blank, names no item, or names several that the row number doesn't settle.
+- An item is in two decisions, not counting `different`, or a pair is both `same` and `different`.
+- `same` for two items that, after any `read as`, are different shades or strengths, are in different measures or have unclear contents, or whose cost falls to 0.
 
 ## What's proved, and what's only tested
-The proofs start from the items as they were read, and stop at the rows that the update and the report are written from.
+The proofs start from the items and the decisions as they were read, and stop at the rows that the update and the report are written from.
 
-Proved of those rows, for any two lists of items:
+Proved of those rows, for any two lists of items and any decisions that aren't refused:
 - Every old and every new item is in exactly one row.
-- No row has two items that were read as different shades or strengths, whatever their codes. With the same shade number, a longer name isn't a different shade: `7.1 Ash` may pair with `7.1 Ash Intense`, and `5` with `5 Ash`.
-- An item that reads the same in both lists, down to a clear size and pack count, is a pair, unless either list has it twice. That pair is sure, unless its `cost` falls to 0 from above 0.
+- No row has two items that were read as different shades or strengths, after any `read as`, whatever their codes. With the same shade number, a longer name isn't a different shade: `7.1 Ash` may pair with `7.1 Ash Intense`, and `5` with `5 Ash`.
+- Every `same`, `discontinued` and `new` is followed, and its row carries it. Two items that `different` parts are discontinued and new, unless `same` pairs them. Any other item whose partner a decision takes is alone and uncertain, and no other row carries a decision.
+- The row of an item that no decision names, and whose partner none names, is just what it would be with no decisions. A `read as` changes how its item is read, and nothing else about that item.
+- An item that reads the same in both lists, down to a clear size and pack count, is a pair, unless either list has it twice or you decide otherwise. That pair is sure, unless its `cost` falls to 0 from above 0.
 - An item whose `cost` in the catalog is above 0 never comes to cost 0, at any quantity.
-- If only the size or the pack count differs, the two items are never both left without a partner. That partner may be another item, and the pair may be uncertain.
+- If only the size or the pack count differs, the two items are never both left without a partner, unless a decision takes one away. That partner may be another item, and the pair may be uncertain.
 - A row with two clear sizes in one measure has the unit costs of its own two items, for every order size, each at the largest discount that the order earns. It's marked as a rise exactly when some order costs more for each unit, as an exact fraction. Every sure pair is such a row, and no other kind of row is marked as a rise.
 - An uncertain or discontinued row keeps the catalog's costs and price.
 - A sure pair takes the new code, description and costs, and keeps the catalog's price for each bottle. With a new pack count, the scaled price is rounded up by less than a cent, and is left blank only if it would be over a billion.
 - A row is marked thin exactly when its margin at that price is below the minimum at some quantity, and the suggested price reaches the minimum at every quantity.
 
-Proved of a run: it saves at most one file, the one named by `--out`, and only after the system has said that this is neither input. It changes files in no other way. The update and the report are written from the same rows, made from the two lists as read and your `--min-margin`. Stet's library is trusted to replace the file whole, which is also tested under crashes and disk faults.
+Proved of a run: it saves at most one file, the one named by `--out`, and only after the system has said that this is none of the inputs. It changes files in no other way. The update and the report are written from the same rows, made from the two lists and the decisions as read, and your `--min-margin`. Stet's library is trusted to replace the file whole, which is also tested under crashes and disk faults.
 
-Checked on every run: each item's discounts are in order of quantity, none is 0 unless its `cost` is, and every amount, size and pack count is in range.
+Checked on every run: each item's discounts are in order of quantity, none is 0 unless its `cost` is, and every amount, size and pack count is in range. No item is in two of the decisions that are followed.
 
 Only tested:
 
@@ -64,12 +92,14 @@ Only tested:
 | Reading the files, sizes and costs, and never taking a discount for a cost | Fixed cases, drawn fractions of a size, counts in words, counts with a slash or brackets, and drawn figures under each kind of heading |
 | Pairing a product whose wording or contents changed, recognizing a renamed range, and deciding which of those pairs, or which ties, are uncertain | Fixed cases, drawn sizes under shuffled codes, and the large changeover. No proof says that a sure pair is of one range or one kind of product |
 | Leaving a pair uncertain if its range's name gains or loses words that no other product bears out, or its cost doubles or halves too | Drawn ranges, words, sizes, spellings and costs, and fixed cases of what bears a word out |
-| Writing the update and the report, which includes rounding for display, what hides a rise, reused codes and "already thin" | On drawn lists with discounts, every cell and the whole report are compared with [a plain model](src/model.tests), which is told only how the items were paired |
+| Reading the decisions, finding the items that they name, reading a `read as`, and naming each bad row | Fixed cases, and drawn decisions whose refused rows are compared with the model below |
+| Giving the same update when an update is given back as the decisions | Drawn lists and decisions, drawn texts full of quotes, separators and formula signs, and the large changeover |
+| Writing the update and the report, which includes rounding for display, what hides a rise, reused codes and "already thin" | On drawn lists with discounts and decisions, every cell and the whole report are compared with [a plain model](src/model.tests), which is told only how the items were paired before any decisions |
 
-The large changeover is made up, with 21,000 items and their discounts, and the built program's update and report are checked against its known pairs. That size takes about half a second, and ten times as many take 7 s and 2 GB. Items that could all be each other are slower: 4,000 that read the same, or 2,000 look-alike ranges that are all renamed, take up to 10 s and 2 GB.
+The large changeover is made up, with 21,000 items and their discounts, and the built program's update and report are checked against its known pairs. It's run again with the lists re-sorted and every item decided. Each run takes under a second, and ten times as many items take about 10 s and 2 GB. Items that could all be each other are slower: 4,000 that read the same, or 2,000 look-alike ranges that are all renamed, take up to 10 s and 2 GB.
 
 ## Where a description can mislead
-Descriptions are read with an English vocabulary, in [src/vocabulary.stet](src/vocabulary.stet). The update shows how each was read. In these cases, add the column to both lists.
+Descriptions are read with an English vocabulary, in [src/vocabulary.stet](src/vocabulary.stet). The update shows how each was read. In these cases, add the column to both lists, or settle the one pair with a decision.
 
 | Case | What happens | Column that settles it |
 |-|-|-|
