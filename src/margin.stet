@@ -27,6 +27,11 @@ pub fn restoring_price(cost: Money, minimum: Percent) -> Hundredths {
 
 const units_per_cent = 10_000
 
+// Returns none if it's more than any amount can be.
+pub fn as_price(cents: Hundredths) -> Money? {
+  Money.of(Exact.units(try cents.units.checked_mul(units_per_cent)))
+}
+
 // Whether each bottle sells for what it did. A new pack count may add less than a cent to the
 // pack's price, and leaves no price only if that would be over a billion. A unit is a millionth.
 pub spec fn keeps_bottle_price(price: Money, was: Count, new_price: Money?, now: Count) -> Bool {

@@ -4,7 +4,7 @@ import ./decisions { Corrections, Decision, Decisions, Outcome, corrections }
 import ./item { Correction, Item }
 import ./links
 import ./margin
-import ./money { Hundredths, Percent }
+import ./money { Hundredths, Money, Percent }
 import ./name_changes { Witnesses }
 import ./pairing { Doubt, Entry }
 import ./product { are_comparable, are_same_product, differ_in_grade, is_unchanged }
@@ -23,7 +23,11 @@ pub data Row {
   thin: ThinMargin?,
 }
 
-pub data ThinMargin { was_thin: Bool, restoring_price: Hundredths }
+pub data ThinMargin {
+  was_thin: Bool,
+  restoring_price: Hundredths,
+  raised_from: Money? = none,  // The thin price, if the restoring price has taken its place.
+}
 
 pub fn Row.doubt(self) -> Doubt? {
   match @entry {
@@ -45,6 +49,8 @@ pub fn Row.status(self) -> Status {
 }
 
 pub fn Row.is_rise(self) -> Bool { @steps.any(step => step.is_rise()) }
+
+pub fn Row.raised_from(self) -> Money? { @thin?.raised_from }
 
 pub fn Row.covers(self) -> List<Cover> { rises.covers(@steps, @has_reused_code) }
 
@@ -141,6 +147,7 @@ pub fn build(
   price_list: [Item],
   minimum: Percent,
   decisions: Decisions = Decisions(),
+  raises_prices: Bool = false,
 ) -> List<Row> {
   proved require decisions.are_allowed(catalog, price_list)
 
@@ -170,6 +177,7 @@ pub fn build(
       price_list,
       all_codes(catalog, price_list),
       minimum,
+      raises_prices,
     )
   }
 
@@ -216,7 +224,8 @@ pub fn build(
 
   outcomes = outcomes_for(catalog, price_list, decisions)
   codes = all_codes(catalog, price_list)
-  rows = outcomes.map(outcome => row_for(outcome, catalog, price_list, codes, minimum))
+  rows =
+    outcomes.map(outcome => row_for(outcome, catalog, price_list, codes, minimum, raises_prices))
   prove every outcome in outcomes {
     any row in rows {
       row.entry == outcome.entry and row.decision == outcome.decision
@@ -387,6 +396,7 @@ fn row_for(
   price_list: [Item],
   codes: Codes,
   minimum: Percent,
+  raises_prices: Bool,
 ) -> Row {
   claim result.entry == outcome.entry and result.decision == outcome.decision
   claim holds_own_items(result, catalog, price_list)
@@ -408,7 +418,7 @@ fn row_for(
     else => was
   }
 
-  Row {
+  row = Row {
     entry,
     decision: outcome.decision,
     was,
@@ -417,6 +427,20 @@ fn row_for(
     steps: compare(was, now) else [],
     has_reused_code: codes.is_reused(was, now),
     thin: thin_margin(was, listing, minimum),
+  }
+
+  if raises_prices { with_restoring_price(row) } else { row }
+}
+
+// A discontinued item is being sold off, an uncertain one changes no price, and one at 0 is a gift.
+fn with_restoring_price(take row: Row) -> Row {
+  (:paired, some(item), some(thin)) = (row.status(), row.listing, row.thin) else return row
+  if item.price == 0 { return row }
+  price = margin.as_price(thin.restoring_price) else return row
+  Row {
+    ..row,
+    listing: Item { ..item, price },
+    thin: ThinMargin { ..thin, raised_from: item.price },
   }
 }
 

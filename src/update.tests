@@ -158,3 +158,44 @@ test "a cost that falls to 0 is uncertain, unless the pair is already in doubt" 
   expect samples.paired(was, ["B Hydra Mask 300ml @ 0", "C Hydra Mask 300ml"]) == "?C A?B:tie"
   expect samples.paired(["A Comb @ 0"], ["B Comb @ {each("0", "1")}"]) == "A=B"
 }
+
+fn priced(line: Str, price: Money?) -> List<Item> { [Item { ..items([line])[0], price }] }
+
+// The first row's price with --raise-prices, and what it was raised from.
+fn raised(was: [Item], now: [Item], minimum: Percent = 20) -> (Money?, Money?) {
+  row = build(was, now, minimum, raises_prices: true)[0]
+  (row.listing?.price, row.raised_from())
+}
+
+test "a thin price is raised, even if it was thin already, and no other is" {
+  expect raised(priced("A Comb @ {each(6, 7)}", 8), items(["A Comb @ 7"])) == (8.75, 8)
+  expect raised(priced("A Comb @ 6", 8.75), items(["A Comb @ 7"])) == (8.75, none)
+  expect raised(priced("A Comb @ 6", 8.749999), items(["A Comb @ 7"])) == (8.75, 8.749999)
+  expect raised(priced("A Comb @ 6", 8), items(["A Comb @ 9"]), 0) == (9, 8)
+  expect raised(priced("A Comb @ 6", none), items(["A Comb @ 7"])) == (none, none)
+}
+
+test "a price is raised from its new pack's, and for the dearest quantity" {
+  expect raised(priced("A Gel 12x250ml @ 24", 36), items(["A Gel 6x250ml @ 15"])) == (18.75, 18)
+  expect raised(discounted(10, 6, 9), discounted(10, 6, 14)) == (17.5, 15)
+}
+
+test "a discontinued, uncertain or free item keeps its thin price" {
+  was = priced("A Gel 1L @ 7", 8)
+  expect raised(was, []) == (8, none)
+  expect raised(was, items(["A Gel 1kg @ 7"])) == (8, none)
+  expect raised(priced("A Gel 1L @ 7", 0), items(["A Gel 1L @ 7"])) == (0, none)
+}
+
+test "an item that lost a tie keeps its thin price" {
+  was = priced("A Gel 1L @ 7", 8) + priced("B Gel 1L @ 7", 8)
+  row = build(was, items(["C Gel 1L"]), 20, raises_prices: true)[1]
+  expect row.entry == :only_current(1, :tie) and row.thin is not none and row.listing == was[1]
+}
+
+test "a price is raised to a billion, and no higher" {
+  was = priced("A Comb", 1)
+  expect raised(was, items(["A Comb @ 800000000"])) == (1_000_000_000, 1)
+  expect raised(was, items(["A Comb @ 800000000.000001"])) == (1, none)
+  expect raised(was, items(["A Comb @ 1000000000"]), 99.99) == (1, none)
+}
