@@ -54,7 +54,7 @@ type Word = same | different | discontinued | new
 data Pick { word: Word, was: Position, other: Position?, reads_old_as: Bool, reads_new_as: Bool }
 type Picks = List<Pick> where it.size <= 6
 
-pub data Changeover { products: Products, minimum: Minimum?, picks: Picks }
+pub data Changeover { products: Products, minimum: Minimum?, picks: Picks, raises_prices: Bool }
 
 pub data Line {
   row: Int,
@@ -158,7 +158,7 @@ fn Changeover.items(self) -> (List<Item>, List<Item>) {
 pub fn Changeover.rows_for(self, decisions: Str) -> List<Row> {
   (catalog, price_list) = @items()
   decided = decision_sheet.read(decisions, catalog, price_list)
-  update.build(catalog, price_list, Percent(@percent()), decided)
+  update.build(catalog, price_list, Percent(@percent()), decided, @raises_prices)
 }
 
 // The same, for the drawn decisions that aren't refused.
@@ -166,7 +166,7 @@ pub fn Changeover.rows(self) -> List<Row> { @rows_for(decisions_csv(@accepted())
 
 pub fn Changeover.undecided_rows(self) -> List<Row> {
   (catalog, price_list) = @items()
-  update.build(catalog, price_list, Percent(@percent()))
+  update.build(catalog, price_list, Percent(@percent()), raises_prices: @raises_prices)
 }
 
 // One row of the decisions. It shows two items, even if its word is about only one.
@@ -277,9 +277,10 @@ pub data Finding {
   decision: Text,
   was: Line?,
   now: Line?,
-  listing: Line?,
+  listing: Line?,  // Before any raise.
   is_reused: Bool,
   minimum: Int,
+  raises_prices: Bool,
 }
 
 // The items of one row.
@@ -366,6 +367,7 @@ pub fn Changeover.findings(self) -> List<Finding> {
       listing,
       is_reused,
       minimum: @percent(),
+      raises_prices: @raises_prices,
     }
   })
 }
@@ -444,13 +446,19 @@ fn change_text(before: Int, after: Int) -> Text {
 pub fn Finding.was_thin(self) -> Bool { @was?.is_thin(@minimum) == true }
 
 // The lowest price in whole cents that isn't thin, if the price now is.
-pub fn Finding.suggested_price(self) -> Text? {
+pub fn Finding.suggested_price(self) -> Int? {
   line = try @listing
   if not line.is_thin(@minimum) { return none }
   cents = line.highest_cost().ceil_div(100 * (100 - @minimum))
   expect not Line { ..line, price: cents * 10_000 }.is_thin(@minimum)
   expect Line { ..line, price: (cents - 1) * 10_000 }.is_thin(@minimum)
-  amount_text(cents * 10_000)
+  cents * 10_000
+}
+
+// No drawn price comes near a billion.
+pub fn Finding.raised_price(self) -> Int? {
+  is_kept = @status == "discontinued" or @status == "uncertain" or @listing?.price == 0
+  if @raises_prices and not is_kept { @suggested_price() } else { none }
 }
 
 pub fn Finding.notes(self) -> List<Text> {
@@ -459,6 +467,7 @@ pub fn Finding.notes(self) -> List<Text> {
     (@doubt is not none, @doubt else ""),
     (@is_rise(), if hidden_by == "" { "rise" } else { "hidden rise ({hidden_by})" }),
     (is_thin, if @was_thin() { "thin margin, as before" } else { "thin margin" }),
+    (@raised_price() is not none, "price raised from {@listing?.price.map(amount_text) else ""}"),
     (@is_reused, "code reused"),
     (@status != "discontinued" and @listing is some(line) and line.price is none, "needs a price"),
   ]

@@ -1,5 +1,6 @@
 // Words for a row's findings, which the update and the report share.
 import ./costs { Step }
+import ./money
 import ./unit_cost
 import ./update { Row }
 
@@ -24,6 +25,7 @@ pub fn all(row: Row) -> List<Text> {
 
   if row.thin is some(thin) {
     notes.push(if thin.was_thin { "thin margin, as before" } else { "thin margin" })
+    if thin.raised_from is some(price) { notes.push("price raised from {money.show(price)}") }
   }
 
   if row.has_reused_code { notes.push("code reused") }

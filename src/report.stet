@@ -1,11 +1,17 @@
 // Writes the summary that's printed in the terminal, with what's most urgent first.
 import printf
 import ./item { Item }
+import ./margin { Margin }
 import ./money { Percent }
 import ./notes
 import ./update { Row, Status }
 
-pub fn write(rows: [Row], minimum: Percent, has_decisions: Bool = false) -> Text {
+pub fn write(
+  rows: [Row],
+  minimum: Percent,
+  has_decisions: Bool = false,
+  raises_prices: Bool = false,
+) -> Text {
   paired_rises = rows.filter(row => row.status() is :paired and row.is_rise())
   hidden = paired_rises.filter(row => not row.covers().is_empty())
   plain = paired_rises.filter(row => row.covers().is_empty())
@@ -13,6 +19,10 @@ pub fn write(rows: [Row], minimum: Percent, has_decisions: Bool = false) -> Text
   var lines: List<Text> = [totals(rows)]
   if has_decisions {
     lines.push("Decided by you: {rows.count(row => row.decision is not none).with_commas()}")
+  }
+
+  if raises_prices {
+    lines.push("Prices raised: {rows.count(row => row.raised_from() is not none).with_commas()}")
   }
 
   lines += section("Hidden price rises", hidden.map(row => hidden_rise(row)))
@@ -79,11 +89,13 @@ fn thin_margin(row: Row) -> List<Text>? {
   thin = try row.thin
   (some(item), some(before)) =
     (row.listing, row.was?.margin()) else panic("only a priced item has a margin")
-  after = item.margin() else panic("only a priced item has a margin")
+  listed = item.margin() else panic("only a priced item has a margin")
+  after = Margin { ..listed, price: thin.raised_from else listed.price }
   already = if thin.was_thin { ", already thin" } else { "" }
+  remedy = if thin.raised_from is none { "raise the price" } else { "price raised" }
   [
     label(item),
-    "{before.show()} -> {after.show()}{already}; raise the price from {money.show(after.price)} to {thin.restoring_price}",
+    "{before.show()} -> {after.show()}{already}; {remedy} from {money.show(after.price)} to {thin.restoring_price}",
   ]
 }
 

@@ -65,7 +65,12 @@ fn modeled_places(finding: Finding) -> List<(Text, List<Text>)> {
     margins = [finding.was?.margin(), line.margin()].filter_map(margin => margin).join(" -> ")
     already = if finding.was_thin() { ", already thin" } else { "" }
     price = line.price else panic("a thin margin has a price")
-    advice = "{margins}{already}; raise the price from {amount_text(price)} to {suggested}"
+    advice = if finding.raised_price() is some(raised) {
+      "{margins}{already}; price raised from {amount_text(price)} to {amount_text(raised)}"
+    } else {
+      "{margins}{already}; raise the price from {amount_text(price)} to {amount_text(suggested)}"
+    }
+
     places.push(("Margins below {finding.minimum}%", [named(line), advice]))
   }
 
@@ -100,6 +105,10 @@ test "the whole report agrees with a plain model" (changeover: Changeover) {
     modeled.add("Decided by you: {findings.count(finding => finding.decision != "")}\n")
   }
 
+  if changeover.raises_prices {
+    modeled.add("Prices raised: {findings.count(finding => finding.raised_price() is not none)}\n")
+  }
+
   places = findings.flat_map(modeled_places) + modeled_renames(findings)
   headings: List<Text> = [
     "Hidden price rises",
@@ -116,5 +125,5 @@ test "the whole report agrees with a plain model" (changeover: Changeover) {
     for (_, lines) in listed { modeled.add("  {lines.join("\n      ")}\n") }
   }
 
-  expect write(rows, Percent(minimum), has_decisions) == modeled
+  expect write(rows, Percent(minimum), has_decisions, changeover.raises_prices) == modeled
 }

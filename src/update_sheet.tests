@@ -89,15 +89,16 @@ fn modeled_cells(finding: Finding) -> Map<Text, Text> {
   cells["decision"] = finding.decision
   cells["notes"] = finding.notes().join(" | ")
   cells["old margin"] = finding.was?.margin() else ""
-  cells["suggested price"] = finding.suggested_price() else ""
+  cells["suggested price"] = finding.suggested_price().map(amount_text) else ""
   cells["unit costs"] = finding.unit_costs().join(" | ")
   if finding.listing is some(line) {
     cells["code"] = line.code
     cells["description"] = line.description()
     cells["cost"] = amount_text(line.cost)
     for (packs, cost) in line.deals { cells["cost {packs}+"] = amount_text(cost) }
-    cells["price"] = line.price.map(amount_text) else ""
-    cells["margin"] = line.margin() else ""
+    price = finding.raised_price() else line.price
+    cells["price"] = price.map(amount_text) else ""
+    cells["margin"] = Line { ..line, price }.margin() else ""
   }
 
   for (side, source) in [("old", finding.was), ("new", finding.now)] {
