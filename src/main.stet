@@ -1,4 +1,5 @@
 // changeover CATALOG PRICE_LIST --out UPDATE [--min-margin PERCENT] [--decisions FILE]
+//   [--raise-prices]
 //
 // The only module that reads or writes anything.
 import cli
@@ -22,6 +23,7 @@ data Options {
   out: cli.File,             // where to write the update
   min_margin: Percent = 20,  // flag margins below this share of the selling price
   decisions: cli.File?,      // a copy of an update, with your decisions filled in
+  raise_prices: Bool,        // put the suggested prices in, where margins are thin
 }
 
 Options is cli.Cli {
@@ -29,7 +31,8 @@ Options is cli.Cli {
   price_list as "PRICE_LIST",
   out as "-o --out UPDATE",
   min_margin as "--min-margin PERCENT",
-  decisions as "--decisions FILE"
+  decisions as "--decisions FILE",
+  raise_prices as "--raise-prices"
 }
 
 // The ways that a run can fail, with the messages for the user.
@@ -89,8 +92,9 @@ fn run(options: Options) {
   // What's saved and what's printed are written from the same rows, which come from the two lists
   // and the decisions.
   claim before io.save(_, bytes, _) {
-    any update.build(was, now, minimum, decided) returned rows {
+    any update.build(was, now, minimum, decided, raises_prices) returned rows {
       minimum == options.min_margin
+        and raises_prices == options.raise_prices
         and bytes == update_sheet.write(rows).bytes
         and (any read_decisions(file, current, offered) returned found {
           file == options.decisions and current == was and offered == now and found == decided
@@ -105,8 +109,14 @@ fn run(options: Options) {
   }
 
   claim if succeeds {
-    io.save returned _ and any update.build(_, _, _, _) returned rows {
-      io.printed() == report.write(rows, options.min_margin, options.decisions is not none).bytes
+    io.save returned _ and any update.build(_, _, _, _, _) returned rows {
+      io.printed()
+        == report.write(
+          rows,
+          options.min_margin,
+          options.decisions is not none,
+          options.raise_prices,
+        ).bytes
     }
   }
 
@@ -119,13 +129,16 @@ fn run(options: Options) {
   refuse_to_overwrite(options.price_list, options.out)
   if options.decisions is some(file) { refuse_to_overwrite(file, options.out) }
 
-  rows = update.build(catalog.items, price_list.items, options.min_margin, decided)
+  rows =
+    update.build(catalog.items, price_list.items, options.min_margin, decided, options.raise_prices)
   io.save(options.out.path(), update_sheet.write(rows)) catch e {
     fail Failure.write_failed("{e.unquoted()}")
   }
 
   io.with_stdout(
-    add => add(report.write(rows, options.min_margin, options.decisions is not none))
+    add => add(
+      report.write(rows, options.min_margin, options.decisions is not none, options.raise_prices)
+    )
   ) catch e {
     fail Failure.write_failed("the update is saved, but the report is incomplete: {e.text()}")
   }

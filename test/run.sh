@@ -23,3 +23,4 @@ code=0
 grep -qF 'would overwrite decisions.csv' errors
 
 "$PROGRAM" --help | grep -qF -- '--min-margin'
+"$PROGRAM" --help | grep -qF -- '--raise-prices'
