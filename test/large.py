@@ -181,9 +181,13 @@ def run(out, *options):
     return report.stdout
 
 
+def read_rows(name):
+    with open(name) as file:
+        return list(csv.DictReader(file))
+
+
 def check_update(old, new, report):
-    with open("update.csv") as file:
-        rows = list(csv.DictReader(file))
+    rows = read_rows("update.csv")
     for side, items in (("old", old), ("new", new)):
         seen = sorted(int(row[f"{side} code"]) for row in rows if row[f"{side} code"])
         assert seen == list(range(len(items))), f"an {side} item is missing or repeated"
@@ -212,10 +216,39 @@ def write_decisions(rows):
             file.write(f"{word},{row['old description']},{row['new description']},{read_as}\n")
 
 
+def check_raises(plain_rows, plain_report):
+    """Only thin prices change, each goes up far enough, and the report has them all."""
+    report = run("raised.csv", "--raise-prices")
+    rows = read_rows("raised.csv")
+    assert len(rows) == len(plain_rows)
+    raises = []
+    for plain, row in zip(plain_rows, rows):
+        if plain["status"] != "paired" or "thin" not in plain["notes"]:
+            assert row == plain, row
+            continue
+        assert row == {**plain, "price": plain["suggested price"], "margin": row["margin"],
+                       "notes": row["notes"]}, row
+        price = Fraction(row["price"])
+        assert price > Fraction(plain["price"]), row
+        for column in ("cost", "cost 6+", "cost 12+"):
+            assert not row[column] or 1 - Fraction(row[column]) / price >= Fraction(1, 5), row
+        raises.append((row["code"], plain["price"], row["price"]))
+
+    assert raises
+    shown = r"^  \[(\d+)\].*\n.*; price raised from (\S+) to (\S+)$"
+    assert re.findall(shown, report, re.MULTILINE) == raises
+    totals, count, *rest = report.replace("price raised", "raise the price").splitlines()
+    assert count == f"Prices raised: {len(raises):,}"
+    assert [totals, *rest] == plain_report.splitlines()
+
+
 def main():
     old, new = make_lists()
     write_lists(old, new)
-    write_decisions(check_update(old, new, run("update.csv")))
+    report = run("update.csv")
+    rows = check_update(old, new, report)
+    check_raises(rows, report)
+    write_decisions(rows)
 
     # The decisions have to survive lists in another order.
     rng.shuffle(old)
