@@ -29,6 +29,9 @@ const units_per_cent = 10_000
 
 // Returns none if it's more than any amount can be.
 pub fn as_price(cents: Hundredths) -> Money? {
+  claim (result is not none) == (0 <= cents <= 1_000_000_000)
+  claim if result is some(price) { price.units == cents.units * 10_000 }
+
   Money.of(Exact.units(try cents.units.checked_mul(units_per_cent)))
 }
 

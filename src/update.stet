@@ -82,14 +82,16 @@ spec fn changes_prices_only_if_sure(row: Row) -> Bool {
   }
 }
 
-// A sure pair sells at the catalog's price for each bottle, and has no price if the catalog had
-// none.
+spec fn price_before_raise(row: Row) -> Money? { row.raised_from() else row.listing?.price }
+
+// Until it's raised, a sure pair sells at the catalog's price for each bottle, and has no price if
+// the catalog had none.
 spec fn keeps_selling_price(row: Row) -> Bool {
   if row.status() is not :paired { return true }
   (some(was), some(item)) = (row.was, row.listing) else return false
   (some(before), some(after)) = (was.product.contents, item.product.contents) else return false
   price = was.price else return item.price is none
-  margin.keeps_bottle_price(price, before.pack, item.price, after.pack)
+  margin.keeps_bottle_price(price, before.pack, price_before_raise(row), after.pack)
 }
 
 // What the catalog pays for doesn't become free, at any quantity.
@@ -110,10 +112,10 @@ spec fn shows_every_rise(row: Row) -> Bool {
     and row.is_rise() == costs.some_order_costs_more(before, after)
 }
 
-// At some quantity, the cost is more than the price leaves room for.
+// At some quantity, the cost is more than the price left room for, before any raise.
 spec fn flags_thin_margin(row: Row, minimum: Percent) -> Bool {
   item = row.listing else return row.thin is none
-  price = item.price else return row.thin is none
+  price = price_before_raise(row) else return row.thin is none
   room = price.units * (10_000 - minimum.units)
   (row.thin is not none)
     == (item.costs.base.units * 10_000 > room
@@ -126,6 +128,31 @@ spec fn suggests_enough(row: Row, minimum: Percent) -> Bool {
   room = thin.restoring_price.units * (10_000 - minimum.units)
   item.costs.base.units <= room
     and every discount in item.costs.discounts { discount.cost.units <= room }
+}
+
+// If it's asked for, a thin sure pair gets its suggested price, unless it's given away or that's
+// over a billion. Nothing else is raised.
+spec fn raises_as_asked(row: Row, raises_prices: Bool) -> Bool {
+  thin = row.thin else return true
+  is_due = raises_prices
+    and row.status() is :paired
+    and price_before_raise(row) != 0
+    and thin.restoring_price <= 1_000_000_000
+  if not is_due { return thin.raised_from is none }
+  thin.raised_from is not none
+    and row.listing?.price is some(price)
+    and price.units == thin.restoring_price.units * 10_000
+}
+
+// A raised price is higher than it was, and gives the minimum margin at every quantity.
+spec fn raises_enough(row: Row, minimum: Percent) -> Bool {
+  before = row.raised_from() else return true
+  item = row.listing else return false
+  price = item.price else return false
+  room = price.units * (10_000 - minimum.units)
+  price > before
+    and item.costs.base.units * 10_000 <= room
+    and every discount in item.costs.discounts { discount.cost.units * 10_000 <= room }
 }
 
 // Whether the two items read the same, and neither list has another that does.
@@ -181,6 +208,11 @@ pub fn build(
     )
   }
 
+  spec in_order = outcomes_for(catalog, price_list, decisions)
+  claim result.size == in_order.size and every at, row in result {
+    row.entry == in_order[at].entry and row.decision == in_order[at].decision
+  }
+
   claim every row in result { keeps_grades_apart(row) }
   claim every row in result { changes_prices_only_if_sure(row) }
   claim every row in result { keeps_selling_price(row) }
@@ -188,6 +220,10 @@ pub fn build(
   claim every row in result { shows_every_rise(row) }
   claim every row in result {
     flags_thin_margin(row, minimum) and suggests_enough(row, minimum)
+  }
+
+  claim every row in result {
+    raises_as_asked(row, raises_prices) and raises_enough(row, minimum)
   }
 
   // A sure pair is always compared.
@@ -267,16 +303,17 @@ pub proof fn other_rows_are_unchanged(
   price_list: [Item],
   minimum: Percent,
   decisions: Decisions,
+  raises_prices: Bool,
 ) {
   require decisions.are_allowed(catalog, price_list)
 
-  claim if build(catalog, price_list, minimum) returns plain
-      and build(catalog, price_list, minimum, decisions) returns decided {
+  claim if build(catalog, price_list, minimum, Decisions(), raises_prices) returns plain
+      and build(catalog, price_list, minimum, decisions, raises_prices) returns decided {
     every row in plain { decisions.concern(row.entry) or decided.has(row) }
   }
 
-  if build(catalog, price_list, minimum) returns plain
-      and build(catalog, price_list, minimum, decisions) returns decided {
+  if build(catalog, price_list, minimum, Decisions(), raises_prices) returns plain
+      and build(catalog, price_list, minimum, decisions, raises_prices) returns decided {
     entries = entries_for(catalog, price_list)
     prove every row in plain { row.decision is none }
     prove every row in plain { entries.has(row.entry) }
@@ -290,6 +327,34 @@ pub proof fn other_rows_are_unchanged(
         if other.entry == row.entry and other.decision is none { other == row }
       }
     }
+  }
+}
+
+// The two rows are the same, except that one may have a higher price, and then says what it was.
+spec fn differs_only_by_raise(raised: Row, plain: Row) -> Bool {
+  if raised.raised_from() is none { return raised == plain }
+  (some(item), some(thin)) = (plain.listing, plain.thin) else return false
+  (some(before), some(after)) = (item.price, raised.listing?.price) else return false
+  after > before
+    and raised == Row {
+      ..plain,
+      listing: Item { ..item, price: after },
+      thin: ThinMargin { ..thin, raised_from: before },
+    }
+}
+
+// Raising prices lowers none, changes no cost or pairing, and marks each price that it changes.
+pub proof fn raising_changes_only_prices(
+  catalog: [Item],
+  price_list: [Item],
+  minimum: Percent,
+  decisions: Decisions,
+) {
+  require decisions.are_allowed(catalog, price_list)
+
+  claim if build(catalog, price_list, minimum, decisions, false) returns plain
+      and build(catalog, price_list, minimum, decisions, true) returns raised {
+    raised.size == plain.size and every at, row in raised { differs_only_by_raise(row, plain[at]) }
   }
 }
 
@@ -403,6 +468,7 @@ fn row_for(
   claim changes_prices_only_if_sure(result) and keeps_selling_price(result)
   claim shows_every_rise(result)
   claim flags_thin_margin(result, minimum) and suggests_enough(result, minimum)
+  claim raises_as_asked(result, raises_prices) and raises_enough(result, minimum)
   claim if is_sound(outcome, catalog, price_list) {
     keeps_grades_apart(result)
       and is_still_paid_for(result)
