@@ -12,7 +12,7 @@ That prints [this report](examples/report.txt), with findings such as:
         from 1: 0.9000 -> 1.0000 per 100 ml (+11.1%)
         from 6: 0.8100 -> 0.9000 per 100 ml (+11.1%)
 
-`--min-margin 25` flags margins below 25% of the selling price, in place of 20%. The exit code is 2 for bad input, in which case nothing is written, and 3 if the update or the report can't be written. If the report goes to a pipe that closes early, the update is saved and the code is 141.
+`--min-margin 25` flags margins below 25% of the selling price, in place of 20%, and `--raise-prices` [puts the suggested prices in](#raising-prices). The exit code is 2 for bad input, in which case nothing is written, and 3 if the update or the report can't be written. If the report goes to a pipe that closes early, the update is saved and the code is 141.
 
 ## The two lists
 Both are UTF-8 CSV with a row of headings, in any order and any case. Other columns are ignored, and named in a warning if they have a heading.
@@ -31,12 +31,28 @@ It has one row for each pair and each item without a partner.
 
 | Status | `code`, `description`, each `cost` and `price` hold |
 |-|-|
-| `paired` | The new code, description and costs, at your present price for each bottle |
+| `paired` | The new code, description and costs, at your present price for each bottle, unless `--raise-prices` raises it |
 | `uncertain` | What your catalog has now, unchanged. They're blank if the item is only in the price list |
 | `new` | The new item, with no price |
 | `discontinued` | What your catalog has now |
 
 The other columns give the notes, the margins, a suggested price for a thin margin, the unit costs at each discount, and both source rows with how each was read. In the unit costs, "from 6" counts bottles, not packs. Codes get reused, so apply the update by `old row` or `old code`. If a range "may have been renamed" and was, you can give it its new name in the catalog and run again. For any other row that's uncertain or wrong, give your decision.
+
+## Raising prices
+With `--raise-prices`, an item whose margin is below the minimum gets its `suggested price` as its `price`, even if it was thin already. These keep their price, and are flagged as usual:
+- A discontinued item.
+- An uncertain item, with or without a partner. Decide `same`, and it's raised like any other pair.
+- An item that you give away, at a price of 0.
+- An item whose suggested price is over a billion.
+
+An item with no price still gets none.
+
+In the update, a raised item's `margin` is the one at its raised price, and its notes add `price raised from 8.00`. That's the price that it would have had without the option, after any scaling to a new pack count. The report counts `Prices raised`, and lists each under the thin margins, with its old margin and the one that it would have had:
+
+    [H1] HYDRA SHAMPOO 1L
+        25.0% -> 12.5%; price raised from 8.00 to 8.75
+
+The option isn't remembered. When you give an update back as your decisions, give the option again if you want it.
 
 ## Your decisions
 The update's last three columns are `decision`, `old read as` and `new read as`. Fill them in, save a copy, and run again with it:
@@ -67,7 +83,7 @@ The file is refused, with each bad row named, for any of these:
 ## What's proved, and what's only tested
 The proofs start from the items and the decisions as they were read, and stop at the rows that the update and the report are written from.
 
-Proved of those rows, for any two lists of items and any decisions that aren't refused:
+Proved of those rows, for any two lists of items and any decisions that aren't refused, with or without `--raise-prices`:
 - Every old and every new item is in exactly one row.
 - No row has two items that were read as different shades or strengths, after any `read as`, whatever their codes. With the same shade number, a longer name isn't a different shade: `7.1 Ash` may pair with `7.1 Ash Intense`, and `5` with `5 Ash`.
 - Every `same`, `discontinued` and `new` is followed, and its row carries it. Two items that `different` parts are discontinued and new, unless `same` pairs them. Any other item whose partner a decision takes is alone and uncertain, and no other row carries a decision.
@@ -77,10 +93,12 @@ Proved of those rows, for any two lists of items and any decisions that aren't r
 - If only the size or the pack count differs, the two items are never both left without a partner, unless a decision takes one away. That partner may be another item, and the pair may be uncertain.
 - A row with two clear sizes in one measure has the unit costs of its own two items, for every order size, each at the largest discount that the order earns. It's marked as a rise exactly when some order costs more for each unit, as an exact fraction. Every sure pair is such a row, and no other kind of row is marked as a rise.
 - An uncertain or discontinued row keeps the catalog's costs and price.
-- A sure pair takes the new code, description and costs, and keeps the catalog's price for each bottle. With a new pack count, the scaled price is rounded up by less than a cent, and is left blank only if it would be over a billion.
-- A row is marked thin exactly when its margin at that price is below the minimum at some quantity, and the suggested price reaches the minimum at every quantity.
+- A sure pair takes the new code, description and costs, and keeps the catalog's price for each bottle, before any raise. With a new pack count, the scaled price is rounded up by less than a cent, and is left blank only if it would be over a billion.
+- A row is marked thin exactly when its margin before any raise is below the minimum at some quantity, and the suggested price reaches the minimum at every quantity.
+- A price is raised exactly when you give `--raise-prices` and the row is a thin sure pair, with a price above 0 and a suggested price of at most a billion. It becomes the suggested price, and gives at least the minimum margin at every quantity.
+- With the option, each row is just what it would be without it, except that a raised one has a higher price and records the one that it replaced. So no price is lowered, and no cost or pairing changes. That the report shows and counts each raise is only tested.
 
-Proved of a run: it saves at most one file, the one named by `--out`, and only after the system has said that this is none of the inputs. It changes files in no other way. The update and the report are written from the same rows, made from the two lists and the decisions as read, and your `--min-margin`. Stet's library is trusted to replace the file whole, which is also tested under crashes and disk faults.
+Proved of a run: it saves at most one file, the one named by `--out`, and only after the system has said that this is none of the inputs. It changes files in no other way. The update and the report are written from the same rows, made from the two lists and the decisions as read, and your `--min-margin` and `--raise-prices`. Stet's library is trusted to replace the file whole, which is also tested under crashes and disk faults.
 
 Checked on every run: each item's discounts are in order of quantity, none is 0 unless its `cost` is, and every amount, size and pack count is in range. No item is in two of the decisions that are followed.
 
@@ -94,9 +112,9 @@ Only tested:
 | Leaving a pair uncertain if its range's name gains or loses words that no other product bears out, or its cost doubles or halves too | Drawn ranges, words, sizes, spellings and costs, and fixed cases of what bears a word out |
 | Reading the decisions, finding the items that they name, reading a `read as`, and naming each bad row | Fixed cases, and drawn decisions whose refused rows are compared with the model below |
 | Giving the same update when an update is given back as the decisions | Drawn lists and decisions, drawn texts full of quotes, separators and formula signs, and the large changeover |
-| Writing the update and the report, which includes rounding for display, what hides a rise, reused codes and "already thin" | On drawn lists with discounts and decisions, every cell and the whole report are compared with [a plain model](src/model.tests), which is told only how the items were paired before any decisions |
+| Writing the update and the report, which includes rounding for display, what hides a rise, reused codes, "already thin", and showing and counting each raised price | On drawn lists with discounts and decisions, with and without `--raise-prices`, every cell and the whole report are compared with [a plain model](src/model.tests), which is told only how the items were paired before any decisions |
 
-The large changeover is made up, with 21,000 items and their discounts, and the built program's update and report are checked against its known pairs. It's run again with the lists re-sorted and every item decided. Each run takes under a second, and ten times as many items take about 10 s and 2 GB. Items that could all be each other are slower: 4,000 that read the same, or 2,000 look-alike ranges that are all renamed, take up to 10 s and 2 GB.
+The large changeover is made up, with 21,000 items and their discounts, and the built program's update and report are checked against its known pairs. It's run again with `--raise-prices`, and with the lists re-sorted and every item decided. Each run takes under a second, and ten times as many items take about 10 s and 2 GB. Items that could all be each other are slower: 4,000 that read the same, or 2,000 look-alike ranges that are all renamed, take up to 10 s and 2 GB.
 
 ## Where a description can mislead
 Descriptions are read with an English vocabulary, in [src/vocabulary.stet](src/vocabulary.stet). The update shows how each was read. In these cases, add the column to both lists, or settle the one pair with a decision.
