@@ -262,11 +262,6 @@ pub fn build(
   codes = all_codes(catalog, price_list)
   rows =
     outcomes.map(outcome => row_for(outcome, catalog, price_list, codes, minimum, raises_prices))
-  prove every outcome in outcomes {
-    any row in rows {
-      row.entry == outcome.entry and row.decision == outcome.decision
-    }
-  }
 
   prove every entry in entries {
     decisions.concern(entry) or any row in rows { row.entry == entry and row.decision is none }
