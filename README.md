@@ -81,22 +81,32 @@ The file is refused, with each bad row named, for any of these:
 - `same` for two items that, after any `read as`, are different shades or strengths, are in different measures or have unclear contents, or whose cost falls to 0.
 
 ## What's proved, and what's only tested
-The proofs start from the items and the decisions as they were read, and stop at the rows that the update and the report are written from.
+The proofs start from the items and the decisions as they were read, and stop at the rows that the update and the report are written from. Reading and writing are only tested. So a misread item can still pair with another shade or strength, hide a rise, or get the wrong price, with no warning. The known cases are in [the last table below](#where-a-description-can-mislead) and in [REVIEWS.md](REVIEWS.md).
 
-Proved of those rows, for any two lists of items and any decisions that aren't refused, with or without `--raise-prices`:
+These rules are proved for any two lists and any decisions that aren't refused, with or without `--raise-prices`.
+
+Pairing:
 - Every old and every new item is in exactly one row.
-- No row has two items that were read as different shades or strengths, after any `read as`, whatever their codes. With the same shade number, a longer name isn't a different shade: `7.1 Ash` may pair with `7.1 Ash Intense`, and `5` with `5 Ash`.
-- Every `same`, `discontinued` and `new` is followed, and its row carries it. Two items that `different` parts are discontinued and new, unless `same` pairs them. Any other item whose partner a decision takes is alone and uncertain, and no other row carries a decision.
-- The row of an item that no decision names, and whose partner none names, is just what it would be with no decisions. A `read as` changes how its item is read, and nothing else about that item.
-- An item that reads the same in both lists, down to a clear size and pack count, is a pair, unless either list has it twice or you decide otherwise. That pair is sure, unless its `cost` falls to 0 from above 0.
-- An item whose `cost` in the catalog is above 0 never comes to cost 0, at any quantity.
-- If only the size or the pack count differs, the two items are never both left without a partner, unless a decision takes one away. That partner may be another item, and the pair may be uncertain.
-- A row with two clear sizes in one measure has the unit costs of its own two items, for every order size, each at the largest discount that the order earns. It's marked as a rise exactly when some order costs more for each unit, as an exact fraction. Every sure pair is such a row, and no other kind of row is marked as a rise.
+- No row has two items that were read as different shades or strengths, after any `read as`, whatever their codes. With the same shade number, a longer name isn't a different shade: `7.1 Ash` may pair with `7.1 Ash Intense`, and `5` with `5 Ash`. Any number that isn't a size, a count or a strength is read as a shade number, so `50cm Blonde` may also pair with `50cm Dark Blonde`.
+- An item that reads the same in both lists, down to a clear size and pack count, is a pair, unless either list has it twice or you decide otherwise. That pair is sure, which the update calls `paired`, unless its `cost` falls to 0 from above 0.
+- If an old and a new item differ only in size or pack count, at least one of them gets a partner, unless a decision takes it away. That partner may be a third item, and the pair may be uncertain.
+
+Decisions:
+- Every `same`, `discontinued` and `new` is followed, and its row shows it. Two items that `different` separates are shown as decided `discontinued` and `new`, unless `same` gives either another partner. No other row shows a decision.
+- An undecided item that loses its partner to a decision is alone and uncertain.
+- If no decision names an item or its partner, its row is just what it would be with no decisions.
+- A `read as` changes how its item is read, and not its code, description or costs. Unit costs and the scaled price go by the corrected size and pack count.
+
+Costs and prices:
+- A sure pair takes the new code, description and costs. Before any raise, it keeps the catalog's price for each bottle, even if the bottle's size changes. With a new pack count, the price is scaled and rounded up by less than a cent, or left blank if it would be over a billion.
 - An uncertain or discontinued row keeps the catalog's costs and price.
-- A sure pair takes the new code, description and costs, and keeps the catalog's price for each bottle, before any raise. With a new pack count, the scaled price is rounded up by less than a cent, and is left blank only if it would be over a billion.
-- A row is marked thin exactly when its margin before any raise is below the minimum at some quantity, and the suggested price reaches the minimum at every quantity.
+- If an item's `cost` in the catalog is above 0, its row never has a cost of 0, at any quantity.
+- Unit costs are compared for every sure pair, and for an uncertain pair with clear sizes and pack counts in one measure. They're compared for every order size, each at the last quantity discount that the order reaches. The pair is marked as a rise exactly when some order costs more for each unit, as an exact fraction. No other row is marked as a rise.
+
+Margins:
+- A row with a price is marked thin exactly when its margin, before any raise, is below the minimum at some quantity. Its suggested price reaches the minimum at every quantity. An uncertain row is judged on the catalog's costs, so its new cost can't mark it thin until you decide `same`.
 - A price is raised exactly when you give `--raise-prices` and the row is a thin sure pair, with a price above 0 and a suggested price of at most a billion. It becomes the suggested price, and gives at least the minimum margin at every quantity.
-- With the option, each row is just what it would be without it, except that a raised one has a higher price and records the one that it replaced. So no price is lowered, and no cost or pairing changes. That the report shows and counts each raise is only tested.
+- With `--raise-prices`, each row is just what it would be without it, except that a raised one has a higher price and records the one that it replaced. So the option lowers no price, and changes no cost or pairing. That the report shows and counts each raise is only tested.
 
 Proved of a run: it saves at most one file, the one named by `--out`, and only after the system has said that this is none of the inputs. It changes files in no other way. The update and the report are written from the same rows, made from the two lists and the decisions as read, and your `--min-margin` and `--raise-prices`. Stet's library is trusted to replace the file whole, which is also tested under crashes and disk faults.
 
@@ -106,7 +116,7 @@ Only tested:
 
 | Job | How |
 |-|-|
-| Finding each shade and strength in a description | Drawn pairs of numbered shades in five spellings, shades such as 7KG, 7N-B and UL-A, named shades, percentages, volumes against percentages, and strengths in words and letters. The table below has the known exceptions |
+| Finding each shade and strength in a description | Drawn pairs of numbered shades in five spellings, shades such as 7KG, 7N-B and UL-A, named shades, percentages, volumes against percentages, and strengths in words and letters |
 | Reading the files, sizes and costs, and never taking a discount for a cost | Fixed cases, drawn fractions of a size, counts in words, counts with a slash or brackets, and drawn figures under each kind of heading |
 | Pairing a product whose wording or contents changed, recognizing a renamed range, and deciding which of those pairs, or which ties, are uncertain | Fixed cases, drawn sizes under shuffled codes, and the large changeover. No proof says that a sure pair is of one range or one kind of product |
 | Leaving a pair uncertain if its range's name gains or loses words that no other product bears out, or its cost doubles or halves too | Drawn ranges, words, sizes, spellings and costs, and fixed cases of what bears a word out |
