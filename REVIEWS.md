@@ -51,3 +51,94 @@ README.md or NOTES.md allows each of these. I tried them, and each could hurt.
 6. **Should a decision still be followed after a re-sort?** Where two sizes share a description and differ in a `size` column, swapping their rows makes `same` pair the 250 ml with the 1 L. There's no warning, though the codes in the decisions no longer match.
 7. **Should the update have the `shade`, `strength`, `size` and `pack` columns?** When `pack` goes from 12 to 10, the update has the cost and price for 10, but gives the count only inside `new reading`. A catalog that loads it would still say 12.
 8. **Should `12/250ml` be a pack count on more than shampoos and conditioners?** `Hydra Mask 12/250ml` → `Hydra Mask 10/250ml` is discontinued and new, and its rise isn't shown.
+
+## 2027-01-09, second review, at bb7fcdc
+The code is as it was at 0d629d7, so the bugs above are still open. That review looked mostly at single pairs, so I looked at items that compete for a partner, at renames, and at headings. I found nine more bugs.
+
+### What I tried
+- About 50 hand-written pairs of lists: swapped codes, ranges that split, merge, go on or have a sister range, part of a range in stock, repeated rows, and headings that resemble known ones.
+- 2,000 drawn pairs of lists, each run again with its rows shuffled. The sure pairs never changed.
+- 300,000 drawn descriptions, some with columns, full of units, signs, huge numbers and odd Unicode. None panicked, and none was discontinued or new against itself.
+- An `--out` that's a folder, a pipe or a link, lists from pipes, blank lines and line breaks in cells, and odd values for the options. No bug found.
+- 200 renamed ranges of 100 shades took 1 s and 500 MB. 500 items against 40,000 took under 1 s, and 10,000 reworded polishes took 3 s.
+
+### Bugs, worst first
+The catalog's rows are on the left and the price list's on the right. Unless others are shown, their headings are `code,description,cost,price` and `code,description,cost`. Each was run as `tmp/main catalog.csv list.csv --out update.csv`.
+
+1. **Different shades of polish are sure pairs if each comes in two kinds and the codes are reused.**
+
+       A,Luxe Polish Flamingo 15ml,3.00,6.00          A,Luxe Polish Midnight 15ml,3.30
+       B,Luxe Gel Polish Flamingo 15ml,6.00,12.00     B,Luxe Gel Polish Midnight 15ml,6.60
+
+   - Right: discontinued and new, as row A is by itself. SPEC.md says that different shades never pair, even with the same code. README.md's exception for invented names doesn't cover a polish.
+   - Got: both `paired`, and Flamingo takes Midnight's descriptions and costs. The report calls it a renamed range, even if other Luxe shades go on. With new codes, the two shades still share uncertain rows. `Sun` → `Sunset` and `Flamingo` → `Flamingo Glow` are sure even with new codes.
+2. **Swapped codes pair two packs crosswise, so a changed pack's rise is lost.**
+
+       A,Pro Foils 100 pcs,5.00,8.00                  B,Pro Foils 90 pcs,5.00
+       B,Pro Foils 500 pcs,20.00,30.00                A,Pro Foils 450 pcs,20.00
+
+   - Right: 100 with 90 and 500 with 450, each a hidden rise of 11.1%, as unswapped codes give. Or else uncertain, as two bottle sizes with swapped codes are. SPEC.md says that codes are reshuffled, and rule 4 that no rise is lost to a change of pack.
+   - Got: both `paired`, 100 with 450 as a fall of 11.1%, and 500 with 90 as a rise of 38.9%. The prices become 36.00 and 5.40, for 27.00 and 7.20. `6 x 250ml` and `12 x 250ml` → `5 x 250ml` and `10 x 250ml` cross in the same way.
+3. **Swapped codes pair two items crosswise although both descriptions are unchanged, letter for letter.**
+
+       A,Oxy Cream Developer 20 vol 1L,6.00,10.00     B,Oxy Cream Developer 20 vol 1L,6.00
+       B,Oxy Developer 20 vol 1L,3.00,5.00            A,Oxy Developer 20 vol 1L,3.00
+
+   - Right: each with itself and no rise, or else uncertain, as they are with new codes. Nothing but the codes changed.
+   - Got: both `paired`, each with the other, so they swap selling prices, and the report shows a rise of 100%. `Nitrile Gloves Large 100pk` and `Nitrile Gloves X-Large 100pk` cross too. So do `Pro Clipper` (60.00, sold at 90.00) and `Pro Clipper Case` (6.00, sold at 10.00), which leaves the case selling at 90.00.
+4. **A new sister range takes the place of the real rename, so a rise shows as a fall.**
+
+       S5,Silk 5.1 60ml,4.00,6.50                     S5,Chroma 5.1 50ml,4.00
+       and likewise S6 to S9, for 6.1 to 9.1          and likewise S6 to S9
+                                                      M5,Silk Men 5.1 60ml,3.00
+                                                      M6,Silk Men 6.1 60ml,3.00
+
+   - Right: all five with Chroma, each a hidden rise of 20%, as without the last two rows, or else uncertain. Chroma has all of Silk's shades and codes, and NOTES.md says that a pair is uncertain if another item fits as well.
+   - Got: 5.1 and 6.1 are `paired` with Silk Men, as a fall of 25%, and Chroma's are new. The report says that Silk was renamed to both ranges. If Silk Men has all of Silk's shades, no rise is shown at all.
+5. **One range is "renamed" to another although both are in both lists.**
+
+       S6,Silk 6.1 60ml,4.00,6.50                     S9,Silk 9.1 60ml,4.00
+       and likewise S7 to S9, for 7.1 to 9.1          C5,Chroma 5.1 60ml,7.00
+       C5,Chroma 5.1 60ml,7.00,11.00                  and likewise C6 to C8, for 6.1 to 8.1
+
+   - Right: Silk 6.1 to 8.1 are discontinued and Chroma's are new, or at most uncertain. SPEC.md speaks of a whole range being renamed. Here Silk goes on, and the catalog already stocks Chroma as another range. The counts in NOTES.md are met, but this is just a wholesaler who stocks part of a range.
+   - Got: three `paired` rows and `"silk" -> "chroma"`, with no code or word in common. Those Chroma shades cost 7.00 and sell at Silk's 6.50.
+6. **A cost of 1.300 € becomes 1.30 in a file that has decimal commas but no semicolons.**
+
+       A,Wash Basin,1250,1900                         A,Wash Basin,1.300 €
+       B,Comb,4.50,8                                  B,Comb,"4,50 €"
+
+   - Right: refused, as it is with semicolons. NOTES.md says that an amount that could mean two things is refused, and the next row shows that this file's decimal mark is a comma.
+   - Got: `paired` at a cost of 1.30, and the report has only its totals, so a rise of 4% is lost. A file with tabs does the same.
+7. **A rename is missed if the range's name has a word such as Soft, Max, Gentle, Pearl or Oil, so its rises are lost.**
+
+       S6,Soft Touch 6.1 60ml,4.00,6.50               S6,Chroma 6.1 50ml,4.00
+       and likewise S7 and S8, for 7.1 and 8.1        and likewise S7 and S8
+
+   - Right: a rename with three hidden rises of 20%, as `Silk Touch` gives, or else uncertain. SPEC.md asks for both, and README.md doesn't list this exception.
+   - Got: discontinued and new, with no rise, and a plain `same` is refused as "different shades or strengths". A `range` column does settle it. `Color Max` and `Gentle Gloss` are missed too, as are five care products of `Pearl Care` or `Argan Oil` → `Aqua` that keep their codes.
+8. **A column for another year's cost is read as a quantity discount.**
+
+       code,description,cost,price                    code,description,price,price 2026
+       A,Hydra Shampoo 250ml,4.00,5.00                A,Hydra Shampoo 250ml,4.00,4.80
+
+   - Right: no rise, and the column is ignored with a warning, as README.md says of other columns. The heading has no + and names no quantity.
+   - Got: no warning, a `cost 2026+` in the update, a hidden rise by a "worse discount" and a thin margin. `--raise-prices` takes the price from 5.00 to 6.00. `Price 2` does the same, and a `cost 2026` of 3.50 in the catalog also gives a false hidden rise.
+9. **In a renamed range, a name can lose a word with nothing to bear it out, and still change a cost.**
+
+       S6,Silk 6.1 60ml,4.00,6.50                     C6,Chroma 6.1 60ml,4.00
+       and likewise S7 and S8, for 7.1 and 8.1        and likewise C7 and C8
+       Y,Silk Tint Brush,1.00,2.00                    Q,Chroma Brush,14.00
+
+   - Right: the brushes aren't a sure pair, by rule 8. `Silk Tint Brush` → `Silk Brush` is discontinued and new.
+   - Got: `paired`, so the tint brush becomes a brush that costs 14.00 and sells at 2.00. `Silk Colour Shampoo 1L` → `Chroma Shampoo 1L` is sure too.
+
+### For the owner to decide
+Each of these looks deliberate or is allowed. I tried them, and each could hurt.
+
+1. **Should `case qty` be the pack count?** README.md doesn't list that heading, but it's read as `pack`, with no warning. If it's only how many bottles ship together, a change from 12 to 10 cuts a bottle's price from 8.00 to 6.67 and shows a false rise of 20%.
+2. **Should a run replace an update that has decisions filled in?** Fill them in without saving a copy, and run the first command again without `--decisions`. They're gone, with no warning.
+3. **Should an abbreviation be sure whatever it costs?** `Wahl Clip` at 1.00 and `Wahl Clipper` at 60.00 are a sure pair with different codes, and `--raise-prices` takes the price from 2.00 to 75.00. `Pro Cap` and `Pro Cape` are sure too.
+4. **Should an unchanged size outrank the code and the cost together?** When 250 ml becomes 200 ml and 300 ml becomes 250 ml, each keeping its code and cost, 250 is surely paired with 250 and 300 with 200. Likewise, `12 x 250ml` pairs with a new single 250 ml bottle, and not with the `10 x 225ml` that has its code.
+5. **Should `N/A` in a `shade` or `strength` column mean none, as it does in `size`?** With `N/A` in the price list only, `Hydra Shampoo 250ml` → `Hydra Shampoo 225ml` is discontinued and new, and its rise isn't shown.
+6. **Should `0%` be a blank, as an amount of 0 is?** With `10%` under `6+` and `0%` under `12+`, 12 packs go back to the full cost, and that's reported as a hidden rise.
