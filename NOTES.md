@@ -1,12 +1,12 @@
 # Notes
 
 ## Open questions
-1. Should `--raise-prices` raise an uncertain row? The ticket raises "each item" with a thin margin, and its exceptions don't include these, but SPEC.md and rule 3 say that an uncertain pair changes no price. So it keeps its price, and the report still says `raise the price from`. So does an item that's uncertain with no partner, which may yet prove to be in a pair or discontinued. Once I decide `same`, either is raised, from its new cost.
+None.
 
 ## Rules that must always hold
 1. Two items that are read as different shades or strengths never share a row, sure or uncertain, whatever their codes or my decisions.
 2. Every item of my catalog and every item of the new list is in the update exactly once, whatever I decide.
-3. A pair that's uncertain changes none of my costs or prices, even with `--raise-prices`.
+3. An uncertain row, with or without a partner, changes none of my costs or prices, even with `--raise-prices`.
 4. No rise in unit cost is lost to rounding, or to a change of bottle, pack or discount.
 5. A margin below my minimum is always flagged, and the suggested price really restores it.
 6. My input files, the decisions among them, are never changed, and I never get half an update.
