@@ -1008,3 +1008,53 @@ test "a decided pair is raised, and an update given back needs the option again"
     expect read_file("again.csv") == read_file("update.csv")
   })
 }
+
+test "items that differ only in X-Large or Case pair with themselves" with scenarios {
+  was = """
+    code,description,cost,price
+    G1,Nitrile Gloves Large 100pk,6.00,10.00
+    G2,Nitrile Gloves X-Large 100pk,6.50,11.00
+    C1,Pro Clipper,60.00,90.00
+    C2,Pro Clipper Case,6.00,10.00
+    """
+  now = """
+    code,description,cost
+    G2,Nitrile Gloves Large 100pk,6.00
+    G3,Nitrile Gloves X-Large 100pk,6.50
+    C4,PRO CLIPPER CASE,6.00
+    C3,PRO CLIPPER,63.00
+    """
+  printed = """
+    4 items in the catalog and 4 in the price list: 4 paired, 0 uncertain, 0 new, 0 discontinued
+
+    Other price rises (1)
+      [C1] Pro Clipper -> [C3] PRO CLIPPER
+          from 1: 60.0000 -> 63.0000 per piece (+5.0%)
+    """
+  expect_report(was, now, printed)
+}
+
+test "swapped codes don't cross a developer with a cream developer" with scenarios {
+  was = """
+    code,description,cost,price
+    D1,Oxy Cream Developer 20 vol 1L,6.00,10.00
+    D2,Oxy Developer 20 vol 1L,3.00,5.00
+    """
+  now = """
+    code,description,cost
+    D1,OXY DEVELOPER 6% 900ML,3.00
+    D2,OXY DEVELOPER CREAM 6% 900ML,6.00
+    """
+  printed = """
+    2 items in the catalog and 2 in the price list: 2 paired, 0 uncertain, 0 new, 0 discontinued
+
+    Hidden price rises (2)
+      [D1] Oxy Cream Developer 20 vol 1L -> [D2] OXY DEVELOPER CREAM 6% 900ML
+          smaller bottle, reused code; listed cost 6.00 -> 6.00
+          from 1: 0.6000 -> 0.6667 per 100 ml (+11.1%)
+      [D2] Oxy Developer 20 vol 1L -> [D1] OXY DEVELOPER 6% 900ML
+          smaller bottle, reused code; listed cost 3.00 -> 3.00
+          from 1: 0.3000 -> 0.3333 per 100 ml (+11.1%)
+    """
+  expect_report(was, now, printed)
+}
