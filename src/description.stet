@@ -39,6 +39,7 @@ pub fn read(description: Str, stated: Stated = Stated {}) -> Product {
     range: range.join(" "),
     name: range.filter(word => not (is_self_evident and vocabulary.role(word) == :generic)),
     kind: sorted_set(others.filter(word => vocabulary.role(word) == :kind)),
+    words: sorted_set(without_each(others, packed.lead_ins + shade_labels(packed.rest))),
     shade: Shade { number, words: in_usual_order(colors, stated_shade.words) },
     strength: found.text,
     contents: packed.contents(),
@@ -62,6 +63,30 @@ fn without(tokens: [Token], phrase: [Token]) -> List<Token> {
 
   copy tokens
 }
+
+// Removes a word once for each time that it's unwanted.
+fn without_each(take words: List<Text>, unwanted: [Text]) -> List<Text> {
+  for word in unwanted {
+    if words.find(word) is some(at) { _ = words.remove(at) }
+  }
+
+  words
+}
+
+// Returns the words that only announce a shade, as in "Shade No. 7", but not in "No Yellow".
+fn shade_labels(tokens: [Token]) -> List<Text> {
+  var labels = List<Text>()
+  for at, token in tokens {
+    if not token.is_one_of(label_words) { continue }
+    next = at + (tokens[at..].find_where(other => not other.is_one_of(label_words)) else continue)
+    is_named = token.text == "shade" and starts_with_color(tokens[next..].map(other => other.text))
+    if is_named or opening_size(tokens[next..]) > 0 { labels.push(token.text) }
+  }
+
+  labels
+}
+
+const label_words: List<Str> = ["no", "nr", "shade"]
 
 fn sorted_set(take words: List<Text>) -> List<Text> {
   words.sort()

@@ -10,8 +10,9 @@ import ./renames
 import ./sizes
 import ./vocabulary
 
-// Only an unchanged item's link has a rank below this. Its last digit is for the code.
-const changed_rank = 10
+// Only an unchanged item's link has a rank below this. Its last two digits are for the words and
+// the code.
+const changed_rank = 100
 
 // Whether the link is sure only if its items can be compared, and has a top rank only if they read
 // the same. A link between two strengths is let off, since `settle` never takes one.
@@ -327,13 +328,14 @@ fn may_be_other_shade(was: Shade, now: Shade) -> Bool {
 }
 
 // The criteria are digits, with the weightiest first. Codes get reshuffled, so they only break
-// ties.
+// the ties that the words leave.
 fn rank(was: Item, now: Item, kinship: Kinship, doubt: Doubt?, has_code: Bool) -> Int {
   criteria = [
     Int(doubt is not none),
     Int(kinship),
     Int(was.product.shade != now.product.shade),
     contents_gap(was.product, now.product),
+    Int(was.product.words != now.product.words),
     Int(not has_code),
   ]
   var rank = 0

@@ -12,6 +12,7 @@ pub data Packaging {
   packs: List<Count?> = [],
   has_unread_cell: Bool = false,  // Whether a column says something that's neither of those.
   rest: List<Token> = [],         // The tokens that say something else.
+  lead_ins: List<Text> = [],      // Those of them that only lead up to a count.
 }
 
 // Returns none if the mentions are unreadable or disagree, as in "250ml + 50ml free".
@@ -161,6 +162,7 @@ fn scan(words: [Token], shades: [Int]) -> Packaging {
       at += used
     } else {
       found.rest.push(words[at])
+      if leads_up_to_count(words[at..]) { found.lead_ins.push(words[at].text) }
       at += 1
     }
 
@@ -168,6 +170,12 @@ fn scan(words: [Token], shades: [Int]) -> Packaging {
   }
 
   found
+}
+
+// Whether the tokens start as "x 100pk" or "box of 100 pcs" do, or as "of 100 pcs".
+fn leads_up_to_count(tokens: [Token]) -> Bool {
+  at = Int(tokens[0].is_one_of(container_words) and tokens.get(1)?.text == "of")
+  tokens[at].is_one_of(["x", "of"]) and pack_at(tokens[at + 1..], follows_bottle: false) is not none
 }
 
 // Whether the tokens start with something such as "20% free".
