@@ -1058,3 +1058,45 @@ test "swapped codes don't cross a developer with a cream developer" with scenari
     """
   expect_report(was, now, printed)
 }
+
+test "one polish shade in two kinds doesn't take another's place" with scenarios {
+  was = """
+    code,description,cost,price
+    P1,Luxe Polish Flamingo 15ml,3.00,6.00
+    P2,Luxe Gel Polish Flamingo 15ml,6.00,12.00
+    P3,Luxe Polish Sun 15ml,3.00,6.00
+    P4,Luxe Gel Polish Sun 15ml,6.00,12.00
+    S1,Satin Polish Pink 15ml,2.00,4.00
+    S2,Satin Polish Red 15ml,2.00,4.00
+    S3,Satin Polish Plum 15ml,2.00,4.00
+    """
+  now = """
+    code,description,cost
+    P1,Luxe Polish Midnight 15ml,3.30
+    P2,Luxe Gel Polish Midnight 15ml,6.60
+    P5,Luxe Polish Sunset 15ml,3.00
+    P6,Luxe Gel Polish Sunset 15ml,6.00
+    S1,Glam Polish Pink 15ml,2.00
+    S2,Glam Polish Red 15ml,2.00
+    S3,Glam Polish Plum 15ml,2.00
+    """
+  printed = """
+    7 items in the catalog and 7 in the price list: 3 paired, 0 uncertain, 4 new, 4 discontinued
+
+    Renamed ranges (1)
+      "satin" -> "glam" (3 items)
+
+    New (4)
+      [P1] Luxe Polish Midnight 15ml (code reused)
+      [P2] Luxe Gel Polish Midnight 15ml (code reused)
+      [P5] Luxe Polish Sunset 15ml
+      [P6] Luxe Gel Polish Sunset 15ml
+
+    Discontinued (4)
+      [P1] Luxe Polish Flamingo 15ml (code reused)
+      [P2] Luxe Gel Polish Flamingo 15ml (code reused)
+      [P3] Luxe Polish Sun 15ml
+      [P4] Luxe Gel Polish Sun 15ml
+    """
+  expect_report(was, now, printed)
+}
