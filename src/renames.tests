@@ -101,3 +101,82 @@ test "in a range of dyes that goes on, only the same shades pair" {
   expect outcome.count("=") == if before == after { count + 1 } else { 1 }
   expect outcome.contains("A1={code}1") and not outcome.contains("?")
 }
+
+type Finish = plain | gel | spray | powder | oil
+type Finishes = List<Finish> where 1 <= it.size <= 5
+
+// Lists each of the shades in each finish.
+fn polishes(code: Str, name: Str, colors: [Str], finishes: [Finish]) -> List<Text> {
+  kinds = Set.of(finishes).keys().map(finish => if finish is :plain { "" } else { finish.name })
+  range(code, name, colors.flat_map(color => kinds.map(kind => "{kind} Polish {color}")).join(","))
+}
+
+// Each name is replaced, abbreviated, lengthened or shortened.
+const other_names: List<(Str, Str)> = [
+  ("Luxe Flamingo", "Luxe Midnight"),
+  ("Flamingo", "Midnight"),
+  ("Luxe Sun", "Luxe Sunset"),
+  ("Sun", "Sunset"),
+  ("Luxe Flamingo", "Luxe Flamingo Glow"),
+  ("Luxe Hot", "Luxe"),
+]
+
+test "one polish shade, in however many kinds, never pairs with another name" (
+  finishes: Finishes,
+  keeps_codes: Bool,
+) {
+  for (was, now) in other_names {
+    // A polish in which no shade is read isn't a second shade.
+    for colors in [""[..], "Pink", "Soft", "Soft Pink", ",Pink"] {
+      outcome = paired(
+        polishes("A", was, colors.split(',').list(), finishes),
+        polishes(if keeps_codes { "A" } else { "B" }, now, colors.split(',').list(), finishes),
+      )
+      expect (was, now, colors, outcome.contains("=") or outcome.contains("?"))
+        == (was, now, colors, false)
+    }
+  }
+}
+
+test "polishes in two shades, or with a shade number, still show a rename" (finishes: Finishes) {
+  name = each("Glam", "Satin Glam")
+  for colors in ["Pink,Red"[..], "7,8"] {
+    was = polishes("A", "Satin", colors.split(',').list(), finishes)
+    now = polishes("A", name, colors.split(',').list(), finishes)
+    expect paired(was, now).count("=") == was.size
+  }
+}
+
+test "one polish shade counts neither for nor against what the other products show" (
+  finishes: Finishes,
+  keeps_codes: Bool,
+) {
+  code = if keeps_codes { "A" } else { "B" }
+  for name in ["Glam"[..], "Satin Glam", "Satine"] {
+    for others in ["Mask"[..], "Mask,Balm", "Mask,Polish Remover", "Mask,Balm,Serum,Wax"] {
+      (was, now) = (range("A", "Satin", others), range(code, name, others))
+      beside = paired(
+        was + polishes("P", "Satin", ["Pink"], finishes),
+        now + polishes(if keeps_codes { "P" } else { "Q" }, name, ["Pink"], finishes),
+      )
+      expect beside.words().filter(entry => not entry.contains("P") and not entry.contains("Q"))
+        == paired(was, now).words().list()
+    }
+  }
+}
+
+test "a polish remover isn't a polish" {
+  products = "Mask,Polish Remover"
+  expect paired(range("A", "Satin", products), range("A", "Glam", products)) == "A1=A1 A2=A2"
+}
+
+test "one polish shade's kinds don't bear out each other's added word" {
+  (others, finishes) = ("Mask,Balm", [Finish.plain, :gel])
+  outcome = paired(
+    range("A", "Satin", others) + polishes("P", "Satin", ["Pink"], finishes),
+    range("B", "Satin Men", others)
+      + range("C", "Satin Hot", others)
+      + polishes("P", "Satin Hot", ["Pink"], finishes),
+  )
+  expect not outcome.contains("=")
+}
