@@ -19,6 +19,7 @@ None.
 13. Every raised price gives at least my minimum margin, at every quantity.
 14. Every raised price is shown and counted in the report.
 15. Among items that fit equally well, a code never beats the same words.
+16. One named polish shade, in however many kinds, never makes a rename.
 
 ## Other rules
 Reading
@@ -58,8 +59,9 @@ Pairing, before any decisions
 - A code breaks a tie between changed sizes only if the sizes bear it out: they have the same place in order, where as many sizes go as come, and otherwise neither has a nearer one.
 - A rewritten name has the same words in any order, perhaps abbreviated, and may add some. It's uncertain if either range has a closer match.
 - Where one range's name is the other's plus some words, the pair keeps its partner, but is sure only if another product, in any range, gains just the same words, or loses them. Even then it's uncertain if the unit cost before discounts doubles or halves. Abbreviations, word order and words such as Professional aren't a gain or a loss, but Hydra Hydrating gains a word on Hydra.
-- That other product has to be in a pair, and to differ in more than its size, pack or spelling. It doesn't count if its own range is in doubt, if another name fits it as well, or if it spells the added words another way.
-- A dye, a toner or a polish with no shade number and no strength pairs only within the same or a renamed range, or one that has two products in common with its own. It stays within the same range if both lists have such dyes under a name that's part of both names, as Directions is of Directions Hot. An item with a color word, a size in ml, g or oz and no kind of product counts as a dye. A color word in a `range` column doesn't count.
+- That other product has to be in a pair, and to differ in more than its size, pack or spelling, or than the kind of a polish with no shade number. It doesn't count if its own range is in doubt, if another name fits it as well, or if it spells the added words another way.
+- A polish with no shade number, or a dye or a toner with no shade number and no strength, pairs only within the same or a renamed range, or one that has two products in common with its own. It stays within the same range if both lists have such dyes under a name that's part of both names, as Directions is of Directions Hot. An item with a color word, a size in ml, g or oz and no kind of product counts as a dye. A color word in a `range` column doesn't count.
+- Polishes with no shade number count towards a renamed or reworded range only if the two ranges share two or more shades of them, as read. Otherwise they count neither for it nor against it, but still pair if other products show it. A polish remover isn't a polish for this.
 - A rename is sure if it has no close rival, the ranges share at least half of their products, and those are: three shades or strengths, five products, three products and a word of the name that no other range has, or two products with their codes.
 - A pair is uncertain if another item fits as well, the contents are unclear or in different measures, the smaller bottle is under two thirds of the larger, or the kind of product is worded differently.
 - It's also uncertain if the contents change and the unit cost doubles or halves, or if a bare shade number is named differently, as with 5 and 5 Ash.

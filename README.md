@@ -151,3 +151,5 @@ Descriptions are read with an English vocabulary, in [src/vocabulary.stet](src/v
 | A color word in the name of something that isn't a dye, as in `Silver Shine Cream 88ml` | It counts as a dye, so if its name is reworded it may be discontinued and new | `range` |
 
 An item counts as a dye if it says that it's one, or if it has a color word and a size in ml, g or oz, but no shade number, no strength and no kind of product such as shampoo. Dyes, toners and polishes aren't paired on a similar name or a shared code alone.
+
+Polishes with no shade number count towards a renamed or reworded range only where they're read as two or more different shades. So a real rename may be missed if the range has just one such shade, in however many kinds, or only shades that the vocabulary lacks, such as Flamingo. Its items are then discontinued and new, and no rise is shown. Give the shades in a `shade` column, or decide `same`. The rule is only for polishes: an unknown shade that comes as two other kinds, such as a gel and a powder, can still pass for a renamed range.

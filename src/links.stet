@@ -128,7 +128,7 @@ fn links_between(
   // of a shade, however many shades have it.
   is_borne_out = kinship is :same
     or (not lasting_dyes.any(name => has_name(was, name) and has_name(now, name))
-      and (kinship is :renamed or ranges.shared_variants(was, now).size >= 2))
+      and (kinship is :renamed or ranges.share_two_products(was, now)))
   var links = List<Link>()
   pairs = counterparts(was, now)
   for done, (from, to) in pairs {

@@ -62,9 +62,9 @@ fn change_in(was: Item, now: Item, doubt: Doubt?) -> Change? {
   wording.change(was.product.name, now.product.name)
 }
 
-// Whether the two differ in more than their contents and their spelling.
+// Whether the two differ in more than their contents, their spelling and the kind of polish.
 fn are_other_products(first: Product, second: Product) -> Bool {
-  first.kind != second.kind
+  (first.kind != second.kind and not (first.is_named_polish() and second.is_named_polish()))
     or not may_pair(first, second)
     or (first.name != second.name
       and wording.compare(first.name, second.name)?.is_respelling != true)

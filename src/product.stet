@@ -98,9 +98,15 @@ pub fn Product.may_hide_shade(self) -> Bool {
   is_bottled_color = @has_size and @shade.words.any(word => vocabulary.role(word) == :color)
   is_dye =
     @kind.is_empty() and (is_bottled_color or @name.any(word => word is "color" | "dye" | "tint"))
-  @shade.number.is_empty()
-    and @strength.is_empty()
-    and (is_dye or @kind.any(word => word is "polish" | "toner"))
+  @is_named_polish()
+    or (@shade.number.is_empty()
+      and @strength.is_empty()
+      and (is_dye or @kind.any(word => word is "polish" | "toner")))
+}
+
+// Whether this is a polish with no shade number. It may have a strength, as Soft Pink is read to.
+pub fn Product.is_named_polish(self) -> Bool {
+  @shade.number.is_empty() and @kind.has("polish") and not @kind.has("remover")
 }
 
 // Shows all that was read, so that a person can check it.

@@ -4,7 +4,7 @@ import ./product { Product, are_same_words }
 import ./wording
 
 // What tells the products of a range apart, other than their size.
-pub data Variant { shade: Text, strength: Text, kind: List<Text> }
+pub data Variant { shade: Text, strength: Text, kind: List<Text>, is_named_polish: Bool }
 
 pub fn Variant.is_graded(self) -> Bool { not @shade.is_empty() or not @strength.is_empty() }
 
@@ -15,7 +15,12 @@ pub fn variant_of(product: Product) -> Variant {
     product.shade.number
   }
 
-  Variant { shade, strength: product.strength, kind: product.kind }
+  Variant {
+    shade,
+    strength: product.strength,
+    kind: product.kind,
+    is_named_polish: product.is_named_polish(),
+  }
 }
 
 pub data Range {
@@ -130,8 +135,17 @@ pub table Kinship | is_sure: Bool {
 // A range of the catalog and one of the price list, by position.
 pub data Kin { current: Size, offered: Size, kinship: Kinship }
 
-pub fn shared_variants(first: Range, second: Range) -> List<Variant> {
-  first.items.keys().filter(variant => second.items.has(variant))
+// Returns those of two ranges' shared variants that are evidence of their being one range. A
+// polish's name may be its shade, and one shade comes in several kinds, so polishes need two.
+pub fn evidence(shared: [Variant]) -> List<Variant> {
+  named = shared.filter(variant => variant.is_named_polish and not variant.shade.is_empty())
+  has_two_shades = named.any(variant => variant.shade != named[0].shade)
+  shared.filter(variant => has_two_shades or not variant.is_named_polish)
+}
+
+// Whether the ranges have two products in common that are such evidence.
+pub fn share_two_products(first: Range, second: Range) -> Bool {
+  evidence(first.items.keys().filter(variant => second.items.has(variant))).size >= 2
 }
 
 // Whether two ranges are kin of the surest sort exactly when their names have the same words.
@@ -184,7 +198,7 @@ pub fn find_kin(current: [Range], offered: [Range]) -> List<Kin> {
       closeness => closeness == found.closeness
     )
     if best == 0 { continue }
-    is_chance = found.is_thin and shared_variants(current[from], offered[to]).size < 2
+    is_chance = found.is_thin and not share_two_products(current[from], offered[to])
     kinship: Kinship = if best == 1 or is_chance {
       :similar
     } else if found.is_respelling {

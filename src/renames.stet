@@ -21,14 +21,19 @@ pub fn find(current: [Range], offered: [Range], known: [Kin]) -> List<Kin> {
   telling = unique_words(current).intersection(unique_words(offered))
 
   var candidates = List<Candidate>()
-  for (from, to), shared in overlaps(gone, arrived) {
+  for (from, to), overlap in overlaps(gone, arrived) {
     (was, now) = (current[from], offered[to])
     if gone[from].size * 2 <= was.items.size or arrived[to].size * 2 <= now.items.size { continue }
-    if shared.size < 2 or shared.size * 2 <= min(was.items.size, now.items.size) { continue }
+
+    // What isn't evidence for the rename isn't held against it either.
+    shared = ranges.evidence(overlap)
+    set_aside = overlap.size - shared.size
+    (old_size, new_size) = (was.items.size - set_aside, now.items.size - set_aside)
+    if shared.size < 2 or shared.size * 2 <= min(old_size, new_size) { continue }
     has_word = was.name.any(word => telling.has(word) and now.name.has(word))
     has_codes = shared.count(variant => was.shares_code(now, variant)) * 2 > shared.size
-    in_common = 100 * shared.size / (was.items.size + now.items.size - shared.size)
-    is_most_of_both = shared.size * 2 >= max(was.items.size, now.items.size)
+    in_common = 100 * shared.size / (old_size + new_size - shared.size)
+    is_most_of_both = shared.size * 2 >= max(old_size, new_size)
     candidates.push(Candidate {
       current: from,
       offered: to,
