@@ -1100,3 +1100,61 @@ test "one polish shade in two kinds doesn't take another's place" with scenarios
     """
   expect_report(was, now, printed)
 }
+
+test "a strength or a number before Litre or Gallon isn't the size" with scenarios {
+  was = """
+    code,description,cost,price
+    D1,Oxy Developer Volume 20 Litre,4.00,8.00
+    D2,Lift Developer V30 Gallon,12.00,20.00
+    F1,Fix Spray Hold 3 Litre,4.00,8.00
+    K1,Curl Perm No. 2 Litre,4.00,8.00
+    """
+  now = """
+    code,description,cost
+    D1,Oxy Developer Volume 30 Litre,4.40
+    D2,Lift Developer V40 Gallon,12.00
+    F1,Fix Spray Hold 4 Litre,4.40
+    K1,Curl Perm No. 3 Litre,4.40
+    """
+  printed = """
+    4 items in the catalog and 4 in the price list: 0 paired, 0 uncertain, 4 new, 4 discontinued
+
+    New (4)
+      [D1] Oxy Developer Volume 30 Litre (code reused)
+      [D2] Lift Developer V40 Gallon (code reused)
+      [F1] Fix Spray Hold 4 Litre (code reused)
+      [K1] Curl Perm No. 3 Litre (code reused)
+
+    Discontinued (4)
+      [D1] Oxy Developer Volume 20 Litre (code reused)
+      [D2] Lift Developer V30 Gallon (code reused)
+      [F1] Fix Spray Hold 3 Litre (code reused)
+      [K1] Curl Perm No. 2 Litre (code reused)
+    """
+  expect_report(was, now, printed)
+}
+
+test "Volume 20 Litre is one liter only on a developer, and Firm Hold 5 Litre is five"
+    with scenarios {
+  was = """
+    code,description,cost,price
+    D1,Oxy Developer Volume 20 Litre,4.50,8.00
+    H1,Hydra Shampoo Volume 10 Litre,30.00,50.00
+    F1,Fix Gel Firm Hold 5 Litre,20.00,35.00
+    """
+  now = """
+    code,description,cost
+    D1,OXY DEVELOPER 6% 900ML,4.50
+    H1,HYDRA VOLUME SHAMPOO 10L,30.00
+    F1,FIX GEL FIRM HOLD 5L,20.00
+    """
+  printed = """
+    3 items in the catalog and 3 in the price list: 3 paired, 0 uncertain, 0 new, 0 discontinued
+
+    Hidden price rises (1)
+      [D1] Oxy Developer Volume 20 Litre -> [D1] OXY DEVELOPER 6% 900ML
+          smaller bottle; listed cost 4.50 -> 4.50
+          from 1: 0.4500 -> 0.5000 per 100 ml (+11.1%)
+    """
+  expect_report(was, now, printed)
+}
