@@ -1,4 +1,5 @@
 // Draws shades and strengths, writes them as the two lists might, and sees which of them pair.
+import ./description { Stated }
 import ./samples { paired }
 
 // One product, as each list describes it.
@@ -335,4 +336,82 @@ test "shades that are named by their tones pair only with their own" (shade: Ton
       expect_told_apart(named(shade, "7"), named(rival, "7"), are_same: shade == rival)
     }
   }
+}
+
+// A ? stands for the volume.
+const developers: List<Str> = [
+  "Oxy Developer ?",
+  "Oxy Developer ? Litre",
+  "Oxy ? Gallon Peroxide",
+  "OXY DEV ? LITER x 6",
+  "Oxy Developer ? 1000ml",
+  "Oxy Developer 5L ?",
+  "Oxy Developer ?/1L",
+  "Oxy Developer 6% ? Litre",
+]
+
+test "on a developer, Volume 20 and V20 read just as Vol 20 does" (volume: Volume) {
+  // After any of them, the 1 of "1 Litre" is only a size.
+  if volume == 1 { return }
+  plain = "Vol {volume}"
+  for written in ["Volume {volume}", "VOLUME: {volume}", "V{volume}", "v-{volume}", "V {volume}"] {
+    for layout in developers {
+      for stated in [Stated {}, Stated { range: "Oxy Developer" }] {
+        text = layout.replace("?", written)
+        expect (text, description.read(text, stated))
+          == (text, description.read(layout.replace("?", plain), stated))
+      }
+    }
+
+    expect description.read("Oxy Developer 1L", Stated { strength: written })
+      == description.read("Oxy Developer {plain} 1L")
+  }
+}
+
+// A ? stands for a number that isn't a size.
+const announced: List<Str> = [
+  "Curl Perm No. ?",
+  "Firm Hold Gel No.?",
+  "Curl Perm Nº?",
+  "Curl Perm Nr ?",
+  "Curl Perm #?",
+  "Fix Spray Hold ?",
+  "Soft Touch Spray Hold: ?",
+  "Fix 24 Hold ?",
+  "Fix Spray 6 x Hold ?",
+]
+
+test "a number after No. or a bare Hold reads the same before Litre as before 1L" (number: Volume) {
+  for layout in announced {
+    for (word, size) in [("Litre", "1L"), ("LITER", "1L"), ("Gallon", "1 gal")] {
+      front = layout.replace("?", "{number}")
+      expect (front, description.read("{front} {word}"))
+        == (front, description.read("{front} {size}"))
+    }
+  }
+}
+
+test "any other number before a liter is the size" (number: Volume, hold: Hold) {
+  for written in [
+    hold.written("Fix Gel ? Hold {number} Litre").now,
+    "Fix Gel Strong+ Hold {number} Litre",
+    "Fix Gel X-Hold {number} Litre",
+    "Fix Gel Hold 3 {number} Litre",
+    "Fix Gel Hold {number} Litres",
+    "Fix Gel Hold {number}L",
+    "Curl Perm No. {number} ltr",
+    "Hydra Shampoo Salon Strength {number} Litre",
+    "Hydra Shampoo Volume {number} Litre",
+    "Oxy Developer 20 Volume {number} Litre",
+    "Oxy Developer 20V {number} Litre",
+  ] {
+    expect (written, description.read(written).contents?.show()) == (written, "{number}000 ml")
+  }
+
+  expect description.read("Fix Gel {each("Hold", "No.")} 2.5 Litre").contents?.show() == "2500 ml"
+}
+
+test "before a developer's size, Volume is still a word of its name" {
+  size = each("1L", "1 Litre", "900ml", "32 oz")
+  expect description.read("Oxy Developer Volume {size}").name == ["oxy", "developer", "volume"]
 }
