@@ -47,7 +47,8 @@ Reading
 - A percentage of 18 or less is a strength whatever word follows it. A higher one isn't before free, extra, more or off, unless it's as in 30% Extra Strong, and 100% never is. In a `strength` column, everything is.
 - Words such as extra, very, mega, low and high are part of the strength if they lead up to a strength word or to "hold" or "strength". X-Strong is Extra Strong. They also count after a bare "hold", as in Hold: Extra, and so does the + of Strong+.
 - On a perm or a relaxer, a lone letter, II, III or a word such as Super is a strength.
-- Vol 20 Litre is one liter of 20 vol. Up to Vol 5 Litre, the number is the size.
+- Vol 20 Litre is one liter of 20 vol. Up to Vol 5 Litre, the number is the size. On a developer, Volume 20 and V20 read just as Vol 20 does, in a `strength` column too.
+- A whole number isn't the size if Litre, Liter or Gallon comes next, and it's after No., Nr, Number, Shade, # or °, or after a Hold with no strength word straight before it. So Hold 3 Litre is one liter of Hold 3, but Firm Hold 5 Litre, Hold 5 Litres and Hold 5L are five liters.
 - One volume is 0.3%. So 20 vol is 6%, but a plain 6 vol is 1.8% and doesn't pair with 1.9%.
 - Milliliters, grams and ounces are never converted into each other, except roughly to see whether a label gives one size twice. An item with no size is one piece.
 - Amounts that add up or multiply make the contents unclear, as in 250ml + 250ml, 250ml + 20% free or 10 x 10 x 5ml. But "6 x 250ml, case of 6" is six bottles.

@@ -18,13 +18,16 @@ pub fn read(description: Str, stated: Stated = Stated {}) -> Product {
   // A stated range or shade is set aside first, so that its words aren't taken for anything else.
   range_tokens = tokens.split(stated.range)
   shade_tokens = tokens.split(stated.shade)
-  words = without(tokens.split(description), range_tokens)
+  var words = without(tokens.split(description), range_tokens)
+  var strength_tokens = tokens.split(stated.strength)
+  if names_developer(words) or names_developer(range_tokens) {
+    packaging.abbreviate_volumes(edit words)
+    packaging.abbreviate_volumes(edit strength_tokens)
+  }
+
   is_wash = names_wash(words) or names_wash(range_tokens)
   packed = packaging.extract(words, stated.size, stated.pack, is_wash)
-  found = strength.extract(
-    spelled(without(packed.rest, shade_tokens)),
-    spelled(tokens.split(stated.strength)),
-  )
+  found = strength.extract(spelled(without(packed.rest, shade_tokens)), spelled(strength_tokens))
 
   described = take_shade_numbers(found.rest)
   stated_shade = take_shade_numbers(spelled(shade_tokens))
@@ -48,6 +51,10 @@ pub fn read(description: Str, stated: Stated = Stated {}) -> Product {
 }
 
 fn names_wash(tokens: [Token]) -> Bool { tokens.any(token => vocabulary.is_wash(token.text)) }
+
+fn names_developer(tokens: [Token]) -> Bool {
+  tokens.any(token => vocabulary.is_developer(token.text))
+}
 
 fn spelled(tokens: [Token]) -> List<Token> {
   tokens.map(token => Token { ..token, text: vocabulary.usual(token.text) })

@@ -95,8 +95,12 @@ fn is_several(token: Token) -> Bool {
 
 // Whether the number names a product or a shade, as in No. 4, #4, N°4 or T18.
 fn is_labeled(tokens: [Token], at: Size) -> Bool {
-  if tokens[at].follows is '#' | '°' { return true }
+  if follows_number_sign(tokens, at) { return true }
   before = tokens.get(at - 1) else return false
-  before.is_one_of(["no", "nr", "number", "shade"])
-    or (tokens[at].is_attached and before.text.size <= 2 and before.text != "x")
+  tokens[at].is_attached and before.text.size <= 2 and before.text != "x"
+}
+
+fn follows_number_sign(tokens: [Token], at: Size) -> Bool {
+  tokens[at].follows is '#' | '°'
+    or (tokens.get(at - 1) is some(before) and before.is_one_of(["no", "nr", "number", "shade"]))
 }

@@ -192,7 +192,9 @@ fn Packaging.take_bottle(edit self, tokens: [Token], at: Size) -> Int? {
 
   [number, word, ..] = tokens[at..] else return none
   unit = try unit_named(word.text)
-  if not number.is_number or is_volume_at(tokens, at, unit) { return none }
+  if not number.is_number or is_volume_at(tokens, at, unit) or is_grade_at(tokens, at) {
+    return none
+  }
 
   // In 7.1/60ml, the size is only the last part. 1/2 gal is a fraction, and 1-1/2 oz may be one
   // too, so in those units the size stays unclear.
@@ -220,10 +222,35 @@ fn is_volume_at(tokens: [Token], at: Size, unit: Unit) -> Bool {
     and volume > 5
 }
 
+// Rewrites a developer's "Volume 20" or V20 as "Vol 20". In "20 Volume 10 Litre" the word has its
+// number already, and "Volume 900ml" and "Volume 1L" only give sizes.
+pub fn abbreviate_volumes(edit tokens: [Token]) {
+  for at in 0..tokens.size {
+    [word, number, ..] = tokens[at..] else continue
+    if not (word.is_one_of(["volume", "v"]) and number.is_number) { continue }
+    has_number = tokens.get(at - 1)?.is_number == true and not number.is_attached
+    is_size = unit_named(tokens.get(at + 2)?.text else "") is some(unit)
+      and (unit.times < 128 or number.text == "1")
+      and cut_last_part(number.text) is none
+    if not has_number and not is_size { tokens[at].text = "vol" }
+  }
+}
+
+// "Hold 3 Litre" is one liter of Hold 3, and "No. 2 Gallon" one gallon of No. 2.
+fn is_grade_at(tokens: [Token], at: Size) -> Bool {
+  [number, unit, ..] = tokens[at..] else return false
+  unit.is_one_of(lone_units)
+    and number.text.parse_digits(10) is not none
+    and (follows_number_sign(tokens, at) or strength.ends_in_bare_hold(tokens[..at]))
+}
+
+// Each of these is a size by itself.
+const lone_units: List<Str> = ["liter", "litre", "gallon"]
+
 // Returns the amount, the unit and how many tokens they took, for "litre" or "half a gallon".
 fn size_in_words(tokens: [Token]) -> (Str, Unit, Int)? {
   first = try tokens.first()
-  if first.is_one_of(["liter", "litre", "gallon"]) { return ("1", try unit_named(first.text), 1) }
+  if first.is_one_of(lone_units) { return ("1", try unit_named(first.text), 1) }
   at = if tokens.get(1)?.text == "a" { 2 } else { 1 }
   word = try tokens.get(at)
 

@@ -75,6 +75,16 @@ pub fn is_announced(number: Token, before: [Token]) -> Bool {
     and (scale.text == "vol" or (scale.is_one_of(scale_words) and number.text.size == 1))
 }
 
+// Whether the last word is a Hold with no strength word before it, as "Firm Hold" and "Strong+
+// Hold" have. The x of "6 x Hold" belongs to the count.
+pub fn ends_in_bare_hold(tokens: [Token]) -> Bool {
+  [.., hold] = tokens else return false
+  if hold.text != "hold" { return false }
+  at = tokens[..tokens.size - 1].find_last_where(token => token.text != "plus") else return true
+  is_times = tokens[at].text == "x" and tokens.get(at - 1)?.is_number == true
+  is_times or not starts_with_strength_word([tokens[at], hold])
+}
+
 const scale_words: List<Str> = ["hold", "strength"]
 const percent_words: List<Str> = ["%", "percent", "pct"]
 const volume_words: List<Str> = ["vol", "vols", "volume", "volumes"]

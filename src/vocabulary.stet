@@ -55,6 +55,10 @@ pub fn is_wash(word: Str) -> Bool {
   terms.get(word) is some(term) and term.word is "shampoo" | "conditioner"
 }
 
+pub fn is_developer(word: Str) -> Bool {
+  terms.get(word) is some(term) and term.word == "developer"
+}
+
 // Whether the word is part of a strength that follows it, as in "mega strong" or "low hold".
 // Elsewhere, most of these are just words in a name.
 pub fn qualifies_strength(word: Str) -> Bool {
