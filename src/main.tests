@@ -1158,3 +1158,41 @@ test "Volume 20 Litre is one liter only on a developer, and Firm Hold 5 Litre is
     """
   expect_report(was, now, printed)
 }
+
+test "505G beside ounces is a shade, and a size column may contradict in ounces" with scenarios {
+  was = """
+    code,description,cost,price,size
+    S1,SoColor 505G 3oz,4.00,8.00,
+    S2,SoColor 506G 3oz,4.00,8.00,
+    H1,Hydra Shampoo 300ml,4.00,8.00,10 oz
+    B1,Lift Bleach 500G 17.6oz,9.00,15.00,
+    F1,Fix Spray 400ml 9.1oz,5.00,9.00,
+    """
+  now = """
+    code,description,cost,size
+    S1,SoColor 505G 2oz,4.00,
+    S2,SoColor 507G 3oz,4.00,
+    H1,Hydra Shampoo 300ml,4.00,8 oz
+    B1,LIFT BLEACH 500G,9.00,
+    F1,FIX SPRAY 400ML,5.00,
+    """
+  printed = """
+    5 items in the catalog and 5 in the price list: 3 paired, 1 uncertain, 1 new, 1 discontinued
+
+    Hidden price rises (1)
+      [S1] SoColor 505G 3oz -> [S1] SoColor 505G 2oz
+          smaller bottle; listed cost 4.00 -> 4.00
+          from 1: 1.3333 -> 2.0000 per oz (+50.0%)
+
+    Uncertain, so no price changes (1)
+      [H1] Hydra Shampoo 300ml -> [H1] Hydra Shampoo 300ml
+          the size or pack count is unclear
+
+    New (1)
+      [S2] SoColor 507G 3oz (code reused)
+
+    Discontinued (1)
+      [S2] SoColor 506G 3oz (code reused)
+    """
+  expect_report(was, now, printed)
+}
