@@ -265,3 +265,67 @@ test "a column's size, repeated in the description, is the size and no shade" {
   found = extract(tokens.split("Mask {size}"), size)
   expect found.rest.size == 1 and found.contents() == extract([], size).contents()
 }
+
+type Metric = Int where 13 <= it <= 999
+type Ounces = Int where 1 <= it <= 40
+
+// An ounce is about 29 grams or milliliters.
+fn are_plainly_different(metric: Metric, ounces: Ounces) -> Bool {
+  metric * 100 < ounces * 29 * 85 or ounces * 29 * 100 < metric * 85
+}
+
+// Adds the amounts that are about equal, and those on either side of each limit.
+fn with_near_amounts(drawn: Metric, ounces: Ounces) -> List<Metric> {
+  limits = [ounces * 29 * 85 / 100, ounces * 29, ounces * 29 * 100 / 85]
+  [drawn] + limits.flat_map(limit => [limit, limit + 1].filter_map(near => Metric.of(near)))
+}
+
+test "a whole number joined to G is a shade just if the ounces are plainly different" (
+  drawn: Metric,
+  ounces: Ounces,
+) {
+  for number in with_near_amounts(drawn, ounces) {
+    expected = if are_plainly_different(number, ounces) {
+      ("tint {number} g", "{ounces} oz")
+    } else {
+      ("tint", "{number} g")
+    }
+
+    for (written, size) in [
+      ("Tint {number}G {ounces}oz", ""),
+      ("Tint {ounces} fl oz ({number}g)", ""),
+      ("Tint {number}G", "{ounces} oz"),
+      ("Tint {number}G {ounces}oz", "{ounces} oz"),
+    ] {
+      found = extract(tokens.split(written), size)
+      rest = found.rest.map(token => token.text).join(" ")
+      expect (written, (rest, found.contents()?.show() else "unclear")) == (written, expected)
+    }
+  }
+}
+
+test "a size column that plainly contradicts the description is unclear, in any measure" (
+  drawn: Metric,
+  ounces: Ounces,
+) {
+  for amount in with_near_amounts(drawn, ounces) {
+    for metric in ["{amount} ml", "{amount} g"] {
+      expected = if are_plainly_different(amount, ounces) { "unclear" } else { metric[..] }
+      expect (metric, contents_with("Gel {metric}", size: "{ounces} oz")) == (metric, expected)
+      expect (metric, contents_with("Gel {ounces} oz", size: metric)) == (metric, expected)
+    }
+  }
+}
+
+test "an aerosol's milliliters are its size, whichever of the two its column repeats" {
+  (both, one) = ("400ml 9.1oz", each("", "400ml", "9.1oz", "400ml / 9.1oz"))
+  expect contents_with("Spray {both}", size: one) == "400 ml"
+  expect contents_with("Spray {one}", size: both) == "400 ml"
+  expect contents_with("Spray {both}", size: "6 oz") == "unclear"
+}
+
+test "only ounces make a shade of a number above 12 that's joined to G" {
+  expect rest_of("Tint 505G 85g 3oz") == "tint 505 g" and contents_of("Tint 505G 85g 3oz") == "85 g"
+  expect rest_of("Tint {each("505G", "505G 60ml", "505 G 3oz", "505.5G 3oz")}") == "tint"
+  expect rest_of("Tint 7LB 60g") == "tint 7 lb" and contents_of("Tint 7LB 60g") == "60 g"
+}
