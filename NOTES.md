@@ -43,6 +43,7 @@ Reading
 - 7/3 G is a shade. The 43 of 7/43 G is a tone beside a plainly different size, and otherwise grams, as in 7/60g.
 - Lt means light if a color word comes after it, as in "5 Lt Brown", but 1 Lt is always a liter.
 - A whole number up to 12 with KG, CC, LB or L joined to it is a shade if the item has other sizes, in its description or its columns, and it's plainly different from each: the smaller is under 85% of the larger, or the other can't be read. So is the 7G of "12 x 7G", and 5 L with a space beside ml or g.
+- A whole number above 12 that's joined to G, as in 505G, is a shade if the item has sizes in ounces, pounds or gallons, in its description or its columns, and it's plainly different from each. It's still the size if a column gives just that size. For this, an ounce is 29 g or ml.
 - If every size of an item could be a shade, 1L or 1KG is the size. Without one, plainly different amounts are all shades, as in "7LB 2L" and "5L 10g", but "7G 5L" is five liters.
 - A percentage of 18 or less is a strength whatever word follows it. A higher one isn't before free, extra, more or off, unless it's as in 30% Extra Strong, and 100% never is. In a `strength` column, everything is.
 - Words such as extra, very, mega, low and high are part of the strength if they lead up to a strength word or to "hold" or "strength". X-Strong is Extra Strong. They also count after a bare "hold", as in Hold: Extra, and so does the + of Strong+.
@@ -52,6 +53,7 @@ Reading
 - One volume is 0.3%. So 20 vol is 6%, but a plain 6 vol is 1.8% and doesn't pair with 1.9%.
 - Milliliters, grams and ounces are never converted into each other, except roughly to see whether a label gives one size twice. An item with no size is one piece.
 - Amounts that add up or multiply make the contents unclear, as in 250ml + 250ml, 250ml + 20% free or 10 x 10 x 5ml. But "6 x 250ml, case of 6" is six bottles.
+- Ounces beside a metric size are passed over, as in an aerosol's 400ml 9.1oz. But if a column and the description both give sizes, and each of the one's is plainly different from each of the other's, they contradict each other, whatever their measures.
 - A `size` or `pack` column that contradicts the description makes the contents unclear, unless that makes a shade of the description's size. So does a word such as Quart or Case there, if nothing else gives that size or count. Each, Single and N/A mean one piece.
 
 Pairing, before any decisions

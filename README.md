@@ -134,14 +134,14 @@ Descriptions are read with an English vocabulary, in [src/vocabulary.stet](src/v
 | A strength above 18% before extra, free, more or off, as in `30% Extra Creamy` | It's taken for advertising, so it may pair with another strength | `strength` |
 | An offer of 18% or less, as in `10% free` | It's read as a strength, so the item is discontinued and new | `strength`, with that `10%` for the item in both lists. Or take the offer out of the description |
 | A shade such as `5L` or `7KG` with no other size | It's read as a size, so it may pair with another shade | `size`, with its unit, as in `60ml` |
-| Such a shade within 15% of the item's size, as in `9CC 10ml`, or written another way, as in `7 KG`, `7.1CC`, `7 CL` or `33G` | The same | `shade`. It keeps the shades apart, though an unclear size leaves a pair uncertain |
+| Such a shade within 15% of the item's size, as in `9CC 10ml`, or written another way, as in `7 KG`, `7.1CC`, `7 CL`, `505 G` or `505GM`. Or one such as `33G` or `505G`, unless a size in ounces is plainly different | The same | `shade`. It keeps the shades apart, though an unclear size leaves a pair uncertain |
 | Tones before a G, as in `7/43 G`, with no other size or one within 15% of 43 | They're read as grams, so it may pair with another shade of that level | `shade` |
 | A shade that reads as a pack count, a size or a volume, as in `7PK`, `7CT`, `7 x 60ml`, `7,60ml` or `7.1 Vol` | It may pair with another shade | `shade` |
 | Letters that stand before a shade's number, as in `N 7` | They're read as part of the range, so it may pair with another shade | `shade`, written as `N7` |
 | Black, brown or blonde on either side of a tone, as in `Black Cherry` and `Cherry Black` | They're read as one shade, like `Blonde Ash` and `Ash Blonde` | `shade`, with a number for each |
 | A strength's number just before an x or a *, as in `Hold 3 x 300ml` | It's read as a pack count, so it may pair with another strength | `strength` |
 | A strength in words that the vocabulary lacks, or in signs, as in `Perm Sensitive` or `Hold ★★★` | It's read as part of the range, so it may pair with another strength | `strength` |
-| A size beside a plainly different one, as in `1L + 250ml free`, or `1L` with a `size` of `500ml` | The `1L` is read as a shade, so the item is discontinued and new | `size`, with `1L`. Two sizes then leave the pair uncertain |
+| A size beside a plainly different one, as in `1L + 250ml free` or `250g + 2oz free`, or `1L` with a `size` of `500ml` | The `1L` or `250g` is read as a shade, so the item is discontinued and new | `size`, with that size. Two sizes then leave the pair uncertain |
 | An invented shade name with no shade number before it, on an item that doesn't count as a dye, as in `Flamingo 88ml`, `Hot Pink` with no size or `Hot Pink Spray 100ml` | The unknown word is read as part of the range, so it may pair with another shade | `shade` |
 | Two or more shades that gain or lose the same word, as when Pink and Red become Hot Pink and Hot Red, unless both lists also have a plain shade such as Plum | It looks like a reworded or renamed range, so they pair, even if they're dyes | `shade` |
 | Two or more products whose sister products take their place, as when Hydra's shampoo and mask go and Hydra Kids' come | Each bears the other out, so they're sure pairs unless the unit cost doubles or halves | `shade`, with the added word |

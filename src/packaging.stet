@@ -19,7 +19,7 @@ pub data Packaging {
 pub fn Packaging.contents(self) -> Contents? {
   if @has_unread_cell { return none }
 
-  // Ounces beside a metric size only repeat it.
+  // Ounces beside a metric size only repeat it, or give an aerosol's weight.
   metric = @bottles.filter(mention => mention?.measure != :ounces)
   bottles = if metric.is_empty() { @bottles[..] } else { metric[..] }
   bottle = if bottles.is_empty() { Bottle {} } else { try agreed(bottles) }
@@ -95,12 +95,19 @@ pub fn extract(
   cells = [size, pack_cell[..]].map(cell => read(split(cell), is_wash, _ => []))
   stated_bottles = cells.flat_map(cell => cell.bottles)
   var found = read(description, is_wash, words => find_shades(words, stated_bottles))
+  if contradicts(stated_bottles, found.bottles) { found.bottles.push(none) }
   found.bottles += stated_bottles
   found.packs += cells.flat_map(cell => cell.packs)
   found.has_unread_cell = cells.any(cell => cell.rest.any(token => token.is_number))
     or (found.bottles.is_empty() and has_unknown_word(cells[0]))
     or (found.packs.is_empty() and has_unknown_word(cells[1]))
   found
+}
+
+// Whether both give sizes, and have none in common. One is enough, since an aerosol's ounces are a
+// weight, and needn't match its milliliters.
+fn contradicts(stated: [Bottle?], described: [Bottle?]) -> Bool {
+  not stated.is_empty() and stated.all(size => differs(size, described))
 }
 
 fn read(tokens: [Token], is_wash: Bool, find_shades_in: fn([Token]) -> List<Int>) -> Packaging {
@@ -344,16 +351,45 @@ fn find_shades(tokens: [Token], stated: [Bottle?]) -> List<Int> {
     if lookalike_at(tokens, at) is some(found) { lookalikes.push(found) }
   }
 
+  lookalikes += shades_beside_ounces(tokens, lookalikes, stated)
   if lookalikes.is_empty() { return [] }
-  plain = scan(tokens, shades: lookalikes.map(one => one.at)).bottles + stated
+  plain = plain_sizes(tokens, lookalikes) + stated
   lookalikes
     .filter(one => {
       if one.bottle is not none and stated.has(one.bottle) { return false }
       if one.is_always_shade { return true }
-      sizes = if plain.is_empty() { one.possible_sizes(lookalikes) } else { plain }
-      not sizes.is_empty() and not sizes.any(size => are_about_equal(one.bottle, size))
+      differs(one.bottle, if plain.is_empty() { one.possible_sizes(lookalikes) } else { plain })
     })
     .map(one => one.at)
+}
+
+fn plain_sizes(tokens: [Token], lookalikes: [Lookalike]) -> List<Bottle?> {
+  scan(tokens, shades: lookalikes.map(one => one.at)).bottles
+}
+
+// 505G is no level, so it's a shade only if the item's size in ounces is plainly different.
+fn shades_beside_ounces(
+  tokens: [Token],
+  lookalikes: [Lookalike],
+  stated: [Bottle?],
+) -> List<Lookalike> {
+  var found = List<Lookalike>()
+  for at in 0..tokens.size {
+    [number, word, ..] = tokens[at..] else continue
+    if word.text == "g" and word.is_attached and is_whole(number) and not is_level(number.text) {
+      bottle = read_bottle(number.text, Unit { measure: :grams, times: 1 })
+      found.push(Lookalike { at, bottle, is_always_shade: true })
+    }
+  }
+
+  if found.is_empty() { return [] }
+  ounces = (plain_sizes(tokens, lookalikes) + stated).filter(size => size?.measure == :ounces)
+  found.filter(one => differs(one.bottle, ounces))
+}
+
+// Whether there are sizes, and the bottle is plainly different from each.
+fn differs(bottle: Bottle?, sizes: [Bottle?]) -> Bool {
+  not sizes.is_empty() and not sizes.any(size => are_about_equal(bottle, size))
 }
 
 // Returns what to compare this with if the item has no plain size. In "7LB 1L", the liter is the
