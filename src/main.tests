@@ -1196,3 +1196,30 @@ test "505G beside ounces is a shade, and a size column may contradict in ounces"
     """
   expect_report(was, now, printed)
 }
+
+test "another year's price is ignored with a warning, and raises nothing" with scenarios {
+  was = """
+    code,description,cost,cost 6+,price
+    H1,Hydra Shampoo 250ml,4.00,3.60,5.00
+    H2,Hydra Mask 250ml,5.00,4.50,9.00
+    """
+  now = """
+    code,description,price,price@6,price 2026
+    H1,Hydra Shampoo 250ml,4.00,3.60,4.80
+    H2,Hydra Mask 250ml,5.50,4.95,5.00
+    """
+  printed = """
+    2 items in the catalog and 2 in the price list: 2 paired, 0 uncertain, 0 new, 0 discontinued
+    Prices raised: 0
+
+    Other price rises (1)
+      [H2] Hydra Mask 250ml -> [H2] Hydra Mask 250ml
+          from 1: 2.0000 -> 2.2000 per 100 ml (+10.0%)
+          from 6: 1.8000 -> 1.9800 per 100 ml (+10.0%)
+    """
+  warning = "changeover: new.csv: ignored columns: price 2026\n"
+  with_lists(was, now, () => {
+    expect run_command(raising) == CommandResult { ..success(printed), stderr: warning }
+    expect read_file("update.csv") is some(update) and not update.contains("2026")
+  })
+}
