@@ -124,6 +124,37 @@ test "under a quantity, any amount of 0 is a blank, but 0% is a discount" (sourc
   expect costs_under("discount 6+", "0", source) is none
 }
 
+type HeadingWord = bare | cost | price | discount
+type Mark = nothing | space | underscore | bracket | plus | at_sign
+type Quantity = Int where 2 <= it <= 3000
+
+fn Mark.text(self, bracket: Str) -> Text { ["", " ", "_", bracket, "+", "@"][Int(self)] }
+
+test "a heading with no + or @ is ignored, and never gives a quantity" (
+  word: HeadingWord,
+  before: [Mark; 2],
+  quantity: Quantity,
+  after: Mark,
+) {
+  front = if word is :bare { "" } else { word.name }
+  heading = "{front}{before[0].text("(")}{before[1].text("(")}{quantity}{after.text(")")}"
+  for (source, headings, cells) in [
+    (Source.catalog, "cost,price", "200,300"),
+    (Source.price_list, "cost", "200"),
+    (Source.price_list, "price", "200"),
+  ] {
+    sheet = read("code,description,{headings},{heading}\nA,Comb,{cells},10%", source)
+    is_ignored = sheet.ignored_columns == [heading] and sheet.items[0].costs.discounts.is_empty()
+    if not heading.contains("+") and not heading.contains("@") {
+      expect (heading, is_ignored) == (heading, true)
+    } else if is_ignored {
+      expect word is not :discount
+    } else {
+      expect sheet.items[0].costs.discounts == [Discount { packs: quantity, cost: 180 }]
+    }
+  }
+}
+
 fn product_with(text: Str, size: Str = "", pack: Str = "") -> Text {
   sheet = read("code,description,cost,size,pack\nA,{text},1,{size},{pack}", :price_list)
   sheet.items[0].product.show()
