@@ -20,6 +20,7 @@ None.
 14. Every raised price is shown and counted in the report.
 15. Among items that fit equally well, a code never beats the same words.
 16. One named polish shade, in however many kinds, never makes a rename.
+17. A column whose heading has no + or @ never becomes a quantity discount.
 
 ## Other rules
 Reading

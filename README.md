@@ -15,7 +15,7 @@ That prints [this report](examples/report.txt), with findings such as:
 `--min-margin 25` flags margins below 25% of the selling price, in place of 20%, and `--raise-prices` [puts the suggested prices in](#raising-prices). The exit code is 2 for bad input, in which case nothing is written, and 3 if the update or the report can't be written. If the report goes to a pipe that closes early, the update is saved and the code is 141.
 
 ## The two lists
-Both are UTF-8 CSV with a row of headings, in any order and any case. Other columns are ignored, and named in a warning if they have a heading.
+Both are UTF-8 CSV with a row of headings, in any order and any case. Other columns are ignored, and named in a warning if they have a heading. A heading gives a quantity only if it has a + or an @, as in `cost 6+` or `cost@6`, so `price 2026`, `cost 2` and `discount 6` are ignored.
 
 | Column | Holds |
 |-|-|

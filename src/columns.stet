@@ -36,8 +36,10 @@ fn meaning(heading: Str, cost_word: Str, source: Source) -> Meaning? {
   }
 }
 
-// Reads a heading such as "cost 6+", "cost@6", "discount 6+" or "6+".
+// Reads a heading such as "cost 6+", "cost@6", "discount 6+" or "6+". A number with neither sign
+// may be a year, as in "price 2026".
 fn discount_quantity(heading: Str, cost_word: Str) -> Count? {
+  if not heading.contains("+") and not heading.contains("@") { return none }
   quantity = heading.strip_prefix(cost_word)
     else heading.strip_prefix("discount")
     else (try heading.strip_suffix("+"))

@@ -51,8 +51,8 @@ test "bad headings are refused" {
   expect problems("", :catalog) == "the file is empty"
   expect problems("code,description,cost\n", :catalog) == `there's no "price" column`
   expect problems("code,description\n", :price_list) == `there's no "cost" column`
-  expect problems("code,description,cost,6+,cost 6\n", :price_list)
-    == `the columns "6+" and "cost 6" mean the same`
+  expect problems("code,description,cost,6+,cost@6\n", :price_list)
+    == `the columns "6+" and "cost@6" mean the same`
 }
 
 test "every bad row is reported" {
@@ -92,7 +92,7 @@ fn costs_under(heading: Str, cell: Str, source: Source) -> List<Money>? {
 const amounts: List<Str> = ["?", "?.00", "?,5", "0.?", "£?", "$?.50", "? €"]
 
 test "under a discount heading, only a percentage changes a cost" (figure: Figure, source: Source) {
-  for heading in ["discount 6+"[..], "Discount (6+)", "DISCOUNT_6", "discount@6", " discount6"] {
+  for heading in ["discount 6+"[..], "Discount (6+)", "DISCOUNT_6+", "discount@6", " discount6+"] {
     expect costs_under(heading, "{figure}%", source) == [Money(200 - 2 * figure)]
     expect costs_under(heading, "", source) == []
     for amount in amounts {
@@ -101,7 +101,14 @@ test "under a discount heading, only a percentage changes a cost" (figure: Figur
   }
 
   // These aren't understood, so they're ignored with a warning.
-  for heading in ["discount"[..], "6+ discount", "cost discount 6+", "discount cost 6+"] {
+  for heading in [
+    "discount"[..],
+    "DISCOUNT_6",
+    " discount6",
+    "6+ discount",
+    "cost discount 6+",
+    "discount cost 6+",
+  ] {
     expect costs_under(heading, "{figure}", source) == []
   }
 
