@@ -1223,3 +1223,31 @@ test "another year's price is ignored with a warning, and raises nothing" with s
     expect read_file("update.csv") is some(update) and not update.contains("2026")
   })
 }
+
+test "UK after the size isn't a tone, but N is" with scenarios {
+  was = """
+    code,description,cost,price
+    L1,Lumina 7N 60ml UK,4.00,8.00
+    L2,Lumina 8 60ml N,4.00,8.00
+    """
+  now = """
+    code,description,cost
+    L1,LUMINA 7N 50ML,4.00
+    L2,LUMINA 8 60ML A,4.00
+    """
+  printed = """
+    2 items in the catalog and 2 in the price list: 1 paired, 0 uncertain, 1 new, 1 discontinued
+
+    Hidden price rises (1)
+      [L1] Lumina 7N 60ml UK -> [L1] LUMINA 7N 50ML
+          smaller bottle; listed cost 4.00 -> 4.00
+          from 1: 6.6667 -> 8.0000 per 100 ml (+20.0%)
+
+    New (1)
+      [L2] LUMINA 8 60ML A (code reused)
+
+    Discontinued (1)
+      [L2] Lumina 8 60ml N (code reused)
+    """
+  expect_report(was, now, printed)
+}
