@@ -415,3 +415,33 @@ test "before a developer's size, Volume is still a word of its name" {
   size = each("1L", "1 Litre", "900ml", "32 oz")
   expect description.read("Oxy Developer Volume {size}").name == ["oxy", "developer", "volume"]
 }
+
+type Market = uk | us | eu
+
+// A ? stands for the shade, and an M for the market.
+const markets: List<Str> = [
+  "lumina ? 60ml M",
+  "lumina ?N 60ml (M)",
+  "lumina ?/60ml M",
+  "lumina ?G 2 fl oz - M",
+  "lumina ? 12 x 60ml M",
+  "lumina ? 60ml x 12 M M",
+  "lumina ? 60ml N M",
+  "lumina 60ml ?N M",
+  "lumina ? ash 60ml M",
+  "? 60ml M lumina",
+]
+
+test "after the size, UK, US and EU read as USA does" (shade: Numbered, market: Market) {
+  for layout in markets {
+    written = layout.replace("?", shade.text("."))
+    expect (written, description.read(written.replace("M", market.name)).show())
+      == (written, description.read(written.replace("M", "USA")).show().replace("usa", market.name))
+  }
+}
+
+test "before the size, or joined to the number, those letters are still a tone" (market: Market) {
+  for layout in ["Lumina 7N ? 60ml"[..], "Lumina 7N ?", "Lumina 60ml 7N?"] {
+    expect description.read(layout.replace("?", market.name)).shade.number == "7n{market.name}"
+  }
+}
