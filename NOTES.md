@@ -31,7 +31,7 @@ Reading
 - An amount has at most six decimal places and is at most a billion. A size or a pack count is at most a million.
 - 7.1, 7/1, 7-1 and 7,1 are one shade. 7.10, 7.01 and 71 are others. Red Violet isn't Violet Red, with no number or a whole one, and Red Red isn't Red.
 - E-0 is the shade E0. 7 / 7 isn't 7, but with its spaces it doesn't pair with 7/7 either.
-- One or two letters after a shade's number are part of it, so 7N-B is 7NB. UL, HL, SL or SB before tones or a number is a shade too, as in UL-A or HL-12.
+- One or two letters after a shade's number are part of it, so 7N-B is 7NB. But anywhere after the size, UK, US and EU are plain words, as USA is, unless they're joined to the shade. UL, HL, SL or SB before tones or a number is a shade too, as in UL-A or HL-12.
 - 7/1,60ml has the shade 7/1 and an unclear size, except on a shampoo or a conditioner. 7.1 Volume is a shade, unless the product is a developer.
 - In 7.1/2oz or a developer's 20/1L, the first part is the shade and the size is unclear. 1/2 gal is only an unclear size, but 3/4 gal also has the shade 3.
 - A size may be in words, as in Half Gallon, or have a fraction, as in (.5oz) or ¾L.

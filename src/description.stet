@@ -159,7 +159,7 @@ fn shade_end(tokens: [Token], start: Int) -> Int {
   var end = start + opening_size(tokens[start..])
   if end == start { return start }
   while tokens.get(end) is some(next)
-      and ((next.is_attached and next.text != "x") or (not next.is_number and is_tone(next.text))) {
+      and ((next.is_attached and next.text != "x") or (not next.is_number and is_tone(next))) {
     end += 1
   }
 
@@ -188,7 +188,10 @@ fn are_tone_letters(word: Str) -> Bool { word.bytes.all(byte => tone_letters.has
 
 const tone_letters = ascii_set("abcgkmnprvw")
 
-fn is_tone(word: Str) -> Bool {
+// The UK of "7N 60ml UK" names a market.
+fn is_tone(token: Token) -> Bool {
+  if token.is_after_size and token.is_one_of(["uk", "us", "eu"]) { return false }
+  word = token.text
   (word.size <= 2 and vocabulary.role(word) is none) or (word.size <= 3 and are_tone_letters(word))
 }
 

@@ -168,7 +168,7 @@ fn scan(words: [Token], shades: [Int]) -> Packaging {
       found.packs.push(count)
       at += used
     } else {
-      found.rest.push(words[at])
+      found.rest.push(Token { ..words[at], is_after_size: not found.bottles.is_empty() })
       if leads_up_to_count(words[at..]) { found.lead_ins.push(words[at].text) }
       at += 1
     }

@@ -10,6 +10,7 @@ pub data Token {
   is_attached: Bool = false,
   follows: Char? = none,  // The nearest character on each side, other than a space.
   precedes: Char? = none,
+  is_after_size: Bool = false,  // Set once the sizes have been taken out.
 }
 
 // Whether the two are the same, whatever punctuation is around them.
