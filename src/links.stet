@@ -14,6 +14,9 @@ import ./vocabulary
 // the code.
 const changed_rank = 100
 
+// Only a link between items with the same words has a rank below this.
+const reworded_rank = 10
+
 // Whether the link is sure only if its items can be compared, and has a top rank only if they read
 // the same. A link between two strengths is let off, since `settle` never takes one.
 pub spec fn is_ranked_fairly(link: Link, catalog: [Item], price_list: [Item]) -> Bool {
@@ -24,15 +27,21 @@ pub spec fn is_ranked_fairly(link: Link, catalog: [Item], price_list: [Item]) ->
       or (link.doubt is none
         and (is_unchanged(was.product, now.product)
           or was.product.strength != now.product.strength)))
+    and (link.rank >= reworded_rank or was.product.words == now.product.words)
 }
 
-// Whether the two items have a link, which has a top rank if they read the same.
+// Whether the two items have a link, which has a top rank if they read the same, and a better one
+// still if they also have the same words.
 pub spec fn are_linked(links: [Link], from: Int, to: Int, was: Product, now: Product) -> Bool {
   any link in links {
     link.current == from
       and link.offered == to
-      and (link.rank < changed_rank or not is_unchanged(was, now))
+      and (link.rank < rank_limit(was, now) or not is_unchanged(was, now))
   }
+}
+
+spec fn rank_limit(was: Product, now: Product) -> Int {
+  if was.words == now.words { reworded_rank } else { changed_rank }
 }
 
 pub fn propose(catalog: [Item], price_list: [Item]) -> List<Link> {
@@ -176,7 +185,7 @@ fn link(
   }
 
   claim if kinship is :same and is_unchanged(catalog[from].product, price_list[to].product) {
-    result.rank < changed_rank
+    result.rank < rank_limit(catalog[from].product, price_list[to].product)
   }
 
   (was, now) = (catalog[from], price_list[to])

@@ -155,12 +155,22 @@ spec fn raises_enough(row: Row, minimum: Percent) -> Bool {
     and every discount in item.costs.discounts { discount.cost.units * 10_000 <= room }
 }
 
-// Whether the two items read the same, and neither list has another that does.
+// Whether the two items read the same, and neither list has another that does. If the two also have
+// the same words, another only counts if it has those too. No code comes into it.
 spec fn are_only_match(catalog: [Item], from: Int, price_list: [Item], to: Int) -> Bool {
   (some(was), some(now)) = (catalog.get(from), price_list.get(to)) else return false
+  has_same_words = was.product.words == now.product.words
   is_unchanged(was.product, now.product)
-    and (every at, other in catalog { at == from or not is_unchanged(other.product, now.product) })
-    and every at, other in price_list { at == to or not is_unchanged(was.product, other.product) }
+    and (every at, other in catalog {
+      at == from
+        or not is_unchanged(other.product, now.product)
+        or (has_same_words and other.product.words != now.product.words)
+    })
+    and every at, other in price_list {
+      at == to
+        or not is_unchanged(was.product, other.product)
+        or (has_same_words and other.product.words != was.product.words)
+    }
 }
 
 // The only doubt about an item that reads the same.
@@ -230,8 +240,8 @@ pub fn build(
   claim every row in result { row.status() is not :paired or not row.steps.is_empty() }
 
   // If both lists have a product, at least one of its two items gets a partner. If nothing about it
-  // has changed, and neither list has it twice, they're a pair, which is sure unless its cost falls
-  // to 0. A decision outranks both rules.
+  // has changed, and neither list has it twice or their words single them out, they're a pair,
+  // which is sure unless its cost falls to 0. A decision outranks both rules.
   claim every from, was in catalog {
     every to, now in price_list {
       if are_same_product(was.product, now.product) {
