@@ -42,7 +42,7 @@ pub fn read(description: Str, stated: Stated = Stated {}) -> Product {
     range: range.join(" "),
     name: range.filter(word => not (is_self_evident and vocabulary.role(word) == :generic)),
     kind: sorted_set(others.filter(word => vocabulary.role(word) == :kind)),
-    words: sorted_set(without_each(others, packed.lead_ins + shade_labels(packed.rest))),
+    words: sorted_set(without_each(others, packed.lead_ins + shade_labels(packed.rest))).join(" "),
     shade: Shade { number, words: in_usual_order(colors, stated_shade.words) },
     strength: found.text,
     contents: packed.contents(),

@@ -7,10 +7,10 @@ import ./vocabulary
 pub data Shade { number: Text = "", words: List<Text> = [] }
 
 pub data Product {
-  range: Text,        // The range's name, as it's shown.
-  name: List<Text>,   // The words of that name that matter, in order.
-  kind: List<Text>,   // Sorted words such as shampoo.
-  words: List<Text>,  // Sorted. All but the shade, strength and contents, even X or Case.
+  range: Text,       // The range's name, as it's shown.
+  name: List<Text>,  // The words of that name that matter, in order.
+  kind: List<Text>,  // Sorted words such as shampoo.
+  words: Text,       // Sorted. All but the shade, strength and contents, even X or Case.
   shade: Shade,
   strength: Text,       // In one spelling, such as 6% or extra strong. It may be empty.
   contents: Contents?,  // None if the description is unclear about it.
