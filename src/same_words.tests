@@ -42,6 +42,12 @@ test "whatever the codes, an item pairs with the one that has its words" (
   }
 }
 
+test "words that only look like a strength count too" {
+  (plain, other) =
+    ("Hydra Shampoo 1L", "Hydra {each("Strength", "Hold", "100%", "30% Free")} Shp 1L")
+  expect paired(["A {plain}", "B {other}"], ["A {other}", "B {plain}"]) == "A=B B=A"
+}
+
 test "items with just the same words tie, unless the code breaks it" {
   now = ["A Oxy Cream Developer 6% 1L"[..], "B DEV OXY CREME 20 VOL 1000ML"]
   expect paired(["B Oxy Cream Developer 6% 1L"], now) == "+A B=B"
