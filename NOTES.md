@@ -59,7 +59,7 @@ Reading
 
 Pairing, before any decisions
 - A sure pair needs the same, a rewritten or a renamed range. A code alone only breaks a tie, or suggests an uncertain pair.
-- Where items fit equally well but for their codes, the same words settle the tie, before any code. They may be in any order or case, and X, Cream and Case all count. Sizes, counts and the spelling of a shade or strength don't, so nor do the No. of "No. 7" and the Case of "case of 6". A word that's repeated counts once, and the vocabulary's spellings, such as Creme and Cream, are one word.
+- Where items fit equally well but for their codes, the same words settle the tie, before any code. They may be in any order or case, and X, Cream and Case all count, as do an offer such as 30% Free and the Strength of Hydra Strength Shampoo. Sizes, counts and the spelling of a shade or strength don't, so nor do the No. of "No. 7" and the Case of "case of 6". A word that's repeated counts once, and the vocabulary's spellings, such as Creme and Cream, are one word.
 - A code breaks a tie between changed sizes only if the sizes bear it out: they have the same place in order, where as many sizes go as come, and otherwise neither has a nearer one.
 - A rewritten name has the same words in any order, perhaps abbreviated, and may add some. It's uncertain if either range has a closer match.
 - Where one range's name is the other's plus some words, the pair keeps its partner, but is sure only if another product, in any range, gains just the same words, or loses them. Even then it's uncertain if the unit cost before discounts doubles or halves. Abbreviations, word order and words such as Professional aren't a gain or a loss, but Hydra Hydrating gains a word on Hydra.

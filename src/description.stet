@@ -38,11 +38,12 @@ pub fn read(description: Str, stated: Stated = Stated {}) -> Product {
   // "Permanent color cream" adds nothing to a shade number, nor "developer" to a strength.
   is_self_evident = not number.is_empty() or found.text.contains("%")
   range = others.filter(word => vocabulary.role(word) is not some(:kind | :filler))
+  own_words = without_each(others + found.passed_over, packed.lead_ins + shade_labels(packed.rest))
   Product {
     range: range.join(" "),
     name: range.filter(word => not (is_self_evident and vocabulary.role(word) == :generic)),
     kind: sorted_set(others.filter(word => vocabulary.role(word) == :kind)),
-    words: sorted_set(without_each(others, packed.lead_ins + shade_labels(packed.rest))).join(" "),
+    words: sorted_set(own_words).join(" "),
     shade: Shade { number, words: in_usual_order(colors, stated_shade.words) },
     strength: found.text,
     contents: packed.contents(),

@@ -3,7 +3,11 @@ import ./contents { Thousandths }
 import ./tokens { Token }
 import ./vocabulary
 
-pub data Strength { text: Text, rest: List<Token> }
+pub data Strength {
+  text: Text,
+  rest: List<Token>,
+  passed_over: List<Text>,  // Advertising, and any Hold or Strength on an item with no strength.
+}
 
 type Reading = Thousandths where 0 <= it <= 1000
 
@@ -12,17 +16,25 @@ pub fn extract(description: [Token], stated: [Token]) -> Strength {
   described = extract_known(description, may_advertise: true)
   known = extract_known(stated, may_advertise: false)
   text = ([known.text] + known.rest.map(token => token.text)).join(" ").trim()
+  if text.is_empty() and described.text.is_empty() {
+    scales = description.filter(token => token.is_one_of(scale_words)).map(token => token.text)
+    return Strength { ..described, passed_over: described.passed_over + scales }
+  }
+
   if text.is_empty() or text == described.text { return described }
   Strength { ..described, text: "{described.text} {text}".trim() }
 }
 
 fn extract_known(tokens: [Token], may_advertise: Bool) -> Strength {
   var percents = List<Reading>(), volumes = List<Reading>(), words = List<Text>()
-  var rest = List<Token>(), at = 0, strength_end = -1, has_bare_scale = false
+  var rest = List<Token>(), passed_over = List<Text>()
+  var at = 0, strength_end = -1, has_bare_scale = false
   is_perm = tokens.any(token => token.is_one_of(["perm", "relaxer"]))
   while at < tokens.size {
     if may_advertise and is_advertising(tokens[at..]) {
-      at += advertising_size(tokens[at..])
+      end = at + advertising_size(tokens[at..])
+      passed_over += tokens[at..end].map(token => token.text)
+      at = end
     } else if reading_at(tokens[at..]) is some(reading)
         and tokens[at + 1].is_one_of(percent_words) {
       percents.push(reading)
@@ -62,7 +74,7 @@ fn extract_known(tokens: [Token], may_advertise: Bool) -> Strength {
     }
   }
 
-  Strength { text: (as_percents(percents, volumes) + words).join(" "), rest }
+  Strength { text: (as_percents(percents, volumes) + words).join(" "), rest, passed_over }
 }
 
 // Whether the words before a number make it a strength, as in "Hold 3" or "Vol 20". They don't if
