@@ -89,6 +89,7 @@ Pairing:
 - Every old and every new item is in exactly one row.
 - No row has two items that were read as different shades or strengths, after any `read as`, whatever their codes. With the same shade number, a longer name isn't a different shade: `7.1 Ash` may pair with `7.1 Ash Intense`, and `5` with `5 Ash`. Any number that isn't a size, a count or a strength is read as a shade number, so `50cm Blonde` may also pair with `50cm Dark Blonde`.
 - An item that reads the same in both lists, down to a clear size and pack count, is a pair, unless either list has it twice or you decide otherwise. That pair is sure, which the update calls `paired`, unless its `cost` falls to 0 from above 0.
+- That still holds, whatever the codes, if other items read the same but only these two were read with just the same words, as with gloves in Large beside X-Large. Finding the words, and settling a tie by them when the size or pack has changed too, are only tested.
 - If an old and a new item differ only in size or pack count, at least one of them gets a partner, unless a decision takes it away. That partner may be a third item, and the pair may be uncertain.
 
 Decisions:
@@ -116,9 +117,9 @@ Only tested:
 
 | Job | How |
 |-|-|
-| Finding each shade and strength in a description | Drawn pairs of numbered shades in five spellings, shades such as 7KG, 7N-B and UL-A, named shades, percentages, volumes against percentages, and strengths in words and letters |
-| Reading the files, sizes and costs, and never taking a discount for a cost | Fixed cases, drawn fractions of a size, counts in words, counts with a slash or brackets, and drawn figures under each kind of heading |
-| Pairing a product whose wording or contents changed, recognizing a renamed range, and deciding which of those pairs, or which ties, are uncertain | Fixed cases, drawn sizes under shuffled codes, and the large changeover. No proof says that a sure pair is of one range or one kind of product |
+| Finding each shade and strength in a description | Drawn pairs of numbered shades in five spellings, shades such as 7KG, 7N-B and UL-A, named shades, percentages, volumes against percentages, strengths in words and letters, numbers before Litre or Gallon, 505G beside ounces, and UK, US or EU after the size |
+| Reading the files, sizes and costs, and never taking a discount for a cost | Fixed cases, drawn fractions of a size, counts in words, counts with a slash or brackets, sizes that a column contradicts, drawn headings with and without a + or an @, and drawn figures under each kind of heading |
+| Pairing a product whose wording or contents changed, recognizing a renamed range, and deciding which of those pairs, or which ties, are uncertain | Fixed cases, drawn sizes and words under shuffled codes, one polish shade in drawn kinds, and the large changeover. No proof says that a sure pair is of one range or one kind of product |
 | Leaving a pair uncertain if its range's name gains or loses words that no other product bears out, or its cost doubles or halves too | Drawn ranges, words, sizes, spellings and costs, and fixed cases of what bears a word out |
 | Reading the decisions, finding the items that they name, reading a `read as`, and naming each bad row | Fixed cases, and drawn decisions whose refused rows are compared with the model below |
 | Giving the same update when an update is given back as the decisions | Drawn lists and decisions, drawn texts full of quotes, separators and formula signs, and the large changeover |
@@ -148,8 +149,12 @@ Descriptions are read with an English vocabulary, in [src/vocabulary.stet](src/v
 | An added word that's passed over, as in `Clipper Case`, that's joined on, as in `Tail Combholder`, or that follows a shade's number, as in `Lumina 7.1 Demi` | The range's name gains no word, so the pair may be sure | `shade`, with a number for each |
 | A pack count as in `12/250ml` or `250ml (12)` on anything but a shampoo or a conditioner, one as in `12/cs 250ml` or `12/10g` on any item, or a length such as `100m` | It's read as a shade, like the 7 of `Lumina 7/60ml` and the 20 of `Oxy 20/1L`. So if it changes the item is discontinued and new, and no rise is shown | `pack`, with the number taken out of the description |
 | A shampoo's or a conditioner's own number, as in `Color Shampoo 7/250ml`, `7/1,60ml` or `250ml (7)`, or any shade such as `7/CS` with no size after it | It's read as a pack count, so it may pair with another shade | `shade`. Or write it as `No. 7` |
+| One or two letters of the range's name after the shade, as in `Shades 09V EQ` or `Koleston 7/1 ME+` | They're read as part of the shade, so against `Shades EQ 09V` or `Koleston ME+ 7/1` the item is discontinued and new, and no rise is shown | `shade` |
+| A whole shade number that's given twice, as in `Lumina 7 (7)` | It's read as a level and a tone, so against `Lumina 7` the item is discontinued and new | `shade` |
+| Lt for liters before a color word, as in `5 Lt Mint` | It's read as the shade 5 Light Mint, with no size. So if its size or spelling changes, the item is discontinued and new | `size`, with the `5 Lt` taken out of the description. Or write `5 Litre` |
+| A total beside the pack that makes it up, as in `1KG (2 x 500g)` | The `1KG` is read as a shade, so if it changes or is left out, the item is discontinued and new | None. Take the total out of the description |
 | A color word in the name of something that isn't a dye, as in `Silver Shine Cream 88ml` | It counts as a dye, so if its name is reworded it may be discontinued and new | `range` |
 
 An item counts as a dye if it says that it's one, or if it has a color word and a size in ml, g or oz, but no shade number, no strength and no kind of product such as shampoo. Dyes, toners and polishes aren't paired on a similar name or a shared code alone.
 
-Polishes with no shade number count towards a renamed or reworded range only where they're read as two or more different shades. So a real rename may be missed if the range has just one such shade, in however many kinds, or only shades that the vocabulary lacks, such as Flamingo. Its items are then discontinued and new, and no rise is shown. Give the shades in a `shade` column, or decide `same`. The rule is only for polishes: an unknown shade that comes as two other kinds, such as a gel and a powder, can still pass for a renamed range.
+Polishes with no shade number count towards a renamed or reworded range only where they're read as two or more different shades. So a real rename may be missed if the range has just one such shade, in however many kinds, or only shades that the vocabulary lacks, such as Flamingo. Its items are then discontinued and new, and no rise is shown. Decide `same` for them, or if there are two or more shades, give those in a `shade` column. The rule is only for polishes: an unknown shade that comes as two other kinds, such as a gel and a powder, can still pass for a renamed range.

@@ -1,4 +1,5 @@
 # Reviews
+Each review describes the program as it was then. Since fixed: bugs 2 and 3 of the first review, and bugs 1, 3 and 8 of the second. In the first review's first question, `505G 3oz` and `506G 3oz` no longer pair. The other bugs are open.
 
 ## 2027-01-09, at 0d629d7
 I found six bugs, all in how an item's description or columns are read. I found none in `--raise-prices`, the decisions, the arithmetic or the saving.

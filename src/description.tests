@@ -145,6 +145,15 @@ test "a strength column does too" {
   expect not may_pair(one, other)
 }
 
+test "a shade column brings together what a description alone doesn't" {
+  (misread, plain, shade) = each(
+    ("Shades 09V EQ", "Shades EQ 09V", "09V"),
+    ("Koleston 7/1 ME+", "Koleston ME+ 7/1", "7/1"),
+    ("Lumina 7 (7)", "Lumina 7", "7"),
+  )
+  expect read(misread, Stated { shade }) == read(plain)
+}
+
 const strength_cells: List<Str> = [
   "", "100%", "99%", "30% extra", "40% extra", "30% free", "+", "++", "+++", "*", "**", "★★★",
   "★★★★", "A", "B",
