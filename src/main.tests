@@ -1,22 +1,12 @@
 // These tests run the real main on a simulated machine.
 import csv
 import server/scenarios {
-  CommandResult, check_all_or_nothing, check_concurrent, read_file, run_command, write_file,
+  check_all_or_nothing, check_concurrent, read_file, run_command, write_file,
 }
+import ./runs { command, deciding, expect_refusal, expect_report, with_lists }
 
 const catalog = "code,description,cost,price\nA,Hydra Shampoo 1L,10,15\n"
 const price_list = "code,description,cost\nB,Hydra Shampoo 900ml,11\n"
-
-fn with_tool(scene: fn()) {
-  scenarios.run(
-    main,
-    autostart: false,
-    files: [("old.csv", catalog), ("new.csv", price_list), ("update.csv", "last year's")],
-    scene,
-  )
-}
-
-const command = "old.csv new.csv --out update.csv"
 
 fn first_update_row() -> Text {
   text = read_file("update.csv") else panic("it exists")
@@ -24,7 +14,7 @@ fn first_update_row() -> Text {
 }
 
 test "the update is written, by the margin that's asked for" with scenarios {
-  with_tool(() => {
+  with_lists(catalog, price_list, () => {
     result = run_command(command)
     expect result.exit_code == 0 and result.stdout.contains("Hidden price rises (1)")
     expect first_update_row() == "paired,hidden rise (smaller bottle),B"
@@ -33,41 +23,33 @@ test "the update is written, by the margin that's asked for" with scenarios {
   })
 }
 
-fn refusal(message: Str) -> CommandResult {
-  CommandResult { exit_code: 2, stderr: "changeover: {message}\n" }
-}
-
 test "bad input is refused, and nothing is written" with scenarios {
-  with_tool(() => {
-    expect run_command("old.csv gone.csv -o update.csv")
-      == refusal("gone.csv: no such file or folder")
-    expect run_command("new.csv old.csv -o update.csv")
-      == refusal(`new.csv: there's no "price" column`)
+  with_lists(catalog, price_list, () => {
+    expect_refusal("old.csv gone.csv -o update.csv", ["gone.csv: no such file or folder"])
+    expect_refusal("new.csv old.csv -o update.csv", [`new.csv: there's no "price" column`])
     expect run_command("{command} --min-margin 100").exit_code == 2
     expect run_command("old.csv new.csv").exit_code == 2
 
     write_file("new.csv", "code,description,cost\nB,,1\nC,,1\n")
-    expect run_command(command) == refusal(
-      "new.csv: row 2: there's no description\n"
-        + "changeover: new.csv: row 3: there's no description"
-    )
+    expect_refusal(command, [
+      "new.csv: row 2: there's no description",
+      "new.csv: row 3: there's no description",
+    ])
     write_file("new.csv", [0xa3])
-    expect run_command(command) == refusal("new.csv: it isn't UTF-8 text, so save it as CSV UTF-8")
-    expect read_file("update.csv") == "last year's"
+    expect_refusal(command, ["new.csv: it isn't UTF-8 text, so save it as CSV UTF-8"])
   })
 }
 
 test "an input is never overwritten" with scenarios {
-  with_tool(() => {
+  with_lists(catalog, price_list, () => {
     input = each("old.csv", "new.csv")
-    expect run_command("old.csv new.csv -o ./{input}") == refusal("--out would overwrite {input}")
+    expect_refusal("old.csv new.csv -o ./{input}", ["--out would overwrite {input}"])
     expect read_file("old.csv") == catalog and read_file("new.csv") == price_list
   })
 }
 
 test "a column that isn't understood is named" with scenarios {
-  with_tool(() => {
-    write_file("new.csv", "code,description,cost,Bulk rate\n")
+  with_lists(catalog, "code,description,cost,Bulk rate\n", () => {
     result = run_command(command)
     expect result.exit_code == 0
     expect result.stderr == "changeover: new.csv: ignored columns: Bulk rate\n"
@@ -75,25 +57,17 @@ test "a column that isn't understood is named" with scenarios {
 }
 
 test "an update that can't be written is an error" with scenarios {
-  with_tool(() => {
+  with_lists(catalog, price_list, () => {
     expect run_command("old.csv new.csv -o gone/update.csv").exit_code == 3
   })
 }
 
 test "whatever fails, the update is the old one or the new one" with scenarios {
-  with_tool(() => check_all_or_nothing(command))
+  with_lists(catalog, price_list, () => check_all_or_nothing(command))
 }
 
 test "two runs at once act as if one ran after the other" with scenarios {
-  with_tool(() => check_concurrent(command, "{command} --min-margin 50"))
-}
-
-fn expect_report(was: Str, now: Str, printed: Str) {
-  with_tool(() => {
-    write_file("old.csv", was)
-    write_file("new.csv", now)
-    expect run_command(command) == CommandResult { exit_code: 0, stdout: "{printed}\n" }
-  })
+  with_lists(catalog, price_list, () => check_concurrent(command, "{command} --min-margin 50"))
 }
 
 test "developers whose codes are swapped each pair with their own strength" with scenarios {
@@ -115,7 +89,7 @@ test "developers whose codes are swapped each pair with their own strength" with
           reused code; listed cost 3.00 -> 3.30
           from 1: 0.3000 -> 0.3300 per 100 ml (+10.0%)
     """
-  expect_report(was, now, printed)
+  with_lists(was, now, () => expect_report(command, printed))
 }
 
 test "shades such as 7KG and 7CC pair only with their own" with scenarios {
@@ -147,7 +121,7 @@ test "shades such as 7KG and 7CC pair only with their own" with scenarios {
     Discontinued (1)
       [T4] Topchic 7CC 60ml (code reused)
     """
-  expect_report(was, now, printed)
+  with_lists(was, now, () => expect_report(command, printed))
 }
 
 test "shades such as 7LB and 5L don't pair with the next one up" with scenarios {
@@ -172,7 +146,7 @@ test "shades such as 7LB and 5L don't pair with the next one up" with scenarios 
       [L1] Lumina 7LB 60ml (code reused)
       [L2] Lumina 5L 2oz (code reused)
     """
-  expect_report(was, now, printed)
+  with_lists(was, now, () => expect_report(command, printed))
 }
 
 test "a size that's given twice, or stands alone, is no shade" with scenarios {
@@ -201,7 +175,7 @@ test "a size that's given twice, or stands alone, is no shade" with scenarios {
           smaller bottle; listed cost 20.00 -> 20.00
           from 1: 0.4000 -> 0.5000 per 100 ml (+25.0%)
     """
-  expect_report(was, now, printed)
+  with_lists(was, now, () => expect_report(command, printed))
 }
 
 test "Pink doesn't pair with Hot Pink" with scenarios {
@@ -222,7 +196,7 @@ test "Pink doesn't pair with Hot Pink" with scenarios {
     Discontinued (1)
       [M1] Directions Pink 88ml (code reused)
     """
-  expect_report(was, now, printed)
+  with_lists(was, now, () => expect_report(command, printed))
 }
 
 test "a shared code doesn't put Poppy Red beside Pillarbox Red" with scenarios {
@@ -249,7 +223,7 @@ test "a shared code doesn't put Poppy Red beside Pillarbox Red" with scenarios {
     Discontinued (1)
       [M2] Directions Poppy Red 88ml (code reused)
     """
-  expect_report(was, now, printed)
+  with_lists(was, now, () => expect_report(command, printed))
 }
 
 test "a percentage or a blank is accepted as a discount" with scenarios {
@@ -272,16 +246,16 @@ test "a percentage or a blank is accepted as a discount" with scenarios {
           from 1: 0.9000 -> 0.9000 per 100 ml (0%)
           from 6: 0.8100 -> 0.8550 per 100 ml (+5.6%)
     """
-  expect_report(was, now, printed)
+  with_lists(was, now, () => expect_report(command, printed))
 }
 
 test "a bare number under a discount heading is refused" with scenarios {
-  with_tool(() => {
-    write_file("old.csv", "code,description,cost,price\nH1,Hydra Shampoo 1L,9.00,14.00\n")
-    write_file("new.csv", "code,description,cost,discount 6+\nH1,Hydra Shampoo 1L,9.00,5\n")
-    expect run_command(command)
-      == refusal(`new.csv: row 2: the discount from 6, "5", isn't a percentage such as 12.5%`)
-    expect read_file("update.csv") == "last year's"
+  was = "code,description,cost,price\nH1,Hydra Shampoo 1L,9.00,14.00\n"
+  now = "code,description,cost,discount 6+\nH1,Hydra Shampoo 1L,9.00,5\n"
+  with_lists(was, now, () => {
+    expect_refusal(command, [
+      `new.csv: row 2: the discount from 6, "5", isn't a percentage such as 12.5%`,
+    ])
   })
 }
 
@@ -317,7 +291,7 @@ test "another product doesn't take over an item by adding a word" with scenarios
           the range names are only alike
           from 1: 7.0000 -> 7.0000 per 100 ml (0%)
     """
-  expect_report(was, now, printed)
+  with_lists(was, now, () => expect_report(command, printed))
 }
 
 test "a dropped brand is borne out in another range, but one dropped word isn't" with scenarios {
@@ -350,7 +324,7 @@ test "a dropped brand is borne out in another range, but one dropped word isn't"
           the range names are only alike
           from 1: 2.0000 -> 1.5000 per piece (-25.0%)
     """
-  expect_report(was, now, printed)
+  with_lists(was, now, () => expect_report(command, printed))
 }
 
 test "pumps don't take over the bottles that they fit" with scenarios {
@@ -381,7 +355,7 @@ test "pumps don't take over the bottles that they fit" with scenarios {
       [B1] Lift Bleach 500g -> [B1] LIFT BLEACH 500G
           from 1: 1.8000 -> 3.6000 per 100 g (+100.0%)
     """
-  expect_report(was, now, printed)
+  with_lists(was, now, () => expect_report(command, printed))
 }
 
 test "a smaller case or box shows its rise" with scenarios {
@@ -411,7 +385,7 @@ test "a smaller case or box shows its rise" with scenarios {
           changed pack; listed cost 36.00 -> 18.90
           from 1: 5.0000 -> 5.2500 per 100 ml (+5.0%)
     """
-  expect_report(was, now, printed)
+  with_lists(was, now, () => expect_report(command, printed))
 }
 
 test "a shampoo's count before a slash or in brackets shows its rise" with scenarios {
@@ -443,7 +417,7 @@ test "a shampoo's count before a slash or in brackets shows its rise" with scena
           smaller bottle; listed cost 48.00 -> 48.00
           from 1: 0.3960 -> 0.4706 per oz (+18.8%)
     """
-  expect_report(was, now, printed)
+  with_lists(was, now, () => expect_report(command, printed))
 }
 
 test "a shade or a strength before a slash is no pack count" with scenarios {
@@ -476,7 +450,7 @@ test "a shade or a strength before a slash is no pack count" with scenarios {
       [X1] Oxy 20/1L (code reused)
       [P1] Plexa Shampoo No. 4/250ml (code reused)
     """
-  expect_report(was, now, printed)
+  with_lists(was, now, () => expect_report(command, printed))
 }
 
 test "a 0 under a quantity is no discount" with scenarios {
@@ -500,7 +474,7 @@ test "a 0 under a quantity is no discount" with scenarios {
           from 6: 0.8100 -> 0.9000 per 100 ml (+11.1%)
           from 12: 0.8100 -> 0.8100 per 100 ml (0%)
     """
-  expect_report(was, now, printed)
+  with_lists(was, now, () => expect_report(command, printed))
 }
 
 test "a cost that falls to 0 keeps its partner, and changes nothing" with scenarios {
@@ -528,22 +502,15 @@ test "a cost that falls to 0 keeps its partner, and changes nothing" with scenar
       [H2] HYDRA MASK 450ML
       [S2] WINDOW POSTER
     """
-  expect_report(was, now, printed)
+  with_lists(was, now, () => expect_report(command, printed))
 }
 
-const deciding = "{command} --decisions decisions.csv"
-
 // Also gives the update back as the decisions, which has to change nothing.
-fn expect_decided_report(was: Str, now: Str, decided: Str, printed: Str) {
-  with_tool(() => {
-    write_file("old.csv", was)
-    write_file("new.csv", now)
-    write_file("decisions.csv", decided)
-    expected = CommandResult { exit_code: 0, stdout: "{printed}\n" }
-    expect run_command(deciding) == expected
-    expect run_command("old.csv new.csv --out again.csv --decisions update.csv") == expected
-    expect read_file("again.csv") == read_file("update.csv")
-  })
+fn expect_decisions_followed(decided: Str, printed: Str) {
+  write_file("decisions.csv", decided)
+  expect_report(deciding, printed)
+  expect_report("old.csv new.csv --out again.csv --decisions update.csv", printed)
+  expect read_file("again.csv") == read_file("update.csv")
 }
 
 test "same makes a sure pair, with its rise and margin, and leaves the rest of its range"
@@ -588,7 +555,7 @@ test "same makes a sure pair, with its rise and margin, and leaves the rest of i
       [L1] Lumina 7.1 60ml -> [V1] VIVIDA 7.1 60ML
           from 1: 6.6667 -> 7.0000 per 100 ml (+5.0%)
     """
-  expect_decided_report(was, now, decided, printed)
+  with_lists(was, now, () => expect_decisions_followed(decided, printed))
 }
 
 test "different parts a pair, and discontinued leaves the partner uncertain" with scenarios {
@@ -625,7 +592,7 @@ test "different parts a pair, and discontinued leaves the partner uncertain" wit
       [W1] Wahl Super Taper Clipper (code reused)
       [H1] Hydra Shampoo 250ml
     """
-  expect_decided_report(was, now, decided, printed)
+  with_lists(was, now, () => expect_decisions_followed(decided, printed))
 }
 
 test "a row number chooses among items with one description" with scenarios {
@@ -659,56 +626,56 @@ test "a row number chooses among items with one description" with scenarios {
     New (1)
       [N3] HYDRA MASK 150ML
     """
-  expect_decided_report(was, now, decided, printed)
+  with_lists(was, now, () => expect_decisions_followed(decided, printed))
 }
 
 test "same is refused for two shades, and for a cost that falls to 0" with scenarios {
-  with_tool(() => {
-    write_file(
-      "old.csv",
-      "code,description,cost,price\nH1,Hydra Shampoo 250ml,4.00,7.00\n"
-        + "L1,Lumina 7.1 60ml,4.00,7.00\n",
-    )
-    write_file(
-      "new.csv",
-      "code,description,cost\nH1,HYDRA SHP 250ML,4.20\nL1,LUMINA 7.3 60ML,4.20\n",
-    )
+  was = """
+    code,description,cost,price
+    H1,Hydra Shampoo 250ml,4.00,7.00
+    L1,Lumina 7.1 60ml,4.00,7.00
+    """
+  now = """
+    code,description,cost
+    H1,HYDRA SHP 250ML,4.20
+    L1,LUMINA 7.3 60ML,4.20
+    """
+  with_lists(was, now, () => {
     shampoo = "decision,old description,new description\nsame,Hydra Shampoo 250ml,HYDRA SHP 250ML\n"
     write_file("decisions.csv", "{shampoo}same,Lumina 7.1 60ml,LUMINA 7.3 60ML\n")
-    expect run_command(deciding)
-      == refusal("decisions.csv: row 3: the two are read as different shades or strengths")
+    expect_refusal(deciding, [
+      "decisions.csv: row 3: the two are read as different shades or strengths",
+    ])
 
     write_file("new.csv", "code,description,cost\nH1,HYDRA SHP 250ML,0\n")
     write_file("decisions.csv", shampoo)
-    expect run_command(deciding) == refusal("decisions.csv: row 2: the cost would fall to 0")
-    expect read_file("update.csv") == "last year's"
+    expect_refusal(deciding, ["decisions.csv: row 2: the cost would fall to 0"])
   })
 }
 
 test "decisions that can't be read are refused" with scenarios {
-  with_tool(() => {
-    expect run_command(deciding) == refusal("decisions.csv: no such file or folder")
+  with_lists(catalog, price_list, () => {
+    expect_refusal(deciding, ["decisions.csv: no such file or folder"])
     write_file("decisions.csv", [0xa3])
-    expect run_command(deciding)
-      == refusal("decisions.csv: it isn't UTF-8 text, so save it as CSV UTF-8")
-    expect read_file("update.csv") == "last year's"
+    expect_refusal(deciding, ["decisions.csv: it isn't UTF-8 text, so save it as CSV UTF-8"])
   })
 }
 
 test "the decisions are never overwritten" with scenarios {
-  with_tool(() => {
+  with_lists(catalog, price_list, () => {
     decided =
       "decision,old description,new description\nsame,Hydra Shampoo 1L,Hydra Shampoo 900ml\n"
     write_file("decisions.csv", decided)
     out = each("decisions.csv", "./decisions.csv")
-    expect run_command("old.csv new.csv --out {out} --decisions decisions.csv")
-      == refusal("--out would overwrite decisions.csv")
+    expect_refusal("old.csv new.csv --out {out} --decisions decisions.csv", [
+      "--out would overwrite decisions.csv",
+    ])
     expect read_file("decisions.csv") == decided
   })
 }
 
 test "a file with no decisions says so" with scenarios {
-  with_tool(() => {
+  with_lists(catalog, price_list, () => {
     write_file("decisions.csv", "decision,old description,new description,remark\n")
     result = run_command(deciding)
     expect result.stdout.lines()[1] == "Decided by you: 0" and result.stderr == ""
@@ -763,7 +730,7 @@ test "a read as corrects a count, a strength or a size" with scenarios {
     Discontinued (1)
       [C1] Tail Comb
     """
-  expect_decided_report(was, now, decided, printed)
+  with_lists(was, now, () => expect_decisions_followed(decided, printed))
 }
 
 test "a read as takes the place of the columns too, but the real description is shown"
@@ -780,20 +747,10 @@ test "a read as takes the place of the columns too, but the real description is 
           changed pack; listed cost 6.00 -> 6.00
           from 1: 1.5000 -> 2.0000 per 100 ml (+33.3%)
     """
-  expect_decided_report(was, now, decided, printed)
+  with_lists(was, now, () => expect_decisions_followed(decided, printed))
 }
 
 const raising = "{command} --raise-prices"
-
-fn with_lists(was: Str, now: Str, scene: fn()) {
-  with_tool(() => {
-    write_file("old.csv", was)
-    write_file("new.csv", now)
-    scene()
-  })
-}
-
-fn success(printed: Str) -> CommandResult { CommandResult { exit_code: 0, stdout: "{printed}\n" } }
 
 // Each row's notes, price, margin and suggested price.
 fn update_prices() -> List<Text> {
@@ -835,7 +792,7 @@ test "a raised price is in the update, which can be the next catalog" with scena
           50.0% -> 50.0%, already thin; raise the price from 8.00 to 10.00
     """
   with_lists(was, now, () => {
-    expect run_command(raising) == success(printed)
+    expect_report(raising, printed)
     expect update_prices()
       == ["rise | thin margin | price raised from 8.00,8.75,20.0%,8.75", ",8.00,50.0%,"]
     next = run_command("update.csv new.csv --out next.csv --min-margin 60")
@@ -863,7 +820,7 @@ test "a margin that was thin already is raised, and one at the minimum isn't" wi
           20.0% -> 20.0%, already thin; price raised from 6.25 to 6.67
     """
   with_lists(was, now, () => {
-    expect run_command("{raising} --min-margin 25") == success(printed)
+    expect_report("{raising} --min-margin 25", printed)
     expect update_prices()
       == ["thin margin, as before | price raised from 6.25,6.67,25.0%,6.67", ",8.00,25.0%,"]
   })
@@ -892,19 +849,17 @@ test "a price is raised from what it would be for the new pack" with scenarios {
           33.3% -> 16.6%; price raised from 18.00 to 18.75
     """
   with_lists(was, now, () => {
-    expect run_command(raising) == success(printed)
+    expect_report(raising, printed)
     expect update_prices()
       == ["hidden rise (changed pack) | thin margin | price raised from 18.00,18.75,20.0%,18.75"]
   })
 }
 
 // The update has to be just what it is without the option.
-fn expect_none_raised(was: Str, now: Str, printed: Str) {
-  with_lists(was, now, () => {
-    expect run_command(raising) == success(printed)
-    expect run_command("old.csv new.csv --out plain.csv").exit_code == 0
-    expect read_file("update.csv") == read_file("plain.csv")
-  })
+fn expect_none_raised(printed: Str) {
+  expect_report(raising, printed)
+  expect run_command("old.csv new.csv --out plain.csv").exit_code == 0
+  expect read_file("update.csv") == read_file("plain.csv")
 }
 
 test "no price is raised if it's discontinued, 0, blank or would be over a billion" with scenarios {
@@ -940,7 +895,7 @@ test "no price is raised if it's discontinued, 0, blank or would be over a billi
     Discontinued (1)
       [L1] Lumina 7.1 60ml
     """
-  expect_none_raised(was, now, printed)
+  with_lists(was, now, () => expect_none_raised(printed))
 }
 
 test "an uncertain pair's price isn't raised" with scenarios {
@@ -958,7 +913,7 @@ test "an uncertain pair's price isn't raised" with scenarios {
       [A] Gel 1L -> [A] Gel 1kg
           the sizes aren't in the same measure; thin margin, as before
     """
-  expect_none_raised(was, now, printed)
+  with_lists(was, now, () => expect_none_raised(printed))
 }
 
 test "a decided pair is raised, and an update given back needs the option again" with scenarios {
@@ -1001,10 +956,10 @@ test "a decided pair is raised, and an update given back needs the option again"
     """
   with_lists(was, now, () => {
     write_file("decisions.csv", decided)
-    expect run_command("{deciding} --raise-prices") == success(printed)
+    expect_report("{deciding} --raise-prices", printed)
     again = "old.csv new.csv --out again.csv --decisions update.csv"
-    expect run_command(again) == success(printed_without)
-    expect run_command("{again} --raise-prices") == success(printed)
+    expect_report(again, printed_without)
+    expect_report("{again} --raise-prices", printed)
     expect read_file("again.csv") == read_file("update.csv")
   })
 }
@@ -1031,7 +986,7 @@ test "items that differ only in X-Large or Case pair with themselves" with scena
       [C1] Pro Clipper -> [C3] PRO CLIPPER
           from 1: 60.0000 -> 63.0000 per piece (+5.0%)
     """
-  expect_report(was, now, printed)
+  with_lists(was, now, () => expect_report(command, printed))
 }
 
 test "swapped codes don't cross a developer with a cream developer" with scenarios {
@@ -1056,7 +1011,7 @@ test "swapped codes don't cross a developer with a cream developer" with scenari
           smaller bottle, reused code; listed cost 3.00 -> 3.00
           from 1: 0.3000 -> 0.3333 per 100 ml (+11.1%)
     """
-  expect_report(was, now, printed)
+  with_lists(was, now, () => expect_report(command, printed))
 }
 
 test "one polish shade in two kinds doesn't take another's place" with scenarios {
@@ -1098,7 +1053,7 @@ test "one polish shade in two kinds doesn't take another's place" with scenarios
       [P3] Luxe Polish Sun 15ml
       [P4] Luxe Gel Polish Sun 15ml
     """
-  expect_report(was, now, printed)
+  with_lists(was, now, () => expect_report(command, printed))
 }
 
 test "a strength or a number before Litre or Gallon isn't the size" with scenarios {
@@ -1131,7 +1086,7 @@ test "a strength or a number before Litre or Gallon isn't the size" with scenari
       [F1] Fix Spray Hold 3 Litre (code reused)
       [K1] Curl Perm No. 2 Litre (code reused)
     """
-  expect_report(was, now, printed)
+  with_lists(was, now, () => expect_report(command, printed))
 }
 
 test "Volume 20 Litre is one liter only on a developer, and Firm Hold 5 Litre is five"
@@ -1156,7 +1111,7 @@ test "Volume 20 Litre is one liter only on a developer, and Firm Hold 5 Litre is
           smaller bottle; listed cost 4.50 -> 4.50
           from 1: 0.4500 -> 0.5000 per 100 ml (+11.1%)
     """
-  expect_report(was, now, printed)
+  with_lists(was, now, () => expect_report(command, printed))
 }
 
 test "505G beside ounces is a shade, and a size column may contradict in ounces" with scenarios {
@@ -1194,7 +1149,7 @@ test "505G beside ounces is a shade, and a size column may contradict in ounces"
     Discontinued (1)
       [S2] SoColor 506G 3oz (code reused)
     """
-  expect_report(was, now, printed)
+  with_lists(was, now, () => expect_report(command, printed))
 }
 
 test "another year's price is ignored with a warning, and raises nothing" with scenarios {
@@ -1217,9 +1172,8 @@ test "another year's price is ignored with a warning, and raises nothing" with s
           from 1: 2.0000 -> 2.2000 per 100 ml (+10.0%)
           from 6: 1.8000 -> 1.9800 per 100 ml (+10.0%)
     """
-  warning = "changeover: new.csv: ignored columns: price 2026\n"
   with_lists(was, now, () => {
-    expect run_command(raising) == CommandResult { ..success(printed), stderr: warning }
+    expect_report(raising, printed, warnings: ["new.csv: ignored columns: price 2026"])
     expect read_file("update.csv") is some(update) and not update.contains("2026")
   })
 }
@@ -1249,5 +1203,5 @@ test "UK after the size isn't a tone, but N is" with scenarios {
     Discontinued (1)
       [L2] Lumina 8 60ml N (code reused)
     """
-  expect_report(was, now, printed)
+  with_lists(was, now, () => expect_report(command, printed))
 }
