@@ -1,6 +1,6 @@
 // Runs the real main on a simulated machine.
 import server/scenarios { CommandResult, read_file, run_command }
-import ./main
+import /src/main
 
 pub const command = "old.csv new.csv --out update.csv"
 pub const deciding = "{command} --decisions decisions.csv"
