@@ -114,3 +114,34 @@ test "a cost that falls to 0 keeps its partner, and changes nothing" with scenar
     """
   with_lists(was, now, () => expect_report(command, printed))
 }
+
+test "discounts are lined up by bottles, and the smallest rise is shown" with scenarios {
+  was = """
+    code,description,cost,2+,price
+    A,Hydra Shampoo 12 x 250ml,36.00,30.00,60.00
+    B,Volta Conditioner 12 x 1L,100.00,,150.00
+    C,Swatch Book,0,,
+    """
+  now = """
+    code,description,cost,4+
+    A,HYDRA SHP 6 X 250ML,18.00,16.50
+    B,VOLTA COND 12 X 1L,100.001,
+    C,SWATCH BOOK,5.00,
+    """
+  printed = """
+    3 items in the catalog and 3 in the price list: 3 paired, 0 uncertain, 0 new, 0 discontinued
+
+    Hidden price rises (1)
+      [A] Hydra Shampoo 12 x 250ml -> [A] HYDRA SHP 6 X 250ML
+          changed pack, worse discount; listed cost 36.00 -> 18.00
+          from 1: 1.2000 -> 1.2000 per 100 ml (0%)
+          from 24: 1.0000 -> 1.1000 per 100 ml (+10.0%)
+
+    Other price rises (2)
+      [B] Volta Conditioner 12 x 1L -> [B] VOLTA COND 12 X 1L
+          from 1: 0.8333 -> 0.8333 per 100 ml (+0.0%)
+      [C] Swatch Book -> [C] SWATCH BOOK
+          from 1: 0.0000 -> 5.0000 per piece (was free)
+    """
+  with_lists(was, now, () => expect_report(command, printed))
+}

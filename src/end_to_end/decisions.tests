@@ -217,3 +217,20 @@ test "same is refused for two shades, and for a cost that falls to 0" with scena
     expect_refusal(deciding, ["decisions.csv: row 2: the cost would fall to 0"])
   })
 }
+
+test "an item in two decisions is refused" with scenarios {
+  was = "code,description,cost,price\nA,Tail Comb,1.00,2.00\n"
+  now = "code,description,cost\nA,TAIL COMB,1.10\n"
+  decided = """
+    decision,old description,new description
+    same,Tail Comb,TAIL COMB
+    discontinued,Tail Comb,
+    """
+  with_lists(was, now, () => {
+    write_file("decisions.csv", decided)
+    expect_refusal(deciding, [
+      "decisions.csv: row 2: the old item is also decided in row 3",
+      "decisions.csv: row 3: the old item is also decided in row 2",
+    ])
+  })
+}

@@ -240,3 +240,102 @@ test "one polish shade in two kinds doesn't take another's place" with scenarios
     """
   with_lists(was, now, () => expect_report(command, printed))
 }
+
+test "a tie is uncertain, and an unchanged size outranks a code" with scenarios {
+  was = """
+    code,description,cost,price
+    A1,Hydra Shampoo 300ml,6.00,10.00
+    A2,Hydra Shampoo 250ml,5.00,9.00
+    B1,Volta Gel 250ml,4.00,8.00
+    """
+  now = """
+    code,description,cost
+    N1,HYDRA SHP 275ML,5.50
+    B1,VOLTA GEL 200ML,3.20
+    B2,NEW VOLTA GEL 250ML,4.00
+    """
+  printed = """
+    3 items in the catalog and 3 in the price list: 1 paired, 2 uncertain, 1 new, 0 discontinued
+
+    Uncertain, so no price changes (2)
+      [A1] Hydra Shampoo 300ml -> [N1] HYDRA SHP 275ML
+          another item fits as well
+          from 1: 2.0000 -> 2.0000 per 100 ml (0%)
+      [A2] Hydra Shampoo 250ml (catalog)
+          another item fits as well
+
+    New (1)
+      [B1] VOLTA GEL 200ML (code reused)
+    """
+  with_lists(was, now, () => expect_report(command, printed))
+}
+
+test "an uncertain pair says why it's in doubt" with scenarios {
+  was = """
+    code,description,cost,price
+    A,Hydra Mask 300ml,6.00,10.00
+    B,Hydra Serum 300ml,6.00,10.00
+    C,Fix Wax 100ml,4.00,8.00
+    D,Volta Conditioner 250ml,5.00,9.00
+    E,Lumina 5 60ml,3.00,6.00
+    F,Sheen Mousse 200ml,4.00,8.00
+    """
+  now = """
+    code,description,cost
+    A,HYDRA MASK 199ML,3.98
+    B,HYDRA SERUM 200ML,4.00
+    C,FIX WAX 100G,4.00
+    D,VOLTA LEAVE-IN COND 250ML,5.00
+    E,LUMINA 5 ASH 60ML,3.00
+    F,BOUNCE MOUSSE 200ML,4.00
+    """
+  printed = """
+    6 items in the catalog and 6 in the price list: 1 paired, 5 uncertain, 0 new, 0 discontinued
+
+    Uncertain, so no price changes (5)
+      [A] Hydra Mask 300ml -> [A] HYDRA MASK 199ML
+          the sizes are far apart
+          from 1: 2.0000 -> 2.0000 per 100 ml (0%)
+      [C] Fix Wax 100ml -> [C] FIX WAX 100G
+          the sizes aren't in the same measure
+      [D] Volta Conditioner 250ml -> [D] VOLTA LEAVE-IN COND 250ML
+          the kind of product is worded differently
+          from 1: 2.0000 -> 2.0000 per 100 ml (0%)
+      [E] Lumina 5 60ml -> [E] LUMINA 5 ASH 60ML
+          the shade is worded differently
+          from 1: 5.0000 -> 5.0000 per 100 ml (0%)
+      [F] Sheen Mousse 200ml -> [F] BOUNCE MOUSSE 200ML
+          the code is the same, but the range isn't
+          from 1: 2.0000 -> 2.0000 per 100 ml (0%)
+    """
+  with_lists(was, now, () => expect_report(command, printed))
+}
+
+test "a renamed range takes its sister range with it" with scenarios {
+  was = """
+    code,description,cost,price
+    S6,Silk 6.1 60ml,3.00,6.00
+    S7,Silk 7.1 60ml,3.00,6.00
+    S8,Silk 8.1 60ml,3.00,6.00
+    SM,Silk Intense Mask 250ml,5.00,9.00
+    """
+  now = """
+    code,description,cost
+    C1,CHROMA INTENSE MASK 200ML,5.00
+    C2,CHROMA 8/1 60ML,3.00
+    C3,CHROMA 7/1 60ML,3.00
+    C4,CHROMA 6/1 60ML,3.00
+    """
+  printed = """
+    4 items in the catalog and 4 in the price list: 4 paired, 0 uncertain, 0 new, 0 discontinued
+
+    Hidden price rises (1)
+      [SM] Silk Intense Mask 250ml -> [C1] CHROMA INTENSE MASK 200ML
+          smaller bottle; listed cost 5.00 -> 5.00
+          from 1: 2.0000 -> 2.5000 per 100 ml (+25.0%)
+
+    Renamed ranges (1)
+      "silk" -> "chroma" (3 items)
+    """
+  with_lists(was, now, () => expect_report(command, printed))
+}

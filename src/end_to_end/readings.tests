@@ -328,3 +328,109 @@ test "a shade or a strength before a slash is no pack count" with scenarios {
     """
   with_lists(was, now, () => expect_report(command, printed))
 }
+
+test "a size or a count may be in words, and Lt may be light or liters" with scenarios {
+  was = """
+    code,description,cost,price
+    A,Hydra Shampoo Half Gallon,16.00,30.00
+    B,Hydra Gel 60ml Dozen,24.00,48.00
+    C,Lumina 5 Lt Brown 60ml,3.00,6.00
+    D,Volta Conditioner 5 Lt,20.00,35.00
+    E,Sheen Mask 200ml,4.00,8.00
+    """
+  now = """
+    code,description,cost
+    A,HYDRA SHP 60 FL OZ,16.00
+    B,HYDRA GEL 60ML TEN PACK,22.00
+    C,LUMINA 5 LIGHT BROWN 60ML,3.00
+    D,VOLTA COND 5000ML,20.00
+    E,SHEEN MASK 200ML DUO,8.00
+    """
+  printed = """
+    5 items in the catalog and 5 in the price list: 4 paired, 1 uncertain, 0 new, 0 discontinued
+
+    Hidden price rises (2)
+      [A] Hydra Shampoo Half Gallon -> [A] HYDRA SHP 60 FL OZ
+          smaller bottle; listed cost 16.00 -> 16.00
+          from 1: 0.2500 -> 0.2667 per oz (+6.7%)
+      [B] Hydra Gel 60ml Dozen -> [B] HYDRA GEL 60ML TEN PACK
+          changed pack; listed cost 24.00 -> 22.00
+          from 1: 3.3333 -> 3.6667 per 100 ml (+10.0%)
+
+    Uncertain, so no price changes (1)
+      [E] Sheen Mask 200ml -> [E] SHEEN MASK 200ML DUO
+          the size or pack count is unclear
+    """
+  with_lists(was, now, () => expect_report(command, printed))
+}
+
+test "a strength may be in words, signs or letters" with scenarios {
+  was = """
+    code,description,cost,price
+    A,Fixit Spray X-Strong 300ml,4.00,8.00
+    B,Fixit Gel Strong 100ml,3.00,6.00
+    C,Curl Perm A 100ml,2.00,4.00
+    D,Fixit Wax Hold: Extra 75ml,3.00,6.00
+    E,Oxy Developer 1.9% 6 vol 1L,3.00,5.00
+    """
+  now = """
+    code,description,cost
+    A,FIXIT SPRAY EXTRA STRONG HOLD 250ML,4.00
+    B,FIXIT GEL STRONG+ 100ML,3.00
+    C,CURL PERM B 100ML,2.00
+    D,FIXIT WAX HOLD: ULTRA 75ML,3.00
+    E,"OXY DEV 1,9% 1000ML",3.00
+    """
+  printed = """
+    5 items in the catalog and 5 in the price list: 2 paired, 0 uncertain, 3 new, 3 discontinued
+
+    Hidden price rises (1)
+      [A] Fixit Spray X-Strong 300ml -> [A] FIXIT SPRAY EXTRA STRONG HOLD 250ML
+          smaller bottle; listed cost 4.00 -> 4.00
+          from 1: 1.3333 -> 1.6000 per 100 ml (+20.0%)
+
+    New (3)
+      [B] FIXIT GEL STRONG+ 100ML (code reused)
+      [C] CURL PERM B 100ML (code reused)
+      [D] FIXIT WAX HOLD: ULTRA 75ML (code reused)
+
+    Discontinued (3)
+      [B] Fixit Gel Strong 100ml (code reused)
+      [C] Curl Perm A 100ml (code reused)
+      [D] Fixit Wax Hold: Extra 75ml (code reused)
+    """
+  with_lists(was, now, () => expect_report(command, printed))
+}
+
+test "a list may have semicolons, decimal commas and columns of its own" with scenarios {
+  was = """
+    code,description,cost,price
+    A,Wild Dye Flamingo 100ml,4.00,8.00
+    B,Hydra Mask 6 x 200ml,24.00,40.00
+    C,Oxy Developer 20 vol 1L,3.00,5.00
+    D,Wash Basin,1200,1900
+    """
+  now = """
+    Code;Description;Price;Strength;Size;Pack
+    A;WILD DYE FLAMINGO;4,00 €;;80ml;
+    B;HYDRA MASK;21,00 €;;200ml;5
+    C;OXY DEVELOPER;3,00 €;6%;1L;
+    D;WASH BASIN;1.260,00 €;;N/A;Each
+    """
+  printed = """
+    4 items in the catalog and 4 in the price list: 4 paired, 0 uncertain, 0 new, 0 discontinued
+
+    Hidden price rises (2)
+      [A] Wild Dye Flamingo 100ml -> [A] WILD DYE FLAMINGO
+          smaller bottle; listed cost 4.00 -> 4.00
+          from 1: 4.0000 -> 5.0000 per 100 ml (+25.0%)
+      [B] Hydra Mask 6 x 200ml -> [B] HYDRA MASK
+          changed pack; listed cost 24.00 -> 21.00
+          from 1: 2.0000 -> 2.1000 per 100 ml (+5.0%)
+
+    Other price rises (1)
+      [D] Wash Basin -> [D] WASH BASIN
+          from 1: 1200.0000 -> 1260.0000 per piece (+5.0%)
+    """
+  with_lists(was, now, () => expect_report(command, printed))
+}
