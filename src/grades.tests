@@ -5,15 +5,19 @@ import ./samples { paired }
 // One product, as each list describes it.
 data Written { was: Text, now: Text }
 
+fn unchanged(text: Str) -> Written { Written { was: text, now: text } }
+
 // Each product pairs with its own successor although the codes are swapped. If the two differ, they
 // don't share a row even when there's nothing else to pair them with.
-fn expect_told_apart(first: Written, second: Written, are_same: Bool) {
+fn expect_told_apart(first: Written, second: Written, are_same: Bool = false) {
   alone = paired(["A {first.was}"], ["A {second.now}"])
   expect (first, second, alone) == (first, second, if are_same { "A=A" } else { "+A -A" })
   if are_same { return }
   swapped = paired(["A {first.was}", "B {second.was}"], ["A {second.now}", "B {first.now}"])
   expect (first, second, swapped) == (first, second, "A=B B=A")
 }
+
+// Shades with a number
 
 // There are few of each, and they're easily confused, as 1.1 is with 11, or 7.1 with 7.10 and 7.01.
 const levels: List<Str> = ["1", "7", "10", "11", "12"]
@@ -112,17 +116,225 @@ test "a shade isn't lost to a size that's joined to it" (
   }
 }
 
+test "every letter and tone counts, whatever size or word follows" (
+  shade: Numbered,
+  other: Numbered,
+  mark: Fifth,
+) {
+  set_time_limit(120s)
+  for rival in [shade, other] + shade.neighbors(other) {
+    // With no tones, 7,60ml may be a size, and 7 Volume a strength.
+    if shade.tone == 0 or rival.tone == 0 { continue }
+    for layout in ["Lumina ?,60ml"[..], "Lumina ?.60g", "Lumina ?,100ml", "Lumina ? Volume 60ml"] {
+      (was, now) = (shade.written(layout, 0, mark).was, rival.written(layout, 0, mark).now)
+      same = if layout.contains("Volume") { "A=A" } else { "A?A:unclear_contents" }
+      expect (was, now, paired(["A {was}"], ["A {now}"]))
+        == (was, now, if shade == rival { same } else { "+A -A" })
+    }
+  }
+}
+
 test "a tone that repeats its level isn't lost, even with spaces between them" {
   (level, mark) = (each(1..=12), each(" / ", " - ", " ", ":", "_"))
   expect paired(["A Lumina {level}{mark}{level} 60ml"], ["A Lumina {level} 60ml"]) == "+A -A"
   expect paired(["A Lumina {level}.1 ({level}/1) 60ml"], ["A Lumina {level}.1 60ml"]) == "A=A"
 }
 
+type Level = Int where 0 <= it <= 12
+type SizeLikeTone = n | g | v | kg | cc | lb | l
+data WrittenShade { level: Level, tone: SizeLikeTone }
+
+fn WrittenShade.text(self) -> Text { "{@level}{@tone.name.upper_ascii()}" }
+
+// A ? stands for the shade.
+const tubes: List<Str> = [
+  "? 60ml", "? 60g", "? 2oz", "? 2 fl oz", "? 6cl", "? 15ml", "? 250ml", "60ml ?", "?/60ml",
+  "? 60ml 2oz", "? 12 x 60ml", "12 x ? 60ml", "? 60ml 6PK",
+]
+
+test "shades are kept apart, even if they're spelled like a size" (
+  first: WrittenShade,
+  second: WrittenShade,
+) {
+  if first == second { return }
+  for tube in tubes {
+    expect_told_apart(
+      unchanged("Lumina {tube.replace("?", first.text())}"),
+      unchanged("Lumina {tube.replace("?", second.text())}"),
+    )
+  }
+}
+
+// A shade's letters
+
 test "a letter before a shade's number is part of the shade, even with a hyphen" {
   (first, second) = (each("", "D", "E", "L"), each("D", "E", "L"))
   hyphened = if first.is_empty() { "77" } else { "{first}-77" }
   expect paired(["A Igora {hyphened} 60ml"], ["A IGORA {second}{each("", "-")}77 60ML"])
     == if first == second { "A=A" } else { "+A -A" }
+}
+
+type Letter = u8 where 'A' <= it <= 'Z'
+type Letters = List<Letter> where 1 <= it.size <= 2
+
+fn text_of(letters: Letters) -> Text { letters.map(letter => "{Char(letter)}").join("") }
+
+// Each of the codes is another shade.
+fn expect_codes_apart(codes: [Text]) {
+  for first in codes {
+    for second in codes {
+      expect_told_apart(
+        Written { was: "Lumina {first} 60ml", now: "LUMINA {first} 60ML" },
+        Written { was: "Lumina {second} 60ml", now: "LUMINA {second} 60ML" },
+        are_same: first == second,
+      )
+    }
+  }
+}
+
+// After a number, these say something else: a unit, a count, or a small word as in 2-in-1.
+const not_tones: List<Str> = ["ML", "CL", "OZ", "LT", "PK", "PC", "CT"]
+const small_words: List<Str> = ["IN", "OF", "BY", "NO", "EA", "XX", "LT", "DK"]
+
+test "every letter joined to a shade's number counts" {
+  tone = "{Char(each(u8('A')..=u8('Z')))}{Char(each(u8('A')..=u8('Z')))}"
+  if not_tones.has(tone) or tone.ends_with("X") { return }
+  expect (tone, paired(["A Lumina 7{tone} 60ml"], ["A Lumina 7 60ml"])) == (tone, "+A -A")
+}
+
+test "every letter of a shade's second tone counts" (second: Letters, mark: Fifth) {
+  tone = text_of(second)
+  if small_words.has(tone) or tone.ends_with("X") { return }
+  expect_codes_apart(["7N", "7N{marks[mark]}{tone}", "7.1N {tone}", "7.1N"])
+  if not not_tones.has(tone) { expect_codes_apart(["T18 {tone}", "T18"]) }
+}
+
+test "every letter of a high-lift shade counts" {
+  (prefix, mark) = (each("UL", "HL", "SL", "SB"), each("-", " ", ""))
+  endings = ["A"[..], "AA", "N", "N+", "NV", "V", "12", "12.1"]
+  expect_codes_apart(endings.map(ending => "{prefix}{mark}{ending}") + ["12"])
+  expect paired(["A Lumina {prefix}{mark}V 60ml"], ["B Lumina {prefix}-V 60ml"]) == "A=B"
+}
+
+test "no part of a shade's code is lost" {
+  (first, second) = each(
+    ("7N/A", "7N"),
+    ("7N-B", "7N"),
+    ("7FL", "7"),
+    ("UL-A", "UL-V"),
+    ("HL-12", "SB-12"),
+    ("7.1 Volume", "7.10 Volume"),
+  )
+  expect_told_apart(unchanged("Lumina {first} 60ml"), unchanged("Lumina {second} 60ml"))
+  expect paired(["A Lumina 7/1,60ml"], ["A Lumina 7/3,60ml"]) == "+A -A"
+  expect paired(["A Lumina 7/1,60ml"], ["A Lumina 7/3,60ml", "B Lumina 7/1,60ml"])
+    == "+A A?B:unclear_contents"
+}
+
+type Market = uk | us | eu
+
+// A ? stands for the shade, and an M for the market.
+const markets: List<Str> = [
+  "lumina ? 60ml M",
+  "lumina ?N 60ml (M)",
+  "lumina ?/60ml M",
+  "lumina ?G 2 fl oz - M",
+  "lumina ? 12 x 60ml M",
+  "lumina ? 60ml x 12 M M",
+  "lumina ? 60ml N M",
+  "lumina 60ml ?N M",
+  "lumina ? ash 60ml M",
+  "? 60ml M lumina",
+]
+
+test "after the size, UK, US and EU read as USA does" (shade: Numbered, market: Market) {
+  for layout in markets {
+    written = layout.replace("?", shade.text("."))
+    expect (written, description.read(written.replace("M", market.name)).show())
+      == (written, description.read(written.replace("M", "USA")).show().replace("usa", market.name))
+  }
+}
+
+test "before the size, or joined to the number, those letters are still a tone" (market: Market) {
+  for layout in ["Lumina 7N ? 60ml"[..], "Lumina 7N ?", "Lumina 60ml 7N?"] {
+    expect description.read(layout.replace("?", market.name)).shade.number == "7n{market.name}"
+  }
+}
+
+// Shades with a name
+
+type Tone = red | violet | copper
+type Tones = List<Tone> where 1 <= it.size <= 2
+
+fn named(shade: Tones, level: Str) -> Written {
+  words = shade.map(tone => tone.name).join(" ")
+  Written {
+    was: "Lumina {level} Dark {words} Brown 60ml",
+    now: "LUMINA {level} BRN {words} DK 60ML",
+  }
+}
+
+test "shades that are named by their tones pair only with their own" (shade: Tones, other: Tones) {
+  for rival in [shade, other, Tones(shade.reversed())] {
+    expect_told_apart(named(shade, ""), named(rival, ""), are_same: shade == rival)
+
+    // After a number, a shorter name may be the same shade, less fully described.
+    if shade.size == rival.size and Set.of(shade).size == Set.of(rival).size {
+      expect_told_apart(named(shade, "7"), named(rival, "7"), are_same: shade == rival)
+    }
+  }
+}
+
+test "the order and the number of a shade's tones count" {
+  expect_told_apart(unchanged("Lumina 7 Red Violet 60ml"), unchanged("Lumina 7 Violet Red 60ml"))
+  expect_told_apart(unchanged("Lumina Red Red 60ml"), unchanged("Lumina Red 60ml"))
+}
+
+type Adjective = hot | poppy | pillarbox | atlantic
+type Hue = pink | red | blue | plum
+data NamedShade { adjective: Adjective?, hue: Hue }
+
+fn NamedShade.text(self) -> Text { "{@adjective?.name else ""} {@hue.name}" }
+
+test "named shades are kept apart, whether or not they say that they're dyes" (
+  first: NamedShade,
+  second: NamedShade,
+) {
+  if first == second { return }
+  for sort in [""[..], "Dye", "Cream", "Semi-Permanent"] {
+    for size in ["88ml"[..], "100g", "4oz", "6 x 88ml"] {
+      expect_told_apart(
+        unchanged("Directions {first.text()} {sort} {size}"),
+        unchanged("Directions {second.text()} {sort} {size}"),
+      )
+    }
+  }
+}
+
+// Percentages and volumes
+
+type Tenths = Int where 1 <= it <= 180
+type SmallLetter = u8 where 'a' <= it <= 'z'
+
+fn percentage(tenths: Tenths, mark: Str) -> Text {
+  if tenths % 10 == 0 { "{tenths / 10}%" } else { "{tenths / 10}{mark}{tenths % 10}%" }
+}
+
+test "strengths up to 18% are kept apart, whatever word follows" (
+  first: Tenths,
+  second: Tenths,
+  letters: List<SmallLetter>,
+) {
+  if first == second { return }
+  any_word = letters.map(letter => "{Char(letter)}").join("")
+  for word in [any_word[..], "Extra", "Xtra Strong", "Free", "More", "Off", "Vegan", "Vol"] {
+    for mark in ["."[..], ","] {
+      expect_told_apart(
+        unchanged("Oxyfix {percentage(first, mark)} {word} Creamy 1L"),
+        unchanged("Oxyfix {percentage(second, mark)} {word} Creamy 1L"),
+      )
+    }
+  }
 }
 
 // A peroxide's strength, which can be written exactly as a volume or as a percentage.
@@ -168,6 +380,43 @@ test "a percentage or a volume isn't taken for a level, nor a violet shade for a
   expect paired(["A Lumina 12.1 V 60ml"], ["A LUMINA 12/1V 60ML"]) == "A=A"
   expect paired(["A Oxy 13V 1L"], ["A Oxy 3.9% 1L"]) == "A=A"
 }
+
+// A ? stands for the volume.
+const developers: List<Str> = [
+  "Oxy Developer ?",
+  "Oxy Developer ? Litre",
+  "Oxy ? Gallon Peroxide",
+  "OXY DEV ? LITER x 6",
+  "Oxy Developer ? 1000ml",
+  "Oxy Developer 5L ?",
+  "Oxy Developer ?/1L",
+  "Oxy Developer 6% ? Litre",
+]
+
+test "on a developer, Volume 20 and V20 read just as Vol 20 does" (volume: Volume) {
+  // After any of them, the 1 of "1 Litre" is only a size.
+  if volume == 1 { return }
+  plain = "Vol {volume}"
+  for written in ["Volume {volume}", "VOLUME: {volume}", "V{volume}", "v-{volume}", "V {volume}"] {
+    for layout in developers {
+      for stated in [Stated {}, Stated { range: "Oxy Developer" }] {
+        text = layout.replace("?", written)
+        expect (text, description.read(text, stated))
+          == (text, description.read(layout.replace("?", plain), stated))
+      }
+    }
+
+    expect description.read("Oxy Developer 1L", Stated { strength: written })
+      == description.read("Oxy Developer {plain} 1L")
+  }
+}
+
+test "before a developer's size, Volume is still a word of its name" {
+  size = each("1L", "1 Litre", "900ml", "32 oz")
+  expect description.read("Oxy Developer Volume {size}").name == ["oxy", "developer", "volume"]
+}
+
+// Strengths in words, letters and levels
 
 type Degree = extra | very | ultra | super | mega
 type Firmness = light | medium | soft | firm | strong | maximum | low | high | extreme
@@ -244,6 +493,18 @@ test "any two strengths on one scale are told apart" {
   }
 }
 
+test "a strength isn't lost to the words around it" {
+  (first, second) = each(
+    ("Peel 30% Extra Strong 100ml", "Peel 40% Extra Strong 100ml"),
+    ("Fixit Spray Strong+ 300ml", "Fixit Spray Strong 300ml"),
+    ("Fixit Spray Hold: Extra 300ml", "Fixit Spray Hold: Ultra 300ml"),
+    ("Fixit Relaxer Super 300ml", "Fixit Relaxer 300ml"),
+    ("Fixit Perm A 100ml", "Fixit Perm B 100ml"),
+    ("Oxy Vol 20 Litre", "Oxy Vol 30 Litre"),
+  )
+  expect_told_apart(unchanged(first), unchanged(second))
+}
+
 test "a word or a size beside a strength isn't drawn into it" {
   (was, now) = each(
     ("Fixit Spray Strong Hold Extra Shine", "Fixit Extra Shine Spray Strong Hold"),
@@ -254,118 +515,6 @@ test "a word or a size beside a strength isn't drawn into it" {
     ("Hydra Mask 300ml 33% Extra Free", "Hydra Mask 300ml"),
   )
   expect paired(["A {was}"], ["B {now}"]) == "A=B"
-}
-
-type Letter = u8 where 'A' <= it <= 'Z'
-type Letters = List<Letter> where 1 <= it.size <= 2
-
-fn text_of(letters: Letters) -> Text { letters.map(letter => "{Char(letter)}").join("") }
-
-// Each of the codes is another shade.
-fn expect_codes_apart(codes: [Text]) {
-  for first in codes {
-    for second in codes {
-      expect_told_apart(
-        Written { was: "Lumina {first} 60ml", now: "LUMINA {first} 60ML" },
-        Written { was: "Lumina {second} 60ml", now: "LUMINA {second} 60ML" },
-        are_same: first == second,
-      )
-    }
-  }
-}
-
-// After a number, these say something else: a unit, a count, or a small word as in 2-in-1.
-const not_tones: List<Str> = ["ML", "CL", "OZ", "LT", "PK", "PC", "CT"]
-const small_words: List<Str> = ["IN", "OF", "BY", "NO", "EA", "XX", "LT", "DK"]
-
-test "every letter joined to a shade's number counts" {
-  tone = "{Char(each(u8('A')..=u8('Z')))}{Char(each(u8('A')..=u8('Z')))}"
-  if not_tones.has(tone) or tone.ends_with("X") { return }
-  expect (tone, paired(["A Lumina 7{tone} 60ml"], ["A Lumina 7 60ml"])) == (tone, "+A -A")
-}
-
-test "every letter of a shade's second tone counts" (second: Letters, mark: Fifth) {
-  tone = text_of(second)
-  if small_words.has(tone) or tone.ends_with("X") { return }
-  expect_codes_apart(["7N", "7N{marks[mark]}{tone}", "7.1N {tone}", "7.1N"])
-  if not not_tones.has(tone) { expect_codes_apart(["T18 {tone}", "T18"]) }
-}
-
-test "every letter of a high-lift shade counts" {
-  (prefix, mark) = (each("UL", "HL", "SL", "SB"), each("-", " ", ""))
-  endings = ["A"[..], "AA", "N", "N+", "NV", "V", "12", "12.1"]
-  expect_codes_apart(endings.map(ending => "{prefix}{mark}{ending}") + ["12"])
-  expect paired(["A Lumina {prefix}{mark}V 60ml"], ["B Lumina {prefix}-V 60ml"]) == "A=B"
-}
-
-test "every letter and tone counts, whatever size or word follows" (
-  shade: Numbered,
-  other: Numbered,
-  mark: Fifth,
-) {
-  set_time_limit(120s)
-  for rival in [shade, other] + shade.neighbors(other) {
-    // With no tones, 7,60ml may be a size, and 7 Volume a strength.
-    if shade.tone == 0 or rival.tone == 0 { continue }
-    for layout in ["Lumina ?,60ml"[..], "Lumina ?.60g", "Lumina ?,100ml", "Lumina ? Volume 60ml"] {
-      (was, now) = (shade.written(layout, 0, mark).was, rival.written(layout, 0, mark).now)
-      same = if layout.contains("Volume") { "A=A" } else { "A?A:unclear_contents" }
-      expect (was, now, paired(["A {was}"], ["A {now}"]))
-        == (was, now, if shade == rival { same } else { "+A -A" })
-    }
-  }
-}
-
-type Tone = red | violet | copper
-type Tones = List<Tone> where 1 <= it.size <= 2
-
-fn named(shade: Tones, level: Str) -> Written {
-  words = shade.map(tone => tone.name).join(" ")
-  Written {
-    was: "Lumina {level} Dark {words} Brown 60ml",
-    now: "LUMINA {level} BRN {words} DK 60ML",
-  }
-}
-
-test "shades that are named by their tones pair only with their own" (shade: Tones, other: Tones) {
-  for rival in [shade, other, Tones(shade.reversed())] {
-    expect_told_apart(named(shade, ""), named(rival, ""), are_same: shade == rival)
-
-    // After a number, a shorter name may be the same shade, less fully described.
-    if shade.size == rival.size and Set.of(shade).size == Set.of(rival).size {
-      expect_told_apart(named(shade, "7"), named(rival, "7"), are_same: shade == rival)
-    }
-  }
-}
-
-// A ? stands for the volume.
-const developers: List<Str> = [
-  "Oxy Developer ?",
-  "Oxy Developer ? Litre",
-  "Oxy ? Gallon Peroxide",
-  "OXY DEV ? LITER x 6",
-  "Oxy Developer ? 1000ml",
-  "Oxy Developer 5L ?",
-  "Oxy Developer ?/1L",
-  "Oxy Developer 6% ? Litre",
-]
-
-test "on a developer, Volume 20 and V20 read just as Vol 20 does" (volume: Volume) {
-  // After any of them, the 1 of "1 Litre" is only a size.
-  if volume == 1 { return }
-  plain = "Vol {volume}"
-  for written in ["Volume {volume}", "VOLUME: {volume}", "V{volume}", "v-{volume}", "V {volume}"] {
-    for layout in developers {
-      for stated in [Stated {}, Stated { range: "Oxy Developer" }] {
-        text = layout.replace("?", written)
-        expect (text, description.read(text, stated))
-          == (text, description.read(layout.replace("?", plain), stated))
-      }
-    }
-
-    expect description.read("Oxy Developer 1L", Stated { strength: written })
-      == description.read("Oxy Developer {plain} 1L")
-  }
 }
 
 // A ? stands for a number that isn't a size.
@@ -409,39 +558,4 @@ test "any other number before a liter is the size" (number: Volume, hold: Hold) 
   }
 
   expect description.read("Fix Gel {each("Hold", "No.")} 2.5 Litre").contents?.show() == "2500 ml"
-}
-
-test "before a developer's size, Volume is still a word of its name" {
-  size = each("1L", "1 Litre", "900ml", "32 oz")
-  expect description.read("Oxy Developer Volume {size}").name == ["oxy", "developer", "volume"]
-}
-
-type Market = uk | us | eu
-
-// A ? stands for the shade, and an M for the market.
-const markets: List<Str> = [
-  "lumina ? 60ml M",
-  "lumina ?N 60ml (M)",
-  "lumina ?/60ml M",
-  "lumina ?G 2 fl oz - M",
-  "lumina ? 12 x 60ml M",
-  "lumina ? 60ml x 12 M M",
-  "lumina ? 60ml N M",
-  "lumina 60ml ?N M",
-  "lumina ? ash 60ml M",
-  "? 60ml M lumina",
-]
-
-test "after the size, UK, US and EU read as USA does" (shade: Numbered, market: Market) {
-  for layout in markets {
-    written = layout.replace("?", shade.text("."))
-    expect (written, description.read(written.replace("M", market.name)).show())
-      == (written, description.read(written.replace("M", "USA")).show().replace("usa", market.name))
-  }
-}
-
-test "before the size, or joined to the number, those letters are still a tone" (market: Market) {
-  for layout in ["Lumina 7N ? 60ml"[..], "Lumina 7N ?", "Lumina 60ml 7N?"] {
-    expect description.read(layout.replace("?", market.name)).shade.number == "7n{market.name}"
-  }
 }

@@ -127,115 +127,6 @@ test "a product that's plainly no dye may still be reworded" {
     == "A=B C=D"
 }
 
-// Each item pairs with its own successor although the codes are swapped, and never with the other.
-fn expect_apart(first: Str, second: Str) {
-  expect (first, second, paired(["A {first}", "B {second}"], ["A {second}", "B {first}"]))
-    == (first, second, "A=B B=A")
-  expect (first, second, paired(["A {first}"], ["A {second}"])) == (first, second, "+A -A")
-}
-
-type Tenths = Int where 1 <= it <= 180
-type Letter = u8 where 'a' <= it <= 'z'
-
-fn percentage(tenths: Tenths, mark: Str) -> Text {
-  if tenths % 10 == 0 { "{tenths / 10}%" } else { "{tenths / 10}{mark}{tenths % 10}%" }
-}
-
-test "strengths up to 18% are kept apart, whatever word follows" (
-  first: Tenths,
-  second: Tenths,
-  letters: List<Letter>,
-) {
-  if first == second { return }
-  any_word = letters.map(letter => "{Char(letter)}").join("")
-  for word in [any_word[..], "Extra", "Xtra Strong", "Free", "More", "Off", "Vegan", "Vol"] {
-    for mark in ["."[..], ","] {
-      expect_apart(
-        "Oxyfix {percentage(first, mark)} {word} Creamy 1L",
-        "Oxyfix {percentage(second, mark)} {word} Creamy 1L",
-      )
-    }
-  }
-}
-
-type Level = Int where 0 <= it <= 12
-type Tone = n | g | v | kg | cc | lb | l
-data WrittenShade { level: Level, tone: Tone }
-
-fn WrittenShade.text(self) -> Text { "{@level}{@tone.name.upper_ascii()}" }
-
-// A ? stands for the shade.
-const tubes: List<Str> = [
-  "? 60ml", "? 60g", "? 2oz", "? 2 fl oz", "? 6cl", "? 15ml", "? 250ml", "60ml ?", "?/60ml",
-  "? 60ml 2oz", "? 12 x 60ml", "12 x ? 60ml", "? 60ml 6PK",
-]
-
-test "shades are kept apart, even if they're spelled like a size" (
-  first: WrittenShade,
-  second: WrittenShade,
-) {
-  if first == second { return }
-  for tube in tubes {
-    expect_apart(
-      "Lumina {tube.replace("?", first.text())}",
-      "Lumina {tube.replace("?", second.text())}",
-    )
-  }
-}
-
-type Adjective = hot | poppy | pillarbox | atlantic
-type Hue = pink | red | blue | plum
-data NamedShade { adjective: Adjective?, hue: Hue }
-
-fn NamedShade.text(self) -> Text { "{@adjective?.name else ""} {@hue.name}" }
-
-test "named shades are kept apart, whether or not they say that they're dyes" (
-  first: NamedShade,
-  second: NamedShade,
-) {
-  if first == second { return }
-  for sort in [""[..], "Dye", "Cream", "Semi-Permanent"] {
-    for size in ["88ml"[..], "100g", "4oz", "6 x 88ml"] {
-      expect_apart(
-        "Directions {first.text()} {sort} {size}",
-        "Directions {second.text()} {sort} {size}",
-      )
-    }
-  }
-}
-
-test "a strength isn't lost to the words around it" {
-  (first, second) = each(
-    ("Peel 30% Extra Strong 100ml", "Peel 40% Extra Strong 100ml"),
-    ("Fixit Spray Strong+ 300ml", "Fixit Spray Strong 300ml"),
-    ("Fixit Spray Hold: Extra 300ml", "Fixit Spray Hold: Ultra 300ml"),
-    ("Fixit Relaxer Super 300ml", "Fixit Relaxer 300ml"),
-    ("Fixit Perm A 100ml", "Fixit Perm B 100ml"),
-    ("Oxy Vol 20 Litre", "Oxy Vol 30 Litre"),
-  )
-  expect_apart(first, second)
-}
-
-test "no part of a shade's code is lost" {
-  (first, second) = each(
-    ("7N/A", "7N"),
-    ("7N-B", "7N"),
-    ("7FL", "7"),
-    ("UL-A", "UL-V"),
-    ("HL-12", "SB-12"),
-    ("7.1 Volume", "7.10 Volume"),
-  )
-  expect_apart("Lumina {first} 60ml", "Lumina {second} 60ml")
-  expect paired(["A Lumina 7/1,60ml"], ["A Lumina 7/3,60ml"]) == "+A -A"
-  expect paired(["A Lumina 7/1,60ml"], ["A Lumina 7/3,60ml", "B Lumina 7/1,60ml"])
-    == "+A A?B:unclear_contents"
-}
-
-test "the order and the number of a shade's tones count" {
-  expect_apart("Lumina 7 Red Violet 60ml", "Lumina 7 Violet Red 60ml")
-  expect_apart("Lumina Red Red 60ml", "Lumina Red 60ml")
-}
-
 test "a reused code doesn't choose between sizes" {
   was = ["A Hydra Shampoo 250ml"[..], "B Hydra Shampoo 300ml"]
   expect not paired(was, ["B Hydra Shampoo 225ml", "A Hydra Shampoo 270ml"]).contains("=")
