@@ -1,8 +1,8 @@
 import ./model { Changeover, decisions_csv }
 import ./samples { items, same }
 
-const catalog: List<Str> = ["A Comb", "B Cape", "C Lumina 7.1 60ml", "D Cape", "E =Gel"]
-const price_list: List<Str> = ["V COMB", "W CAPE", "X LUMINA 7.3 60ML", "Y -Wax", "Z '-Wax"]
+const catalog: List<Text> = ["A Comb", "B Cape", "C Lumina 7.1 60ml", "D Cape", "E =Gel"]
+const price_list: List<Text> = ["V COMB", "W CAPE", "X LUMINA 7.3 60ML", "Y -Wax", "Z '-Wax"]
 
 const headings = "decision,old description,new description,old row,new row"
 

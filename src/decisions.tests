@@ -1,11 +1,11 @@
 import ./samples { items, same }
 import ./update
 
-const catalog: List<Str> = [
+const catalog: List<Text> = [
   "A Hydra Mask 150ml", "B Lumina 7.1 60ml", "C Lumina 7.3 60ml", "D Comb",
 ]
 
-const price_list: List<Str> = [
+const price_list: List<Text> = [
   "W Cape", "X Hydra Mask 150ml", "Y Vivida 7.1 60ml", "Z Vivida 7.3 60ml",
 ]
 

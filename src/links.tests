@@ -28,7 +28,7 @@ test "a size that's unchanged comes before a code that's unchanged" {
 }
 
 test "a tie is uncertain for every item in it, unless the code breaks it" {
-  sizes = ["A Hydra Shampoo 300ml"[..], "B Hydra Shampoo 250ml"]
+  sizes: List<Text> = ["A Hydra Shampoo 300ml", "B Hydra Shampoo 250ml"]
   expect paired(sizes, ["C Hydra Shampoo 275ml"]) == "?B A?C:tie"
   expect paired(["C Hydra Shampoo 275ml"], sizes) == "?B C?A:tie"
   expect paired(sizes, ["b Hydra Shampoo 275ml"]) == "-A B=b"
@@ -40,7 +40,7 @@ test "a shade that's worded the same comes before one that's only compatible" {
 }
 
 test "each doubt" {
-  was = ["A Hydra Mask 300ml"[..]]
+  was: List<Text> = ["A Hydra Mask 300ml"]
   expect paired(was, ["B Hydra Mask 200ml"]) == "A=B"
   expect paired(was, ["B Hydra Mask 199ml"]) == "A?B:distant_size"
   expect paired(was, ["B Hydra Mask 300g"]) == "A?B:other_measure"
@@ -61,12 +61,12 @@ test "the very same product is sure, however much it costs now" {
 expect paired([], []) == "" and paired(["A Comb"], []) == "-A" and paired([], ["A Comb"]) == "+A"
 
 test "a rewritten name pairs" {
-  was = ["A Koleston Perfect 7/1 60ml"[..]]
+  was: List<Text> = ["A Koleston Perfect 7/1 60ml"]
   expect paired(was, ["B {each("KOL PERF", "KolestonPerfect")} 7.1 60ml"]) == "A=B"
 }
 
 test "a name that adds words pairs, and is sure once a second product bears it out" {
-  was = ["A Koleston Perfect 7/1 60ml"[..], "C Koleston Perfect 8/1 60ml"]
+  was: List<Text> = ["A Koleston Perfect 7/1 60ml", "C Koleston Perfect 8/1 60ml"]
   name = each("Koleston Perfect Me+", "Wella Koleston Perfect")
   expect paired(was[..1], ["B {name} 7.1 60ml"]) == "A?B:similar_name"
   expect paired(was, ["B {name} 7.1 60ml", "D {name} 8.1 60ml"]) == "A=B C=D"
@@ -79,14 +79,15 @@ test "one abbreviated word is only sure if more than one product bears it out" {
 }
 
 test "a sister range isn't a rewritten name" {
-  was = ["A Hydra Shampoo 1L"[..], "B Hydra Mask 1L"]
-  now = ["C Hydra Shampoo 1L"[..], "D Hydra Men Mask 1L"]
+  was: List<Text> = ["A Hydra Shampoo 1L", "B Hydra Mask 1L"]
+  now: List<Text> = ["C Hydra Shampoo 1L", "D Hydra Men Mask 1L"]
   expect paired(was, now) == "A=C B?D:similar_name"
   expect paired(was + ["E Hydra Men Gel 1L"], now) == "+D -B -E A=C"
 }
 
 test "two rewrites that fit equally are a tie" {
-  (was, now) = (["A Hydra Mask 1L"[..]], ["B Hydra Men Mask 1L"[..], "C Hydra Kids Mask 1L"])
+  was: List<Text> = ["A Hydra Mask 1L"]
+  now: List<Text> = ["B Hydra Men Mask 1L", "C Hydra Kids Mask 1L"]
   expect paired(was, now) == "?C A?B:similar_name"
   expect paired(was + ["D Volta Gel", "E Volta Wax"], now + ["D Volta Men Gel", "E Volta Men Wax"])
     == "?C A?B:tie D=D E=E"
@@ -100,7 +101,7 @@ test "a code alone never makes a pair sure" {
 }
 
 test "dyes whose shades have unknown names don't pair" {
-  was = ["A Wild Colour Flamingo 100ml"[..]]
+  was: List<Text> = ["A Wild Colour Flamingo 100ml"]
   expect paired(was, ["A Wild Colour {each("Marshmallow", "Flamingo Glow", "Flame")} 100ml"])
     == "+A -A"
   expect paired(["A Nail Polish Flamingo 9ml"], ["A Nail Polish Sunset 9ml"]) == "+A -A"
@@ -128,7 +129,7 @@ test "a product that's plainly no dye may still be reworded" {
 }
 
 test "a reused code doesn't choose between sizes" {
-  was = ["A Hydra Shampoo 250ml"[..], "B Hydra Shampoo 300ml"]
+  was: List<Text> = ["A Hydra Shampoo 250ml", "B Hydra Shampoo 300ml"]
   expect not paired(was, ["B Hydra Shampoo 225ml", "A Hydra Shampoo 270ml"]).contains("=")
   expect not paired(was[..1], ["B Hydra Shampoo 240ml", "A Hydra Shampoo 370ml"]).contains("=")
 }
@@ -140,7 +141,7 @@ type Code = Int where 0 <= it < 3
 // The sizes are all near each other, so any of them could pair.
 fn shampoos(amounts: [Milliliters], codes: [Code]) -> List<Item> {
   lines = List.filled_by(amounts.size, at => "C{codes[at]} Hydra Shampoo {amounts[at]}ml")
-  samples.items(lines.map(line => line[..]))
+  samples.items(lines)
 }
 
 test "whatever the codes, sizes that change pair in order, or with the nearest" (
@@ -170,7 +171,7 @@ test "sizes that shrink together under their own codes are sure pairs" {
 
 test "a placeholder for a code doesn't set every item against every other" {
   lines = List.filled_by(100, at => "N/A Lumina {at}.1 60ml")
-  list = samples.items(lines.map(line => line[..]))
+  list = samples.items(lines)
   expect sharing_codes(list, list).size == 100
 }
 
@@ -181,7 +182,7 @@ fn coded_items(drawn: [Coded]) -> List<Item> {
     "C{one.code} Silk {["Toner", "Gel", "Mask"][one.kind]} {one.level}.1 {one.percent + 1}%"
   })
 
-  samples.items(lines.map(line => line[..]))
+  samples.items(lines)
 }
 
 test "a code only brings together items that could pair" (was: List<Coded>, now: List<Coded>) {

@@ -55,13 +55,12 @@ test "gained or lost words are sure just if another product and the cost bear th
     }
   }
 
-  expect (was, now, paired(was.map(line => line[..]), now.map(line => line[..])))
-    == (was, now, expected.sorted().join(" "))
+  expect (was, now, paired(was, now)) == (was, now, expected.sorted().join(" "))
 }
 
 // What becomes of a shampoo that gains Kids, beside some other items.
-fn shampoo_beside(was: [Str], now: [Str]) -> Text {
-  outcome = paired(["A Hydra Shampoo 1L"[..]] + was, ["A Hydra Kids Shampoo 1L"[..]] + now)
+fn shampoo_beside(was: [Text], now: [Text]) -> Text {
+  outcome = paired(["A Hydra Shampoo 1L"] + was, ["A Hydra Kids Shampoo 1L"] + now)
   outcome.words().first_where(entry => entry.starts_with("A")) else panic("it has a partner")
 }
 
@@ -109,7 +108,7 @@ test "another size, pack or spelling of the same product is no witness" {
 }
 
 test "a cost is compared for each unit, and only where the name gains or loses words" {
-  was = ["A Hydra Gel 100ml"[..], "B Hydra Wax 100ml"]
+  was: List<Text> = ["A Hydra Gel 100ml", "B Hydra Wax 100ml"]
   expect paired(was, ["A Acme Hydra Gel 3 x 100ml @ 30", "B Acme Hydra Wax 100ml @ 30"])
     == "A=A B?B:distant_cost"
   expect paired(was, ["A Aqua Gel 100ml @ 30", "B Aqua Wax 100ml @ 30"]) == "A=A B=B"

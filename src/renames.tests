@@ -1,14 +1,10 @@
-import ./samples
+import ./samples { paired }
 
 // Lists a range's products, with codes such as A1 and A2.
 fn range(code: Str, name: Str, products: Str) -> List<Text> {
   var lines = List<Text>()
   for product in products.split(',') { lines.push("{code}{lines.size + 1} {name} {product} 60ml") }
   lines
-}
-
-fn paired(was: [Text], now: [Text]) -> Text {
-  samples.paired(was.map(line => line[..]), now.map(line => line[..]))
 }
 
 test "a color range is recognized by its shades" {

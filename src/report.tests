@@ -12,7 +12,7 @@ test "the example's report" {
   expect write(rows, 20) == expected
 }
 
-fn report_on(was: [Str], now: [Str]) -> Text {
+fn report_on(was: [Text], now: [Text]) -> Text {
   write(update.build(items(was).map(item => Item { ..item, price: 11 }), items(now), 5), 5)
 }
 

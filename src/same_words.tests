@@ -32,10 +32,7 @@ test "whatever the codes, an item pairs with the one that has its words" (
       now.push("C{codes[at]} {new_layout.replace("?", words_of(extras.reversed()).upper_ascii())}")
     }
 
-    entries = update.entries_for(
-      samples.items(was.map(line => line[..])),
-      samples.items(now.reversed().map(line => line[..])),
-    )
+    entries = update.entries_for(samples.items(was), samples.items(now.reversed()))
     for at in 0..sisters.size {
       expect (was, now, entries.has(:pair(at, sisters.size - 1 - at, none))) == (was, now, true)
     }
@@ -49,7 +46,7 @@ test "words that only look like a strength count too" {
 }
 
 test "items with just the same words tie, unless the code breaks it" {
-  now = ["A Oxy Cream Developer 6% 1L"[..], "B DEV OXY CREME 20 VOL 1000ML"]
+  now: List<Text> = ["A Oxy Cream Developer 6% 1L", "B DEV OXY CREME 20 VOL 1000ML"]
   expect paired(["B Oxy Cream Developer 6% 1L"], now) == "+A B=B"
   expect paired(["C Oxy Cream Developer 6% 1L"], now) == "?B C?A:tie"
 }

@@ -7,7 +7,7 @@ import ./money
 import ./update
 
 // Each line is a code and a description, and may end in "@ cost". The cost is otherwise 10.
-pub fn items(lines: [Str]) -> List<Item> {
+pub fn items(lines: [Text]) -> List<Item> {
   var built = List<Item>()
   for at, line in lines {
     (front, cost) = line.cut('@')
@@ -26,7 +26,7 @@ pub fn items(lines: [Str]) -> List<Item> {
 }
 
 // Shows each entry by its codes: A=B is sure, A?B isn't, -A is discontinued and +B is new.
-pub fn paired(was: [Str], now: [Str]) -> Text {
+pub fn paired(was: [Text], now: [Text]) -> Text {
   (catalog, price_list) = (items(was), items(now))
   update.entries_for(catalog, price_list)
     .map(entry => match entry {

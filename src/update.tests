@@ -3,7 +3,7 @@ import ./money { Money }
 import ./samples { items }
 
 // Every item of the catalog sells for 15, and the minimum margin is 20%.
-fn updated(was: [Str], now: [Str]) -> List<Row> {
+fn updated(was: [Text], now: [Text]) -> List<Row> {
   build(items(was).map(item => Item { ..item, price: 15 }), items(now), 20)
 }
 
@@ -97,7 +97,7 @@ fn Sample.line(self, is_new: Bool) -> Text {
 
 test "the rules hold for any two lists" (was: List<Sample>, now: List<Sample>) {
   (old_lines, new_lines) = (was.map(one => one.line(false)), now.map(one => one.line(true)))
-  rows = updated(old_lines.map(line => line[..]), new_lines.map(line => line[..]))
+  rows = updated(old_lines, new_lines)
   expect rows.filter_map(row => row.was?.row) == List.filled_by(was.size, at => at + 2)
   expect rows.filter_map(row => row.now?.row).sorted() == List.filled_by(now.size, at => at + 2)
   for row in rows {
@@ -120,7 +120,7 @@ test "the order of the price list doesn't change a sure pair" (
 }
 
 fn sure_pairs(was: [Text], now: [Text]) -> List<(Int?, Text?)> {
-  updated(was.map(line => line[..]), now.map(line => line[..]))
+  updated(was, now)
     .filter(row => row.status() is :paired)
     .map(row => (row.was?.row, row.now?.description))
 }
@@ -151,7 +151,7 @@ test "amounts that add up or multiply aren't taken for one that's repeated" {
 }
 
 test "a cost that falls to 0 is uncertain, unless the pair is already in doubt" {
-  was = ["A Hydra Mask 300ml"[..]]
+  was: List<Text> = ["A Hydra Mask 300ml"]
   expect samples.paired(was, ["B {each("Hydra", "Hydra Professional")} Mask 300ml @ 0"])
     == "A?B:zero_cost"
   expect samples.paired(was, ["B Hydra Mask 270ml @ 0"]) == "A?B:distant_cost"
