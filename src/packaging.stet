@@ -1,7 +1,12 @@
 // Finds the bottle size and the pack count in a description.
 part marked_counts
 
-import ./contents { Amount, Bottle, Contents, Count, Measure, Thousandths }
+import ./bottle_sizes {
+  Unit, cut_last_part, cut_tube_size, differs, lone_units, read_bottle, size_in_words,
+  split_decimal, unit_named, without_fluid,
+}
+import ./contents { Bottle, Contents, Count }
+import ./pack_counts { is_whole, leads_up_to_count, pack_at, pack_in_words }
 import ./strength
 import ./tokens { Token, split }
 import ./vocabulary
@@ -30,58 +35,6 @@ pub fn Packaging.contents(self) -> Contents? {
 fn agreed<T: Equal + Copy>(mentions: [T?]) -> T? {
   if mentions.all(mention => mention == mentions[0]) { mentions[0] } else { none }
 }
-
-data Unit { measure: Measure, times: u16 }
-
-fn unit_named(word: Str) -> Unit? {
-  match word {
-    "ml" | "mls" | "cc" | "milliliter" | "milliliters" | "millilitre" | "millilitres" => Unit {
-      measure: :milliliters,
-      times: 1,
-    }
-    "cl" => Unit { measure: :milliliters, times: 10 }
-    "l" | "lt" | "lts" | "ltr" | "ltrs" | "liter" | "liters" | "litre" | "litres" => Unit {
-      measure: :milliliters,
-      times: 1000,
-    }
-    "g" | "gr" | "gm" | "gms" | "gram" | "grams" => Unit { measure: :grams, times: 1 }
-    "kg" | "kgs" | "kilo" | "kilos" | "kilogram" | "kilograms" => Unit {
-      measure: :grams,
-      times: 1000,
-    }
-    "oz" | "floz" | "ounce" | "ounces" => Unit { measure: :ounces, times: 1 }
-    "lb" | "lbs" => Unit { measure: :ounces, times: 16 }
-    "gal" | "gallon" | "gallons" => Unit { measure: :ounces, times: 128 }
-    else => none
-  }
-}
-
-fn read_bottle(number: Str, unit: Unit) -> Bottle? {
-  (whole, fraction) = try split_decimal(number)
-
-  // 1,000 ml and 1.000 ml are both a liter, but 1.000 l is one too.
-  has_thousands = unit.times == 1
-    and unit.measure is not :ounces
-    and fraction.size == 3
-    and not whole.is_empty()
-    and whole != "0"
-  text = if has_thousands { "{whole}{fraction}" } else { "0{whole}.{fraction}0" }
-  stated = try Amount.of(try Thousandths.read(text.without_trailing_zeros()))
-  Bottle { amount: try Amount.of(stated * unit.times), measure: unit.measure }
-}
-
-fn split_decimal(number: Str) -> (Str, Str)? {
-  match number.split_in(decimal_marks).list() {
-    [whole] => (whole, "")
-    [whole, fraction] => (whole, fraction)
-    else => none
-  }
-}
-
-const decimal_marks = ascii_set(".,")
-const adding_words: List<Str> = ["and", "plus", "with"]
-const count_words: List<Str> = ["pk", "pack", "pc", "pcs", "pieces", "ct", "count"]
-const container_words: List<Str> = ["pack", "pk", "box", "case", "carton", "tray", "bag"]
 
 // `size` and `pack` are the cells of those columns. Either may say both, as 6 x 250ml does. A wash
 // is a shampoo or a conditioner.
@@ -129,18 +82,7 @@ fn has_unknown_word(cell: Packaging) -> Bool {
     and not cell.rest.all(token => token.is_one_of(single_words))
 }
 
-// Leaves out the fl of "fl oz", but not of the shade 7FL.
-fn without_fluid(tokens: [Token]) -> List<Token> {
-  var kept = List<Token>()
-  for at, token in tokens {
-    is_fluid = token.text == "fl"
-      and tokens.get(at + 1) is some(next)
-      and next.is_one_of(["oz", "ounce", "ounces"])
-    if not is_fluid { kept.push(token) }
-  }
-
-  kept
-}
+const adding_words: List<Str> = ["and", "plus", "with"]
 
 // No size starts at any of the positions in `shades`.
 fn scan(words: [Token], shades: [Int]) -> Packaging {
@@ -177,12 +119,6 @@ fn scan(words: [Token], shades: [Int]) -> Packaging {
   }
 
   found
-}
-
-// Whether the tokens start as "x 100pk" or "box of 100 pcs" do, or as "of 100 pcs".
-fn leads_up_to_count(tokens: [Token]) -> Bool {
-  at = Int(tokens[0].is_one_of(container_words) and tokens.get(1)?.text == "of")
-  tokens[at].is_one_of(["x", "of"]) and pack_at(tokens[at + 1..], follows_bottle: false) is not none
 }
 
 // Whether the tokens start with something such as "20% free".
@@ -222,7 +158,7 @@ fn Packaging.take_bottle(edit self, tokens: [Token], at: Size) -> Int? {
 
 // "Vol 20 Litre" is one liter of 20 volume. But "20 Vol 10 Litre" and "Vol 5 Litre" give sizes.
 fn is_volume_at(tokens: [Token], at: Size, unit: Unit) -> Bool {
-  unit.times >= 128
+  unit.is_bulk
     and tokens.get(at - 1)?.text == "vol"
     and not (tokens.get(at - 2) is some(before) and (before.is_number or before.text == "%"))
     and tokens[at].text.to_int() is some(volume)
@@ -237,7 +173,7 @@ pub fn abbreviate_volumes(edit tokens: [Token]) {
     if not (word.is_one_of(["volume", "v"]) and number.is_number) { continue }
     has_number = tokens.get(at - 1)?.is_number == true and not number.is_attached
     is_size = unit_named(tokens.get(at + 2)?.text else "") is some(unit)
-      and (unit.times < 128 or number.text == "1")
+      and (not unit.is_bulk or number.text == "1")
       and cut_last_part(number.text) is none
     if not has_number and not is_size { tokens[at].text = "vol" }
   }
@@ -249,37 +185,6 @@ fn is_grade_at(tokens: [Token], at: Size) -> Bool {
   unit.is_one_of(lone_units)
     and number.text.parse_digits(10) is not none
     and (follows_number_sign(tokens, at) or strength.ends_in_bare_hold(tokens[..at]))
-}
-
-// Each of these is a size by itself.
-const lone_units: List<Str> = ["liter", "litre", "gallon"]
-
-// Returns the amount, the unit and how many tokens they took, for "litre" or "half a gallon".
-fn size_in_words(tokens: [Token]) -> (Str, Unit, Int)? {
-  first = try tokens.first()
-  if first.is_one_of(lone_units) { return ("1", try unit_named(first.text), 1) }
-  at = if tokens.get(1)?.text == "a" { 2 } else { 1 }
-  word = try tokens.get(at)
-
-  // One or two letters, such as G, may be a shade.
-  if word.text.size <= 2 { return none }
-  (try vocabulary.figures(first.text), try unit_named(word.text), at + 1)
-}
-
-// Returns what comes before and after the last slash or hyphen.
-fn cut_last_part(number: Str) -> (Str, Str)? {
-  mark = try number.bytes.find_last_where(byte => byte is '/' | '-')
-  (number[..mark], number[mark + 1..])
-}
-
-// 7/1,60ml may be a tube of the shade 7/1, so all before its last mark is kept as the shade. But
-// 12/3.75ml may be twelve vials, so the size is unclear.
-fn cut_tube_size(number: Str) -> (Str, Str)? {
-  mark = try number.bytes.find_last_where(byte => decimal_marks.has(byte))
-  (front, last) = (number[..mark], number[mark + 1..])
-  is_tube =
-    last.parse_digits(10) is some(amount) and not last.starts_with("0") and 12 < amount <= 100
-  if is_tube and not front.bytes.all(byte => byte.is_digit()) { (front, last) } else { none }
 }
 
 // Something such as 6G or 7KG, which is spelled like both a shade and a size.
@@ -377,7 +282,7 @@ fn shades_beside_ounces(
   for at in 0..tokens.size {
     [number, word, ..] = tokens[at..] else continue
     if word.text == "g" and word.is_attached and is_whole(number) and not is_level(number.text) {
-      bottle = read_bottle(number.text, Unit { measure: :grams, times: 1 })
+      bottle = read_bottle(number.text, :gram)
       found.push(Lookalike { at, bottle, is_always_shade: true })
     }
   }
@@ -385,11 +290,6 @@ fn shades_beside_ounces(
   if found.is_empty() { return [] }
   ounces = (plain_sizes(tokens, lookalikes) + stated).filter(size => size?.measure == :ounces)
   found.filter(one => differs(one.bottle, ounces))
-}
-
-// Whether there are sizes, and the bottle is plainly different from each.
-fn differs(bottle: Bottle?, sizes: [Bottle?]) -> Bool {
-  not sizes.is_empty() and not sizes.any(size => are_about_equal(bottle, size))
 }
 
 // Returns what to compare this with if the item has no plain size. In "7LB 1L", the liter is the
@@ -400,88 +300,4 @@ fn Lookalike.possible_sizes(self, all: [Lookalike]) -> List<Bottle?> {
   all
     .filter(other => other.at > @at or (other.at < @at and not other.is_always_shade))
     .map(other => other.bottle)
-}
-
-// Labels round freely, as in "1L 32oz" or "1LB 500g", so amounts within 15% may be the same one.
-fn are_about_equal(first: Bottle?, second: Bottle?) -> Bool {
-  (some(one), some(other)) = (first.map(rough_amount), second.map(rough_amount)) else return false
-  min(one, other) * 100 >= max(one, other) * 85
-}
-
-// Takes a gram for a milliliter, and an ounce for 29 of either. That's too rough for any cost.
-fn rough_amount(bottle: Bottle) -> Int {
-  bottle.amount.units * if bottle.measure is :ounces { 29 } else { 1 }
-}
-
-// Returns the count and how many tokens it took, if the tokens start with a pack count.
-fn pack_at(tokens: [Token], follows_bottle: Bool) -> (Str, Int)? {
-  [first, second, ..] = tokens else return none
-  after = tokens[2..]
-
-  // The 6 of "6 x 250ml", "6 x Shampoo" or "6 pack". In "7 x 12" or "7 pack of 12", 7 is a shade.
-  if is_whole(first) and second.text == "x" and not starts_with_count(after) {
-    return (first.text, 2)
-  }
-
-  if is_whole(first) and second.is_one_of(count_words) and after.first()?.text != "of" {
-    return (first.text, 2)
-  }
-
-  // The 6 of "250ml x 6" or "x6". In "Color X 6 60ml", X is part of the name.
-  if first.text == "x"
-      and starts_with_count(tokens[1..])
-      and (follows_bottle or second.is_attached or after.is_empty()) {
-    return (second.text, 2)
-  }
-
-  // The first 6 of "250ml x 6 x 4".
-  if follows_bottle and first.text == "x" and is_whole(second) and after.first()?.text == "x" {
-    return (second.text, 2)
-  }
-
-  if not first.is_one_of(container_words) { return none }
-  if second.text == "of" and starts_with_count(after) { return (after[0].text, 3) }
-  if starts_with_count(tokens[1..]) and after.is_empty() { return (second.text, 2) }
-  none
-}
-
-// Returns the count, if it's clear, and how many tokens it took, for "six pack" or "half a dozen".
-fn pack_in_words(tokens: [Token], follows_bottle: Bool) -> (Count?, Int)? {
-  match tokens.first_items(3).map(token => token.text[..]) {
-    // In "Duo pack of 6" and "Uniq One x 6", the first word is part of the name.
-    [_, "pack" | "pk" | "x", next] if next == "of" or starts_with_count(tokens[2..]) => none
-    ["twinpack", ..] => (some(2), 1)
-    ["twin" | "duo" | "double", "pack" | "pk", ..] => (some(2), 2)
-    ["trio" | "triple", "pack" | "pk", ..] => (some(3), 2)
-    ["half", "a", "dozen" | "doz"] => (some(6), 3)
-    ["half", "dozen" | "doz", ..] => (some(6), 2)
-    ["dozen" | "doz", ..] => (some(12), 1)
-
-    // This may be two bottles, or the product's name.
-    ["twin" | "duo" | "trio", ..] if follows_bottle => (none, 1)
-    [word, "dozen" | "doz", ..] => (Count.of(12 * (try count_named(word))), 2)
-    [container, "of", word] if container_words.has(container) => (some(try count_named(word)), 3)
-    [word, "pack" | "pk" | "x", ..] => (some(try count_named(word)), 2)
-    else => none
-  }
-}
-
-fn count_named(word: Str) -> Count? { Count.of(try vocabulary.figures(word)?.to_int()) }
-
-fn is_whole(token: Token) -> Bool {
-  token.is_number and match token.text.split(',').list() {
-    [digits] => digits.parse_digits(10) is not none
-    [_, thousands] => thousands == "000"
-    else => false
-  }
-}
-
-// Whether the first token is a whole number that the next one doesn't give another meaning.
-fn starts_with_count(tokens: [Token]) -> Bool {
-  if not (tokens.first() is some(first) and is_whole(first)) { return false }
-  next = tokens.get(1) else return true
-  not next.is_attached
-    and unit_named(next.text) is none
-    and not next.is_one_of(["%", "vol", "volume", "x"])
-    and not next.is_one_of(count_words)
 }

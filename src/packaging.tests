@@ -1,3 +1,4 @@
+import ./contents { Amount, Measure, Thousandths }
 import ./tokens
 
 fn contents_of(description: Str) -> Text {
