@@ -46,8 +46,39 @@ pub fn without_fluid(tokens: [Token]) -> List<Token> {
   kept
 }
 
+// A size, which is none if its number makes no sense, and how many tokens it took. `shade` is the
+// 7.1 of 7.1/60ml.
+pub data Mention { bottle: Bottle?, used: Int, shade: Token? = none }
+
+// Returns the size that the tokens start with, going only by its spelling. lookalikes.stet says
+// whether it really is one.
+pub fn mention_at(tokens: [Token]) -> Mention? {
+  if size_in_words(tokens) is some((amount, named, used)) {
+    return Mention { bottle: read_bottle(amount, named), used }
+  }
+
+  [number, word, ..] = tokens else return none
+  if not number.is_number { return none }
+  unit = try unit_named(word.text)
+
+  // In 7.1/60ml, the size is only the last part. 1/2 gal is a fraction, and 1-1/2 oz may be one
+  // too, so in those units the size stays unclear.
+  may_be_fraction = unit.times > 1 or unit.measure is :ounces
+  tube = if may_be_fraction { none } else { cut_tube_size(number.text) }
+  (front, last) = tube
+    else cut_last_part(number.text)
+    else return Mention { bottle: read_bottle(number.text, unit), used: 2 }
+  size = if may_be_fraction { number.text[..] } else { last }
+  has_shade = not front.is_empty() and not (may_be_fraction and front == "1")
+  Mention {
+    bottle: if tube is none { read_bottle(size, unit) } else { none },
+    used: 2,
+    shade: if has_shade { Token { ..number, text: front } } else { none },
+  }
+}
+
 // Returns the amount, the unit and how many tokens they took, for "litre" or "half a gallon".
-pub fn size_in_words(tokens: [Token]) -> (Str, Unit, Int)? {
+fn size_in_words(tokens: [Token]) -> (Str, Unit, Int)? {
   first = try tokens.first()
   if first.is_one_of(lone_units) { return ("1", try unit_named(first.text), 1) }
   at = if tokens.get(1)?.text == "a" { 2 } else { 1 }

@@ -1,4 +1,5 @@
 // Reads a product's range, kind, shade, strength and contents from its description.
+import ./lookalikes
 import ./packaging
 import ./product { Product, Shade }
 import ./strength
@@ -21,8 +22,8 @@ pub fn read(description: Str, stated: Stated = Stated {}) -> Product {
   var words = without(tokens.split(description), range_tokens)
   var strength_tokens = tokens.split(stated.strength)
   if names_developer(words) or names_developer(range_tokens) {
-    packaging.abbreviate_volumes(edit words)
-    packaging.abbreviate_volumes(edit strength_tokens)
+    abbreviate_volumes(edit words)
+    abbreviate_volumes(edit strength_tokens)
   }
 
   is_wash = names_wash(words) or names_wash(range_tokens)
@@ -55,6 +56,13 @@ fn names_wash(tokens: [Token]) -> Bool { tokens.any(token => vocabulary.is_wash(
 
 fn names_developer(tokens: [Token]) -> Bool {
   tokens.any(token => vocabulary.is_developer(token.text))
+}
+
+// Rewrites a developer's "Volume 20" or V20 as "Vol 20".
+fn abbreviate_volumes(edit tokens: [Token]) {
+  for at in 0..tokens.size {
+    if lookalikes.stands_for_vol(tokens, at) { tokens[at].text = "vol" }
+  }
 }
 
 fn spelled(tokens: [Token]) -> List<Token> {

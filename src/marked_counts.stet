@@ -2,14 +2,14 @@
 part of packaging
 
 // Returns the tokens with 12/250ml as "12 x 250ml", and 12/cs or (12) as "12 pack", or none if they
-// have no such count. `find_shades_in` says where something that's spelled like a size is a shade.
+// have no such count.
 fn with_plain_counts(
   tokens: [Token],
   is_wash: Bool,
-  find_shades_in: fn([Token]) -> List<Int>,
+  find_lookalikes: fn([Token]) -> Lookalikes,
 ) -> List<Token>? {
   if not tokens.any(token => may_mark_count(token, is_wash)) { return none }
-  sizes = size_spans(tokens, find_shades_in(tokens))
+  sizes = size_spans(tokens, find_lookalikes(tokens))
   var plain = List<Token>(), moved_sizes = List<Int>(), at = 0
   while at < tokens.size {
     if is_count_per_container(tokens, at, sizes) {
@@ -27,7 +27,7 @@ fn with_plain_counts(
   }
 
   // Apart from its 7, the 5L of "7/5L 250ml" proves to be no size.
-  if find_shades_in(plain).any(shade => moved_sizes.has(shade)) { none } else { plain }
+  if find_lookalikes(plain).shades.any(shade => moved_sizes.has(shade)) { none } else { plain }
 }
 
 // This spares most descriptions a second reading.
@@ -38,11 +38,10 @@ fn may_mark_count(token: Token, is_wash: Bool) -> Bool {
 // Where each size starts and ends.
 type Spans = List<(Int, Int)>
 
-fn size_spans(tokens: [Token], shades: [Int]) -> Spans {
-  var spans = Spans(), found = Packaging {}
+fn size_spans(tokens: [Token], set_aside: Lookalikes) -> Spans {
+  var spans = Spans()
   for at in 0..tokens.size {
-    if shades.has(at) { continue }
-    if found.take_bottle(tokens, at) is some(used) { spans.push((at, at + used)) }
+    if size_at(tokens, at, set_aside) is some(size) { spans.push((at, at + size.used)) }
   }
 
   spans
@@ -69,7 +68,7 @@ fn count_before_size(tokens: [Token], at: Size, sizes: Spans) -> (Token, Token, 
     and cut_last_part(size.text) is none
     and "{count.text}/{size.text}" is not "2/3" | "3/4"
     and not is_labeled(tokens, at)
-    and not strength.is_announced(count, before: tokens[..at])
+    and not lookalikes.is_strength_before_slash(count, before: tokens[..at])
   if is_count { (count, size, used) } else { none }
 }
 
@@ -95,12 +94,7 @@ fn is_several(token: Token) -> Bool {
 
 // Whether the number names a product or a shade, as in No. 4, #4, N°4 or T18.
 fn is_labeled(tokens: [Token], at: Size) -> Bool {
-  if follows_number_sign(tokens, at) { return true }
+  if lookalikes.follows_number_sign(tokens, at) { return true }
   before = tokens.get(at - 1) else return false
   tokens[at].is_attached and before.text.size <= 2 and before.text != "x"
-}
-
-fn follows_number_sign(tokens: [Token], at: Size) -> Bool {
-  tokens[at].follows is '#' | '°'
-    or (tokens.get(at - 1) is some(before) and before.is_one_of(["no", "nr", "number", "shade"]))
 }

@@ -1,15 +1,11 @@
 // Finds the bottle size and the pack count in a description.
 part marked_counts
 
-import ./bottle_sizes {
-  Unit, cut_last_part, cut_tube_size, differs, lone_units, read_bottle, size_in_words,
-  split_decimal, unit_named, without_fluid,
-}
+import ./bottle_sizes { Mention, cut_last_part, differs, without_fluid }
 import ./contents { Bottle, Contents, Count }
+import ./lookalikes { Lookalikes }
 import ./pack_counts { is_whole, leads_up_to_count, pack_at, pack_in_words }
-import ./strength
 import ./tokens { Token, split }
-import ./vocabulary
 
 // What a description says of its packaging. A mention is none if its number makes no sense.
 pub data Packaging {
@@ -45,9 +41,9 @@ pub fn extract(
   is_wash: Bool = false,
 ) -> Packaging {
   pack_cell = if pack.to_int() is none { Text(pack) } else { "pack of {pack}" }
-  cells = [size, pack_cell[..]].map(cell => read(split(cell), is_wash, _ => []))
+  cells = [size, pack_cell[..]].map(cell => read(split(cell), is_wash, lookalikes.in_column))
   stated_bottles = cells.flat_map(cell => cell.bottles)
-  var found = read(description, is_wash, words => find_shades(words, stated_bottles))
+  var found = read(description, is_wash, words => lookalikes.in_description(words, stated_bottles))
   if contradicts(stated_bottles, found.bottles) { found.bottles.push(none) }
   found.bottles += stated_bottles
   found.packs += cells.flat_map(cell => cell.packs)
@@ -63,10 +59,18 @@ fn contradicts(stated: [Bottle?], described: [Bottle?]) -> Bool {
   not stated.is_empty() and stated.all(size => differs(size, described))
 }
 
-fn read(tokens: [Token], is_wash: Bool, find_shades_in: fn([Token]) -> List<Int>) -> Packaging {
+fn read(tokens: [Token], is_wash: Bool, find_lookalikes: fn([Token]) -> Lookalikes) -> Packaging {
   written = without_fluid(tokens)
-  words = with_plain_counts(written, is_wash, find_shades_in) else written
-  scan(words, shades: find_shades_in(words))
+  words = with_plain_counts(written, is_wash, find_lookalikes) else written
+  scan(words, find_lookalikes(words))
+}
+
+pub fn sizes_in(tokens: [Token], set_aside: Lookalikes) -> List<Bottle?> {
+  scan(tokens, set_aside).bottles
+}
+
+fn size_at(tokens: [Token], at: Size, set_aside: Lookalikes) -> Mention? {
+  if set_aside.has(at) { none } else { bottle_sizes.mention_at(tokens[at..]) }
 }
 
 // What a column may say of an item that's one piece, or that it doesn't apply to.
@@ -84,17 +88,18 @@ fn has_unknown_word(cell: Packaging) -> Bool {
 
 const adding_words: List<Str> = ["and", "plus", "with"]
 
-// No size starts at any of the positions in `shades`.
-fn scan(words: [Token], shades: [Int]) -> Packaging {
+fn scan(words: [Token], set_aside: Lookalikes) -> Packaging {
   var found = Packaging {}, at = 0, follows_bottle = false
 
   // Two equal mentions only repeat each other unless they add up, as in "250ml + 250ml", or
   // multiply, as in "10 x 10 x 5ml".
   var is_adding = false, is_multiplying = false
   while at < words.size {
-    if not shades.has(at) and found.take_bottle(words, at) is some(used) {
+    if size_at(words, at, set_aside) is some(size) {
+      if size.shade is some(shade) { found.rest.push(shade) }
+      found.bottles.push(size.bottle)
       if is_adding { found.bottles.push(none) }
-      (at, follows_bottle) = (at + used, true)
+      (at, follows_bottle) = (at + size.used, true)
       continue
     }
 
@@ -124,180 +129,4 @@ fn scan(words: [Token], shades: [Int]) -> Packaging {
 // Whether the tokens start with something such as "20% free".
 fn is_free_share(tokens: [Token]) -> Bool {
   tokens is [_, sign, word, ..] and sign.text == "%" and word.is_one_of(["free", "extra", "more"])
-}
-
-// Returns how many tokens the size took, if one starts at `at`.
-fn Packaging.take_bottle(edit self, tokens: [Token], at: Size) -> Int? {
-  if size_in_words(tokens[at..]) is some((amount, named, used)) {
-    @bottles.push(read_bottle(amount, named))
-    return used
-  }
-
-  [number, word, ..] = tokens[at..] else return none
-  unit = try unit_named(word.text)
-  if not number.is_number or is_volume_at(tokens, at, unit) or is_grade_at(tokens, at) {
-    return none
-  }
-
-  // In 7.1/60ml, the size is only the last part. 1/2 gal is a fraction, and 1-1/2 oz may be one
-  // too, so in those units the size stays unclear.
-  var size = number.text[..]
-  may_be_fraction = unit.times > 1 or unit.measure is :ounces
-  tube = if may_be_fraction { none } else { cut_tube_size(size) }
-  if (tube else cut_last_part(size)) is some((front, last)) {
-    if not front.is_empty() and not (may_be_fraction and front == "1") {
-      @rest.push(Token { ..number, text: front })
-    }
-
-    if not may_be_fraction { size = last }
-  }
-
-  @bottles.push(if tube is none { read_bottle(size, unit) } else { none })
-  2
-}
-
-// "Vol 20 Litre" is one liter of 20 volume. But "20 Vol 10 Litre" and "Vol 5 Litre" give sizes.
-fn is_volume_at(tokens: [Token], at: Size, unit: Unit) -> Bool {
-  unit.is_bulk
-    and tokens.get(at - 1)?.text == "vol"
-    and not (tokens.get(at - 2) is some(before) and (before.is_number or before.text == "%"))
-    and tokens[at].text.to_int() is some(volume)
-    and volume > 5
-}
-
-// Rewrites a developer's "Volume 20" or V20 as "Vol 20". In "20 Volume 10 Litre" the word has its
-// number already, and "Volume 900ml" and "Volume 1L" only give sizes.
-pub fn abbreviate_volumes(edit tokens: [Token]) {
-  for at in 0..tokens.size {
-    [word, number, ..] = tokens[at..] else continue
-    if not (word.is_one_of(["volume", "v"]) and number.is_number) { continue }
-    has_number = tokens.get(at - 1)?.is_number == true and not number.is_attached
-    is_size = unit_named(tokens.get(at + 2)?.text else "") is some(unit)
-      and (not unit.is_bulk or number.text == "1")
-      and cut_last_part(number.text) is none
-    if not has_number and not is_size { tokens[at].text = "vol" }
-  }
-}
-
-// "Hold 3 Litre" is one liter of Hold 3, and "No. 2 Gallon" one gallon of No. 2.
-fn is_grade_at(tokens: [Token], at: Size) -> Bool {
-  [number, unit, ..] = tokens[at..] else return false
-  unit.is_one_of(lone_units)
-    and number.text.parse_digits(10) is not none
-    and (follows_number_sign(tokens, at) or strength.ends_in_bare_hold(tokens[..at]))
-}
-
-// Something such as 6G or 7KG, which is spelled like both a shade and a size.
-data Lookalike { at: Size, bottle: Bottle?, is_always_shade: Bool }
-
-// Shades run up to level 12, and 6G is a golden one. Reading that as 6 grams would let it pair with
-// 7G as a change of size.
-fn lookalike_at(tokens: [Token], at: Size) -> Lookalike? {
-  [number, word, ..] = tokens[at..] else return none
-  if is_light_shade(tokens[at..]) or is_lettered_shade(tokens, at) {
-    return Lookalike { at, bottle: none, is_always_shade: true }
-  }
-
-  if cut_tube_size(number.text) is not none { return none }
-
-  // 7/43 G may be a shade, or 43 grams of the shade 7.
-  is_grams = word.is_one_of(["g", "gr", "gm"])
-  if is_grams and cut_last_part(number.text) is some((_, last)) {
-    bottle = read_bottle(last, try unit_named(word.text))
-    return Lookalike { at, bottle, is_always_shade: is_level(last) }
-  }
-
-  if not is_level(number.text) { return none }
-  follows_pack = at >= 2 and tokens[at - 1].text == "x" and is_whole(tokens[at - 2])
-  is_always_shade = is_grams and not follows_pack
-  is_joined = word.is_attached and word.is_one_of(["g", "kg", "cc", "lb", "l"])
-
-  // Beside a metric size, 5 L may be a shade even with the space.
-  is_light =
-    word.text == "l" and not follows_pack and tokens.any(token => token.is_one_of(["ml", "g"]))
-  if not (is_always_shade or (is_whole(number) and (is_joined or is_light))) { return none }
-  Lookalike { at, bottle: read_bottle(number.text, try unit_named(word.text)), is_always_shade }
-}
-
-// Whether the number is up to 12, perhaps with tones, as in 10.03. But 1.000 may be a thousand.
-fn is_level(number: Str) -> Bool {
-  split_decimal(number) is some((whole, tones))
-    and tones.size < 3
-    and whole.to_int() is some(level)
-    and level <= 12
-}
-
-// The Lt of "5 Lt Brown" is "light", and not liters. No shade of level 1 is light.
-fn is_light_shade(tokens: [Token]) -> Bool {
-  [number, word, ..] = tokens else return false
-  word.text == "lt"
-    and number.is_number
-    and number.text != "1"
-    and tokens[2..].any(token => vocabulary.role(token.text) == :color)
-}
-
-// The number of "T18 L" is joined to its letter, and not to the unit.
-fn is_lettered_shade(tokens: [Token], at: Size) -> Bool {
-  if at == 0 { return false }
-  [letter, number, word, ..] = tokens[at - 1..] else return false
-  letter.text.size == 1
-    and letter.text != "x"
-    and not letter.is_attached
-    and number.is_attached
-    and not word.is_attached
-    and word.is_one_of(["g", "gr", "gm", "kg", "cc", "lb", "l"])
-}
-
-// Returns the positions of the lookalikes that are shades. 7KG is one if the item has other sizes,
-// and it repeats none of them.
-fn find_shades(tokens: [Token], stated: [Bottle?]) -> List<Int> {
-  var lookalikes = List<Lookalike>()
-  for at in 0..tokens.size {
-    if lookalike_at(tokens, at) is some(found) { lookalikes.push(found) }
-  }
-
-  lookalikes += shades_beside_ounces(tokens, lookalikes, stated)
-  if lookalikes.is_empty() { return [] }
-  plain = plain_sizes(tokens, lookalikes) + stated
-  lookalikes
-    .filter(one => {
-      if one.bottle is not none and stated.has(one.bottle) { return false }
-      if one.is_always_shade { return true }
-      differs(one.bottle, if plain.is_empty() { one.possible_sizes(lookalikes) } else { plain })
-    })
-    .map(one => one.at)
-}
-
-fn plain_sizes(tokens: [Token], lookalikes: [Lookalike]) -> List<Bottle?> {
-  scan(tokens, shades: lookalikes.map(one => one.at)).bottles
-}
-
-// 505G is no level, so it's a shade only if the item's size in ounces is plainly different.
-fn shades_beside_ounces(
-  tokens: [Token],
-  lookalikes: [Lookalike],
-  stated: [Bottle?],
-) -> List<Lookalike> {
-  var found = List<Lookalike>()
-  for at in 0..tokens.size {
-    [number, word, ..] = tokens[at..] else continue
-    if word.text == "g" and word.is_attached and is_whole(number) and not is_level(number.text) {
-      bottle = read_bottle(number.text, :gram)
-      found.push(Lookalike { at, bottle, is_always_shade: true })
-    }
-  }
-
-  if found.is_empty() { return [] }
-  ounces = (plain_sizes(tokens, lookalikes) + stated).filter(size => size?.measure == :ounces)
-  found.filter(one => differs(one.bottle, ounces))
-}
-
-// Returns what to compare this with if the item has no plain size. In "7LB 1L", the liter is the
-// size. Otherwise either may be the shade, so both are, as in "7LB 2L" or "5L 10g". But a shade
-// usually comes first, so "7G 5L" is five liters.
-fn Lookalike.possible_sizes(self, all: [Lookalike]) -> List<Bottle?> {
-  if all.first_where(one => one.bottle?.amount == 1000) is some(liter) { return [liter.bottle] }
-  all
-    .filter(other => other.at > @at or (other.at < @at and not other.is_always_shade))
-    .map(other => other.bottle)
 }

@@ -325,6 +325,11 @@ test "an aerosol's milliliters are its size, whichever of the two its column rep
   expect contents_with("Spray {both}", size: "6 oz") == "unclear"
 }
 
+test "a slashed thousand before G is a shade beside any ounces, and otherwise only if it differs" {
+  expect rest_of("Tint 6/1,000g {each("35oz", "60ml")}") == "tint 6/1,000 g"
+  expect rest_of("Tint 6/1,000g {each("", "1000g")}") == "tint 6"
+}
+
 test "only ounces make a shade of a number above 12 that's joined to G" {
   expect rest_of("Tint 505G 85g 3oz") == "tint 505 g" and contents_of("Tint 505G 85g 3oz") == "85 g"
   expect rest_of("Tint {each("505G", "505G 60ml", "505 G 3oz", "505.5G 3oz")}") == "tint"

@@ -77,27 +77,7 @@ fn extract_known(tokens: [Token], may_advertise: Bool) -> Strength {
   Strength { text: (as_percents(percents, volumes) + words).join(" "), rest, passed_over }
 }
 
-// Whether the words before a number make it a strength, as in "Hold 3" or "Vol 20". They don't if
-// they already give one, as "Extra Strength" and "20 Vol" do.
-pub fn is_announced(number: Token, before: [Token]) -> Bool {
-  scale = before.last() else return false
-  has_value = before is [.., value, _]
-    and (value.is_number or starts_with_strength_word(before.last_items(2)))
-  not has_value
-    and (scale.text == "vol" or (scale.is_one_of(scale_words) and number.text.size == 1))
-}
-
-// Whether the last word is a Hold with no strength word before it, as "Firm Hold" and "Strong+
-// Hold" have. The x of "6 x Hold" belongs to the count.
-pub fn ends_in_bare_hold(tokens: [Token]) -> Bool {
-  [.., hold] = tokens else return false
-  if hold.text != "hold" { return false }
-  at = tokens[..tokens.size - 1].find_last_where(token => token.text != "plus") else return true
-  is_times = tokens[at].text == "x" and tokens.get(at - 1)?.is_number == true
-  is_times or not starts_with_strength_word([tokens[at], hold])
-}
-
-const scale_words: List<Str> = ["hold", "strength"]
+pub const scale_words: List<Str> = ["hold", "strength"]
 const percent_words: List<Str> = ["%", "percent", "pct"]
 const volume_words: List<Str> = ["vol", "vols", "volume", "volumes"]
 
@@ -150,7 +130,7 @@ fn is_volume(reading: Reading, number: Token, word: Token, tokens: [Token]) -> B
 
 // "Light" is a strength in "light hold", and so is each word of "extra extra strong" or "very light
 // hold".
-fn starts_with_strength_word(tokens: [Token]) -> Bool {
+pub fn starts_with_strength_word(tokens: [Token]) -> Bool {
   at = tokens.find_where(token => not vocabulary.qualifies_strength(token.text)) else return false
   role = vocabulary.role(tokens[at].text)
   role == :strength
