@@ -1,4 +1,6 @@
 // Reads a product's range, kind, shade, strength and contents from its description.
+part own_words
+
 import ./lookalikes
 import ./packaging
 import ./product { Product, Shade }
@@ -28,7 +30,8 @@ pub fn read(description: Str, stated: Stated = Stated {}) -> Product {
 
   is_wash = names_wash(words) or names_wash(range_tokens)
   packed = packaging.extract(words, stated.size, stated.pack, is_wash)
-  found = strength.extract(spelled(without(packed.rest, shade_tokens)), spelled(strength_tokens))
+  searched = spelled(without(packed.rest, shade_tokens))
+  found = strength.extract(searched, spelled(strength_tokens))
 
   described = take_shade_numbers(found.rest)
   stated_shade = take_shade_numbers(spelled(shade_tokens))
@@ -39,12 +42,11 @@ pub fn read(description: Str, stated: Stated = Stated {}) -> Product {
   // "Permanent color cream" adds nothing to a shade number, nor "developer" to a strength.
   is_self_evident = not number.is_empty() or found.text.contains("%")
   range = others.filter(word => vocabulary.role(word) is not some(:kind | :filler))
-  own_words = without_each(others + found.passed_over, packed.lead_ins + shade_labels(packed.rest))
   Product {
     range: range.join(" "),
     name: range.filter(word => not (is_self_evident and vocabulary.role(word) == :generic)),
     kind: sorted_set(others.filter(word => vocabulary.role(word) == :kind)),
-    words: sorted_set(own_words).join(" "),
+    words: own_words(packed.rest, searched, others, has_strength: not found.text.is_empty()),
     shade: Shade { number, words: in_usual_order(colors, stated_shade.words) },
     strength: found.text,
     contents: packed.contents(),
@@ -79,30 +81,6 @@ fn without(tokens: [Token], phrase: [Token]) -> List<Token> {
 
   copy tokens
 }
-
-// Removes a word once for each time that it's unwanted.
-fn without_each(take words: List<Text>, unwanted: [Text]) -> List<Text> {
-  for word in unwanted {
-    if words.find(word) is some(at) { _ = words.remove(at) }
-  }
-
-  words
-}
-
-// Returns the words that only announce a shade, as in "Shade No. 7", but not in "No Yellow".
-fn shade_labels(tokens: [Token]) -> List<Text> {
-  var labels = List<Text>()
-  for at, token in tokens {
-    if not token.is_one_of(label_words) { continue }
-    next = at + (tokens[at..].find_where(other => not other.is_one_of(label_words)) else continue)
-    is_named = token.text == "shade" and starts_with_color(tokens[next..].map(other => other.text))
-    if is_named or opening_size(tokens[next..]) > 0 { labels.push(token.text) }
-  }
-
-  labels
-}
-
-const label_words: List<Str> = ["no", "nr", "shade"]
 
 fn sorted_set(take words: List<Text>) -> List<Text> {
   words.sort()
@@ -187,7 +165,10 @@ fn opening_size(tokens: [Token]) -> Int {
   if first.is_number or is_lift { return 1 }
   next = tokens.get(1) else return 0
   if first.is_one_of(lift_prefixes) and (next.is_number or are_lift_tones(next.text)) { return 2 }
-  is_prefix = first.text.size <= 2 and not first.is_one_of(["no", "nr", "x"])
+
+  // The T of T18 is part of the shade, but the No of No7 only announces it, and x6 is a count.
+  is_prefix =
+    first.text.size <= 2 and not vocabulary.announces_number(first.text) and first.text != "x"
   if is_prefix and next.is_number and next.is_attached { 2 } else { 0 }
 }
 

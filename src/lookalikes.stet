@@ -71,7 +71,7 @@ fn is_number_before_unit(tokens: [Token], at: Size) -> Bool {
 
 pub fn follows_number_sign(tokens: [Token], at: Size) -> Bool {
   tokens[at].follows is '#' | '°'
-    or (tokens.get(at - 1) is some(before) and before.is_one_of(["no", "nr", "number", "shade"]))
+    or (tokens.get(at - 1) is some(before) and vocabulary.announces_number(before.text))
 }
 
 // Whether the last word is a Hold with no strength word before it, as "Firm Hold" and "Strong+

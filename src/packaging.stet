@@ -13,7 +13,6 @@ pub data Packaging {
   packs: List<Count?> = [],
   has_unread_cell: Bool = false,  // Whether a column says something that's neither of those.
   rest: List<Token> = [],         // The tokens that say something else.
-  lead_ins: List<Text> = [],      // Those of them that only lead up to a count.
 }
 
 // Returns none if the mentions are unreadable or disagree, as in "250ml + 50ml free".
@@ -115,8 +114,12 @@ fn scan(words: [Token], set_aside: Lookalikes) -> Packaging {
       found.packs.push(count)
       at += used
     } else {
-      found.rest.push(Token { ..words[at], is_after_size: not found.bottles.is_empty() })
-      if leads_up_to_count(words[at..]) { found.lead_ins.push(words[at].text) }
+      found.rest.push(Token {
+        ..words[at],
+        is_after_size: not found.bottles.is_empty(),
+        leads_up_to_count: leads_up_to_count(words[at..]),
+      })
+
       at += 1
     }
 

@@ -3,11 +3,7 @@ import ./contents { Thousandths }
 import ./tokens { Token }
 import ./vocabulary
 
-pub data Strength {
-  text: Text,
-  rest: List<Token>,
-  passed_over: List<Text>,  // Advertising, and any Hold or Strength on an item with no strength.
-}
+pub data Strength { text: Text, rest: List<Token> }
 
 type Reading = Thousandths where 0 <= it <= 1000
 
@@ -16,25 +12,18 @@ pub fn extract(description: [Token], stated: [Token]) -> Strength {
   described = extract_known(description, may_advertise: true)
   known = extract_known(stated, may_advertise: false)
   text = ([known.text] + known.rest.map(token => token.text)).join(" ").trim()
-  if text.is_empty() and described.text.is_empty() {
-    scales = description.filter(token => token.is_one_of(scale_words)).map(token => token.text)
-    return Strength { ..described, passed_over: described.passed_over + scales }
-  }
-
   if text.is_empty() or text == described.text { return described }
   Strength { ..described, text: "{described.text} {text}".trim() }
 }
 
 fn extract_known(tokens: [Token], may_advertise: Bool) -> Strength {
   var percents = List<Reading>(), volumes = List<Reading>(), words = List<Text>()
-  var rest = List<Token>(), passed_over = List<Text>()
+  var rest = List<Token>()
   var at = 0, strength_end = -1, has_bare_scale = false
   is_perm = tokens.any(token => token.is_one_of(["perm", "relaxer"]))
   while at < tokens.size {
-    if may_advertise and is_advertising(tokens[at..]) {
-      end = at + advertising_size(tokens[at..])
-      passed_over += tokens[at..end].map(token => token.text)
-      at = end
+    if may_advertise and advertising_size(tokens[at..]) is some(size) {
+      at += size
     } else if reading_at(tokens[at..]) is some(reading)
         and tokens[at + 1].is_one_of(percent_words) {
       percents.push(reading)
@@ -74,7 +63,7 @@ fn extract_known(tokens: [Token], may_advertise: Bool) -> Strength {
     }
   }
 
-  Strength { text: (as_percents(percents, volumes) + words).join(" "), rest, passed_over }
+  Strength { text: (as_percents(percents, volumes) + words).join(" "), rest }
 }
 
 pub const scale_words: List<Str> = ["hold", "strength"]
@@ -85,21 +74,15 @@ fn is_word_at(tokens: [Token], at: Int, words: [Str]) -> Bool {
   tokens.get(at) is some(token) and token.is_one_of(words)
 }
 
-// "100% vegan" and "20% free" aren't strengths, but the 6% of "6% extra creamy" is, and so is the
-// 30% of "30% extra strong".
-fn is_advertising(tokens: [Token]) -> Bool {
-  [number, sign, ..] = tokens else return false
-  number.is_number
-    and sign.text == "%"
-    and not is_always_strength(number.text)
-    and (number.text == "100"
-      or (tokens.get(2) is some(next)
-        and next.is_one_of(["free", "extra", "more", "off"])
-        and not starts_with_strength_word(tokens[2..])))
-}
-
-fn advertising_size(tokens: [Token]) -> Int {
-  if tokens[0].text == "100" { 2 } else if is_word_at(tokens, 3, ["free"]) { 4 } else { 3 }
+// Returns how many tokens it takes, if they start with advertising such as "100%" or "20% free".
+// But the 6% of "6% extra creamy" is a strength, and so is the 30% of "30% extra strong".
+pub fn advertising_size(tokens: [Token]) -> Int? {
+  [number, sign, ..] = tokens else return none
+  if not number.is_number or sign.text != "%" or is_always_strength(number.text) { return none }
+  if number.text == "100" { return 2 }
+  is_offer = is_word_at(tokens, 2, ["free", "extra", "more", "off"])
+    and not starts_with_strength_word(tokens[2..])
+  if not is_offer { none } else if is_word_at(tokens, 3, ["free"]) { 4 } else { 3 }
 }
 
 const joining_marks = ascii_set("/-")

@@ -10,7 +10,10 @@ pub data Token {
   is_attached: Bool = false,
   follows: Char? = none,  // The nearest character on each side, other than a space.
   precedes: Char? = none,
-  is_after_size: Bool = false,  // Set once the sizes have been taken out.
+
+  // These are set once the sizes and counts have been taken out.
+  is_after_size: Bool = false,
+  leads_up_to_count: Bool = false,  // As the x of "x 100pk" does.
 }
 
 // Whether the two are the same, whatever punctuation is around them.

@@ -59,6 +59,9 @@ pub fn is_developer(word: Str) -> Bool {
   terms.get(word) is some(term) and term.word == "developer"
 }
 
+// Whether the word says that a number after it names a shade or a product, as in No. 7.
+pub fn announces_number(word: Str) -> Bool { word is "no" | "nr" | "number" | "shade" }
+
 // Whether the word is part of a strength that follows it, as in "mega strong" or "low hold".
 // Elsewhere, most of these are just words in a name.
 pub fn qualifies_strength(word: Str) -> Bool {
