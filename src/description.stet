@@ -43,11 +43,11 @@ pub fn read(description: Str, stated: Stated = Stated {}) -> Product {
   is_self_evident = not number.is_empty() or found.text.contains("%")
   range = others.filter(word => vocabulary.role(word) is not some(:kind | :filler))
   Product {
-    range: range.join(" "),
+    shown_name: range.join(" "),
     name: range.filter(word => not (is_self_evident and vocabulary.role(word) == :generic)),
     kind: sorted_set(others.filter(word => vocabulary.role(word) == :kind)),
-    words: own_words(packed.rest, searched, others, has_strength: not found.text.is_empty()),
-    shade: Shade { number, words: in_usual_order(colors, stated_shade.words) },
+    own_words: own_words(packed.rest, searched, others, has_strength: not found.text.is_empty()),
+    shade: Shade { number, colors: in_usual_order(colors, stated_shade.words) },
     strength: found.text,
     contents: packed.contents(),
     has_size: not packed.bottles.is_empty(),

@@ -23,6 +23,17 @@ test "generic words count in a name only if there's no shade number or percentag
   expect read("Colour Care Shampoo").name == ["color", "care"]
 }
 
+test "a product's name is the least of its words, and its own words are the most" {
+  product = read("Oxy Cream Developer Jar 6%")
+  expect (product.name, product.shown_name, product.own_words)
+    == (["oxy"], "oxy cream developer", "cream developer jar oxy")
+}
+
+test "a polish may hide a shade even if it has a strength, but its remover may not" {
+  expect read(each("Luxe Polish", "Luxe Polish Soft Pink", "Luxe Polish Remover")).may_hide_shade()
+  expect not read(each("Luxe Polish 7", "Luxe Gentle Polish Remover")).may_hide_shade()
+}
+
 test "a shade is the same however it's written" {
   expect read("Tint {each("7.43", "7/43", "7-43", "7,43", "No.7.43", "#7–43")} 60ml").shade
     == Shade { number: "7.43" }

@@ -27,7 +27,7 @@ pub spec fn is_ranked_fairly(link: Link, catalog: [Item], price_list: [Item]) ->
       or (link.doubt is none
         and (is_unchanged(was.product, now.product)
           or was.product.strength != now.product.strength)))
-    and (link.rank >= reworded_rank or was.product.words == now.product.words)
+    and (link.rank >= reworded_rank or was.product.own_words == now.product.own_words)
 }
 
 // Whether the two items have a link, which has a top rank if they read the same, and a better one
@@ -41,7 +41,7 @@ pub spec fn are_linked(links: [Link], from: Int, to: Int, was: Product, now: Pro
 }
 
 spec fn rank_limit(was: Product, now: Product) -> Int {
-  if was.words == now.words { reworded_rank } else { changed_rank }
+  if was.own_words == now.own_words { reworded_rank } else { changed_rank }
 }
 
 pub fn propose(catalog: [Item], price_list: [Item]) -> List<Link> {
@@ -331,9 +331,9 @@ fn are_near_in_size(before: Contents, after: Contents) -> Bool {
 
 // A bare number gives only a depth. "5 Light Brown" is just 5, but "5 Ash" may be another shade.
 fn may_be_other_shade(was: Shade, now: Shade) -> Bool {
-  if was.number.to_int() is none or was.words == now.words { return false }
-  (not was.words.is_empty() and not now.words.is_empty())
-    or (was.words + now.words).any(word => vocabulary.color_part(word) is :tone)
+  if was.number.to_int() is none or was.colors == now.colors { return false }
+  (not was.colors.is_empty() and not now.colors.is_empty())
+    or (was.colors + now.colors).any(word => vocabulary.color_part(word) is :tone)
 }
 
 // The criteria are digits, with the weightiest first. Codes get reshuffled, so they only break
@@ -344,7 +344,7 @@ fn rank(was: Item, now: Item, kinship: Kinship, doubt: Doubt?, has_code: Bool) -
     Int(kinship),
     Int(was.product.shade != now.product.shade),
     contents_gap(was.product, now.product),
-    Int(was.product.words != now.product.words),
+    Int(was.product.own_words != now.product.own_words),
     Int(not has_code),
   ]
   var rank = 0

@@ -2,15 +2,17 @@
 import ./contents { Contents }
 import ./vocabulary
 
-// The number is in one spelling, such as 7.43 or 6n, and the words, such as ash blonde, are
-// in their usual order. Either may be empty.
-pub data Shade { number: Text = "", words: List<Text> = [] }
+// The number is in one spelling, such as 7.43 or 6n. The colors are the words of the shade's name,
+// such as ash blonde, in their usual order. Either may be empty.
+pub data Shade { number: Text = "", colors: List<Text> = [] }
 
+// "Oxy Cream Developer Jar 6%" has the name oxy, which is shown as "oxy cream developer". Its own
+// words also include jar.
 pub data Product {
-  range: Text,       // The range's name, as it's shown.
-  name: List<Text>,  // The words of that name that matter, in order.
+  name: List<Text>,  // The words that identify its range, in order. The pairing goes by these.
+  shown_name: Text,  // The range's name in full, which is only for the update and the report.
+  own_words: Text,   // These only settle ties. own_words.stet says which words count.
   kind: List<Text>,  // Sorted words such as shampoo.
-  words: Text,       // Sorted. All but the shade, strength and contents, even X or Case.
   shade: Shade,
   strength: Text,       // In one spelling, such as 6% or extra strong. It may be empty.
   contents: Contents?,  // None if the description is unclear about it.
@@ -20,9 +22,9 @@ pub data Product {
 // A shade with a number may be described more or less fully, but 7.1 ash isn't 7.1 golden.
 fn is_same_shade(first: Shade, second: Shade) -> Bool {
   if first.number != second.number { return false }
-  if first.number.is_empty() { return first.words == second.words }
-  if first.number.to_int() is not none and swaps_tones(first.words, second.words) { return false }
-  is_within(first.words, second.words) or is_within(second.words, first.words)
+  if first.number.is_empty() { return first.colors == second.colors }
+  if first.number.to_int() is not none and swaps_tones(first.colors, second.colors) { return false }
+  is_within(first.colors, second.colors) or is_within(second.colors, first.colors)
 }
 
 fn swaps_tones(words: [Text], others: [Text]) -> Bool {
@@ -67,10 +69,10 @@ pub spec fn differ_in_grade(first: Product, second: Product) -> Bool {
   (one, other) = (first.shade, second.shade)
   first.strength != second.strength
     or one.number != other.number
-    or (one.number == "" and one.words != other.words)
-    or ((any word in one.words { not other.words.has(word) })
-      and (any word in other.words { not one.words.has(word) }))
-    or (one.number.to_int() is not none and are_in_other_order(one.words, other.words))
+    or (one.number == "" and one.colors != other.colors)
+    or ((any word in one.colors { not other.colors.has(word) })
+      and (any word in other.colors { not one.colors.has(word) }))
+    or (one.number.to_int() is not none and are_in_other_order(one.colors, other.colors))
 }
 
 // Whether both names have two words, and first mention them in opposite orders.
@@ -95,13 +97,15 @@ pub fn may_pair(first: Product, second: Product) -> Bool {
 // Flamingo, that the vocabulary lacks. A color in a bottle, such as "Hot Pink 88ml", is taken for a
 // dye unless it's some other kind of product.
 pub fn Product.may_hide_shade(self) -> Bool {
-  is_bottled_color = @has_size and @shade.words.any(word => vocabulary.role(word) == :color)
+  if not @shade.number.is_empty() { return false }
+
+  // A strength shows that an item isn't a dye, but a polish's may be part of its shade, as in Soft
+  // Pink. That doesn't go for a polish remover.
+  if @kind.has("polish") { return @strength.is_empty() or not @kind.has("remover") }
+  is_bottled_color = @has_size and @shade.colors.any(word => vocabulary.role(word) == :color)
   is_dye =
     @kind.is_empty() and (is_bottled_color or @name.any(word => word is "color" | "dye" | "tint"))
-  @is_named_polish()
-    or (@shade.number.is_empty()
-      and @strength.is_empty()
-      and (is_dye or @kind.any(word => word is "polish" | "toner")))
+  @strength.is_empty() and (is_dye or @kind.has("toner"))
 }
 
 // Whether this is a polish with no shade number. It may have a strength, as Soft Pink is read to.
@@ -111,9 +115,9 @@ pub fn Product.is_named_polish(self) -> Bool {
 
 // Shows all that was read, so that a person can check it.
 pub fn Product.show(self) -> Text {
-  shade = ([@shade.number] + @shade.words).filter(part => not part.is_empty()).join(" ")
+  shade = ([@shade.number] + @shade.colors).filter(part => not part.is_empty()).join(" ")
   parts = [
-    ("range", @range),
+    ("range", @shown_name),
     ("kind", @kind.join(" ")),
     ("shade", shade),
     ("strength", @strength),

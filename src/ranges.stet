@@ -10,7 +10,7 @@ pub fn Variant.is_graded(self) -> Bool { not @shade.is_empty() or not @strength.
 
 pub fn variant_of(product: Product) -> Variant {
   shade = if product.shade.number.is_empty() {
-    product.shade.words.join(" ")
+    product.shade.colors.join(" ")
   } else {
     product.shade.number
   }

@@ -114,7 +114,7 @@ fn renamed_ranges(rows: [Row]) -> List<List<Text>> {
   for row in with_status(rows, :paired) {
     (some(was), some(now)) = (row.was, row.now) else panic("a pair has both items")
     if Set.of(was.product.name) != Set.of(now.product.name) {
-      counts.increment((was.product.range, now.product.range))
+      counts.increment((was.product.shown_name, now.product.shown_name))
     }
   }
 

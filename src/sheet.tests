@@ -10,7 +10,7 @@ test "a catalog is read by its headings, in any order" {
   expect sheet.ignored_columns == ["Shelf"]
   expect sheet.items.map(item => (item.row, item.code)) == [(2, "A1"), (4, "A2")]
   expect sheet.items[0].price == 9.99 and sheet.items[1].price is none
-  expect sheet.items[0].product.range == "hydra"
+  expect sheet.items[0].product.shown_name == "hydra"
   expect sheet.items[0].costs == Costs {
     base: 5,
     discounts: [Discount { packs: 6, cost: 4.75 }, Discount { packs: 12, cost: 4.5 }],

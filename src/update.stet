@@ -159,17 +159,17 @@ spec fn raises_enough(row: Row, minimum: Percent) -> Bool {
 // the same words, another only counts if it has those too. No code comes into it.
 spec fn are_only_match(catalog: [Item], from: Int, price_list: [Item], to: Int) -> Bool {
   (some(was), some(now)) = (catalog.get(from), price_list.get(to)) else return false
-  has_same_words = was.product.words == now.product.words
+  has_same_words = was.product.own_words == now.product.own_words
   is_unchanged(was.product, now.product)
     and (every at, other in catalog {
       at == from
         or not is_unchanged(other.product, now.product)
-        or (has_same_words and other.product.words != now.product.words)
+        or (has_same_words and other.product.own_words != now.product.own_words)
     })
     and every at, other in price_list {
       at == to
         or not is_unchanged(was.product, other.product)
-        or (has_same_words and other.product.words != was.product.words)
+        or (has_same_words and other.product.own_words != was.product.own_words)
     }
 }
 
