@@ -7,6 +7,10 @@ pub data Strength { text: Text, rest: List<Token> }
 
 type Reading = Thousandths where 0 <= it <= 1000
 
+pub const scale_words: List<Str> = ["hold", "strength"]
+const percent_words: List<Str> = ["%", "percent", "pct"]
+const volume_words: List<Str> = ["vol", "vols", "volume", "volumes"]
+
 // Both lists have to be in their usual spellings. All of `stated` counts as a strength.
 pub fn extract(description: [Token], stated: [Token]) -> Strength {
   described = extract_known(description, may_advertise: true)
@@ -16,62 +20,68 @@ pub fn extract(description: [Token], stated: [Token]) -> Strength {
   Strength { ..described, text: "{described.text} {text}".trim() }
 }
 
+// What one or more tokens say.
+type Mention =
+  | percent(Reading)
+  | volume(Reading)
+  | word(Text)   // Strong, or a level such as Hold 3.
+  | scale        // A Hold or a Strength with no level.
+  | passed_over  // No strength, but no part of the range's name either.
+  | other(Token)
+
+// A mention, and how many tokens it took.
+type Match = (Mention, Int)
+
 fn extract_known(tokens: [Token], may_advertise: Bool) -> Strength {
-  var percents = List<Reading>(), volumes = List<Reading>(), words = List<Text>()
-  var rest = List<Token>()
-  var at = 0, strength_end = -1, has_bare_scale = false
   is_perm = tokens.any(token => token.is_one_of(["perm", "relaxer"]))
+  var found = Found {}, at = 0
   while at < tokens.size {
-    if may_advertise and advertising_size(tokens[at..]) is some(size) {
-      at += size
-    } else if reading_at(tokens[at..]) is some(reading)
-        and tokens[at + 1].is_one_of(percent_words) {
-      percents.push(reading)
-      at += 2
-    } else if reading_at(tokens[at..]) is some(reading)
-        and is_volume(reading, tokens[at], tokens[at + 1], tokens) {
-      volumes.push(reading)
-      at += 2
-    } else if tokens[at..] is [word, number, ..]
-        and word.text == "vol"
-        and read_number(number) is some(reading) {
-      // In "vol 6%", the number is a percentage, and is read next.
-      is_percent = is_word_at(tokens, at + 2, percent_words)
-      if not is_percent { volumes.push(reading) }
-      at += if is_percent { 1 } else { 2 }
-    } else if starts_with_strength_word(tokens[at..])
-        or (at == strength_end and extends_strength(tokens[at].text, has_bare_scale))
-        or (is_perm and is_perm_strength(tokens, at)) {
-      words.push(if tokens[at].text == "x" { "extra" } else { tokens[at].text })
-      at += 1
-      strength_end = at
-    } else if tokens[at..] is [scale, level, ..]
-        and scale.is_one_of(scale_words)
-        and level.is_number
-        and level.text.size == 1
-        and not is_word_at(tokens, at + 2, percent_words)
-        and not (scale.text == "strength" and is_word_at(tokens, at + 2, volume_words)) {
-      words.push("level {level.text}")
-      at += 2
-      strength_end = at
-    } else if tokens[at].is_one_of(scale_words) {
-      at += 1
-      (strength_end, has_bare_scale) = (at, words.is_empty())
-    } else {
-      rest.push(tokens[at])
-      at += 1
-    }
+    (mention, used) = advertising_at(tokens[at..], may_advertise)
+      else percent_at(tokens[at..])
+      else volume_at(tokens, at)
+      else word_at(tokens, at, is_perm, found)
+      else scale_at(tokens[at..])
+      else (:other(tokens[at]), 1)
+    found.add(mention)
+    at += used
   }
 
-  Strength { text: (as_percents(percents, volumes) + words).join(" "), rest }
+  text = (as_percents(found.percents, found.volumes) + found.words).join(" ")
+  Strength { text, rest: take found.rest }
 }
 
-pub const scale_words: List<Str> = ["hold", "strength"]
-const percent_words: List<Str> = ["%", "percent", "pct"]
-const volume_words: List<Str> = ["vol", "vols", "volume", "volumes"]
+// The mentions so far.
+data Found {
+  percents: List<Reading> = [],
+  volumes: List<Reading> = [],
+  words: List<Text> = [],
+  rest: List<Token> = [],
+  // Whether the last was a word or a scale, which the next word may extend.
+  may_go_on: Bool = false,
+  // Whether the latest scale had no word before it, as in "Hold: High".
+  has_bare_scale: Bool = false,
+}
+
+fn Found.add(edit self, take mention: Mention) {
+  @may_go_on = mention is :word(_) | :scale
+  match take mention {
+    :percent(reading) => @percents.push(reading)
+    :volume(reading) => @volumes.push(reading)
+    :word(word) => @words.push(word)
+    :scale => @has_bare_scale = @words.is_empty()
+    :passed_over => {}
+    :other(token) => @rest.push(token)
+  }
+}
 
 fn is_word_at(tokens: [Token], at: Int, words: [Str]) -> Bool {
   tokens.get(at) is some(token) and token.is_one_of(words)
+}
+
+// Advertising
+
+fn advertising_at(tokens: [Token], may_advertise: Bool) -> Match? {
+  if may_advertise { (:passed_over, try advertising_size(tokens)) } else { none }
 }
 
 // Returns how many tokens it takes, if they start with advertising such as "100%" or "20% free".
@@ -93,10 +103,26 @@ fn is_always_strength(percentage: Str) -> Bool {
   last.replace(",", ".").to_float() is some(percent) and percent <= 18
 }
 
-// Returns the first token's value, if it's a number and something follows it.
-fn reading_at(tokens: [Token]) -> Reading? {
-  [number, _, ..] = tokens else return none
-  read_number(number)
+// Percentages and volumes
+
+fn percent_at(tokens: [Token]) -> Match? {
+  [number, sign, ..] = tokens else return none
+  reading = try read_number(number)
+  if sign.is_one_of(percent_words) { (:percent(reading), 2) } else { none }
+}
+
+// Reads "20 vol" or "vol 20".
+fn volume_at(tokens: [Token], at: Size) -> Match? {
+  [first, second, ..] = tokens[at..] else return none
+  if read_number(first) is some(reading) and is_volume(reading, first, second, tokens) {
+    return (:volume(reading), 2)
+  }
+
+  if first.text != "vol" { return none }
+  value = try read_number(second)
+
+  // In "vol 6%", the number is a percentage, and is read next.
+  if is_word_at(tokens, at + 2, percent_words) { (:passed_over, 1) } else { (:volume(value), 2) }
 }
 
 fn read_number(number: Token) -> Reading? {
@@ -111,6 +137,33 @@ fn is_volume(reading: Reading, number: Token, word: Token, tokens: [Token]) -> B
   reading >= 13 or tokens.any(token => token.text == "developer")
 }
 
+// Each volume is 0.3%. Labels round that, as in "1.9% 6 vol", so a volume within 0.2% of a stated
+// percentage only repeats it. One that disagrees is kept, so that it can't match a plain label.
+fn as_percents(percents: [Reading], volumes: [Reading]) -> List<Text> {
+  stated = percents.map(percent => percent.units * 10)
+  converted = volumes.map(volume => volume.units * 3)
+  var all = stated + converted.filter(one => stated.all(other => (one - other).abs() > 2000))
+  all.sort()
+  all.dedup()
+  all.map(units => "{TenThousandths.units(units).text().without_trailing_zeros()}%")
+}
+
+type TenThousandths = Decimal(4)
+
+// Words and levels
+
+fn word_at(tokens: [Token], at: Size, is_perm: Bool, before: Found) -> Match? {
+  word = tokens[at].text
+  is_strength = starts_with_strength_word(tokens[at..])
+    or before.is_extended_by(word)
+    or (is_perm and is_perm_strength(tokens, at))
+  if is_strength {
+    (:word(if word == "x" { "extra" } else { word }), 1)
+  } else {
+    none
+  }
+}
+
 // "Light" is a strength in "light hold", and so is each word of "extra extra strong" or "very light
 // hold".
 pub fn starts_with_strength_word(tokens: [Token]) -> Bool {
@@ -123,8 +176,8 @@ pub fn starts_with_strength_word(tokens: [Token]) -> Bool {
 
 // The plus of "strong+" or "hold 3+" is part of the strength, and so are the words after "hold" in
 // "hold: very high". But in "strong hold extra shine", the hold already has its word.
-fn extends_strength(word: Str, has_bare_scale: Bool) -> Bool {
-  word == "plus" or (has_bare_scale and vocabulary.qualifies_strength(word))
+fn Found.is_extended_by(self, word: Str) -> Bool {
+  @may_go_on and (word == "plus" or (@has_bare_scale and vocabulary.qualifies_strength(word)))
 }
 
 // Perms and relaxers are graded by a letter, a Roman numeral, or a word such as Super by itself. A
@@ -139,15 +192,15 @@ fn is_perm_strength(tokens: [Token], at: Size) -> Bool {
   is_letter or word is "ii" | "iii" or vocabulary.role(word) == :degree
 }
 
-// Each volume is 0.3%. Labels round that, as in "1.9% 6 vol", so a volume within 0.2% of a stated
-// percentage only repeats it. One that disagrees is kept, so that it can't match a plain label.
-fn as_percents(percents: [Reading], volumes: [Reading]) -> List<Text> {
-  stated = percents.map(percent => percent.units * 10)
-  converted = volumes.map(volume => volume.units * 3)
-  var all = stated + converted.filter(one => stated.all(other => (one - other).abs() > 2000))
-  all.sort()
-  all.dedup()
-  all.map(units => "{TenThousandths.units(units).text().without_trailing_zeros()}%")
+// Reads a Hold or a Strength, with its level if it has one. The 6 of "Strength 6%" or "Strength 6
+// vol" is no level, but the 3 of "Hold 3 Volume Mousse" is.
+fn scale_at(tokens: [Token]) -> Match? {
+  scale = tokens[0]
+  if not scale.is_one_of(scale_words) { return none }
+  level = tokens.get(1) else return (:scale, 1)
+  is_level = level.is_number
+    and level.text.size == 1
+    and not is_word_at(tokens, 2, percent_words)
+    and not (scale.text == "strength" and is_word_at(tokens, 2, volume_words))
+  if is_level { (:word("level {level.text}"), 2) } else { (:scale, 1) }
 }
-
-type TenThousandths = Decimal(4)
