@@ -17,6 +17,12 @@ pub type Count = Int where 1 <= it <= 1_000_000
 pub data Bottle { amount: Amount = 1, measure: Measure = :pieces }
 pub data Contents { bottle: Bottle = Bottle {}, pack: Count = 1 }
 
+// A bottle that shrinks by more than a third is more likely to be another size in the same range.
+pub fn are_near_in_size(before: Contents, after: Contents) -> Bool {
+  (first, second) = (before.bottle.amount, after.bottle.amount)
+  min(first, second).units * 3 >= max(first, second).units * 2
+}
+
 pub fn Contents.show(self) -> Text {
   if @bottle.measure is :pieces { return @pack.with_noun("piece", "pieces") }
   size = "{@bottle.amount.text().without_trailing_zeros()} {@bottle.measure.symbol}"

@@ -1,21 +1,15 @@
 // Proposes pairs of items, and says how well each fits.
-import ./contents { Contents }
+import ./contents { are_near_in_size }
 import ./item { Item }
 import ./pairing { Doubt, Link }
 import ./product {
   Product, Shade, are_comparable, are_same_product, are_same_words, is_unchanged, is_within,
 }
 import ./ranges { Kin, Kinship, Range }
+import ./rank { Rank }
 import ./renames
 import ./sizes
 import ./vocabulary
-
-// Only an unchanged item's link has a rank below this. Its last two digits are for the words and
-// the code.
-const changed_rank = 100
-
-// Only a link between items with the same words has a rank below this.
-const reworded_rank = 10
 
 // Whether the link is sure only if its items can be compared, and has a top rank only if they read
 // the same. A link between two strengths is let off, since `settle` never takes one.
@@ -23,11 +17,11 @@ pub spec fn is_ranked_fairly(link: Link, catalog: [Item], price_list: [Item]) ->
   (some(was), some(now)) =
     (catalog.get(link.current), price_list.get(link.offered)) else return false
   (link.doubt is not none or are_comparable(was.product, now.product))
-    and (link.rank >= changed_rank
+    and (not link.rank.is_top()
       or (link.doubt is none
         and (is_unchanged(was.product, now.product)
           or was.product.strength != now.product.strength)))
-    and (link.rank >= reworded_rank or was.product.own_words == now.product.own_words)
+    and (link.rank.has_other_words or was.product.own_words == now.product.own_words)
 }
 
 // Whether the two items have a link, which has a top rank if they read the same, and a better one
@@ -36,12 +30,12 @@ pub spec fn are_linked(links: [Link], from: Int, to: Int, was: Product, now: Pro
   any link in links {
     link.current == from
       and link.offered == to
-      and (link.rank < rank_limit(was, now) or not is_unchanged(was, now))
+      and (is_ranked_as_unchanged(link.rank, was, now) or not is_unchanged(was, now))
   }
 }
 
-spec fn rank_limit(was: Product, now: Product) -> Int {
-  if was.own_words == now.own_words { reworded_rank } else { changed_rank }
+spec fn is_ranked_as_unchanged(rank: Rank, was: Product, now: Product) -> Bool {
+  rank.is_top() and rank.has_other_words == (was.own_words != now.own_words)
 }
 
 pub fn propose(catalog: [Item], price_list: [Item]) -> List<Link> {
@@ -185,12 +179,13 @@ fn link(
   }
 
   claim if kinship is :same and is_unchanged(catalog[from].product, price_list[to].product) {
-    result.rank < rank_limit(catalog[from].product, price_list[to].product)
+    is_ranked_as_unchanged(result.rank, catalog[from].product, price_list[to].product)
   }
 
   (was, now) = (catalog[from], price_list[to])
   doubt = doubt_about_range(kinship) else doubt_about(was, now)
-  Link { current: from, offered: to, rank: rank(was, now, kinship, doubt, has_code), doubt }
+  rank = Rank(was.product, now.product, kinship, doubt is not none, has_code)
+  Link { current: from, offered: to, rank, doubt }
 }
 
 // Returns the item's bottle, with all that its range has of the same product.
@@ -323,40 +318,9 @@ fn doubt_about(was: Item, now: Item) -> Doubt? {
   none
 }
 
-// A bottle that shrinks by more than a third is more likely to be another size in the same range.
-fn are_near_in_size(before: Contents, after: Contents) -> Bool {
-  (first, second) = (before.bottle.amount, after.bottle.amount)
-  min(first, second).units * 3 >= max(first, second).units * 2
-}
-
 // A bare number gives only a depth. "5 Light Brown" is just 5, but "5 Ash" may be another shade.
 fn may_be_other_shade(was: Shade, now: Shade) -> Bool {
   if was.number.to_int() is none or was.colors == now.colors { return false }
   (not was.colors.is_empty() and not now.colors.is_empty())
     or (was.colors + now.colors).any(word => vocabulary.color_part(word) is :tone)
-}
-
-// The criteria are digits, with the weightiest first. Codes get reshuffled, so they only break
-// the ties that the words leave.
-fn rank(was: Item, now: Item, kinship: Kinship, doubt: Doubt?, has_code: Bool) -> Int {
-  criteria = [
-    Int(doubt is not none),
-    Int(kinship),
-    Int(was.product.shade != now.product.shade),
-    contents_gap(was.product, now.product),
-    Int(was.product.own_words != now.product.own_words),
-    Int(not has_code),
-  ]
-  var rank = 0
-  for criterion in criteria { rank = rank * 10 + criterion }
-  rank
-}
-
-fn contents_gap(was: Product, now: Product) -> Int {
-  (some(before), some(after)) = (was.contents, now.contents) else return 3
-  if before.bottle.measure != after.bottle.measure or not are_near_in_size(before, after) {
-    return 3
-  }
-
-  Int(before.bottle != after.bottle) + Int(before.pack != after.pack)
 }

@@ -2,6 +2,7 @@
 // up in one entry, and never beside another shade or strength.
 import ./item { Item }
 import ./product { differ_in_grade, may_pair }
+import ./rank { Rank }
 
 pub table Doubt    | message: Str {
   tie              | "another item fits as well"
@@ -19,7 +20,7 @@ pub table Doubt    | message: Str {
 }
 
 // A possible pair, by position in the catalog and in the price list. A lower rank fits better.
-pub data Link { current: Size, offered: Size, rank: Int, doubt: Doubt? = none }
+pub data Link { current: Size, offered: Size, rank: Rank, doubt: Doubt? = none }
 
 // An item that's alone and in doubt, as after losing a tie, may not really be discontinued or new.
 pub type Entry =
@@ -219,9 +220,14 @@ fn pair_up(catalog: [Item], price_list: [Item], links: [Link]) -> Ledger {
     has_offered: List.filled(price_list.size, false),
   }
 
-  sorted = links.sorted_by(link => link.rank)
-  ranks = sorted.chunks_by(link => link.rank)
-  proof ranks_ascend(sorted)
+  // There may be millions of links, but only a few ranks, so grouping is quicker than sorting.
+  by_rank = links.group_by(link => link.rank)
+  order = by_rank.keys().sorted()
+  ranks = order.map(rank => by_rank[rank][..])
+  prove every at, equals in ranks {
+    every link in equals { link.rank == order[at] }
+  }
+
   prove every equals in ranks {
     every link in equals { links.has(link) }
   }
@@ -263,32 +269,6 @@ fn pair_up(catalog: [Item], price_list: [Item], links: [Link]) -> Ledger {
   }
 
   ledger
-}
-
-proof fn ranks_ascend(sorted: [Link]) {
-  require every second in 0..sorted.size {
-    every first in 0..second { sorted[first].rank <= sorted[second].rank }
-  }
-
-  decreases sorted.size
-
-  spec ranks = sorted.chunks_by(link => link.rank)
-  claim every equals in ranks {
-    every link in equals { sorted.has(link) }
-  }
-
-  claim every later in 0..ranks.size {
-    every earlier in 0..=later {
-      every first in ranks[earlier] {
-        every second in ranks[later] { first.rank <= second.rank }
-      }
-    }
-  }
-
-  if sorted.is_empty() { return }
-  rest = sorted[ranks[0].size..]
-  ranks_ascend(rest)
-  prove ranks[1..] == rest.chunks_by(link => link.rank)
 }
 
 // Gives each item one entry, with a partner if the links find it one.
