@@ -1,6 +1,6 @@
 // Draws items that differ only in words that the reading passes over, and sees which of them pair.
+import ./matching
 import ./samples { paired }
-import ./update
 
 type Code = Int where 0 <= it < 4
 type Extra = x | cream | case | tube | jar | professional | no | shade | permanent
@@ -32,7 +32,7 @@ test "whatever the codes, an item pairs with the one that has its words" (
       now.push("C{codes[at]} {new_layout.replace("?", words_of(extras.reversed()).upper_ascii())}")
     }
 
-    entries = update.entries_for(samples.items(was), samples.items(now.reversed()))
+    entries = matching.entries_for(samples.items(was), samples.items(now.reversed()))
     for at in 0..sisters.size {
       expect (was, now, entries.has(:pair(at, sisters.size - 1 - at, none))) == (was, now, true)
     }

@@ -3,8 +3,8 @@ import ./costs { Costs }
 import ./decisions { Corrections, Decision }
 import ./description
 import ./item { Item }
+import ./matching
 import ./money
-import ./update
 
 // Each line is a code and a description, and may end in "@ cost". The cost is otherwise 10.
 pub fn items(lines: [Text]) -> List<Item> {
@@ -28,7 +28,7 @@ pub fn items(lines: [Text]) -> List<Item> {
 // Shows each entry by its codes: A=B is sure, A?B isn't, -A is discontinued and +B is new.
 pub fn paired(was: [Text], now: [Text]) -> Text {
   (catalog, price_list) = (items(was), items(now))
-  update.entries_for(catalog, price_list)
+  matching.entries_for(catalog, price_list)
     .map(entry => match entry {
       :pair(from, to, none) => "{catalog[from].code}={price_list[to].code}"
       :pair(from, to, some(doubt)) => "{catalog[from].code}?{price_list[to].code}:{doubt.name}"
