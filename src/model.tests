@@ -5,8 +5,9 @@ import ./decision_sheet
 import ./item { Item }
 import ./money { Percent }
 import ./pairing { Doubt }
+import ./row { Row }
 import ./sheet
-import ./update { Row }
+import ./update
 
 type Choice = Int where 0 <= it < 4
 type Cost = Int where 0 <= it < 5

@@ -1,8 +1,8 @@
 // Words for a row's findings, which the update and the report share.
 import ./costs { Step }
 import ./money
+import ./row { Row }
 import ./unit_cost
-import ./update { Row }
 
 pub fn hidden_by(row: Row) -> Text { row.covers().map(cover => cover.label).join(", ") }
 

@@ -4,7 +4,7 @@ import ./item { Item }
 import ./margin { Margin }
 import ./money { Percent }
 import ./notes
-import ./update { Row, Status }
+import ./row { Row, Status }
 
 pub fn write(
   rows: [Row],

@@ -1,6 +1,7 @@
 import ./model { Changeover, Finding, Line, amount_text }
 import ./samples { items }
 import ./sheet
+import ./update
 
 const catalog: Str = embed "../examples/catalog.csv"
 const price_list: Str = embed "../examples/price-list.csv"

@@ -1,157 +1,16 @@
 // Works out what becomes of each item.
 import ./costs { Step }
-import ./decisions { Corrections, Decision, Decisions, Outcome, corrections }
+import ./decisions { Decisions, Outcome, corrections }
 import ./item { Correction, Item }
 import ./margin
 import ./matching { are_only_match, doubt_if_unchanged, entries_for }
-import ./money { Hundredths, Money, Percent }
-import ./pairing { Doubt, Entry }
-import ./product { are_same_product, differ_in_grade }
-import ./rises { Cover }
-
-pub type Status = paired | uncertain | new | discontinued
-
-pub data Row {
-  entry: Entry,
-  decision: Decision?,  // The one that gave the row its status.
-  was: Item?,
-  now: Item?,
-  listing: Item?,     // What the catalog should say from now on.
-  steps: List<Step>,  // Empty if there's nothing to compare.
-  has_reused_code: Bool,
-  thin: ThinMargin?,
-}
-
-pub data ThinMargin {
-  was_thin: Bool,
-  restoring_price: Hundredths,
-  raised_from: Money? = none,  // The thin price, if the restoring price has taken its place.
-}
-
-pub fn Row.doubt(self) -> Doubt? {
-  match @entry {
-    :pair(_, _, doubt) | :only_current(_, doubt) | :only_offered(_, doubt) => doubt
-  }
-}
-
-pub fn Row.status(self) -> Status {
-  claim (result is :paired) == (@entry is :pair(_, _, none))
-  claim (result is :new) == (@entry is :only_offered(_, none))
-  claim (result is :discontinued) == (@entry is :only_current(_, none))
-
-  if @doubt() is not none { return :uncertain }
-  match @entry {
-    :pair(_, _, _) => :paired
-    :only_current(_, _) => :discontinued
-    :only_offered(_, _) => :new
-  }
-}
-
-pub fn Row.is_rise(self) -> Bool { @steps.any(step => step.is_rise()) }
-
-pub fn Row.raised_from(self) -> Money? { @thin?.raised_from }
-
-pub fn Row.covers(self) -> List<Cover> { rises.covers(@steps, @has_reused_code) }
-
-// A correction changes how the item is read, and nothing else about it.
-spec fn holds(held: Item?, items: [Item], position: Size?, correction: Correction?) -> Bool {
-  at = position else return held is none
-  item = items.get(at) else return false
-  held == if correction is some(read_as) { Item { ..item, product: read_as.product } } else { item }
-}
-
-spec fn holds_own_items(row: Row, catalog: [Item], price_list: [Item]) -> Bool {
-  read_as = if row.decision is some(:same(_, _, given)) { given } else { Corrections {} }
-  holds(row.was, catalog, row.entry.current(), read_as.was)
-    and holds(row.now, price_list, row.entry.offered(), read_as.now)
-}
-
-spec fn keeps_grades_apart(row: Row) -> Bool {
-  (some(was), some(now)) = (row.was, row.now) else return true
-  not differ_in_grade(was.product, now.product)
-}
-
-spec fn changes_prices_only_if_sure(row: Row) -> Bool {
-  match row.status() {
-    :uncertain | :discontinued => row.listing == row.was
-    :new => row.listing == row.now
-    :paired => row.listing is some(item)
-      and row.now is some(now)
-      and item == Item { ..now, price: item.price }
-  }
-}
-
-spec fn price_before_raise(row: Row) -> Money? { row.raised_from() else row.listing?.price }
-
-// Until it's raised, a sure pair sells at the catalog's price for each bottle, and has no price if
-// the catalog had none.
-spec fn keeps_selling_price(row: Row) -> Bool {
-  if row.status() is not :paired { return true }
-  (some(was), some(item)) = (row.was, row.listing) else return false
-  (some(before), some(after)) = (was.product.contents, item.product.contents) else return false
-  price = was.price else return item.price is none
-  margin.keeps_bottle_price(price, before.pack, price_before_raise(row), after.pack)
-}
-
-// What the catalog pays for doesn't become free, at any quantity.
-spec fn is_still_paid_for(row: Row) -> Bool {
-  was = row.was else return true
-  item = row.listing else return false
-  was.costs.base == 0
-    or (item.costs.base > 0 and every discount in item.costs.discounts { discount.cost > 0 })
-}
-
-// Two items with clear contents in one measure are compared at every order size, and nothing else
-// is.
-spec fn shows_every_rise(row: Row) -> Bool {
-  is_left_out = row.steps.is_empty() and not row.is_rise()
-  (some(before), some(after)) = (row.was?.offer(), row.now?.offer()) else return is_left_out
-  if before.contents.bottle.measure != after.contents.bottle.measure { return is_left_out }
-  costs.covers_every_order(row.steps, before, after)
-    and row.is_rise() == costs.some_order_costs_more(before, after)
-}
-
-// At some quantity, the cost is more than the price left room for, before any raise.
-spec fn flags_thin_margin(row: Row, minimum: Percent) -> Bool {
-  item = row.listing else return row.thin is none
-  price = price_before_raise(row) else return row.thin is none
-  room = price.units * (10_000 - minimum.units)
-  (row.thin is not none)
-    == (item.costs.base.units * 10_000 > room
-      or any discount in item.costs.discounts { discount.cost.units * 10_000 > room })
-}
-
-// At no quantity is the cost more than the suggested price leaves room for.
-spec fn suggests_enough(row: Row, minimum: Percent) -> Bool {
-  (some(item), some(thin)) = (row.listing, row.thin) else return true
-  room = thin.restoring_price.units * (10_000 - minimum.units)
-  item.costs.base.units <= room
-    and every discount in item.costs.discounts { discount.cost.units <= room }
-}
-
-// If it's asked for, a thin sure pair gets its suggested price, unless it's given away or that's
-// over a billion. Nothing else is raised.
-spec fn raises_as_asked(row: Row, raises_prices: Bool) -> Bool {
-  thin = row.thin else return true
-  is_due = raises_prices
-    and row.status() is :paired
-    and price_before_raise(row) != 0
-    and thin.restoring_price <= 1_000_000_000
-  if not is_due { return thin.raised_from is none }
-  thin.raised_from is not none
-    and row.listing?.price is some(price)
-    and price.units == thin.restoring_price.units * 10_000
-}
-
-// A raised price is higher than it was, and gives the minimum margin at every quantity.
-spec fn raises_enough(row: Row, minimum: Percent) -> Bool {
-  before = row.raised_from() else return true
-  item = row.listing else return false
-  price = item.price else return false
-  room = price.units * (10_000 - minimum.units)
-  price > before
-    and item.costs.base.units * 10_000 <= room
-    and every discount in item.costs.discounts { discount.cost.units * 10_000 <= room }
+import ./money { Percent }
+import ./product { are_same_product }
+import ./row { Row, ThinMargin }
+import ./row_rules {
+  changes_prices_only_if_sure, differs_only_by_raise, flags_thin_margin, holds_own_items, is_sound,
+  is_still_paid_for, keeps_grades_apart, keeps_selling_price, raises_as_asked, raises_enough,
+  shows_every_rise, suggests_enough,
 }
 
 // Returns the catalog's items in order, and then the price list's that have no partner.
@@ -311,19 +170,6 @@ pub proof fn other_rows_are_unchanged(
   }
 }
 
-// The two rows are the same, except that one may have a higher price, and then says what it was.
-spec fn differs_only_by_raise(raised: Row, plain: Row) -> Bool {
-  if raised.raised_from() is none { return raised == plain }
-  (some(item), some(thin)) = (plain.listing, plain.thin) else return false
-  (some(before), some(after)) = (item.price, raised.listing?.price) else return false
-  after > before
-    and raised == Row {
-      ..plain,
-      listing: Item { ..item, price: after },
-      thin: ThinMargin { ..thin, raised_from: before },
-    }
-}
-
 // Raising prices lowers none, changes no cost or pairing, and marks each price that it changes.
 pub proof fn raising_changes_only_prices(
   catalog: [Item],
@@ -337,17 +183,6 @@ pub proof fn raising_changes_only_prices(
       and build(catalog, price_list, minimum, decisions, true) returns raised {
     raised.size == plain.size and every at, row in raised { differs_only_by_raise(row, plain[at]) }
   }
-}
-
-// Whether the outcome's items, after any `read as`, may share a row and be as sure as it says.
-spec fn is_sound(outcome: Outcome, catalog: [Item], price_list: [Item]) -> Bool {
-  :pair(from, to, doubt) = outcome.entry else return true
-  read_as = corrections(outcome.decision)
-  if doubt is none {
-    return Decision.same(from, to, read_as).is_allowed(catalog, price_list)
-  }
-
-  outcome.decision is none and pairing.is_fair(outcome.entry, catalog, price_list)
 }
 
 fn outcomes_for(catalog: [Item], price_list: [Item], decisions: Decisions) -> List<Outcome> {

@@ -6,7 +6,7 @@ import ./decisions { Decision }
 import ./item { Item }
 import ./money
 import ./notes
-import ./update { Row }
+import ./row { Row }
 
 const source_headings: List<Str> = ["row", "code", "description", "costs", "reading"]
 

@@ -2,6 +2,7 @@ import unicode
 import ./decision_sheet
 import ./model { Changeover, Finding, Line, amount_text }
 import ./sheet
+import ./update
 
 fn written(catalog: Str, price_list: Str) -> Text {
   write(
