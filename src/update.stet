@@ -1,12 +1,13 @@
-// Works out what becomes of each item.
-import ./costs { Step }
-import ./decisions { Decisions, Outcome, corrections }
-import ./item { Correction, Item }
-import ./margin
+// Works out what becomes of each item. `matching` pairs them, the decisions amend that, and
+// `pricing` fills in each row.
+import ./codes { all_codes }
+import ./decisions { Decisions, Outcome }
+import ./item { Item }
 import ./matching { are_only_match, doubt_if_unchanged, entries_for }
 import ./money { Percent }
+import ./pricing { row_for }
 import ./product { are_same_product }
-import ./row { Row, ThinMargin }
+import ./row { Row }
 import ./row_rules {
   changes_prices_only_if_sure, differs_only_by_raise, flags_thin_margin, holds_own_items, is_sound,
   is_still_paid_for, keeps_grades_apart, keeps_selling_price, raises_as_asked, raises_enough,
@@ -137,6 +138,29 @@ pub fn build(
   rows
 }
 
+fn outcomes_for(catalog: [Item], price_list: [Item], decisions: Decisions) -> List<Outcome> {
+  proved require decisions.are_allowed(catalog, price_list)
+
+  spec entries = entries_for(catalog, price_list)
+  claim every at in 0..catalog.size { result.count(outcome => outcome.entry.current() == at) == 1 }
+  claim every at in 0..price_list.size {
+    result.count(outcome => outcome.entry.offered() == at) == 1
+  }
+
+  claim every outcome in result { decisions.account_for(outcome, entries) }
+  claim every outcome in result { is_sound(outcome, catalog, price_list) }
+  claim every decision in decisions.given {
+    any outcome in result { outcome.decision == decision }
+  }
+
+  claim every entry in entries { decisions.concern(entry) or result.has(Outcome { entry }) }
+
+  outcomes = decisions.apply(entries_for(catalog, price_list))
+  outcomes.sorted_by(
+    outcome => (outcome.entry.current() else catalog.size, outcome.entry.offered() else 0)
+  )
+}
+
 // A decision changes only the rows of the items that it names, and of their former partners.
 pub proof fn other_rows_are_unchanged(
   catalog: [Item],
@@ -183,130 +207,4 @@ pub proof fn raising_changes_only_prices(
       and build(catalog, price_list, minimum, decisions, true) returns raised {
     raised.size == plain.size and every at, row in raised { differs_only_by_raise(row, plain[at]) }
   }
-}
-
-fn outcomes_for(catalog: [Item], price_list: [Item], decisions: Decisions) -> List<Outcome> {
-  proved require decisions.are_allowed(catalog, price_list)
-
-  spec entries = entries_for(catalog, price_list)
-  claim every at in 0..catalog.size { result.count(outcome => outcome.entry.current() == at) == 1 }
-  claim every at in 0..price_list.size {
-    result.count(outcome => outcome.entry.offered() == at) == 1
-  }
-
-  claim every outcome in result { decisions.account_for(outcome, entries) }
-  claim every outcome in result { is_sound(outcome, catalog, price_list) }
-  claim every decision in decisions.given {
-    any outcome in result { outcome.decision == decision }
-  }
-
-  claim every entry in entries { decisions.concern(entry) or result.has(Outcome { entry }) }
-
-  outcomes = decisions.apply(entries_for(catalog, price_list))
-  outcomes.sorted_by(
-    outcome => (outcome.entry.current() else catalog.size, outcome.entry.offered() else 0)
-  )
-}
-
-fn item_at(items: [Item], at: Size?, correction: Correction?) -> Item? {
-  items[try at].corrected(correction)
-}
-
-fn row_for(
-  outcome: Outcome,
-  catalog: [Item],
-  price_list: [Item],
-  codes: Codes,
-  minimum: Percent,
-  raises_prices: Bool,
-) -> Row {
-  claim result.entry == outcome.entry and result.decision == outcome.decision
-  claim holds_own_items(result, catalog, price_list)
-  claim changes_prices_only_if_sure(result) and keeps_selling_price(result)
-  claim shows_every_rise(result)
-  claim flags_thin_margin(result, minimum) and suggests_enough(result, minimum)
-  claim raises_as_asked(result, raises_prices) and raises_enough(result, minimum)
-  claim if is_sound(outcome, catalog, price_list) {
-    keeps_grades_apart(result)
-      and is_still_paid_for(result)
-      and (result.status() is not :paired or not result.steps.is_empty())
-  }
-
-  (entry, read_as) = (outcome.entry, corrections(outcome.decision))
-  was = item_at(catalog, entry.current(), read_as.was)
-  now = item_at(price_list, entry.offered(), read_as.now)
-  listing = match (entry, was, now) {
-    (:pair(_, _, none), some(current), some(offered)) => some(succeeded(current, offered))
-    (:only_offered(_, none), _, _) => now
-    else => was
-  }
-
-  row = Row {
-    entry,
-    decision: outcome.decision,
-    was,
-    now,
-    listing,
-    steps: compare(was, now) else [],
-    has_reused_code: codes.is_reused(was, now),
-    thin: thin_margin(was, listing, minimum),
-  }
-
-  if raises_prices { with_restoring_price(row) } else { row }
-}
-
-// A discontinued item is being sold off, an uncertain one changes no price, and one at 0 is a gift.
-fn with_restoring_price(take row: Row) -> Row {
-  (:paired, some(item), some(thin)) = (row.status(), row.listing, row.thin) else return row
-  if item.price == 0 { return row }
-  price = margin.as_price(thin.restoring_price) else return row
-  Row {
-    ..row,
-    listing: Item { ..item, price },
-    thin: ThinMargin { ..thin, raised_from: item.price },
-  }
-}
-
-// The offered item takes the current one's place, at the same selling price for each bottle.
-fn succeeded(current: Item, offered: Item) -> Item {
-  (some(before), some(after)) = (current.product.contents, offered.product.contents)
-    else panic("a pair with unclear contents is uncertain")
-  price = if current.price is some(asked) {
-    margin.price_for_pack(asked, before.pack, after.pack)
-  } else {
-    none
-  }
-
-  Item { ..offered, price }
-}
-
-fn compare(was: Item?, now: Item?) -> List<Step>? {
-  (before, after) = (try was?.offer(), try now?.offer())
-  if before.contents.bottle.measure != after.contents.bottle.measure { return none }
-  costs.compare(before, after)
-}
-
-fn thin_margin(was: Item?, listing: Item?, minimum: Percent) -> ThinMargin? {
-  after = try listing?.margin()
-  if not after.is_below(minimum) { return none }
-  ThinMargin {
-    was_thin: was?.margin() is some(before) and before.is_below(minimum),
-    restoring_price: margin.restoring_price(after.cost, minimum),
-  }
-}
-
-data Codes { current: Set<Text>, offered: Set<Text> }
-
-fn all_codes(catalog: [Item], price_list: [Item]) -> Codes {
-  Codes { current: codes_of(catalog), offered: codes_of(price_list) }
-}
-
-fn codes_of(items: [Item]) -> Set<Text> { Set.of(items.filter_map(item => item.code_key())) }
-
-// Whether either item's code stands for something else in the other list.
-fn Codes.is_reused(self, was: Item?, now: Item?) -> Bool {
-  (old_code, new_code) = (was?.code_key(), now?.code_key())
-  old_code != new_code
-    and ((old_code is some(code) and @offered.has(code))
-      or (new_code is some(other) and @current.has(other)))
 }

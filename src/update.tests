@@ -1,7 +1,7 @@
 import ./costs { Costs, Discount }
 import ./money { Money }
 import ./rises { Cover }
-import ./row { Status }
+import ./row { Status, ThinMargin }
 import ./samples { items }
 
 // Every item of the catalog sells for 15, and the minimum margin is 20%.
