@@ -1,5 +1,5 @@
 // What --decisions makes of the pairing.
-import server/scenarios { read_file, write_file }
+import server/scenarios { read_file, run_command, write_file }
 import ./runs { deciding, expect_refusal, expect_report, with_lists }
 
 // Also gives the update back as the decisions, which has to change nothing.
@@ -53,6 +53,17 @@ test "same makes a sure pair, with its rise and margin, and leaves the rest of i
           from 1: 6.6667 -> 7.0000 per 100 ml (+5.0%)
     """
   with_lists(was, now, () => expect_decisions_followed(decided, printed))
+}
+
+const example_catalog: Str = embed "../../examples/catalog.csv"
+const example_list: Str = embed "../../examples/price-list.csv"
+const example_decisions: Str = embed "../../examples/decisions.csv"
+
+test "the decision in README.md's example pairs the bleach" with scenarios {
+  with_lists(example_catalog, example_list, () => {
+    write_file("decisions.csv", example_decisions)
+    expect run_command(deciding).stdout.contains("9 paired, 0 uncertain, 2 new, 1 discontinued")
+  })
 }
 
 test "different parts a pair, and discontinued leaves the partner uncertain" with scenarios {
